@@ -2,7 +2,7 @@
 // derivative is taken at offset 0.
 //
 // The k-th *moment* of some weights is what they give for the polynomial x^k.
-part proofs/exactness
+part proofs/exactness, proofs/symmetry
 
 import big { Integer, power }
 import ./fraction { Fraction }
@@ -92,6 +92,7 @@ pub fn Stencil.new(derivative: Count, first: Int, size: Count) -> Stencil {
   require derivative < size
   claim result.derivative == derivative and result.first == first and result.size() == size
   claim result.degree >= size - 1
+  claim if size == 1 - 2 * first and derivative % 2 == 0 { result.degree >= size }
 
   var numerators = List<Integer>(), denominator = Integer.from_int(1)
   var difference: List<Integer> = [Integer.from_int(1)]
@@ -135,6 +136,12 @@ pub fn Stencil.new(derivative: Count, first: Int, size: Count) -> Stencil {
     numerators = mended
     denominator = denominator.mul(multiple.denominator)
     difference = next_difference(difference)
+  }
+
+  // A centered stencil for an even derivative gets the next odd degree for free.
+  if size == 1 - 2 * first and derivative % 2 == 0 {
+    proof next_odd_moment_vanishes(numerators, -first)
+    return Stencil { derivative, first, numerators, denominator, degree: size }
   }
 
   Stencil { derivative, first, numerators, denominator, degree: size - 1 }

@@ -29,3 +29,9 @@ test "a wide stencil" {
   expect stencil.weights()[60] == ratio(-1, 60)
   expect stencil.leading_error() == LeadingError { derivative: 61, coefficient: ratio(-1, 61) }
 }
+
+test "only a centered stencil for an even derivative gains a degree" {
+  expect Stencil(2, -1, 3).degree == 3
+  expect Stencil(2, 0, 3).degree == 2
+  expect Stencil(1, -1, 3).degree == 2
+}
