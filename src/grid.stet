@@ -1,0 +1,110 @@
+// Chooses which points each stencil reads, along one axis of the grid.
+import ./stencil { Count, Stencil }
+
+pub type Edges = periodic | fixed
+
+// Its points are numbered from 0.
+pub data Axis { name: Text, points: Count, edges: Edges }
+
+// The points from `from` to `to`, both included, which share one formula.
+pub data Zone { from: Size, to: Size } where from <= to
+
+pub data Placement { zone: Zone, stencil: Stencil }
+
+pub fn Zone.has(self, point: Int) -> Bool { @from <= point <= @to }
+
+// Whether every point of the zone finds a point of the grid at this offset. A periodic axis wraps
+// around, but less than once.
+pub fn Axis.can_read(self, zone: Zone, offset: Int) -> Bool {
+  claim if result and @edges == :fixed {
+    every point in zone.from..=zone.to { 0 <= point + offset < @points }
+  }
+
+  match @edges {
+    :fixed => -zone.from <= offset < @points - zone.to
+    :periodic => -@points < offset < @points
+  }
+}
+
+// How far the narrowest centered stencil with this accuracy reads to each side.
+pub fn reach(derivative: Count, accuracy: Count) -> Size {
+  free_degrees = if derivative % 2 == 0 { 1 } else { 0 }
+  (derivative + accuracy - free_degrees) / 2
+}
+
+pub fn points_needed(edges: Edges, derivative: Count, accuracy: Count) -> Size {
+  claim result <= derivative + accuracy + 1
+
+  match edges {
+    :fixed => derivative + accuracy
+    :periodic => 2 * reach(derivative, accuracy) + 1
+  }
+}
+
+// Each point within `margin` of a fixed edge is a zone of its own, and the rest share one.
+pub fn Axis.zones(self, margin: Size) -> List<Zone> {
+  require 2 * margin <= @points
+  claim every point in 0..@points { result.count(zone => zone.has(point)) == 1 }
+  claim every zone in result { zone.to < @points }
+  claim every zone in result {
+    @edges == :periodic
+      or zone.from == zone.to
+      or margin <= zone.from and zone.to < @points - margin
+  }
+
+  var zones = List<Zone>(), from: Size = 0
+  while from < @points {
+    invariant from <= @points
+    invariant @edges == :periodic or from <= margin or from >= @points - margin
+    invariant every point in 0..@points {
+      zones.count(zone => zone.has(point)) == if point < from { 1 } else { 0 }
+    }
+
+    to = match @edges {
+      :periodic => @points - 1
+      :fixed => if margin <= from < @points - margin { @points - margin - 1 } else { from }
+    }
+
+    zones.push(Zone { from, to })
+    from = to + 1
+  }
+
+  zones
+}
+
+// The stencil is centered where it fits. Elsewhere it shifts inward, to begin at the nearer edge.
+fn Axis.stencil_at(self, point: Size, derivative: Count, accuracy: Count) -> Stencil {
+  require point < @points, points_needed(@edges, derivative, accuracy) <= @points
+
+  margin = reach(derivative, accuracy)
+  if @edges == :periodic or margin <= point < @points - margin {
+    return Stencil(derivative, -margin, 2 * margin + 1)
+  }
+
+  size = derivative + accuracy
+  start = if point < margin { 0 } else { @points - size }
+  Stencil(derivative, start - point, size)
+}
+
+// The stencils that give a derivative all along the axis.
+pub fn Axis.placements(self, derivative: Count, accuracy: Count) -> List<Placement> {
+  require points_needed(@edges, derivative, accuracy) <= @points
+
+  // Every point has one stencil.
+  claim every point in 0..@points { result.count(placed => placed.zone.has(point)) == 1 }
+
+  // No accuracy is lost near an edge.
+  claim every placed in result {
+    placed.stencil.derivative == derivative and placed.stencil.degree >= derivative + accuracy - 1
+  }
+
+  // No stencil reads outside the grid, or reads a point twice by wrapping around.
+  claim every placed in result {
+    every i in 0..placed.stencil.size() { @can_read(placed.zone, placed.stencil.first + i) }
+  }
+
+  claim every placed in result { placed.stencil.size() <= @points }
+
+  @zones(reach(derivative, accuracy))
+    .map(zone => Placement { zone, stencil: @stencil_at(zone.from, derivative, accuracy) })
+}

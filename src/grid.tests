@@ -1,0 +1,30 @@
+fn layout(points: Count, edges: Edges, derivative: Count, accuracy: Count) -> List<Text> {
+  Axis { name: "x", points, edges }.placements(derivative, accuracy).map(placed => {
+    last = placed.stencil.first + placed.stencil.size() - 1
+    "{placed.zone.from}..{placed.zone.to} reads {placed.stencil.first}..{last}"
+  })
+}
+
+test "stencils shift inward near a fixed edge" {
+  expect layout(10, :fixed, 2, 2) == ["0..0 reads 0..3", "1..8 reads -1..1", "9..9 reads -3..0"]
+  expect layout(10, :fixed, 1, 4) == [
+    "0..0 reads 0..4", "1..1 reads -1..3", "2..7 reads -2..2", "8..8 reads -3..1",
+    "9..9 reads -4..0",
+  ]
+}
+
+test "a periodic axis has one centered stencil" {
+  expect layout(5, :periodic, 2, 4) == ["0..4 reads -2..2"]
+}
+
+test "an odd accuracy is rounded up where the stencil is centered" {
+  expect layout(5, :fixed, 1, 1) == ["0..0 reads 0..1", "1..3 reads -1..1", "4..4 reads -1..0"]
+}
+
+test "the smallest grid may have no point where a centered stencil fits" {
+  expect layout(2, :fixed, 1, 1) == ["0..0 reads 0..1", "1..1 reads -1..0"]
+}
+
+test "a long axis costs no more than a short one" {
+  expect layout(1 << 48, :fixed, 1, 2)[1] == "1..{(1 << 48) - 2} reads -1..1"
+}
