@@ -1,0 +1,134 @@
+// Sums that are linear in the fields, kept multiplied out, with like terms combined.
+import ./fraction { Fraction }
+
+pub table AlgebraError | message: Str {
+  not_linear           | "this isn't linear: it multiplies a field by a field"
+  over_field           | "this isn't linear: it divides by a field"
+  over_zero            | "this divides by zero"
+  over_sum             | "can't divide by a sum of parameters: declare the sum as a parameter of its own"
+  huge_power           | "this power is too large"
+}
+
+pub data Power { name: Text, exponent: Int }
+
+// A product of parameters, such as kappa / dx^2. The powers are in order of their names and none
+// has the exponent 0, so `==` compares values.
+pub type Factor { pub readonly powers: List<Power> = [] }
+
+// `orders` has one entry for each axis. If all are 0, this is the field itself.
+pub data Derivative { field: Text, orders: List<Size> }
+
+// A term with no derivative is a source, which no field affects.
+pub data Term { factor: Factor, derivative: Derivative? }
+
+// No term's coefficient is zero.
+pub type Sum { pub readonly terms: Map<Term, Fraction> = Map() }
+
+pub fn Factor.one() -> Factor { Factor {} }
+
+pub fn Factor.times(self, other: Factor) -> Factor {
+  var powers = copy @powers
+  for power in other.powers {
+    if edit powers.first_where(mine => mine.name == power.name) is some(same) {
+      same.exponent = same.exponent.checked_add(power.exponent) else fail AlgebraError.huge_power
+    } else {
+      powers.push(power)
+    }
+  }
+
+  Factor { powers: powers.filter(power => power.exponent != 0).sorted_by(power => power.name[..]) }
+}
+
+fn Factor.inverse(self) -> Factor {
+  var powers = copy @powers
+  for edit power in powers {
+    power.exponent = Int(0).checked_sub(power.exponent) else fail AlgebraError.huge_power
+  }
+
+  Factor { powers }
+}
+
+Factor is Shown {
+  fn text(self) -> Text {
+    if @powers.is_empty() { return "1" }
+    @powers
+      .map(power => if power.exponent == 1 { power.name } else { "{power.name}^{power.exponent}" })
+      .join("*")
+  }
+}
+
+fn Sum.add_term(edit self, term: Term, coefficient: Fraction) {
+  total = if @terms.get(term) is some(before) { before.plus(coefficient) } else { coefficient }
+  if total.is_zero() { _ = @terms.swap_remove(term) } else { @terms[term] = total }
+}
+
+fn Sum.of(term: Term, coefficient: Fraction) -> Sum {
+  var sum = Sum {}
+  sum.add_term(term, coefficient)
+  sum
+}
+
+pub fn Sum.number(value: Fraction) -> Sum {
+  Sum.of(Term { factor: Factor.one(), derivative: none }, value)
+}
+
+pub fn Sum.parameter(name: Str) -> Sum {
+  factor = Factor { powers: [Power { name, exponent: 1 }] }
+  Sum.of(Term { factor, derivative: none }, Fraction.whole(1))
+}
+
+pub fn Sum.derivative(derivative: Derivative) -> Sum {
+  Sum.of(Term { factor: Factor.one(), derivative }, Fraction.whole(1))
+}
+
+pub fn Sum.derivatives(self) -> List<Derivative> {
+  @terms.keys().filter_map(term => term.derivative)
+}
+
+// The factor and the coefficient, if the sum is one product of numbers and parameters.
+pub fn Sum.as_product(self) -> (Factor, Fraction)? {
+  [only] = @terms.entry_list() else return none
+  if only.key.derivative is none { (only.key.factor, only.value) } else { none }
+}
+
+pub fn Sum.add(edit self, other: Sum) {
+  for term, coefficient in other.terms { @add_term(term, coefficient) }
+}
+
+pub fn Sum.negated(self) -> Sum {
+  var sum = Sum {}
+  for term, coefficient in @terms { sum.add_term(term, coefficient.negated()) }
+  sum
+}
+
+pub fn Sum.times(self, other: Sum) -> Sum {
+  var product = Sum {}
+  for left, left_coefficient in @terms {
+    for right, right_coefficient in other.terms {
+      if left.derivative is not none and right.derivative is not none {
+        fail AlgebraError.not_linear
+      }
+
+      derivative = left.derivative else right.derivative
+      term = Term { factor: left.factor.times(right.factor), derivative }
+      product.add_term(term, left_coefficient.times(right_coefficient))
+    }
+  }
+
+  product
+}
+
+pub fn Sum.inverse(self) -> Sum {
+  if @terms.is_empty() { fail AlgebraError.over_zero }
+  if not @derivatives().is_empty() { fail AlgebraError.over_field }
+  (factor, coefficient) = @as_product() else fail AlgebraError.over_sum
+  inverse = coefficient.inverse() else panic("no term's coefficient is zero")
+  Sum.of(Term { factor: factor.inverse(), derivative: none }, inverse)
+}
+
+pub fn Sum.power(self, exponent: Size) -> Sum {
+  if exponent == 0 { return Sum.number(Fraction.whole(1)) }
+  half = @power(exponent / 2)
+  square = half.times(half)
+  if exponent % 2 == 0 { square } else { square.times(self) }
+}
