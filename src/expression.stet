@@ -1,0 +1,203 @@
+// Reads the sides of an equation, such as `kappa * (d2T/dx2 + d2T/dy2)`.
+import big { Integer }
+import scan { Scanner }
+import system
+import ./fraction { Fraction }
+import ./linear { AlgebraError, Derivative, Sum }
+import ./stencil { Count }
+
+const digits = ascii_set("0123456789")
+const spaces = ascii_set(" \t")
+pub const name_characters = ascii_set_where(c => c is 'a'..='z' | 'A'..='Z' | '0'..='9' | '_')
+
+// Time is written like an axis in a derivative, but has no grid.
+pub const time = "t"
+
+// The names that have been declared so far. `parameters` holds what each one stands for.
+pub data Scope {
+  axes: List<Text> = [],
+  fields: List<Text> = [],
+  parameters: Map<Text, Sum> = Map(),
+}
+
+pub data WrittenDerivative { in_space: Derivative, time_order: Size }
+
+pub fn Scope.undifferentiated(self, field: Str) -> Derivative {
+  Derivative { field, orders: List.filled(@axes.size, Size(0)) }
+}
+
+// Skips blanks and comments, and returns the offset of what follows, for use in an error.
+pub fn token_start(edit input: Scanner) -> Size {
+  _ = input.skip_to_token()
+  input.offset()
+}
+
+pub fn read_name(edit input: Scanner, expected: Str) -> Text {
+  if input.skip_to_token() is some(first) and first.is_letter() {
+    return input.eat_while(name_characters)
+  }
+
+  fail input.error("expected {expected}")
+}
+
+pub fn read_count(edit input: Scanner, expected: Str) -> Count {
+  start = token_start(edit input)
+  written = input.eat_while(digits)
+  if written.trim_chars("0").is_empty() or input.rest.starts_with(".") {
+    fail input.error_at(start, "expected {expected}, as a whole number above 0")
+  }
+
+  if written.to_int() is some(number) and Count.of(number) is some(count) { return count }
+  fail input.error_at(start, "this number is too large")
+}
+
+// An i16 is far more than the statements' doubles can take, and its powers are quick to work out.
+fn read_exponent(edit input: Scanner) -> i16 {
+  start = input.offset()
+  _ = input.eat("-") or input.eat("+")
+  if input.eat_while(digits).is_empty() or input.rest.starts_with(".") {
+    fail input.error_at(start, "expected a whole number as the exponent")
+  }
+
+  if input.text_since(start).to_int() is some(number) and i16.of(number) is some(exponent) {
+    return exponent
+  }
+
+  fail input.error_at(start, "this exponent is too large")
+}
+
+// A decimal such as 2.5e-3 is read exactly.
+fn read_number(edit input: Scanner) -> Fraction {
+  whole: Text = input.eat_while(digits)
+  decimals: Text = if input.eat(".") { input.eat_while(digits) } else { "" }
+  exponent = if input.eat("e") or input.eat("E") { Int(read_exponent(edit input)) } else { 0 }
+  figures = Integer.parse_decimal(whole + decimals, system.no_limit)
+    else panic("a number begins with a digit")
+  ten = Integer.from_int(10)
+  Fraction(figures.mul(ten.pow(max(exponent, 0))), ten.pow(decimals.size + max(-exponent, 0)))
+}
+
+// Reads the 2 of `d2`, `d^2`, `dx2` or `dx^2`, and returns 1 if there's none.
+fn read_order(edit input: Scanner) -> Count {
+  has_order = input.eat("^") or input.peek_byte() is some(next) and next.is_digit()
+  if has_order { read_count(edit input, "the derivative's order") } else { 1 }
+}
+
+// Reads up to the / of a derivative. If there's none here, it returns none and reads nothing.
+fn read_numerator(edit input: Scanner, scope: Scope) -> (Text, Count)? {
+  start = token_start(edit input)
+  var ahead = input
+  if not ahead.eat("d") { return none }
+  order = read_order(edit ahead) catch _ { return none }
+  ahead.skip_while(spaces)
+  field: Text = ahead.eat_while(name_characters)
+  word: Text = ahead.text_since(start)
+  if not scope.fields.has(field) or not ahead.eat_token("/") or ahead.skip_to_token() != 'd' {
+    return none
+  }
+
+  if scope.fields.has(word) or scope.parameters.has(word) {
+    fail input.error("{word} is both a name and the start of a derivative of {field}: rename one")
+  }
+
+  input = ahead
+  (field, order)
+}
+
+// Reads a derivative such as `du/dt`, `d2u/dx2` or `d^3u/dx^2 dy`, if one comes next.
+pub fn read_derivative(edit input: Scanner, scope: Scope) -> WrittenDerivative? {
+  start = token_start(edit input)
+  (field, order) = try read_numerator(edit input, scope)
+  names = scope.axes + [time]
+  var orders = List.filled(names.size, Size(0)), total = 0
+  while total < order {
+    input.skip_while(spaces)
+    if not input.eat("d") { break }
+    name = names.filter(name => input.rest.starts_with(name)).max_by(name => name.size)
+      else fail input.error("expected the name of an axis, or t")
+    _ = input.eat(name)
+    part = read_order(edit input)
+    orders[names.find(name) else panic("it came from there")] += part
+    total += part
+  }
+
+  if total != order {
+    fail input.error_at(start, "this derivative has order {order} above the / and {total} below it")
+  }
+
+  time_order = orders.pop() else panic("time is always there")
+  WrittenDerivative { in_space: Derivative { field, orders }, time_order }
+}
+
+fn read_operand(edit input: Scanner, scope: Scope) -> Sum {
+  start = token_start(edit input)
+  if input.peek_byte() is some(first) and first.is_digit() {
+    return Sum.number(read_number(edit input))
+  }
+
+  if input.eat("(") {
+    inner = read_sum(edit input, scope)
+    input.expect_token(")")
+    return inner
+  }
+
+  if read_derivative(edit input, scope) is some(written) {
+    if written.time_order > 0 {
+      fail input.error_at(start, "a time derivative can only stand alone, left of the =")
+    }
+
+    return Sum.derivative(written.in_space)
+  }
+
+  name = read_name(edit input, "a number, a name or a derivative")
+  if scope.fields.has(name) { return Sum.derivative(scope.undifferentiated(name)) }
+  if scope.parameters.get(name) is some(value) { return value }
+  hint = if name.starts_with("d") { ", or a derivative of a declared field" } else { "" }
+  fail input.error_at(start, "{name} isn't a declared field or parameter{hint}")
+}
+
+fn read_power(edit input: Scanner, scope: Scope) -> Sum {
+  base = read_operand(edit input, scope)
+  at = token_start(edit input)
+  if not input.eat("^") { return base }
+  input.skip_while(spaces)
+  exponent = Int(read_exponent(edit input))
+  (if exponent < 0 { base.inverse().power(-exponent) } else { base.power(exponent) }) catch e {
+    fail input.error_at(at, e.message)
+  }
+}
+
+fn read_signed(edit input: Scanner, scope: Scope) -> Sum {
+  if input.eat_token("-") { return read_power(edit input, scope).negated() }
+  _ = input.eat_token("+")
+  read_power(edit input, scope)
+}
+
+fn read_product(edit input: Scanner, scope: Scope) -> Sum {
+  var product = read_signed(edit input, scope)
+  loop {
+    at = token_start(edit input)
+    divides = input.eat("/")
+    if not divides and not input.eat("*") { return product }
+    operand = read_signed(edit input, scope)
+    product = product.times(if divides { operand.inverse() } else { operand }) catch e {
+      fail input.error_at(at, e.message)
+    }
+  }
+}
+
+// It goes on over line breaks, for as long as an operator follows.
+pub fn read_sum(edit input: Scanner, scope: Scope) -> Sum {
+  max_depth 1000
+
+  var sum = read_product(edit input, scope)
+  loop {
+    if input.eat_token("+") {
+      sum.add(read_product(edit input, scope))
+    } else if input.eat_token("-") {
+      sum.add(read_product(edit input, scope).negated())
+    } else {
+      return sum
+    }
+  }
+}
