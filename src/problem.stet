@@ -1,0 +1,237 @@
+// Reads the file in which a user describes the grid and the equations.
+import scan { Scanner }
+import ./expression {
+  Scope, name_characters, read_count, read_derivative, read_name, read_sum, time, token_start,
+}
+import ./grid { Axis, Edges, points_needed }
+import ./linear { Sum }
+import ./stencil { Count }
+
+// The left side is the field itself, or its first or second derivative in time.
+pub type TimeOrder = Int where 0 <= it <= 2
+
+pub data Equation { field: Text, time_order: TimeOrder, right: Sum }
+
+// Each axis has enough points for every derivative along it. `spacings` has one product of numbers
+// and parameters for each axis. `parameters` leaves out those that the file gives a value.
+pub type Problem {
+  pub readonly axes: List<Axis>,
+  pub readonly spacings: List<Sum>,
+  pub readonly accuracy: Count,
+  pub readonly parameters: List<Text>,
+  pub readonly fields: List<Text>,
+  pub readonly equations: List<Equation>,
+}
+
+// What has been read so far.
+type Draft {
+  scope: Scope = Scope {},
+  axes: List<Axis> = [],
+  spacings: List<Sum> = [],
+  accuracy: Count? = none,
+  parameters: List<Text> = [],
+  equations: List<Equation> = [],
+}
+
+type Keyword = axis | accuracy | parameter | field
+
+// The left side, as a user would write it.
+pub fn Equation.left(self) -> Text {
+  match @time_order {
+    0 => @field
+    1 => "d{@field}/dt"
+    else => "d2{@field}/dt2"
+  }
+}
+
+// The orders in which the equation differentiates along an axis, lowest first.
+pub fn Equation.orders_along(self, axis: Size) -> List<Count> {
+  Set.of(@right.derivatives().filter_map(it => Count.of(it.orders[axis]))).keys().sorted()
+}
+
+fn expect_word(edit input: Scanner, word: Str) {
+  if not input.eat_keyword(word, name_characters) { fail input.error("expected the word {word}") }
+}
+
+fn Draft.read_new_name(self, edit input: Scanner) -> Text {
+  start = token_start(edit input)
+  name = read_name(edit input, "a name")
+  if Keyword.from_name(name) is not none { fail input.error_at(start, "{name} is a keyword") }
+  if @scope.fields.has(name) or @scope.parameters.has(name) {
+    fail input.error_at(start, "{name} is already declared")
+  }
+
+  name
+}
+
+fn Draft.read_spacing(self, edit input: Scanner) -> Sum {
+  start = token_start(edit input)
+  spacing = read_sum(edit input, @scope)
+  if spacing.as_product() is some((_, number)) and not number.is_negative() { return spacing }
+  fail input.error_at(start, "a spacing has to be a positive product of numbers and parameters")
+}
+
+// x: 101 points, spacing 0.01, fixed
+fn Draft.read_axis(edit self, edit input: Scanner) {
+  start = token_start(edit input)
+  name = read_name(edit input, "the axis's name")
+  if not @equations.is_empty() { fail input.error_at(start, "axes come before the equations") }
+  if name == time {
+    fail input.error_at(start, "{time} is the time, and can't be an axis")
+  }
+
+  if @scope.axes.has(name) { fail input.error_at(start, "there's already an axis {name}") }
+  input.expect_token(":")
+  points = read_count(edit input, "the number of points")
+  expect_word(edit input, "points")
+  input.expect_token(",")
+  expect_word(edit input, "spacing")
+  spacing = @read_spacing(edit input)
+  input.expect_token(",")
+  edges_start = token_start(edit input)
+  edges = Edges.from_name(input.eat_while(name_characters))
+    else fail input.error_at(edges_start, "expected periodic or fixed")
+  @scope.axes.push(name)
+  @axes.push(Axis { name, points, edges })
+  @spacings.push(spacing)
+}
+
+fn Draft.read_accuracy(edit self, edit input: Scanner) {
+  start = token_start(edit input)
+  if @accuracy is not none { fail input.error_at(start, "the accuracy is already given") }
+  @accuracy = read_count(edit input, "the order of accuracy")
+}
+
+// `kappa`, or `c = 3/2`
+fn Draft.read_parameter(edit self, edit input: Scanner) {
+  name = @read_new_name(edit input)
+  if not input.eat_token("=") {
+    @parameters.push(name)
+    @scope.parameters[name] = Sum.parameter(name)
+    return
+  }
+
+  start = token_start(edit input)
+  value = read_sum(edit input, @scope)
+  if not value.derivatives().is_empty() {
+    fail input.error_at(start, "a parameter can't depend on a field")
+  }
+
+  @scope.parameters[name] = value
+}
+
+fn Draft.read_field(edit self, edit input: Scanner) {
+  name = @read_new_name(edit input)
+  @scope.fields.push(name)
+}
+
+fn Draft.read_left_side(self, edit input: Scanner) -> (Text, TimeOrder) {
+  start = token_start(edit input)
+  if read_derivative(edit input, @scope) is some(written) {
+    if written.in_space.orders.any(order => order > 0) {
+      fail input.error_at(start, "the left side has to be a field, or its derivative in time")
+    }
+
+    time_order = TimeOrder.of(written.time_order)
+      else fail input.error_at(start, "write a time derivative above the second as a system")
+    return (written.in_space.field, time_order)
+  }
+
+  name = input.eat_while(name_characters)
+  if @scope.fields.has(name) { return (name, 0) }
+  fail input.error_at(
+    start,
+    "expected axis, accuracy, parameter, field, or an equation for a declared field",
+  )
+}
+
+// Says why the equation can't be added to those before it, if it can't.
+fn Draft.objection_to(self, equation: Equation) -> Text? {
+  accuracy = @accuracy else return "give the accuracy before the equations, as in: accuracy 2"
+  if @axes.is_empty() { return "give at least one axis before the equations" }
+  field = equation.field
+  if @equations.any(other => other.field == field) { return "{field} already has an equation" }
+
+  // The statements run in the file's order, so these would read values that aren't there yet.
+  if equation.time_order == 0 {
+    if equation.reads(field) {
+      return "{field} is defined by itself, which no assignment can solve"
+    }
+
+    if @equations.any(other => other.reads(field)) {
+      return "{field} has to be defined before the equations that use it"
+    }
+  }
+
+  for index, axis in @axes {
+    for order in equation.orders_along(index) {
+      needed = points_needed(axis.edges, order, accuracy)
+      if needed > axis.points {
+        return "a derivative of order {order} at accuracy {accuracy} needs {needed} points along "
+          + "{axis.name}, which has {axis.points}"
+      }
+    }
+  }
+
+  none
+}
+
+fn Equation.reads(self, field: Str) -> Bool { @right.derivatives().any(it => it.field == field) }
+
+fn Draft.read_equation(edit self, edit input: Scanner) {
+  start = token_start(edit input)
+  (field, time_order) = @read_left_side(edit input)
+  input.expect_token("=")
+  equation = Equation { field, time_order, right: read_sum(edit input, @scope) }
+  if @objection_to(equation) is some(objection) { fail input.error_at(start, objection) }
+  @equations.push(equation)
+}
+
+fn read_keyword(edit input: Scanner) -> Keyword? {
+  for keyword in Keyword.all {
+    if input.eat_keyword(keyword.name, name_characters) { return keyword }
+  }
+
+  none
+}
+
+fn read_list<E>(edit input: Scanner, read_item: fn(edit Scanner) fails E) {
+  read_item(edit input)
+  while input.eat_token(",") { read_item(edit input) }
+}
+
+fn Draft.read_statement(edit self, edit input: Scanner) {
+  // Otherwise `2 u` would be read as the end of one equation and the start of another.
+  (above, line) = input.text_since(0).cut_last('\n')
+  if not (line else above).is_blank() {
+    fail input.error("expected the end of the line, or an operator such as *")
+  }
+
+  match read_keyword(edit input) {
+    some(:axis) => @read_axis(edit input)
+    some(:accuracy) => @read_accuracy(edit input)
+    some(:parameter) => read_list(edit input, rest => @read_parameter(edit rest))
+    some(:field) => read_list(edit input, rest => @read_field(edit rest))
+    none => @read_equation(edit input)
+  }
+}
+
+pub fn parse(text: Str) -> Problem {
+  var input = scan.new(text.trim_prefix("\u{feff}"), scan.Comments { line: "#" })
+  var draft = Draft {}
+  while input.skip_to_token() is not none {
+    draft.read_statement(edit input) catch TooDeep(_) {
+      fail input.error("the parentheses are nested too deeply")
+    }
+  }
+
+  if draft.equations.is_empty() { fail input.error("expected at least one equation") }
+  Problem {
+    axes: draft.axes,
+    spacings: draft.spacings,
+    accuracy: draft.accuracy else panic("it comes before the first equation"),
+    parameters: draft.parameters,
+    fields: draft.scope.fields,
+    equations: draft.equations,
+  }
+}

@@ -1,0 +1,87 @@
+import ./helpers { ratio }
+
+const preamble = "accuracy 2\naxis x: 4 points, spacing 1, fixed\nfield u, v\n"
+
+fn refusal(text: Str) -> Text {
+  _ = parse(text) catch e { return "{e.line}:{e.column}: {e.message}" }
+  "accepted"
+}
+
+test "a whole problem" {
+  problem = parse("""
+    # Équation de la chaleur
+    parameter kappa, L, half = 1/2
+    axis x: 101 points, spacing L/100, fixed  # a comment
+    axis theta: 64 points, spacing 0.25, periodic
+    accuracy 4
+    field T, flux
+
+    flux = -kappa * dT/dx
+    dT/dt = half * d2T/dtheta2
+      - dflux/dx
+    """)
+  expect problem.axes == [
+    Axis { name: "x", points: 101, edges: :fixed },
+    Axis { name: "theta", points: 64, edges: :periodic },
+  ]
+  expect problem.spacings[1] == Sum.number(ratio(1, 4))
+  expect problem.accuracy == 4 and problem.parameters == ["kappa", "L"]
+  expect problem.equations.map(equation => equation.left()) == ["flux", "dT/dt"]
+  expect problem.equations[1].orders_along(0) == [1] and problem.equations[1].orders_along(1) == [2]
+}
+
+test "a file from a Windows editor" {
+  expect refusal("\u{feff}" + preamble.replace("\n", "\r\n") + "d2u/dt2 = v\r\n") == "accepted"
+}
+
+test "a grid that's too small is refused, and the smallest one isn't" {
+  expect refusal(preamble + "v = d2u/dx2") == "accepted"
+  expect refusal(preamble + "v = d3u/dx3")
+    == "4:1: a derivative of order 3 at accuracy 2 needs 5 points along x, which has 4"
+  ring = "accuracy 4\naxis x: 5 points, spacing 1, periodic\nfield u\ndu/dt = d2u/dx2"
+  expect refusal(ring) == "accepted"
+  expect refusal(ring.replace("5", "4")).ends_with("needs 5 points along x, which has 4")
+}
+
+test "equations that no assignment could carry out are refused" {
+  expect refusal(preamble + "u = d2u/dx2")
+    == "4:1: u is defined by itself, which no assignment can solve"
+  expect refusal(preamble + "du/dt = v\nv = u")
+    == "5:1: v has to be defined before the equations that use it"
+  expect refusal(preamble + "du/dt = v\nu = v") == "5:1: u already has an equation"
+  expect refusal(preamble + "d2u/dx2 = v")
+    == "4:1: the left side has to be a field, or its derivative in time"
+  expect refusal(preamble + "d3u/dt3 = v")
+    == "4:1: write a time derivative above the second as a system"
+}
+
+test "a missing operator doesn't start another equation" {
+  expect refusal(preamble + "du/dt = 2 v = 3")
+    == "4:11: expected the end of the line, or an operator such as *"
+}
+
+test "nothing is assumed" {
+  expect refusal("") == "1:1: expected at least one equation"
+  expect refusal("field u\nu = 1")
+    == "2:1: give the accuracy before the equations, as in: accuracy 2"
+  expect refusal("accuracy 2\nfield u\nu = 1") == "3:1: give at least one axis before the equations"
+  expect refusal("axis x: 4 points, spacing 1, open") == "1:30: expected periodic or fixed"
+  expect refusal(preamble + "w = u")
+    .starts_with("4:1: expected axis, accuracy, parameter, field, or")
+}
+
+test "bad declarations" {
+  expect refusal("accuracy 0") == "1:10: expected the order of accuracy, as a whole number above 0"
+  expect refusal("accuracy 99999999999999999999") == "1:10: this number is too large"
+  expect refusal(preamble + "accuracy 4") == "4:10: the accuracy is already given"
+  expect refusal(preamble + "parameter a, u") == "4:14: u is already declared"
+  expect refusal(preamble + "parameter a = 2 * u") == "4:15: a parameter can't depend on a field"
+  expect refusal("field axis") == "1:7: axis is a keyword"
+  expect refusal("axis t") == "1:6: t is the time, and can't be an axis"
+  expect refusal(preamble + "axis x") == "4:6: there's already an axis x"
+  expect refusal(preamble + "u = v\naxis y") == "5:6: axes come before the equations"
+  expect refusal(preamble + "u = " + "(".repeat(2000)).ends_with("nested too deeply")
+  expect refusal(
+    "field u\nparameter a\naxis x: 4 points, spacing {each("0", "-1", "1 + a", "u")}, fixed"
+  ) == "3:27: a spacing has to be a positive product of numbers and parameters"
+}
