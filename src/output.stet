@@ -1,0 +1,54 @@
+// The files that a run writes, which share a folder.
+import file_trees
+import io
+import system { Path }
+import ./scheme { Scheme }
+import ./tables
+
+pub table Output | file_name: Str {
+  stencils       | "stencils.csv"
+}
+
+pub data OutputFile { name: Text, contents: Text }
+
+pub data ForeignFile { name: Text }
+
+pub fn render(scheme: Scheme) -> List<OutputFile> {
+  var files = List<OutputFile>()
+  for output in Output.all {
+    contents = match output {
+      :stencils => tables.stencil_table(scheme)
+    }
+
+    files.push(OutputFile { name: output.file_name, contents })
+  }
+
+  files
+}
+
+// Returns a name in the folder that no earlier run accounts for, if there's one.
+fn foreign_entry(entries: [io.Entry]) -> Text? {
+  was_written_here = entries.any(entry => entry.name == Output.stencils.file_name)
+  entries.first_where(entry => {
+    is_known = Output.all.any(output => output.file_name == entry.name)
+    not (was_written_here and is_known and entry.stat.kind == :file)
+  })?.name
+}
+
+// Swaps in a whole new folder, so that files from two runs are never side by side. That removes
+// the old one, so it may hold nothing else.
+pub fn save(folder: Path, files: [OutputFile]) {
+  if io.exists(folder) and foreign_entry(io.list(folder)) is some(name) {
+    fail ForeignFile { name }
+  }
+
+  options = system.TreeOptions {
+    max_total_bytes: Size.largest(),
+    mode: 0o666,
+    replace_target: true,
+  }
+
+  file_trees.save_tree_with(folder, options, tree => {
+    for file in files { tree.add_file(file.name, add => add(file.contents)) }
+  })
+}
