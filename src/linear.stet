@@ -24,6 +24,8 @@ pub data Term { factor: Factor, derivative: Derivative? }
 // No term's coefficient is zero.
 pub type Sum { pub readonly terms: Map<Term, Fraction> = Map() }
 
+pub fn Sum.zero() -> Sum { Sum {} }
+
 pub fn Factor.one() -> Factor { Factor {} }
 
 pub fn Factor.times(self, other: Factor) -> Factor {
@@ -62,7 +64,7 @@ fn Sum.add_term(edit self, term: Term, coefficient: Fraction) {
   if total.is_zero() { _ = @terms.swap_remove(term) } else { @terms[term] = total }
 }
 
-fn Sum.of(term: Term, coefficient: Fraction) -> Sum {
+pub fn Sum.of(term: Term, coefficient: Fraction) -> Sum {
   var sum = Sum {}
   sum.add_term(term, coefficient)
   sum

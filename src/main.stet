@@ -24,7 +24,7 @@ fn generate(file_name: Str, text: Str) -> List<OutputFile> {
     fail Failure.refused("{file_name}:{e.line}:{e.column}: {e.message}")
   }
 
-  output.render(Scheme(parsed))
+  output.render(Scheme(parsed)) catch e { fail Failure.refused("{file_name}: {e.message}") }
 }
 
 fn run(options: Options) {

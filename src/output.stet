@@ -7,6 +7,7 @@ import ./tables
 
 pub table Output | file_name: Str {
   stencils       | "stencils.csv"
+  formulas       | "formulas.csv"
 }
 
 pub data OutputFile { name: Text, contents: Text }
@@ -18,6 +19,7 @@ pub fn render(scheme: Scheme) -> List<OutputFile> {
   for output in Output.all {
     contents = match output {
       :stencils => tables.stencil_table(scheme)
+      :formulas => tables.formula_table(scheme)
     }
 
     files.push(OutputFile { name: output.file_name, contents })

@@ -1,14 +1,35 @@
 // Works out all the weights for a problem. Every output is written from one Scheme.
-import ./grid { Placement }
-import ./problem { Problem }
-import ./stencil { Count }
+import ./fraction { Fraction }
+import ./grid { Placement, Zone, reach }
+import ./linear { Derivative, Factor, Sum }
+import ./problem { Equation, Problem }
+import ./stencil { Count, Stencil }
 
 // The stencils for one derivative along one axis.
 pub data AxisDerivative { axis: Size, order: Count, placements: List<Placement> }
 
-pub type Scheme { pub readonly problem: Problem, pub readonly derivatives: List<AxisDerivative> }
+// A field's value, at these offsets from the point being worked out, one for each axis.
+pub data Sample { field: Text, offsets: List<Int> }
 
-pub fn Scheme.new(take problem: Problem) -> Scheme {
+// With no sample, this is a source: the weight stands alone. The weight is never zero.
+pub data Entry { sample: Sample?, weight: Fraction }
+
+// The factor times the sum of the entries.
+pub data Group { factor: Factor, entries: List<Entry> }
+
+// An equation's right side on a block of the grid, which has one zone for each axis. It's the sum
+// of the groups. No two groups have the same factor, and no two entries in one the same sample.
+pub data Formula { block: List<Zone>, groups: List<Group> }
+
+pub data DiscreteEquation { equation: Equation, formulas: List<Formula> }
+
+pub type Scheme {
+  pub readonly problem: Problem,
+  pub readonly derivatives: List<AxisDerivative>,
+  pub readonly equations: List<DiscreteEquation>,
+}
+
+fn solve_derivatives(problem: Problem) -> List<AxisDerivative> {
   var derivatives = List<AxisDerivative>()
   for index, axis in problem.axes {
     orders = Set.of(problem.equations.flat_map(equation => equation.orders_along(index)))
@@ -18,5 +39,107 @@ pub fn Scheme.new(take problem: Problem) -> Scheme {
     }
   }
 
-  Scheme { problem, derivatives }
+  derivatives
+}
+
+// Cuts the grid into blocks, in each of which all of the equation's stencils stay the same.
+fn blocks_for(problem: Problem, equation: Equation) -> List<List<Zone>> {
+  var blocks: List<List<Zone>> = [[]]
+  for index, axis in problem.axes {
+    margin = if equation.orders_along(index).last() is some(highest) {
+      reach(highest, problem.accuracy)
+    } else {
+      0
+    }
+
+    zones = axis.zones(margin)
+    blocks = blocks.flat_map(block => zones.map(zone => block + [zone]))
+  }
+
+  blocks
+}
+
+// The offsets and weights for a derivative along one axis. Order 0 is the value at the point.
+fn weights_along(
+  solved: [AxisDerivative],
+  axis: Size,
+  order: Size,
+  zone: Zone,
+) -> List<(Int, Fraction)> {
+  if order == 0 { return [(0, Fraction.whole(1))] }
+  derivative = solved.first_where(it => it.axis == axis and it.order == order)
+    else panic("every derivative in the equations was solved for")
+  placed = derivative.placements.first_where(it => it.zone.has(zone.from) and it.zone.has(zone.to))
+    else panic("a block lies within one zone of each of its stencils")
+  placed.stencil.by_offset()
+}
+
+// A mixed derivative applies one stencil after another, so its weights are their products.
+fn entries_for(solved: [AxisDerivative], derivative: Derivative?, block: [Zone]) -> List<Entry> {
+  Derivative { field, orders } =
+    derivative else return [Entry { sample: none, weight: Fraction.whole(1) }]
+  var products: List<(List<Int>, Fraction)> = [([], Fraction.whole(1))]
+  for axis, order in orders {
+    along = weights_along(solved, axis, order, block[axis])
+    products = products.flat_map(((offsets, product)) => {
+      along.map(((offset, weight)) => (offsets + [offset], product.times(weight)))
+    })
+  }
+
+  products.map(((offsets, weight)) => Entry { sample: Sample { field, offsets }, weight })
+}
+
+// Divides each term by the spacings that its derivative calls for, as stencils have a spacing of 1.
+fn over_spacings(sum: Sum, spacings: [Sum]) -> Sum {
+  var scaled = Sum.zero()
+  for term, coefficient in sum.terms {
+    var product = Sum.of(term, coefficient)
+    if term.derivative is some(derivative) {
+      for axis, order in derivative.orders {
+        product = product.times(spacings[axis].inverse().power(order))
+      }
+    }
+
+    scaled.add(product)
+  }
+
+  scaled
+}
+
+fn in_reading_order(entries: [Entry]) -> List<Entry> {
+  entries.sorted_by(entry => match entry.sample {
+    some(sample) => (sample.field, sample.offsets)
+    none => ("", [])
+  })
+}
+
+fn combine(solved: [AxisDerivative], scaled: Sum, block: [Zone]) -> Formula {
+  var totals = Map<Factor, Map<Sample?, Fraction>>()
+  for term, coefficient in scaled.terms {
+    edit weights = totals.get_or_insert(term.factor, Map())
+    for entry in entries_for(solved, term.derivative, block) {
+      edit total = weights.get_or_insert(entry.sample, Fraction.whole(0))
+      total = total.plus(coefficient.times(entry.weight))
+    }
+  }
+
+  groups = totals.map((factor, weights) => {
+    entries = weights.map((sample, weight) => Entry { sample, weight })
+    Group { factor, entries: in_reading_order(entries.filter(entry => not entry.weight.is_zero())) }
+  })
+
+  Formula { block, groups: groups.filter(group => not group.entries.is_empty()) }
+}
+
+// Fails if a spacing's power is too large.
+pub fn Scheme.new(take problem: Problem) -> Scheme {
+  derivatives = solve_derivatives(problem)
+  var equations = List<DiscreteEquation>()
+  for equation in problem.equations {
+    scaled = over_spacings(equation.right, problem.spacings)
+    formulas = blocks_for(problem, equation).map(block => combine(derivatives, scaled, block))
+    equations.push(DiscreteEquation { equation, formulas })
+  }
+
+  Scheme { problem, derivatives, equations }
 }

@@ -159,6 +159,12 @@ pub fn Stencil.weights(self) -> List<Fraction> {
   @numerators.map(numerator => Fraction(numerator, @denominator))
 }
 
+// Each offset, with its weight.
+pub fn Stencil.by_offset(self) -> List<(Int, Fraction)> {
+  weights = @weights()
+  List.filled_by(weights.size, i => (@first + i, weights[i]))
+}
+
 // By Taylor's theorem, this comes from the first degree for which the stencil isn't exact.
 pub fn Stencil.leading_error(self) -> LeadingError {
   claim result.derivative > @degree

@@ -4,9 +4,9 @@ import ./scheme { Scheme }
 import ./stencil { Stencil }
 
 fn add_stencil(edit csv: Text, axis: Str, points: Str, stencil: Stencil) {
-  for i, weight in stencil.weights() {
+  for (offset, weight) in stencil.by_offset() {
     csv += "{axis},{stencil.derivative},{points},{stencil.degree},"
-    csv += "{stencil.first + i},{weight.numerator},{weight.denominator}\n"
+    csv += "{offset},{weight.numerator},{weight.denominator}\n"
   }
 }
 
@@ -17,6 +17,32 @@ pub fn stencil_table(scheme: Scheme) -> Text {
     axis = scheme.problem.axes[derivative.axis]
     for placed in derivative.placements {
       add_stencil(edit csv, axis.name, "{placed.zone.from},{placed.zone.to}", placed.stencil)
+    }
+  }
+
+  csv
+}
+
+// Has a row for each weight of each combined formula. A source has no field and no offsets.
+pub fn formula_table(scheme: Scheme) -> Text {
+  axes = scheme.problem.axes
+  zone_columns = axes.map(axis => "{axis.name}_from,{axis.name}_to").join(",")
+  offset_columns = axes.map(axis => "{axis.name}_offset").join(",")
+  var csv = "result,{zone_columns},factor,field,{offset_columns},numerator,denominator\n"
+  for discrete in scheme.equations {
+    for formula in discrete.formulas {
+      block = formula.block.map(zone => "{zone.from},{zone.to}").join(",")
+      for group in formula.groups {
+        for entry in group.entries {
+          sample = match entry.sample {
+            some(it) => "{it.field},{it.offsets.map(offset => "{offset}").join(",")}"
+            none => ",".repeat(axes.size)
+          }
+
+          csv += "{discrete.equation.left()},{block},{group.factor},{sample},"
+          csv += "{entry.weight.numerator},{entry.weight.denominator}\n"
+        }
+      }
     }
   }
 
