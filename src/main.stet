@@ -2,9 +2,11 @@
 import cli
 import io
 import system
+import ./linear { AlgebraError }
 import ./output { ForeignFile, OutputFile }
 import ./problem
 import ./scheme { Scheme }
+import ./statements { BeyondDouble }
 
 // Turns linear equations into exact finite-difference formulas.
 data Options {
@@ -24,7 +26,14 @@ fn generate(file_name: Str, text: Str) -> List<OutputFile> {
     fail Failure.refused("{file_name}:{e.line}:{e.column}: {e.message}")
   }
 
-  output.render(Scheme(parsed)) catch e { fail Failure.refused("{file_name}: {e.message}") }
+  output.render(Scheme(parsed)) catch e {
+    message = match e {
+      AlgebraError(error) => error.message
+      BeyondDouble(_) => "a weight has too many digits for the statements' doubles"
+    }
+
+    fail Failure.refused("{file_name}: {message}")
+  }
 }
 
 fn run(options: Options) {

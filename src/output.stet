@@ -3,11 +3,13 @@ import file_trees
 import io
 import system { Path }
 import ./scheme { Scheme }
+import ./statements
 import ./tables
 
 pub table Output | file_name: Str {
   stencils       | "stencils.csv"
   formulas       | "formulas.csv"
+  statements     | "formulas.c"
 }
 
 pub data OutputFile { name: Text, contents: Text }
@@ -20,6 +22,7 @@ pub fn render(scheme: Scheme) -> List<OutputFile> {
     contents = match output {
       :stencils => tables.stencil_table(scheme)
       :formulas => tables.formula_table(scheme)
+      :statements => statements.write(scheme)
     }
 
     files.push(OutputFile { name: output.file_name, contents })

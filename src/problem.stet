@@ -49,6 +49,16 @@ pub fn Equation.orders_along(self, axis: Size) -> List<Count> {
   Set.of(@right.derivatives().filter_map(it => Count.of(it.orders[axis]))).keys().sorted()
 }
 
+// Whether an equation gives the field itself, and not its change in time.
+pub fn Problem.defines(self, field: Str) -> Bool {
+  @equations.any(equation => equation.field == field and equation.time_order == 0)
+}
+
+// The equations that give a derivative in time.
+pub fn Problem.evolving(self) -> List<Equation> {
+  @equations.filter(equation => equation.time_order > 0)
+}
+
 fn expect_word(edit input: Scanner, word: Str) {
   if not input.eat_keyword(word, name_characters) { fail input.error("expected the word {word}") }
 }

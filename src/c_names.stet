@@ -1,0 +1,45 @@
+// Gives everything in the statements a name of its own that C allows.
+import ./problem { Problem }
+
+// Each case holds the user's name for the field, parameter or axis.
+pub type Role = declared(Text) | index(Text) | rate(Text)
+
+pub type Names { by_role: Map<Role, Text> = Map(), taken: Set<Text> = Set() }
+
+// C's keywords, the macros that compilers commonly define, and the statements' own helper.
+const reserved = """
+  alignas alignof asm auto bool break case char const constexpr continue default do double else
+  enum extern false float for goto if inline int long nullptr register restrict return short signed
+  sizeof static static_assert struct switch thread_local true typedef typeof typeof_unqual union
+  unsigned void volatile while
+  i386 linux unix
+  power
+  """
+
+// Adds underscores to a name until it's free.
+fn Names.assign(edit self, role: Role, wanted: Str) {
+  var name: Text = wanted
+  while @taken.has(name) { name += "_" }
+  @taken.add(name)
+  @by_role[role] = name
+}
+
+pub fn Names.new(problem: Problem) -> Names {
+  var names = Names { taken: Set.of(reserved.words().map(word => Text(word))) }
+
+  // The names that C allows go first, so that they stay as the user wrote them.
+  declared = (problem.parameters + problem.fields).sorted_by(name => names.taken.has(name))
+  for name in declared { names.assign(:declared(name), name) }
+  for axis in problem.axes { names.assign(:index(axis.name), "i_{axis.name}") }
+  for equation in problem.equations {
+    if equation.time_order > 0 {
+      names.assign(:rate(equation.field), equation.left().replace("/", "_"))
+    }
+  }
+
+  names
+}
+
+pub fn Names.of(self, role: Role) -> Text {
+  @by_role.get(role) else panic("everything in the problem was given a name")
+}

@@ -1,0 +1,190 @@
+// Writes the formulas as assignment statements in C.
+import big { Integer }
+import ./c_names { Names }
+import ./fraction { Fraction }
+import ./grid { Axis, Zone }
+import ./layout { filled_lines, formula_pieces }
+import ./linear { Factor }
+import ./problem { Equation, Problem }
+import ./scheme { Formula, Group, Sample, Scheme }
+
+// A weight's numerator or denominator is too large for a double.
+pub data BeyondDouble {}
+
+type Writer { problem: read Problem, names: Names }
+
+const heading = """
+  // Written by stencilgen. Change the equations, and not this file.
+  // Points are numbered from 0, and an array has one index for each axis.
+
+  """
+
+// A higher power than this calls `power`, instead of being multiplied out.
+const longest_product = 3
+
+const power_function = """
+
+  static double power(double base, long exponent) \{
+    double product = 1.0;
+    for (; exponent > 1; exponent /= 2) \{
+      if (exponent % 2 == 1) product *= base;
+      base *= base;
+    }
+    return product * base;
+  }
+
+  """
+
+fn literal(number: Integer) -> Text {
+  if number.to_float() is none { fail BeyondDouble {} }
+  "{number}.0"
+}
+
+fn fraction_literal(value: Fraction) -> Text {
+  if value.is_whole() { return literal(value.numerator) }
+  "{literal(value.numerator)}/{literal(value.denominator)}"
+}
+
+fn repeated(base: Str, times: Int) -> List<Text> {
+  if times > longest_product { ["power({base}, {times})"] } else { List.filled(times, Text(base)) }
+}
+
+// The index at this offset from a point of the zone. `variable` runs over the zone, if that has
+// several points.
+fn index(axis: Axis, variable: Str, zone: Zone, offset: Int) -> Text {
+  require axis.can_read(zone, offset)
+
+  if offset != 0 and axis.edges == :periodic {
+    // C's % keeps a negative number's sign, so this goes forward around the axis.
+    return "({variable} + {offset.floor_mod(axis.points)}) % {axis.points}"
+  }
+
+  if zone.from == zone.to { return "{zone.from + offset}" }
+  if offset == 0 { return variable }
+  "{variable} {if offset < 0 { "-" } else { "+" }} {offset.abs()}"
+}
+
+fn Writer.element(self, array: Str, block: [Zone], offsets: [Int]) -> Text {
+  var text: Text = array
+  for i, axis in @problem.axes {
+    text += "[{index(axis, @names.of(:index(axis.name)), block[i], offsets[i])}]"
+  }
+
+  text
+}
+
+fn Writer.element_here(self, array: Str, block: [Zone]) -> Text {
+  @element(array, block, List.filled(block.size, 0))
+}
+
+// As in `2.0/3.0 * kappa / (dx * dx) * u[i_x + 1]`.
+fn Writer.product(self, block: [Zone], weight: Fraction, factor: Factor, sample: Sample?) -> Text {
+  var above = List<Text>(), below = List<Text>()
+  if not weight.is_one() { above.push(fraction_literal(weight)) }
+  for power in factor.powers {
+    parts = repeated(@names.of(:declared(power.name)), power.exponent.abs())
+    if power.exponent > 0 { above.append(parts) } else { below.append(parts) }
+  }
+
+  if not below.is_empty() {
+    divisor = if below.size == 1 { below[0] } else { "({below.join(" * ")})" }
+    above = ["{if above.is_empty() { "1.0" } else { above.join(" * ") }} / {divisor}"]
+  }
+
+  if sample is some(it) {
+    above.push(@element(@names.of(:declared(it.field)), block, it.offsets))
+  }
+
+  if above.is_empty() { "1.0" } else { above.join(" * ") }
+}
+
+// Adds a loop for each zone with several points, and returns the indentation for their body.
+fn Writer.add_loops(self, edit code: Text, block: [Zone]) -> Text {
+  var indent = "  "
+  for i, zone in block {
+    if zone.from == zone.to { continue }
+    variable = @names.of(:index(@problem.axes[i].name))
+    code += "{indent}for (long {variable} = {zone.from}; {variable} <= {zone.to}; {variable}++)\n"
+    indent += "  "
+  }
+
+  indent
+}
+
+// The array that takes the equation's right side.
+fn Writer.result(self, equation: Equation) -> Text {
+  @names.of(
+    if equation.time_order == 0 { :declared(equation.field) } else { :rate(equation.field) }
+  )
+}
+
+fn Writer.add_formula(self, edit code: Text, equation: Equation, formula: Formula) {
+  indent = @add_loops(edit code, formula.block)
+  pieces = formula_pieces(
+    formula.groups,
+    " * (",
+    ")",
+    (weight, factor, sample) => @product(formula.block, weight, factor, sample),
+  )
+  code += "{filled_lines(indent, "{@element_here(@result(equation), formula.block)} =", pieces)};\n"
+}
+
+fn Writer.output(self, name: Str) -> Text {
+  "double {name}{@problem.axes.map(axis => "[{axis.points}]").join("")}"
+}
+
+fn Writer.input(self, name: Str) -> Text { "const {@output(name)}" }
+
+fn signature(name: Str, arguments: [Text]) -> Text {
+  "void {name}(\n    {arguments.join(",\n    ")}) \{\n"
+}
+
+fn all_groups(scheme: Scheme) -> List<Group> {
+  scheme.equations.flat_map(it => it.formulas).flat_map(formula => formula.groups)
+}
+
+// The parameters and fields that no statement mentions.
+fn unused_names(scheme: Scheme) -> List<Text> {
+  var used = Set<Text>()
+  for group in all_groups(scheme) {
+    for power in group.factor.powers { used.add(power.name) }
+    for entry in group.entries {
+      if entry.sample is some(sample) { used.add(sample.field) }
+    }
+  }
+
+  problem = scheme.problem
+  (problem.parameters + problem.fields).filter(
+    name => not used.has(name) and not problem.defines(name)
+  )
+}
+
+// The arguments are the parameters and the fields as they were declared, and then the rates.
+fn Writer.add_evaluate(self, edit code: Text, scheme: Scheme) {
+  parameters = @problem.parameters.map(name => "double {@names.of(:declared(name))}")
+  fields = @problem.fields.map(field => {
+    name = @names.of(:declared(field))
+    if @problem.defines(field) { @output(name) } else { @input(name) }
+  })
+
+  rates = @problem.evolving().map(equation => @output(@result(equation)))
+  code += "\n// Works out each equation's right side at every point. No output may overlap another array.\n"
+  code += signature("evaluate", parameters + fields + rates)
+  for name in unused_names(scheme) { code += "  (void){@names.of(:declared(name))};\n" }
+  for i, discrete in scheme.equations {
+    if i > 0 { code += "\n" }
+    code += "  // {discrete.equation.left()}\n"
+    for formula in discrete.formulas { @add_formula(edit code, discrete.equation, formula) }
+  }
+
+  code += "}\n"
+}
+
+pub fn write(scheme: Scheme) -> Text {
+  writer = Writer { problem: scheme.problem, names: Names(scheme.problem) }
+  var code: Text = heading
+  powers = all_groups(scheme).flat_map(group => group.factor.powers)
+  if powers.any(power => power.exponent.abs() > longest_product) { code += power_function }
+  writer.add_evaluate(edit code, scheme)
+  code
+}

@@ -1,0 +1,45 @@
+import ./problem
+
+fn code(text: Str) -> Text { write(Scheme(problem.parse("accuracy 2\n{text}"))) }
+
+test "a fixed axis has statements of their own at its edges" {
+  expect code("parameter dx\naxis x: 9 points, spacing dx, fixed\nfield phi, E\nE = -dphi/dx")
+    .ends_with("""
+      void evaluate(
+          double dx,
+          const double phi[9],
+          double E[9]) \{
+        // E
+        E[0] = 1.0 / dx * (3.0/2.0 * phi[0] - 2.0 * phi[1] + 1.0/2.0 * phi[2]);
+        for (long i_x = 1; i_x <= 7; i_x++)
+          E[i_x] = 1.0 / dx * (1.0/2.0 * phi[i_x - 1] - 1.0/2.0 * phi[i_x + 1]);
+        E[8] = 1.0 / dx * (-1.0/2.0 * phi[6] + 2.0 * phi[7] - 3.0/2.0 * phi[8]);
+      }
+
+      """)
+}
+
+const ring = "axis x: 8 points, spacing 1, periodic\n"
+
+test "a periodic axis wraps around" {
+  expect code("{ring}field u\ndu/dt = d2u/dx2")
+    .contains("du_dt[i_x] = u[(i_x + 7) % 8] - 2.0 * u[i_x] + u[(i_x + 1) % 8];")
+}
+
+test "sources, powers and sums that cancel" {
+  text = code("{ring}parameter a, b, c\nfield u, v, w\nv = a^2 / b^4 * u - 3 * a + 1\nw = u - u")
+  expect text.contains("v[i_x] = a * a / power(b, 4) * u[i_x] - 3.0 * a + 1.0;")
+  expect text.contains("w[i_x] = 0;") and text.contains("(void)c;")
+  expect text.contains("static double power(")
+}
+
+test "names that C or the statements use already are changed" {
+  expect code(
+    "{ring}parameter long, long_, i_x, du_dt\nfield u\ndu/dt = long * long_ * i_x * du_dt"
+  ).contains("du_dt_[i_x_] = du_dt * i_x * long__ * long_;")
+}
+
+test "a weight that a double can't hold is refused" {
+  expect code("{ring}field u, v\nv = {each("1e309", "1e-309")} * u") fails BeyondDouble {}
+  expect code("{ring}field u, v\nv = 1e308 * u").contains("1{"0".repeat(308)}.0 * u")
+}
