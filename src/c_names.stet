@@ -1,8 +1,9 @@
 // Gives everything in the statements a name of its own that C allows.
 import ./problem { Problem }
+import ./time_step { Level }
 
-// Each case holds the user's name for the field, parameter or axis.
-pub type Role = declared(Text) | index(Text) | rate(Text)
+// A Text is the user's name for a field, a parameter or an axis.
+pub type Role = declared(Text) | index(Text) | rate(Text) | level(Text, Level) | time_step
 
 pub type Names { by_role: Map<Role, Text> = Map(), taken: Set<Text> = Set() }
 
@@ -31,10 +32,13 @@ pub fn Names.new(problem: Problem) -> Names {
   declared = (problem.parameters + problem.fields).sorted_by(name => names.taken.has(name))
   for name in declared { names.assign(:declared(name), name) }
   for axis in problem.axes { names.assign(:index(axis.name), "i_{axis.name}") }
-  for equation in problem.equations {
-    if equation.time_order > 0 {
-      names.assign(:rate(equation.field), equation.left().replace("/", "_"))
-    }
+  names.assign(:time_step, "dt")
+  for equation in problem.evolving() {
+    field = equation.field
+    names.assign(:rate(field), equation.left().replace("/", "_"))
+    names.assign(:level(field, :previous), "{field}_previous")
+    names.assign(:level(field, :next), "{field}_next")
+    names.by_role[:level(field, :current)] = names.of(:declared(field))
   }
 
   names

@@ -3,6 +3,7 @@ import ./fraction { Fraction }
 import ./grid { Placement, Zone, reach }
 import ./linear { Derivative, Factor, Sum }
 import ./problem { Equation, Problem }
+import ./time_step { TimeStep }
 import ./stencil { Count, Stencil }
 
 // The stencils for one derivative along one axis.
@@ -21,7 +22,8 @@ pub data Group { factor: Factor, entries: List<Entry> }
 // of the groups. No two groups have the same factor, and no two entries in one the same sample.
 pub data Formula { block: List<Zone>, groups: List<Group> }
 
-pub data DiscreteEquation { equation: Equation, formulas: List<Formula> }
+// It has a step if its left side is a derivative in time.
+pub data DiscreteEquation { equation: Equation, formulas: List<Formula>, step: TimeStep? }
 
 pub type Scheme {
   pub readonly problem: Problem,
@@ -138,8 +140,16 @@ pub fn Scheme.new(take problem: Problem) -> Scheme {
   for equation in problem.equations {
     scaled = over_spacings(equation.right, problem.spacings)
     formulas = blocks_for(problem, equation).map(block => combine(derivatives, scaled, block))
-    equations.push(DiscreteEquation { equation, formulas })
+    step = Count.of(equation.time_order).map(order => TimeStep(order))
+    equations.push(DiscreteEquation { equation, formulas, step })
   }
 
   Scheme { problem, derivatives, equations }
+}
+
+// The stencils in time that the equations use, each once.
+pub fn Scheme.time_stencils(self) -> List<Stencil> {
+  var stencils = @equations.filter_map(it => it.step?.stencil).sorted_by(it => it.derivative)
+  stencils.dedup_by(it => it.derivative)
+  stencils
 }

@@ -3,10 +3,11 @@ import big { Integer }
 import ./c_names { Names }
 import ./fraction { Fraction }
 import ./grid { Axis, Zone }
-import ./layout { filled_lines, formula_pieces }
+import ./layout { filled_lines, formula_pieces, sign }
 import ./linear { Factor }
 import ./problem { Equation, Problem }
 import ./scheme { Formula, Group, Sample, Scheme }
+import ./time_step { Level, TimeStep }
 
 // A weight's numerator or denominator is too large for a double.
 pub data BeyondDouble {}
@@ -180,11 +181,72 @@ fn Writer.add_evaluate(self, edit code: Text, scheme: Scheme) {
   code += "}\n"
 }
 
+fn Writer.add_update(self, edit code: Text, equation: Equation, step: TimeStep) {
+  whole_grid = @problem.axes.map(axis => Zone { from: 0, to: axis.points - 1 })
+  field = equation.field
+  var pieces = List<Text>()
+  for i, known in step.known {
+    weight = known.weight.abs()
+    multiplier = if weight.is_one() { "" } else { "{fraction_literal(weight)} * " }
+    value = @element_here(@names.of(:level(field, known.level)), whole_grid)
+    pieces.push("{sign(known.weight.is_negative(), i == 0)}{multiplier}{value}")
+  }
+
+  time_steps = repeated(@names.of(:time_step), step.stencil.derivative).join(" * ")
+  pieces.push("+ {time_steps} * {@element_here(@result(equation), whole_grid)}")
+  target = "{@element_here(@names.of(:level(field, :next)), whole_grid)} ="
+  indent = @add_loops(edit code, whole_grid)
+  if @on_fixed_edge() is some(condition) {
+    current = @element_here(@names.of(:level(field, :current)), whole_grid)
+    code += "{indent}if ({condition})\n{indent}  {target} {current};\n{indent}else\n"
+    code += "{filled_lines("{indent}  ", target, pieces)};\n"
+  } else {
+    code += "{filled_lines(indent, target, pieces)};\n"
+  }
+}
+
+// The test for a point on a fixed edge, if the grid has any such edge.
+fn Writer.on_fixed_edge(self) -> Text? {
+  fixed = @problem.axes.filter(axis => axis.edges == :fixed)
+  if fixed.is_empty() { return none }
+
+  // An axis of one point has no loop, and is all edge.
+  if fixed.any(axis => axis.points == 1) { return "1" }
+  fixed
+    .map(axis => {
+      variable = @names.of(:index(axis.name))
+      "{variable} == 0 || {variable} == {axis.points - 1}"
+    })
+    .join(" || ")
+}
+
+// The arguments are dt, and for each field that evolves its known levels, its rate and its next
+// level.
+fn Writer.add_advance(self, edit code: Text, scheme: Scheme) {
+  var arguments: List<Text> = ["double {@names.of(:time_step)}"], body = ""
+  for discrete in scheme.equations {
+    step = discrete.step else continue
+    field = discrete.equation.field
+    for known in step.known.reversed() {
+      arguments.push(@input(@names.of(:level(field, known.level))))
+    }
+
+    arguments.push(@input(@result(discrete.equation)))
+    arguments.push(@output(@names.of(:level(field, :next))))
+    @add_update(edit body, discrete.equation, step)
+  }
+
+  code += "\n// Takes one time step with the rates from `evaluate`. Values on a fixed edge stay as they are.\n"
+  code += "// A field's next values may go into the array of its current or previous ones.\n"
+  code += "{signature("advance", arguments)}{body}}\n"
+}
+
 pub fn write(scheme: Scheme) -> Text {
   writer = Writer { problem: scheme.problem, names: Names(scheme.problem) }
   var code: Text = heading
   powers = all_groups(scheme).flat_map(group => group.factor.powers)
   if powers.any(power => power.exponent.abs() > longest_product) { code += power_function }
   writer.add_evaluate(edit code, scheme)
+  if not scheme.problem.evolving().is_empty() { writer.add_advance(edit code, scheme) }
   code
 }

@@ -26,6 +26,33 @@ test "a periodic axis wraps around" {
     .contains("du_dt[i_x] = u[(i_x + 7) % 8] - 2.0 * u[i_x] + u[(i_x + 1) % 8];")
 }
 
+test "a time step leaves a fixed edge as it is" {
+  expect code("axis x: 9 points, spacing 1, fixed\nfield u\ndu/dt = d2u/dx2").ends_with("""
+      for (long i_x = 0; i_x <= 8; i_x++)
+        if (i_x == 0 || i_x == 8)
+          u_next[i_x] = u[i_x];
+        else
+          u_next[i_x] = u[i_x] + dt * du_dt[i_x];
+    }
+
+    """)
+}
+
+test "a second derivative in time takes a leapfrog step" {
+  expect code("{ring}field u\nd2u/dt2 = d2u/dx2").ends_with("""
+    void advance(
+        double dt,
+        const double u_previous[8],
+        const double u[8],
+        const double d2u_dt2[8],
+        double u_next[8]) \{
+      for (long i_x = 0; i_x <= 7; i_x++)
+        u_next[i_x] = 2.0 * u[i_x] - u_previous[i_x] + dt * dt * d2u_dt2[i_x];
+    }
+
+    """)
+}
+
 test "sources, powers and sums that cancel" {
   text = code("{ring}parameter a, b, c\nfield u, v, w\nv = a^2 / b^4 * u - 3 * a + 1\nw = u - u")
   expect text.contains("v[i_x] = a * a / power(b, 4) * u[i_x] - 3.0 * a + 1.0;")

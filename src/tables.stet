@@ -1,5 +1,6 @@
 // Writes the coefficient tables, as CSV. No cell can hold a comma or a quote. A weight takes two
 // columns, since a spreadsheet would read 1/12 as a date.
+import ./expression { time }
 import ./scheme { Scheme }
 import ./stencil { Stencil }
 
@@ -10,7 +11,7 @@ fn add_stencil(edit csv: Text, axis: Str, points: Str, stencil: Stencil) {
   }
 }
 
-// Has a row for each weight of each stencil, for a spacing of 1.
+// Has a row for each weight of each stencil, for a spacing of 1. A stencil in time has no zone.
 pub fn stencil_table(scheme: Scheme) -> Text {
   var csv = "axis,derivative,from,to,exact_to_degree,offset,numerator,denominator\n"
   for derivative in scheme.derivatives {
@@ -20,6 +21,7 @@ pub fn stencil_table(scheme: Scheme) -> Text {
     }
   }
 
+  for stencil in scheme.time_stencils() { add_stencil(edit csv, time, ",", stencil) }
   csv
 }
 

@@ -28,3 +28,9 @@ test "weights that cancel are left out, as in an upwind difference" {
   expect formulas("v = du/dx - h/2 * d2u/dx2")[1..]
     == ["v,0,4,0,4,h^-1,u,-1,0,-1,1", "v,0,4,0,4,h^-1,u,0,0,1,1"]
 }
+
+test "a stencil in time is listed once" {
+  text = "accuracy 2\naxis x: 1 points, spacing 1, periodic\nfield u, v\ndu/dt = v\ndv/dt = -u"
+  expect stencil_table(Scheme(problem.parse(text))).lines()[1..]
+    == ["t,1,,,1,0,-1,1", "t,1,,,1,1,1,1"]
+}
