@@ -54,6 +54,15 @@ test "a folder with someone's file in it is left alone" with scenarios {
   })
 }
 
+test "a PDF with the old weights doesn't outlive them" with scenarios {
+  with_tool(() => {
+    expect run_command("heat -o out") == CommandResult {}
+    write_file("out/appendix.pdf", "old")
+    expect run_command("finer -o out") == CommandResult {}
+    expect read_file("out/appendix.pdf") is none
+  })
+}
+
 test "whatever fails, the folder is the old one or the new one" with scenarios {
   with_tool(() => {
     expect run_command("heat -o out") == CommandResult {}

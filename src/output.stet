@@ -2,6 +2,7 @@
 import file_trees
 import io
 import system { Path }
+import ./appendix
 import ./scheme { Scheme }
 import ./statements
 import ./tables
@@ -10,7 +11,11 @@ pub table Output | file_name: Str {
   stencils       | "stencils.csv"
   formulas       | "formulas.csv"
   statements     | "formulas.c"
+  appendix       | "appendix.tex"
 }
+
+// What LaTeX makes from the appendix. These carry the old weights, so they go with the old folder.
+const typeset_files: List<Text> = ["appendix.aux", "appendix.log", "appendix.pdf"]
 
 pub data OutputFile { name: Text, contents: Text }
 
@@ -23,6 +28,7 @@ pub fn render(scheme: Scheme) -> List<OutputFile> {
       :stencils => tables.stencil_table(scheme)
       :formulas => tables.formula_table(scheme)
       :statements => statements.write(scheme)
+      :appendix => appendix.write(scheme)
     }
 
     files.push(OutputFile { name: output.file_name, contents })
@@ -35,7 +41,8 @@ pub fn render(scheme: Scheme) -> List<OutputFile> {
 fn foreign_entry(entries: [io.Entry]) -> Text? {
   was_written_here = entries.any(entry => entry.name == Output.stencils.file_name)
   entries.first_where(entry => {
-    is_known = Output.all.any(output => output.file_name == entry.name)
+    is_known =
+      Output.all.any(output => output.file_name == entry.name) or typeset_files.has(entry.name)
     not (was_written_here and is_known and entry.stat.kind == :file)
   })?.name
 }

@@ -30,6 +30,11 @@ expect_exit 3 "$PROGRAM" slope -o .
 expect_text printed "won't replace"
 test -f slope
 
+mkdir paper
+echo mine > paper/appendix.tex
+expect_exit 3 "$PROGRAM" slope -o paper
+expect_text paper/appendix.tex mine
+
 mkdir -p nested/stencils.csv
 expect_exit 3 "$PROGRAM" slope -o nested
 

@@ -1,0 +1,197 @@
+// Writes the appendix, as a LaTeX document.
+import ./expression { time }
+import ./fraction { Fraction }
+import ./grid { Zone }
+import ./latex { over, raised, symbol }
+import ./layout { formula_pieces, sign }
+import ./linear { Factor, Sum }
+import ./problem { Equation, Problem }
+import ./scheme { DiscreteEquation, Scheme }
+import ./stencil { Stencil }
+import ./time_step { Level, TimeStep }
+
+const preamble: [u8] = embed "preamble.tex"
+
+// Each piece gets a line of the source, and TeX chooses where the printed lines break.
+fn add_formula(edit tex: Text, pieces: [Text]) {
+  tex += "\\begin\{formula}\n  {pieces.join("\n  ")}\n\\end\{formula}\n"
+}
+
+fn step_along(axis: Str) -> Text { "\\Delta {symbol(axis)}" }
+
+fn index(axis: Str, offset: Int) -> Text {
+  shift = if offset == 0 { "" } else if offset > 0 { "+{offset}" } else { "{offset}" }
+  "i_\{{symbol(axis)}}{shift}"
+}
+
+fn zone_text(axis: Str, zone: Zone) -> Text {
+  if zone.from == zone.to { return "${index(axis, 0)} = {zone.from}$" }
+  "${zone.from} \\le {index(axis, 0)} \\le {zone.to}$"
+}
+
+fn signed_product(weight: Fraction, factor: Factor, rest: [Text], is_first: Bool) -> Text {
+  "{sign(weight.is_negative(), is_first)}{latex.product(weight.abs(), factor, rest)}"
+}
+
+fn sum_pieces(problem: Problem, sum: Sum) -> List<Text> {
+  var pieces = List<Text>()
+  for term, coefficient in sum.terms {
+    var rest = List<Text>()
+    if term.derivative is some(it) {
+      orders = List.filled_by(it.orders.size, i => (problem.axes[i].name, Int(it.orders[i])))
+      rest.push(latex.derivative(it.field, orders))
+    }
+
+    pieces.push(signed_product(coefficient, term.factor, rest, pieces.is_empty()))
+  }
+
+  if pieces.is_empty() { ["0"] } else { pieces }
+}
+
+fn left_side(equation: Equation) -> Text {
+  latex.derivative(equation.field, [(time, equation.time_order)])
+}
+
+fn add_problem(edit tex: Text, problem: Problem) {
+  tex += "\n\\subsection\{Equations and grid}\n"
+  for equation in problem.equations {
+    add_formula(edit tex, ["{left_side(equation)} ="] + sum_pieces(problem, equation.right))
+  }
+
+  tex += "The accuracy in space is of order {problem.accuracy} or higher, on this grid:\n"
+  tex += "\\begin\{itemize}\n"
+  for i, axis in problem.axes {
+    whole = zone_text(axis.name, Zone { from: 0, to: axis.points - 1 })
+    spacing = sum_pieces(problem, problem.spacings[i]).join(" ")
+    edges = match axis.edges {
+      :fixed => "Its edges are fixed."
+      :periodic => "It wraps around, so ${index(axis.name, 0)}$ is taken modulo {axis.points}."
+    }
+
+    tex += "\\item ${symbol(axis.name)}$ has the points {whole}, "
+    tex += "with the spacing ${step_along(axis.name)} = {spacing}$.\n  {edges}\n"
+  }
+
+  tex += "\\end\{itemize}\n"
+}
+
+fn add_stencil(edit tex: Text, axis: Str, place: Str, stencil: Stencil) {
+  error = stencil.leading_error()
+  order = error.derivative - stencil.derivative
+  step = step_along(axis)
+  var terms = List<Text>()
+  for (offset, weight) in stencil.by_offset() {
+    if weight.is_zero() { continue }
+    terms.push(signed_product(weight, Factor.one(), ["f[{index(axis, offset)}]"], terms.is_empty()))
+  }
+
+  exact = latex.derivative("f", [(axis, stencil.derivative)])
+  error_parts = [raised(step, order), latex.derivative("f", [(axis, error.derivative)])]
+  opening = ["{over("1", raised(step, stencil.derivative))} \\Bigl("]
+  closing = [
+    "\\Bigr) = {exact}",
+    signed_product(error.coefficient, Factor.one(), error_parts, false),
+    "+ O({raised(step, order + 1)})",
+  ]
+  tex += "\n\\place\{{place}, exact up to degree {stencil.degree} and of order {order}:}\n"
+  add_formula(edit tex, opening + terms + closing)
+}
+
+const about_stencils = """
+  Each stencil is applied to a smooth function $f$. It gives the derivative at the point, followed
+  by its leading error. Near a fixed edge it shifts inward. A mixed derivative applies one stencil
+  along each of its axes, so its weights are products of these, and to leading order their errors
+  add up.
+
+  """
+
+fn add_stencil_heading(edit tex: Text, axis: Str, order: Int) {
+  tex += "\n\\subsubsection*\{Derivative of order {order} along ${symbol(axis)}$}\n"
+}
+
+fn add_stencils(edit tex: Text, scheme: Scheme) {
+  tex += "\n\\subsection\{Stencils and their leading errors}\n{about_stencils}"
+  for derivative in scheme.derivatives {
+    axis = scheme.problem.axes[derivative.axis].name
+    add_stencil_heading(edit tex, axis, derivative.order)
+    for placed in derivative.placements {
+      add_stencil(edit tex, axis, "For {zone_text(axis, placed.zone)}", placed.stencil)
+    }
+  }
+
+  for stencil in scheme.time_stencils() {
+    add_stencil_heading(edit tex, time, stencil.derivative)
+    add_stencil(edit tex, time, "At every step", stencil)
+  }
+}
+
+fn element(problem: Problem, field: Str, offsets: [Int]) -> Text {
+  indexes = List.filled_by(offsets.size, i => index(problem.axes[i].name, offsets[i]))
+  "{symbol(field)}[{indexes.join(", ")}]"
+}
+
+fn add_combined(edit tex: Text, problem: Problem, discrete: DiscreteEquation) {
+  tex += "\n\\subsubsection*\{The equation for ${symbol(discrete.equation.field)}$}\n"
+  for formula in discrete.formulas {
+    zones =
+      List.filled_by(formula.block.size, i => zone_text(problem.axes[i].name, formula.block[i]))
+    tex += "\n\\place\{For {zones.join(" and ")}:}\n"
+    pieces = formula_pieces(formula.groups, " \\Bigl( ", " \\Bigr)", (weight, factor, sample) => {
+      rest: List<Text> = if sample is some(it) {
+        [element(problem, it.field, it.offsets)]
+      } else {
+        []
+      }
+
+      latex.product(weight, factor, rest)
+    })
+
+    add_formula(edit tex, ["{left_side(discrete.equation)} \\approx"] + pieces)
+  }
+}
+
+fn at_level(field: Str, level: Level) -> Text {
+  moment = match level {
+    :previous => "t-\\Delta t"
+    :current => "t"
+    :next => "t+\\Delta t"
+  }
+
+  "{symbol(field)}({moment})"
+}
+
+fn add_update(edit tex: Text, problem: Problem, equation: Equation, step: TimeStep) {
+  var pieces: List<Text> = ["{at_level(equation.field, :next)} ="]
+  for i, known in step.known {
+    pieces.push(
+      signed_product(known.weight, Factor.one(), [at_level(equation.field, known.level)], i == 0)
+    )
+  }
+
+  pieces.push("+ {raised(step_along(time), step.stencil.derivative)}\\,{left_side(equation)}")
+  has_fixed_edges = problem.axes.any(axis => axis.edges == :fixed)
+  exception = if has_fixed_edges {
+    " leaves the fixed edges as they are, and elsewhere"
+  } else {
+    ""
+  }
+
+  tex += "\n\\place\{A time step{exception} gives:}\n"
+  add_formula(edit tex, pieces)
+}
+
+pub fn write(scheme: Scheme) -> Text {
+  var tex: Text = preamble.utf8() else panic("the preamble is ASCII")
+  tex += "\n\\begin\{document}\n\\appendix\n\\section\{Difference formulas}\n"
+  add_problem(edit tex, scheme.problem)
+  add_stencils(edit tex, scheme)
+  tex += "\n\\subsection\{Combined formulas}\n"
+  for discrete in scheme.equations {
+    add_combined(edit tex, scheme.problem, discrete)
+    if discrete.step is some(step) {
+      add_update(edit tex, scheme.problem, discrete.equation, step)
+    }
+  }
+
+  tex + "\n\\end\{document}\n"
+}

@@ -1,0 +1,37 @@
+import ./problem
+
+// The appendix, with each formula on one line.
+fn appendix(text: Str) -> Text { write(Scheme(problem.parse(text))).replace("\n  ", " ") }
+
+const heat = """
+  parameter kappa, h
+  axis x: 9 points, spacing h, fixed
+  accuracy 2
+  field T
+  dT/dt = kappa * d2T/dx2
+  """
+
+test "it gives the equation and the grid" {
+  expect appendix(heat)
+    .contains(`\frac{\partial T}{\partial t} = \kappa\,\frac{\partial^{2} T}{\partial x^{2}}`)
+  expect appendix(heat)
+    .contains(`$0 \le i_{x} \le 8$, with the spacing $\Delta x = h$. Its edges are fixed.`)
+}
+
+test "it gives each stencil with its leading error" {
+  expect appendix(heat).contains(
+    [
+      `\place{For $i_{x} = 0$, exact up to degree 3 and of order 2:}`,
+      `\begin{formula} \frac{1}{\Delta x^{2}} \Bigl( 2\,f[i_{x}] - 5\,f[i_{x}+1] + 4\,f[i_{x}+2]`
+        + ` - f[i_{x}+3] \Bigr) = \frac{\partial^{2} f}{\partial x^{2}}`
+        + ` - \frac{11}{12}\,\Delta x^{2}\,\frac{\partial^{4} f}{\partial x^{4}} + O(\Delta x^{3})`,
+    ].join("\n")
+  )
+  expect appendix(heat).contains(`+ \frac{1}{2}\,\Delta t\,\frac{\partial^{2} f}{\partial t^{2}}`)
+}
+
+test "it gives the combined formulas and the time step" {
+  expect appendix(heat)
+    .contains(`\approx \frac{\kappa}{h^{2}} \Bigl( T[i_{x}-1] - 2\,T[i_{x}] + T[i_{x}+1] \Bigr)`)
+  expect appendix(heat).contains(`T(t+\Delta t) = T(t) + \Delta t\,\frac{\partial T}{\partial t}`)
+}
