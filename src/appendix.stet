@@ -73,6 +73,10 @@ fn add_problem(edit tex: Text, problem: Problem) {
   }
 
   tex += "\\end\{itemize}\n"
+  for parameter in problem.parameters.filter(it => not it.axes.is_empty()) {
+    axes = parameter.axes.map(i => "${symbol(problem.axes[i].name)}$").join(" and ")
+    tex += "${symbol(parameter.name)}$ varies along {axes}, and is taken at the point itself.\n"
+  }
 }
 
 fn add_stencil(edit tex: Text, axis: Str, place: Str, stencil: Stencil) {

@@ -35,3 +35,8 @@ test "it gives the combined formulas and the time step" {
     .contains(`\approx \frac{\kappa}{h^{2}} \Bigl( T[i_{x}-1] - 2\,T[i_{x}] + T[i_{x}+1] \Bigr)`)
   expect appendix(heat).contains(`T(t+\Delta t) = T(t) + \Delta t\,\frac{\partial T}{\partial t}`)
 }
+
+test "it says which parameters vary" {
+  expect appendix(heat.replace("field T", "parameter n_0(x)\nfield T"))
+    .contains(`$n_{0}$ varies along $x$,`)
+}

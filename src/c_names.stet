@@ -29,7 +29,7 @@ pub fn Names.new(problem: Problem) -> Names {
   var names = Names { taken: Set.of(reserved.words().map(word => Text(word))) }
 
   // The names that C allows go first, so that they stay as the user wrote them.
-  declared = (problem.parameters + problem.fields).sorted_by(name => names.taken.has(name))
+  declared = problem.names().sorted_by(name => names.taken.has(name))
   for name in declared { names.assign(:declared(name), name) }
   for axis in problem.axes { names.assign(:index(axis.name), "i_{axis.name}") }
   names.assign(:time_step, "dt")

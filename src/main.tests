@@ -79,8 +79,9 @@ const every_feature = """
   axis x: 9 points, spacing a/8, fixed
   axis y: 6 points, spacing 0.1, periodic
   accuracy 2
+  parameter n(y, x)
   field u, v, w
-  w = (1 + a)^2 * d^2u/dx dy - c
+  w = (n + a)^2 * d^2u/dx dy - c
   du/dt = -dw/dx + v / a
   d2v/dt2 = d2v/dy2
   """

@@ -12,13 +12,16 @@ pub type TimeOrder = Int where 0 <= it <= 2
 
 pub data Equation { field: Text, time_order: TimeOrder, right: Sum }
 
+// It varies along these axes, as a density profile does. With none, it's a constant.
+pub data Parameter { name: Text, axes: List<Size> }
+
 // Each axis has enough points for every derivative along it. `spacings` has one product of numbers
 // and parameters for each axis. `parameters` leaves out those that the file gives a value.
 pub type Problem {
   pub readonly axes: List<Axis>,
   pub readonly spacings: List<Sum>,
   pub readonly accuracy: Count,
-  pub readonly parameters: List<Text>,
+  pub readonly parameters: List<Parameter>,
   pub readonly fields: List<Text>,
   pub readonly equations: List<Equation>,
 }
@@ -29,7 +32,7 @@ type Draft {
   axes: List<Axis> = [],
   spacings: List<Sum> = [],
   accuracy: Count? = none,
-  parameters: List<Text> = [],
+  parameters: List<Parameter> = [],
   equations: List<Equation> = [],
 }
 
@@ -59,6 +62,13 @@ pub fn Problem.evolving(self) -> List<Equation> {
   @equations.filter(equation => equation.time_order > 0)
 }
 
+// The parameters that have no value, and then the fields.
+pub fn Problem.names(self) -> List<Text> { @parameters.map(parameter => parameter.name) + @fields }
+
+pub fn Problem.parameter(self, name: Str) -> read Parameter {
+  @parameters.first_where(it => it.name == name) else panic("a factor holds declared parameters")
+}
+
 fn expect_word(edit input: Scanner, word: Str) {
   if not input.eat_keyword(word, name_characters) { fail input.error("expected the word {word}") }
 }
@@ -77,7 +87,16 @@ fn Draft.read_new_name(self, edit input: Scanner) -> Text {
 fn Draft.read_spacing(self, edit input: Scanner) -> Sum {
   start = token_start(edit input)
   spacing = read_sum(edit input, @scope)
-  if spacing.as_product() is some((_, number)) and not number.is_negative() { return spacing }
+  if spacing.as_product() is some((factor, number)) and not number.is_negative() {
+    for parameter in @parameters {
+      if not parameter.axes.is_empty() and factor.powers.any(it => it.name == parameter.name) {
+        fail input.error_at(start, "a spacing has to be uniform, but {parameter.name} varies")
+      }
+    }
+
+    return spacing
+  }
+
   fail input.error_at(start, "a spacing has to be a positive product of numbers and parameters")
 }
 
@@ -112,11 +131,27 @@ fn Draft.read_accuracy(edit self, edit input: Scanner) {
   @accuracy = read_count(edit input, "the order of accuracy")
 }
 
-// `kappa`, or `c = 3/2`
+// `(r, theta)`, or nothing
+fn Draft.read_varying_axes(self, edit input: Scanner) -> List<Size> {
+  var axes = List<Size>()
+  if not input.eat_token("(") { return axes }
+  read_list(edit input, rest => {
+    start = token_start(edit rest)
+    axis = @scope.axes.find(read_name(edit rest, "an axis"))
+      else fail rest.error_at(start, "this isn't a declared axis")
+    if axes.has(axis) { fail rest.error_at(start, "this axis is already listed") }
+    axes.push(axis)
+  })
+
+  input.expect_token(")")
+  axes
+}
+
+// `kappa`, `n_0(r)` or `c = 3/2`
 fn Draft.read_parameter(edit self, edit input: Scanner) {
   name = @read_new_name(edit input)
   if not input.eat_token("=") {
-    @parameters.push(name)
+    @parameters.push(Parameter { name, axes: @read_varying_axes(edit input) })
     @scope.parameters[name] = Sum.parameter(name)
     return
   }

@@ -25,7 +25,7 @@ test "a whole problem" {
     Axis { name: "theta", points: 64, edges: :periodic },
   ]
   expect problem.spacings[1] == Sum.number(ratio(1, 4))
-  expect problem.accuracy == 4 and problem.parameters == ["kappa", "L"]
+  expect problem.accuracy == 4 and problem.names() == ["kappa", "L", "T", "flux"]
   expect problem.equations.map(equation => equation.left()) == ["flux", "dT/dt"]
   expect problem.equations[1].orders_along(0) == [1] and problem.equations[1].orders_along(1) == [2]
 }
@@ -68,6 +68,15 @@ test "nothing is assumed" {
   expect refusal("axis x: 4 points, spacing 1, open") == "1:30: expected periodic or fixed"
   expect refusal(preamble + "w = u")
     .starts_with("4:1: expected axis, accuracy, parameter, field, or")
+}
+
+test "a parameter may vary along axes, unless it's in a spacing" {
+  expect parse(preamble + "parameter x(x)\nv = u / x").parameters
+    == [Parameter { name: "x", axes: [0] }]
+  expect refusal(preamble + "parameter n(y)") == "4:13: this isn't a declared axis"
+  expect refusal(preamble + "parameter n(x, x)") == "4:16: this axis is already listed"
+  expect refusal(preamble + "parameter n(x), h = 2 * n\naxis y: 4 points, spacing h, fixed")
+    == "5:27: a spacing has to be uniform, but n varies"
 }
 
 test "bad declarations" {

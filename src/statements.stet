@@ -5,7 +5,7 @@ import ./fraction { Fraction }
 import ./grid { Axis, Zone }
 import ./layout { filled_lines, formula_pieces, sign }
 import ./linear { Factor }
-import ./problem { Equation, Problem }
+import ./problem { Equation, Parameter, Problem }
 import ./scheme { Formula, Group, Sample, Scheme }
 import ./time_step { Level, TimeStep }
 
@@ -78,12 +78,23 @@ fn Writer.element_here(self, array: Str, block: [Zone]) -> Text {
   @element(array, block, List.filled(block.size, 0))
 }
 
+// A parameter that varies is read at the point itself.
+fn Writer.parameter_here(self, parameter: Parameter, block: [Zone]) -> Text {
+  var text = @names.of(:declared(parameter.name))
+  for i in parameter.axes {
+    axis = @problem.axes[i]
+    text += "[{index(axis, @names.of(:index(axis.name)), block[i], 0)}]"
+  }
+
+  text
+}
+
 // As in `2.0/3.0 * kappa / (dx * dx) * u[i_x + 1]`.
 fn Writer.product(self, block: [Zone], weight: Fraction, factor: Factor, sample: Sample?) -> Text {
   var above = List<Text>(), below = List<Text>()
   if not weight.is_one() { above.push(fraction_literal(weight)) }
   for power in factor.powers {
-    parts = repeated(@names.of(:declared(power.name)), power.exponent.abs())
+    parts = repeated(@parameter_here(@problem.parameter(power.name), block), power.exponent.abs())
     if power.exponent > 0 { above.append(parts) } else { below.append(parts) }
   }
 
@@ -136,6 +147,12 @@ fn Writer.output(self, name: Str) -> Text {
 
 fn Writer.input(self, name: Str) -> Text { "const {@output(name)}" }
 
+fn Writer.parameter_argument(self, parameter: Parameter) -> Text {
+  name = @names.of(:declared(parameter.name))
+  if parameter.axes.is_empty() { return "double {name}" }
+  "const double {name}{parameter.axes.map(i => "[{@problem.axes[i].points}]").join("")}"
+}
+
 fn signature(name: Str, arguments: [Text]) -> Text {
   "void {name}(\n    {arguments.join(",\n    ")}) \{\n"
 }
@@ -155,14 +172,12 @@ fn unused_names(scheme: Scheme) -> List<Text> {
   }
 
   problem = scheme.problem
-  (problem.parameters + problem.fields).filter(
-    name => not used.has(name) and not problem.defines(name)
-  )
+  problem.names().filter(name => not used.has(name) and not problem.defines(name))
 }
 
 // The arguments are the parameters and the fields as they were declared, and then the rates.
 fn Writer.add_evaluate(self, edit code: Text, scheme: Scheme) {
-  parameters = @problem.parameters.map(name => "double {@names.of(:declared(name))}")
+  parameters = @problem.parameters.map(parameter => @parameter_argument(parameter))
   fields = @problem.fields.map(field => {
     name = @names.of(:declared(field))
     if @problem.defines(field) { @output(name) } else { @input(name) }

@@ -53,6 +53,12 @@ test "a second derivative in time takes a leapfrog step" {
     """)
 }
 
+test "a parameter that varies is an array, read at the point" {
+  text = code("{ring}axis r: 3 points, spacing 1, fixed\nparameter r(r)\nfield u, v\nv = du/dr / r")
+  expect text.contains("const double r[3],")
+  expect text.contains("v[i_x][1] = 1.0 / r[1] * (-1.0/2.0 * u[i_x][0] + 1.0/2.0 * u[i_x][2]);")
+}
+
 test "sources, powers and sums that cancel" {
   text = code("{ring}parameter a, b, c\nfield u, v, w\nv = a^2 / b^4 * u - 3 * a + 1\nw = u - u")
   expect text.contains("v[i_x] = a * a / power(b, 4) * u[i_x] - 3.0 * a + 1.0;")
