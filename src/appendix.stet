@@ -3,7 +3,7 @@ import ./expression { time }
 import ./fraction { Fraction }
 import ./grid { Zone }
 import ./latex { over, raised, symbol }
-import ./layout { formula_pieces, sign }
+import ./layout { group_pieces, sign }
 import ./linear { Factor, Sum }
 import ./problem { Equation, Problem }
 import ./scheme { DiscreteEquation, Scheme }
@@ -140,7 +140,7 @@ fn add_combined(edit tex: Text, problem: Problem, discrete: DiscreteEquation) {
     zones =
       List.filled_by(formula.block.size, i => zone_text(problem.axes[i].name, formula.block[i]))
     tex += "\n\\place\{For {zones.join(" and ")}:}\n"
-    pieces = formula_pieces(formula.groups, " \\Bigl( ", " \\Bigr)", (weight, factor, sample) => {
+    groups = group_pieces(formula.groups, " \\Bigl( ", " \\Bigr)", (weight, factor, sample) => {
       rest: List<Text> = if sample is some(it) {
         [element(problem, it.field, it.offsets)]
       } else {
@@ -150,7 +150,10 @@ fn add_combined(edit tex: Text, problem: Problem, discrete: DiscreteEquation) {
       latex.product(weight, factor, rest)
     })
 
-    add_formula(edit tex, ["{left_side(discrete.equation)} \\approx"] + pieces)
+    add_formula(
+      edit tex,
+      ["{left_side(discrete.equation)} \\approx"] + groups.flat_map(pieces => pieces),
+    )
   }
 }
 

@@ -10,10 +10,11 @@ const greek = """
 
 fn word(text: Str, font: Str) -> Text {
   if greek.words().has(text) { return "\\{text}" }
+  if text.strip_prefix("d") is some(letter) and greek.words().has(letter) { return "d\\{letter}" }
   if text.size == 1 and text != "_" { text } else { "\\{font}\{{text.replace("_", "\\_")}}" }
 }
 
-// Greek letters are set as such, and what follows an underscore is a subscript.
+// Greek letters are set as such, even after a d, and what follows an underscore is a subscript.
 pub fn symbol(name: Str) -> Text {
   (base, rest) = name.cut('_')
   if rest is some(subscript) and not subscript.is_empty() {

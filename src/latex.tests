@@ -4,7 +4,7 @@ import ./linear { Sum }
 test "names" {
   expect symbol("u") == "u" and symbol("kappa") == `\kappa` and symbol("flux") == `\mathit{flux}`
   expect symbol("T_e") == `T_{e}` and symbol("omega_pe") == `\omega_{\mathrm{pe}}`
-  expect symbol("B_theta") == `B_{\theta}`
+  expect symbol("B_theta") == `B_{\theta}` and symbol("dtheta") == `d\theta`
 }
 
 test "an underscore that isn't a subscript is escaped" {

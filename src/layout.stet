@@ -11,46 +11,52 @@ pub fn sign(is_negative: Bool, is_first: Bool) -> Str {
   }
 }
 
-// Writes a formula as pieces, between which a line may break. A factor with several entries goes
+// Writes each group as pieces, between which a line may break. A factor with several entries goes
 // in front of brackets. `product` writes a positive weight times a factor and a sample.
-pub fn formula_pieces<E>(
+pub fn group_pieces<E>(
   groups: [Group],
   open: Str,
   close: Str,
   product: fn(Fraction, Factor, Sample?) -> Text fails E,
-) -> List<Text> {
-  var pieces = List<Text>()
+) -> List<List<Text>> {
+  var written = List<List<Text>>()
   for group in groups {
     has_brackets = group.entries.size > 1 and group.factor != Factor.one()
     inner_factor = if has_brackets { Factor.one() } else { group.factor }
+    var pieces = List<Text>()
     for i, entry in group.entries {
-      var piece = ""
-      opens = has_brackets and i == 0
-      if opens {
-        piece += "{sign(false, pieces.is_empty())}{product(Fraction.whole(1), group.factor, none)}{open}"
-      }
-
-      piece += sign(entry.weight.is_negative(), opens or pieces.is_empty())
-      piece += product(entry.weight.abs(), inner_factor, entry.sample)
-      if has_brackets and i == group.entries.size - 1 { piece += close }
-      pieces.push(piece)
+      weight_sign =
+        sign(entry.weight.is_negative(), i == 0 and (has_brackets or written.is_empty()))
+      pieces.push("{weight_sign}{product(entry.weight.abs(), inner_factor, entry.sample)}")
     }
+
+    if has_brackets {
+      factor = product(Fraction.whole(1), group.factor, none)
+      pieces[0] = "{sign(false, written.is_empty())}{factor}{open}{pieces[0]}"
+      pieces[pieces.size - 1] += close
+    }
+
+    written.push(pieces)
   }
 
-  if pieces.is_empty() { ["0"] } else { pieces }
+  if written.is_empty() { [["0"]] } else { written }
 }
 
 const line_width = 100
 
-// Fills lines with the pieces. Each line after the first is indented by four more spaces.
-pub fn filled_lines(indent: Str, first: Str, pieces: [Text]) -> Text {
+// Fills lines with the pieces, after `first`. Each group but the first starts a line, and a group
+// that goes on is indented further.
+pub fn filled_lines(indent: Str, first: Str, groups: [List<Text>]) -> Text {
   var text = "", line = "{indent}{first}"
-  for piece in pieces {
-    if line.size + 1 + piece.size < line_width {
-      line += " {piece}"
-    } else {
-      text += "{line}\n"
-      line = "{indent}    {piece}"
+  for group_index, pieces in groups {
+    for i, piece in pieces {
+      starts_line = group_index > 0 and i == 0
+      if not starts_line and line.size + 1 + piece.size < line_width {
+        line += " {piece}"
+      } else {
+        text += "{line}\n"
+        line = "{indent}{if i == 0 { "  " } else { "      " }}{piece}"
+      }
     }
   }
 

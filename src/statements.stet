@@ -3,7 +3,7 @@ import big { Integer }
 import ./c_names { Names }
 import ./fraction { Fraction }
 import ./grid { Axis, Zone }
-import ./layout { filled_lines, formula_pieces, sign }
+import ./layout { filled_lines, group_pieces, sign }
 import ./linear { Factor }
 import ./problem { Equation, Parameter, Problem }
 import ./scheme { Formula, Group, Sample, Scheme }
@@ -132,7 +132,7 @@ fn Writer.result(self, equation: Equation) -> Text {
 
 fn Writer.add_formula(self, edit code: Text, equation: Equation, formula: Formula) {
   indent = @add_loops(edit code, formula.block)
-  pieces = formula_pieces(
+  pieces = group_pieces(
     formula.groups,
     " * (",
     ")",
@@ -214,9 +214,9 @@ fn Writer.add_update(self, edit code: Text, equation: Equation, step: TimeStep) 
   if @on_fixed_edge() is some(condition) {
     current = @element_here(@names.of(:level(field, :current)), whole_grid)
     code += "{indent}if ({condition})\n{indent}  {target} {current};\n{indent}else\n"
-    code += "{filled_lines("{indent}  ", target, pieces)};\n"
+    code += "{filled_lines("{indent}  ", target, [pieces])};\n"
   } else {
-    code += "{filled_lines(indent, target, pieces)};\n"
+    code += "{filled_lines(indent, target, [pieces])};\n"
   }
 }
 

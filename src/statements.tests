@@ -61,7 +61,7 @@ test "a parameter that varies is an array, read at the point" {
 
 test "sources, powers and sums that cancel" {
   text = code("{ring}parameter a, b, c\nfield u, v, w\nv = a^2 / b^4 * u - 3 * a + 1\nw = u - u")
-  expect text.contains("v[i_x] = a * a / power(b, 4) * u[i_x] - 3.0 * a + 1.0;")
+  expect text.contains("v[i_x] = a * a / power(b, 4) * u[i_x]\n      - 3.0 * a\n      + 1.0;")
   expect text.contains("w[i_x] = 0;") and text.contains("(void)c;")
   expect text.contains("static double power(")
 }
