@@ -1,0 +1,81 @@
+#!/bin/sh
+# Compiles the statements that $PROGRAM writes, and solves equations with them.
+set -eu
+
+if ! command -v cc > /dev/null; then
+  echo "there's no C compiler" > "$SKIP_FILE"
+  exit 0
+fi
+
+examples=$(dirname "$0")/../examples
+compile() { cc -std=c99 -Wall -Wextra -Werror "$@"; }
+
+for example in "$examples"/*.txt; do
+  "$PROGRAM" "$example" -o out
+  compile -c out/formulas.c
+done
+
+# Awkward names, a high power, an unused parameter, a sum that cancels and an axis of one point.
+cat > awkward <<'END'
+parameter power, long, dt, unused, i_x
+axis x: 4 points, spacing power^4, fixed
+axis if: 1 points, spacing 1, fixed
+accuracy 1
+field evaluate, u, u_next, du_dt
+du_dt = u - u
+du/dt = long * dt * i_x * d2u/dx2 + u_next
+d2evaluate/dt2 = devaluate/dx
+END
+"$PROGRAM" awkward -o out
+compile -c out/formulas.c
+
+# A sine between cold ends decays as exp(-pi^2 t).
+"$PROGRAM" "$examples/heat.txt" -o out
+cat > heat.c <<'END'
+#include <math.h>
+#include "out/formulas.c"
+
+int main(void) {
+  const double pi = acos(-1);
+  double T[101] = {0}, rate[101];
+  for (int i = 1; i < 100; i++) T[i] = sin(pi * i / 100);
+  for (int step = 0; step < 100000; step++) {
+    evaluate(1, 0.01, T, rate);
+    advance(1e-6, T, rate, T);
+  }
+  for (int i = 0; i <= 100; i++)
+    if (!(fabs(T[i] - exp(-pi * pi / 10) * sin(pi * i / 100)) < 1e-5)) return 1;
+  return T[0] != 0 || T[100] != 0;
+}
+END
+compile heat.c -o heat -lm
+./heat || { echo "the rod didn't cool as it should"; exit 1; }
+
+# The largest error on the grid, edges included, falls by 2^accuracy when the spacing is halved.
+cat > error.c <<'END'
+#include <math.h>
+#include <stdio.h>
+#include "out/formulas.c"
+
+int main(void) {
+  double u[STEPS + 1], v[STEPS + 1], worst = 0;
+  for (int i = 0; i <= STEPS; i++) u[i] = exp((double)i / STEPS);
+  evaluate(u, v);
+  for (int i = 0; i <= STEPS; i++) worst = fmax(worst, fabs(v[i] - u[i]));
+  printf("%.17g\n", worst);
+}
+END
+largest_error() {
+  printf 'axis x: %s points, spacing 1/%s, fixed\naccuracy %s\nfield u, v\nv = d2u/dx2\n' \
+    $(($2 + 1)) "$2" "$1" > curve
+  "$PROGRAM" curve -o out
+  compile -DSTEPS="$2" error.c -o error -lm
+  ./error
+}
+
+for accuracy in 1 2 3 4; do
+  coarse=$(largest_error $accuracy 32)
+  fine=$(largest_error $accuracy 64)
+  awk "BEGIN { off = log($coarse / $fine) / log(2) - $accuracy; exit !(-0.1 < off && off < 0.1) }" \
+    || { echo "accuracy $accuracy: the errors are $coarse and $fine"; exit 1; }
+done
