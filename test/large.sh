@@ -1,0 +1,34 @@
+#!/bin/sh
+# Runs the built program, $PROGRAM, on problems beyond the usual sizes.
+set -eu
+
+expect_count() {
+  [ "$1" -eq "$2" ] || { echo "expected $2 $3, but got $1"; exit 1; }
+}
+
+# The last weight of the one-sided first derivative on 101 points is -1/100.
+printf 'axis x: 1000000000000 points, spacing 1, fixed\naccuracy 100\nfield u, v\nv = du/dx\n' > wide
+"$PROGRAM" wide -o out
+expect_count "$(grep -c '^x,' out/stencils.csv)" $((101 * 101)) weights
+grep -qx 'x,1,0,0,100,100,-1,100' out/stencils.csv
+
+# Each axis has four special points at each edge, and its interior.
+cat > cube <<'END'
+parameter h
+axis x: 256 points, spacing h, fixed
+axis y: 256 points, spacing h, fixed
+axis z: 256 points, spacing h, fixed
+accuracy 8
+field u
+du/dt = d2u/dx2 + d2u/dy2 + d2u/dz2 + d2u/dxdy + d2u/dxdz + d2u/dydz
+END
+"$PROGRAM" cube -o out
+expect_count "$(grep -c '^ *du_dt\[.* =' out/formulas.c)" $((9 * 9 * 9)) statements
+
+# A long equation combines into one short formula.
+{
+  printf 'axis x: 8 points, spacing 1, periodic\naccuracy 2\nfield u, v\nv = 0\n'
+  awk 'BEGIN { for (i = 0; i < 100000; i++) print "  + du/dx" }'
+} > long
+"$PROGRAM" long -o out
+grep -qx 'v,0,7,1,u,1,50000,1' out/formulas.csv
