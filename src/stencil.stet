@@ -161,6 +161,11 @@ pub fn Stencil.weights(self) -> List<Fraction> {
 
 // Each offset, with its weight.
 pub fn Stencil.by_offset(self) -> List<(Int, Fraction)> {
+  claim result.size == @size()
+  claim every i, pair in result {
+    pair.0 == @first + i and pair.1.is_ratio(@numerators[i].value(), @denominator.value())
+  }
+
   weights = @weights()
   List.filled_by(weights.size, i => (@first + i, weights[i]))
 }
