@@ -23,3 +23,20 @@
 6. The statements, the tables and the appendix all carry the same weights, even after a run that
    failed or was killed.
 7. A run never removes a file of mine.
+
+## Other rules
+- Centered stencils have even orders, so an odd accuracy is rounded up away from the edges.
+- An axis needs m + p points if it's fixed, and as many as the centered stencil reads if it's
+  periodic. A smaller grid is refused, and never given a lower accuracy.
+- A periodic axis doesn't repeat its first point at the end, so its length is points times spacing.
+- Equations run in the file's order, and a field has at most one. A field that's defined, as in
+  `E = -dphi/dx`, can only be used by later equations. Differentiating it applies one stencil after
+  another, which can lose an order of accuracy near a fixed edge.
+- Terms are combined when they have the same product of parameters and spacings. A spacing that's a
+  number is multiplied into the combined weights.
+- A weight of 0 is listed in stencils.csv, and left out everywhere else.
+- A divisor or a spacing has to be a product, and not a sum, of parameters.
+- An exponent is a whole number from -32768 to 32767, a count is at most 2^48, and parentheses nest
+  less than 1000 deep. A weight whose numerator or denominator is too large for a double is refused.
+- In the statements, a name that C reserves or that's already in use gets an underscore added.
+- The output folder's parent has to exist, and the folder can't be a link or `.`.
