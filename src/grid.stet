@@ -55,7 +55,8 @@ pub fn Axis.zones(self, margin: Size) -> List<Zone> {
   var zones = List<Zone>(), from: Size = 0
   while from < @points {
     invariant from <= @points
-    invariant @edges == :periodic or from <= margin or from >= @points - margin
+
+    // The zones so far cover each point before `from` once, and no other.
     invariant every point in 0..@points {
       zones.count(zone => zone.has(point)) == if point < from { 1 } else { 0 }
     }

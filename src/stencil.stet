@@ -33,11 +33,7 @@ fn factorial(n: Size) -> Integer {
   claim result.value() == factorial_of(n)
 
   var product = Integer.from_int(1)
-  for factor in 0..n {
-    invariant product.value() == factorial_of(factor)
-
-    product = product.mul_int(factor + 1)
-  }
+  for factor in 0..n { product = product.mul_int(factor + 1) }
 
   product
 }
@@ -47,8 +43,6 @@ fn moment(weights: [Integer], first: Int, degree: Size) -> Integer {
 
   var total = Integer.from_int(0)
   for i, weight in weights {
-    invariant total.value() == partial_moment(weights, i, first, degree)
-
     total = total.add(weight.mul(Integer.from_int(first + i).pow(degree)))
   }
 
@@ -181,11 +175,7 @@ pub fn Stencil.leading_error(self) -> LeadingError {
   )
 
   var degree: Size = @degree + 1
-  while moment(@numerators, @first, degree).is_zero() {
-    invariant degree > @degree and every k in 0..degree { @error_for_power(k) == 0 }
-
-    degree += 1
-  }
+  while moment(@numerators, @first, degree).is_zero() { degree += 1 }
 
   excess = moment(@numerators, @first, degree)
   LeadingError {

@@ -172,6 +172,7 @@ proof fn whole_difference(n: Int, x: Int, k: Int) {
   }
 }
 
+// This links the solver's list of weights to the differences above.
 proof fn partial_moment_of_difference(weights: [Integer], n: Int, count: Int, x: Int, k: Int) {
   require is_forward_difference(weights, n), count <= n + 1
   claim partial_moment(weights, count, x, k) == partial_difference(n, count, x, k)

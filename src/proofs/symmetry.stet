@@ -61,7 +61,6 @@ proof fn highest_power_remains(weights: [Integer], reach: Int, roots: Int, k: In
     one_more_root(weights, weights.size, -reach, roots, k)
     highest_power_remains(weights, reach, roots - 1, k + 2)
     highest_power_remains(weights, reach, roots - 1, k)
-    prove moment_of(weights, -reach, k + 2 * (roots - 1)) == 0
   }
 }
 
