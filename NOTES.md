@@ -11,6 +11,10 @@
 - **Which time scheme?** The spec names none. A first time derivative takes a forward Euler step,
   and a second one a leapfrog step. The right-hand sides are a function of their own, so that
   another scheme can call it.
+- **Does rule 7 have to cover a file that's saved during a run?** The old folder is checked once the
+  new files are written, and then they're synced and swapped in. A file that another program saves
+  there between the check and the swap goes with the old folder. Closing that gap would take a swap
+  of our own, and the right to edit the folder's parent, so we've left it.
 
 ## Rules that must always hold
 1. Each stencil is exact, in fractions, for every polynomial up to its promised degree. That's
@@ -22,7 +26,8 @@
 5. Combining terms never changes what an equation says. What isn't linear is refused.
 6. The statements, the tables and the appendix all carry the same weights, even after a run that
    failed or was killed.
-7. A run never removes a file of mine.
+7. A run never removes a file of mine. A file's name doesn't make it a run's, and one that I've
+   edited is mine.
 
 ## Other rules
 - Centered stencils have even orders, so an odd accuracy is rounded up away from the edges.
@@ -40,3 +45,4 @@
   less than 1000 deep. A weight whose numerator or denominator is too large for a double is refused.
 - In the statements, a name that C reserves or that's already in use gets an underscore added.
 - The output folder's parent has to exist, and the folder can't be a link or `.`.
+- A folder with no `.stencilgen` is refused unless it's empty, even if an older version wrote it.

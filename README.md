@@ -13,8 +13,11 @@ Turns linear equations into exact finite-difference formulas, with special ones 
 | appendix.tex | A LaTeX document with the same stencils and formulas, and each stencil's leading error. |
 
 Running it again replaces the whole folder, including a PDF made there from the old appendix. It
-refuses a folder that holds anything else. The exit code is 1 for a mistake in the equations, 2 for
-bad arguments or an unreadable file, and 3 if the folder can't be written.
+knows its own files by their checksums, which it keeps there in `.stencilgen`. It refuses a folder
+that holds anything else, or a file that you've edited: move that out, or name another folder.
+
+The exit code is 1 for a mistake in the equations, 2 for bad arguments or an unreadable file, and 3
+if the folder can't be written.
 
 ## Describing a problem
 

@@ -3,7 +3,8 @@ import cli
 import io
 import system
 import ./linear { AlgebraError }
-import ./output { ForeignFile, OutputFile }
+import ./output { ForeignFile }
+import ./ownership { OutputFile }
 import ./problem
 import ./scheme { Scheme }
 import ./statements { BeyondDouble }
@@ -44,6 +45,7 @@ fn run(options: Options) {
   output.save(options.out.path(), files) catch e {
     fail Failure.write_failed(match e {
       ForeignFile(foreign) => "won't replace {options.out}, since it holds {foreign.name}"
+        + if foreign.is_namesake { ", which isn't as a run left it" } else { "" }
       else => "can't write {options.out}: {e}"
     })
   }

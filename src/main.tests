@@ -1,4 +1,5 @@
 // These tests run the real main on a simulated machine.
+import sim
 import tasks
 import server/scenarios {
   CommandResult, check_all_or_nothing, check_concurrent, read_file, run_command, write_file,
@@ -51,6 +52,54 @@ test "a folder with someone's file in it is left alone" with scenarios {
     message = "stencilgen: won't replace out, since it holds notes.txt\n"
     expect run_command("finer -o out") == CommandResult { exit_code: 3, stderr: message }
     expect read_file("out/notes.txt")?.utf8() == "mine" and read_file("out/stencils.csv") == before
+  })
+}
+
+fn namesake_refusal(folder: Str, name: Str) -> CommandResult {
+  reason = "since it holds {name}, which isn't as a run left it"
+  CommandResult { exit_code: 3, stderr: "stencilgen: won't replace {folder}, {reason}\n" }
+}
+
+test "files that only have a run's names are left alone" with scenarios {
+  with_tool(() => {
+    write_file("paper/stencils.csv", "my table")
+    write_file("paper/appendix.tex", "my text")
+    expect run_command("heat -o paper") == namesake_refusal("paper", "appendix.tex")
+    expect read_file("paper/stencils.csv") == "my table"
+    expect read_file("paper/appendix.tex") == "my text"
+    expect read_file("paper/formulas.c") is none
+  })
+}
+
+test "a run's file becomes the user's once it's edited" with scenarios {
+  with_tool(() => {
+    expect run_command("heat -o out") == CommandResult {}
+    name = each("stencils.csv", "formulas.csv", "formulas.c", "appendix.tex", ".stencilgen")
+    written = read_file("out/{name}") else panic("the run wrote it")
+    edited = each(written + "my note\n", written.replace("e", "E"))
+    write_file("out/{name}", edited)
+    expect run_command("finer -o out") == namesake_refusal("out", name)
+    expect read_file("out/{name}") == edited
+  })
+}
+
+// The new files take the first 40 or so file operations, and then the old folder is checked. What's
+// saved between that check and the swap is lost, as NOTES.md says.
+test "a file that's saved while the new ones are written is left alone" with scenarios {
+  with_tool(() => {
+    expect run_command("heat -o out") == CommandResult {}
+    before = read_file("out/stencils.csv")
+    name = each("notes.txt", "appendix.tex")
+    operation = each(1..=40)
+    (run, saved) = sim.pause_at_file_operation(
+      operation,
+      1m,
+      () => run_command("finer -o out"),
+      _ => write_file("out/{name}", "mine"),
+    )
+
+    expect saved is not none and run.exit_code == 3
+    expect read_file("out/{name}") == "mine" and read_file("out/stencils.csv") == before
   })
 }
 

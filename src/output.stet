@@ -3,6 +3,7 @@ import file_trees
 import io
 import system { Path }
 import ./appendix
+import ./ownership { Evidence, OutputFile, record_name, record_of }
 import ./scheme { Scheme }
 import ./statements
 import ./tables
@@ -17,9 +18,8 @@ pub table Output | file_name: Str {
 // What LaTeX makes from the appendix. These carry the old weights, so they go with the old folder.
 const typeset_files: List<Text> = ["appendix.aux", "appendix.log", "appendix.pdf"]
 
-pub data OutputFile { name: Text, contents: Text }
-
-pub data ForeignFile { name: Text }
+// A namesake has the name of a run's file, but not its contents.
+pub data ForeignFile { name: Text, is_namesake: Bool = false }
 
 pub fn render(scheme: Scheme) -> List<OutputFile> {
   var files = List<OutputFile>()
@@ -37,20 +37,36 @@ pub fn render(scheme: Scheme) -> List<OutputFile> {
   files
 }
 
-// Returns a name in the folder that no earlier run accounts for, if there's one.
-fn foreign_entry(entries: [io.Entry]) -> Text? {
-  was_written_here = entries.any(entry => entry.name == Output.stencils.file_name)
-  entries.first_where(entry => {
-    is_known =
-      Output.all.any(output => output.file_name == entry.name) or typeset_files.has(entry.name)
-    not (was_written_here and is_known and entry.stat.kind == :file)
-  })?.name
+// Returns the first entry that can't be a run's, whatever it holds.
+fn unexpected_entry(entries: [io.Entry]) -> Text? {
+  known = Output.all.map(output => Text(output.file_name)) + typeset_files + [record_name]
+  entries.first_where(entry => entry.stat.kind != :file or not known.has(entry.name))?.name
+}
+
+fn read_or_empty(path: Path) -> List<u8> {
+  io.read(path) catch io.Error { reason: :missing, .. } { [] }
+}
+
+// Fails unless an earlier run accounts for all that the folder holds.
+fn check_contents(folder: Path) {
+  if not io.exists(folder) { return }
+  entries = io.list(folder)
+  if unexpected_entry(entries) is some(name) { fail ForeignFile { name } }
+  record = read_or_empty("{folder}/{record_name}")
+  evidence = Evidence(record)
+  for entry in entries {
+    if typeset_files.has(entry.name) and not record.is_empty() { continue }
+    if not evidence.accounts_for(entry.name, io.read("{folder}/{entry.name}")) {
+      fail ForeignFile { name: entry.name, is_namesake: true }
+    }
+  }
 }
 
 // Swaps in a whole new folder, so that files from two runs are never side by side. That removes
 // the old one, so it may hold nothing else.
 pub fn save(folder: Path, files: [OutputFile]) {
-  if io.exists(folder) and foreign_entry(io.list(folder)) is some(name) {
+  // This refuses most wrong folders before anything is written beside them.
+  if io.exists(folder) and unexpected_entry(io.list(folder)) is some(name) {
     fail ForeignFile { name }
   }
 
@@ -62,5 +78,10 @@ pub fn save(folder: Path, files: [OutputFile]) {
 
   file_trees.save_tree_with(folder, options, tree => {
     for file in files { tree.add_file(file.name, add => add(file.contents)) }
+    record = record_of(files)
+    tree.add_file(record.name, add => add(record.contents))
+
+    // This comes last, to see a file that was saved meanwhile. Other runs are locked out here.
+    check_contents(folder)
   })
 }

@@ -35,6 +35,25 @@ echo mine > paper/appendix.tex
 expect_exit 3 "$PROGRAM" slope -o paper
 expect_text paper/appendix.tex mine
 
+# Having a run's names isn't enough, and nor is a list of checksums that no run wrote.
+echo mine > paper/stencils.csv
+expect_exit 3 "$PROGRAM" slope -o paper
+(cd paper && sha256sum appendix.tex stencils.csv > .stencilgen)
+expect_exit 3 "$PROGRAM" slope -o paper
+expect_text paper/appendix.tex mine
+expect_text paper/stencils.csv mine
+
+# The record has each file's true checksum. A file that has gone is written again, but a link in its
+# place is the user's.
+expect_exit 0 sh -c 'cd out && sha256sum -c .stencilgen'
+[ "$(grep -c ': OK$' printed)" = 4 ]
+mv out/formulas.c kept.c
+ln -s ../kept.c out/formulas.c
+expect_exit 3 "$PROGRAM" slope -o out
+rm out/formulas.c
+expect_exit 0 "$PROGRAM" slope -o out
+cmp kept.c out/formulas.c
+
 mkdir -p nested/stencils.csv
 expect_exit 3 "$PROGRAM" slope -o nested
 
