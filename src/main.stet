@@ -45,7 +45,7 @@ fn run(options: Options) {
   output.save(options.out.path(), files) catch e {
     fail Failure.write_failed(match e {
       ForeignFile(foreign) => "won't replace {options.out}, since it holds {foreign.name}"
-        + if foreign.is_namesake { ", which isn't as a run left it" } else { "" }
+        + if foreign.is_namesake { ", which may be your own work" } else { "" }
       else => "can't write {options.out}: {e}"
     })
   }

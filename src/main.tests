@@ -4,6 +4,7 @@ import tasks
 import server/scenarios {
   CommandResult, check_all_or_nothing, check_concurrent, read_file, run_command, write_file,
 }
+import ./helpers { latex_log }
 
 const heat = "accuracy 2\naxis x: 5 points, spacing 1, periodic\nfield u, v\nv = d2u/dx2\n"
 
@@ -56,7 +57,7 @@ test "a folder with someone's file in it is left alone" with scenarios {
 }
 
 fn namesake_refusal(folder: Str, name: Str) -> CommandResult {
-  reason = "since it holds {name}, which isn't as a run left it"
+  reason = "since it holds {name}, which may be your own work"
   CommandResult { exit_code: 3, stderr: "stencilgen: won't replace {folder}, {reason}\n" }
 }
 
@@ -106,9 +107,23 @@ test "a file that's saved while the new ones are written is left alone" with sce
 test "a PDF with the old weights doesn't outlive them" with scenarios {
   with_tool(() => {
     expect run_command("heat -o out") == CommandResult {}
-    write_file("out/appendix.pdf", "old")
+    write_file("out/appendix.aux", "\\relax \n")
+    write_file("out/appendix.log", latex_log)
+    write_file("out/appendix.pdf", "%PDF-old")
     expect run_command("finer -o out") == CommandResult {}
-    expect read_file("out/appendix.pdf") is none
+    expect ["aux", "log", "pdf"].all(ending => read_file("out/appendix.{ending}") is none)
+  })
+}
+
+test "files that only have LaTeX's names are left alone, with the old weights" with scenarios {
+  with_tool(() => {
+    expect run_command("heat -o out") == CommandResult {}
+    before = read_file("out/stencils.csv")
+    name = each("appendix.aux", "appendix.log", "appendix.pdf")
+    write_file("out/appendix.log", latex_log)
+    write_file("out/{name}", "%PDF-mine")
+    expect run_command("finer -o out") == namesake_refusal("out", name)
+    expect read_file("out/{name}") == "%PDF-mine" and read_file("out/stencils.csv") == before
   })
 }
 

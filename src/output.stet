@@ -3,7 +3,7 @@ import file_trees
 import io
 import system { Path }
 import ./appendix
-import ./ownership { Evidence, OutputFile, record_name, record_of }
+import ./ownership { Evidence, OutputFile, Typeset, record_name, record_of }
 import ./scheme { Scheme }
 import ./statements
 import ./tables
@@ -14,9 +14,6 @@ pub table Output | file_name: Str {
   statements     | "formulas.c"
   appendix       | "appendix.tex"
 }
-
-// What LaTeX makes from the appendix. These carry the old weights, so they go with the old folder.
-const typeset_files: List<Text> = ["appendix.aux", "appendix.log", "appendix.pdf"]
 
 // A namesake has the name of a run's file, but not its contents.
 pub data ForeignFile { name: Text, is_namesake: Bool = false }
@@ -39,7 +36,9 @@ pub fn render(scheme: Scheme) -> List<OutputFile> {
 
 // Returns the first entry that can't be a run's, whatever it holds.
 fn unexpected_entry(entries: [io.Entry]) -> Text? {
-  known = Output.all.map(output => Text(output.file_name)) + typeset_files + [record_name]
+  known = Output.all.map(output => Text(output.file_name))
+    + Typeset.all.map(typeset => Text(typeset.file_name))
+    + [record_name]
   entries.first_where(entry => entry.stat.kind != :file or not known.has(entry.name))?.name
 }
 
@@ -52,10 +51,11 @@ fn check_contents(folder: Path) {
   if not io.exists(folder) { return }
   entries = io.list(folder)
   if unexpected_entry(entries) is some(name) { fail ForeignFile { name } }
-  record = read_or_empty("{folder}/{record_name}")
-  evidence = Evidence(record)
+  evidence = Evidence(
+    read_or_empty("{folder}/{record_name}"),
+    read_or_empty("{folder}/{Typeset.log.file_name}"),
+  )
   for entry in entries {
-    if typeset_files.has(entry.name) and not record.is_empty() { continue }
     if not evidence.accounts_for(entry.name, io.read("{folder}/{entry.name}")) {
       fail ForeignFile { name: entry.name, is_namesake: true }
     }
