@@ -9,6 +9,9 @@ import ./problem
 import ./scheme { Scheme }
 import ./statements { BeyondDouble }
 
+// `output.save` has the only way to change a file, and checks what it replaces.
+claim never uses files except [files.read, output.save]
+
 // Turns linear equations into exact finite-difference formulas.
 data Options {
   // The file that describes the grid and the equations.
@@ -38,6 +41,10 @@ fn generate(file_name: Str, text: Str) -> List<OutputFile> {
 }
 
 fn run(options: Options) {
+  // All the files come from one reading of the equations, and are saved together.
+  claim generate.calls.size <= 1 and output.save.calls.size <= 1
+  claim before output.save(_, saved) { last generate returned made and made == saved }
+
   bytes = io.read(options.equations.path()) catch e { fail Failure.read_failed("{e}") }
 
   // Only comments go beyond ASCII, so their encoding doesn't matter.

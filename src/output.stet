@@ -36,6 +36,10 @@ pub fn render(scheme: Scheme) -> List<OutputFile> {
 
 // Returns the first entry that can't be a run's, whatever it holds.
 fn unexpected_entry(entries: [io.Entry]) -> Text? {
+  claim if result is none {
+    every entry in entries { entry.stat.kind == :file }
+  }
+
   known = Output.all.map(output => Text(output.file_name))
     + Typeset.all.map(typeset => Text(typeset.file_name))
     + [record_name]
@@ -48,6 +52,14 @@ fn read_or_empty(path: Path) -> List<u8> {
 
 // Fails unless an earlier run accounts for all that the folder holds.
 fn check_contents(folder: Path) {
+  claim never uses files except [files.read]
+  claim if succeeds {
+    io.exists returned false
+      or last io.list(_) returned entries and every entry in entries {
+        entry.stat.kind == :file and Evidence.accounts_for(_, entry.name, _) returned true
+      }
+  }
+
   if not io.exists(folder) { return }
   entries = io.list(folder)
   if unexpected_entry(entries) is some(name) { fail ForeignFile { name } }
@@ -55,7 +67,9 @@ fn check_contents(folder: Path) {
     read_or_empty("{folder}/{record_name}"),
     read_or_empty("{folder}/{Typeset.log.file_name}"),
   )
-  for entry in entries {
+  for at, entry in entries {
+    invariant every done in entries[..at] { Evidence.accounts_for(_, done.name, _) returned true }
+
     if not evidence.accounts_for(entry.name, io.read("{folder}/{entry.name}")) {
       fail ForeignFile { name: entry.name, is_namesake: true }
     }
@@ -65,6 +79,12 @@ fn check_contents(folder: Path) {
 // Swaps in a whole new folder, so that files from two runs are never side by side. That removes
 // the old one, so it may hold nothing else.
 pub fn save(folder: Path, files: [OutputFile]) {
+  claim never uses files except [
+    files.read,
+    file_trees.save_tree_with,
+    file_trees.TreeWriter.add_file,
+  ]
+
   // This refuses most wrong folders before anything is written beside them.
   if io.exists(folder) and unexpected_entry(io.list(folder)) is some(name) {
     fail ForeignFile { name }
@@ -77,6 +97,9 @@ pub fn save(folder: Path, files: [OutputFile]) {
   }
 
   file_trees.save_tree_with(folder, options, tree => {
+    // The swap only happens if this closure succeeds.
+    claim if succeeds { check_contents(folder) returned _ }
+
     for file in files { tree.add_file(file.name, add => add(file.contents)) }
     record = record_of(files)
     tree.add_file(record.name, add => add(record.contents))
