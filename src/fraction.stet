@@ -5,6 +5,27 @@ import big { Integer }
 pub type Fraction { pub readonly numerator: Integer, pub readonly denominator: Integer }
   claim @denominator.value() > 0
 
+// A fraction as claims reckon with it: by the school rules, and never reduced.
+pub spec data Ratio { above: Int, below: Int }
+
+pub spec fn Ratio.plus(self, other: Ratio) -> Ratio {
+  Ratio { above: @above * other.below + other.above * @below, below: @below * other.below }
+}
+
+pub spec fn Ratio.times(self, other: Ratio) -> Ratio {
+  Ratio { above: @above * other.above, below: @below * other.below }
+}
+
+pub spec fn Ratio.negated(self) -> Ratio { Ratio { above: -@above, below: @below } }
+
+pub spec fn Fraction.ratio(self) -> Ratio {
+  Ratio { above: @numerator.value(), below: @denominator.value() }
+}
+
+pub spec fn Fraction.equals(self, ratio: Ratio) -> Bool {
+  ratio.below > 0 and @is_ratio(ratio.above, ratio.below)
+}
+
 // Whether the fraction's value is `above` / `below`.
 pub spec fn Fraction.is_ratio(self, above: Int, below: Int) -> Bool {
   @numerator.value() * below == above * @denominator.value()
@@ -32,23 +53,52 @@ pub fn Fraction.whole(number: Int) -> Fraction {
   Fraction { numerator: Integer.from_int(number), denominator: Integer.from_int(1) }
 }
 
-pub fn Fraction.is_zero(self) -> Bool { @numerator.is_zero() }
+pub fn Fraction.is_zero(self) -> Bool {
+  claim result == @is_ratio(0, 1)
 
-pub fn Fraction.is_negative(self) -> Bool { @numerator.negative }
+  @numerator.is_zero()
+}
 
-pub fn Fraction.is_whole(self) -> Bool { @denominator.to_int() == 1 }
+pub fn Fraction.is_negative(self) -> Bool {
+  claim result == (@numerator.value() < 0)
 
-pub fn Fraction.is_one(self) -> Bool { @numerator == @denominator }
+  @numerator.sign() < 0
+}
+
+// The writers leave out the denominator if this is true.
+pub fn Fraction.is_whole(self) -> Bool {
+  claim result == (@denominator.value() == 1)
+
+  @denominator.to_int() == 1
+}
+
+// The writers leave out the whole weight if this is true.
+pub fn Fraction.is_one(self) -> Bool {
+  claim if result { @is_ratio(1, 1) }
+
+  @numerator == @denominator
+}
 
 pub fn Fraction.negated(self) -> Fraction {
+  claim result.equals(@ratio().negated())
+
   Fraction { numerator: @numerator.neg(), denominator: @denominator }
 }
 
 pub fn Fraction.abs(self) -> Fraction {
+  claim result.is_ratio(max(@numerator.value(), -@numerator.value()), @denominator.value())
+
   Fraction { numerator: @numerator.abs(), denominator: @denominator }
 }
 
 pub fn Fraction.plus(self, other: Fraction) -> Fraction {
+  claim result.equals(@ratio().plus(other.ratio()))
+
+  // So sums can be chained, although each one is reduced.
+  claim every mine: Ratio {
+    if @equals(mine) { result.equals(mine.plus(other.ratio())) }
+  }
+
   Fraction(
     @numerator.mul(other.denominator).add(other.numerator.mul(@denominator)),
     @denominator.mul(other.denominator),
@@ -56,12 +106,18 @@ pub fn Fraction.plus(self, other: Fraction) -> Fraction {
 }
 
 pub fn Fraction.times(self, other: Fraction) -> Fraction {
+  claim result.equals(@ratio().times(other.ratio()))
+  claim every mine: Ratio {
+    if @equals(mine) { result.equals(mine.times(other.ratio())) }
+  }
+
   Fraction(@numerator.mul(other.numerator), @denominator.mul(other.denominator))
 }
 
 // Returns none for zero.
 pub fn Fraction.inverse(self) -> Fraction? {
   claim (result is none) == (@numerator.value() == 0)
+  claim if result is some(inverse) { inverse.is_ratio(@denominator.value(), @numerator.value()) }
 
   if @is_zero() { return none }
   Fraction(@denominator, @numerator)

@@ -20,3 +20,13 @@ test "fractions outgrow machine integers" {
   tiny = ratio(1, 10.pow(18))
   expect "{tiny.times(tiny).plus(Fraction.whole(1))}" == "1{"0".repeat(35)}1/1{"0".repeat(36)}"
 }
+
+// The claims are about values. They leave out lowest terms, which the tables and `==` rely on.
+test "every result is in lowest terms" (a: i16, b: Divisor, c: i16, d: Divisor) {
+  for value in [ratio(a, -b), ratio(a, b).plus(ratio(c, d)), ratio(a, b).times(ratio(c, d))] {
+    above = value.numerator.to_int() else panic("it's small")
+    below = value.denominator.to_int() else panic("it's small")
+    expect above.gcd(below) == 1
+    expect value.is_one() == (above == below)
+  }
+}
