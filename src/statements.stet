@@ -1,5 +1,6 @@
 // Writes the formulas as assignment statements in C.
 import big { Integer }
+import ./c_index { Index }
 import ./c_names { Names }
 import ./fraction { Fraction }
 import ./grid { Axis, Zone }
@@ -50,27 +51,13 @@ fn repeated(base: Str, times: Int) -> List<Text> {
   if times > longest_product { ["power({base}, {times})"] } else { List.filled(times, Text(base)) }
 }
 
-// The index at this offset from a point of the zone. `variable` runs over the zone, if that has
-// several points.
-fn index(axis: Axis, variable: Str, zone: Zone, offset: Int) -> Text {
-  require axis.can_read(zone, offset)
-
-  if offset != 0 and axis.edges == :periodic {
-    // C's % keeps a negative number's sign, so this goes forward around the axis.
-    return "({variable} + {offset.floor_mod(axis.points)}) % {axis.points}"
-  }
-
-  if zone.from == zone.to { return "{zone.from + offset}" }
-  if offset == 0 { return variable }
-  "{variable} {if offset < 0 { "-" } else { "+" }} {offset.abs()}"
+fn Writer.subscript(self, axis: Axis, zone: Zone, offset: Int) -> Text {
+  "[{Index(axis, zone, offset).written(@names.of(:index(axis.name)))}]"
 }
 
 fn Writer.element(self, array: Str, block: [Zone], offsets: [Int]) -> Text {
   var text: Text = array
-  for i, axis in @problem.axes {
-    text += "[{index(axis, @names.of(:index(axis.name)), block[i], offsets[i])}]"
-  }
-
+  for i, axis in @problem.axes { text += @subscript(axis, block[i], offsets[i]) }
   text
 }
 
@@ -81,11 +68,7 @@ fn Writer.element_here(self, array: Str, block: [Zone]) -> Text {
 // A parameter that varies is read at the point itself.
 fn Writer.parameter_here(self, parameter: Parameter, block: [Zone]) -> Text {
   var text = @names.of(:declared(parameter.name))
-  for i in parameter.axes {
-    axis = @problem.axes[i]
-    text += "[{index(axis, @names.of(:index(axis.name)), block[i], 0)}]"
-  }
-
+  for i in parameter.axes { text += @subscript(@problem.axes[i], block[i], 0) }
   text
 }
 

@@ -1,0 +1,16 @@
+import ./grid { Edges }
+
+fn written(edges: Edges, from: Size, to: Size, offset: Int) -> Text {
+  Index(Axis { name: "x", points: 8, edges }, Zone { from, to }, offset).written("i")
+}
+
+test written {
+  :fixed, 2, 5, -2    => "i - 2"
+  :fixed, 2, 5, 0     => "i"
+  :fixed, 2, 5, 2     => "i + 2"
+  :fixed, 7, 7, -3    => "4"
+  :periodic, 0, 7, -3 => "(i + 5) % 8"
+  :periodic, 0, 7, 0  => "i"
+  :periodic, 0, 7, 3  => "(i + 3) % 8"
+  :periodic, 0, 0, -1 => "7"
+}
