@@ -35,3 +35,9 @@ test "only a centered stencil for an even derivative gains a degree" {
   expect Stencil(2, 0, 3).degree == 2
   expect Stencil(1, -1, 3).degree == 2
 }
+
+test "a shifted stencil that's exact for more than it promises still has its true error" {
+  stencil = Stencil(5, -2, 8)
+  expect stencil.degree == 7
+  expect stencil.leading_error() == LeadingError { derivative: 9, coefficient: ratio(11, 144) }
+}

@@ -16,10 +16,19 @@ Axis = namedtuple("Axis", "name points spacing edges")
 # number * (product of parameters' powers) * derivative of the field, or a source if that's None
 Term = namedtuple("Term", "number powers field orders")
 Equation = namedtuple("Equation", "field time_order terms")
-Problem = namedtuple("Problem", "axes accuracy equations")
+# `varying` has the positions of the axes along which p and q vary, in the order of their indexes
+Problem = namedtuple("Problem", "axes accuracy equations varying")
 
 FIELDS = ["u", "v", "w"]
 SPACINGS = ["h", "3*h/2", "1/7", "2"]
+
+ARGUMENTS = {
+    "evaluate": ["a", "h", "p", "q", "u", "v", "w", "du_dt", "d2v_dt2"],
+    "advance": ["dt", "u", "du_dt", "u_next", "v_previous", "v", "d2v_dt2", "v_next"],
+}
+WRITES = {"evaluate": ["w", "du_dt", "d2v_dt2"], "advance": ["u_next", "v_next"]}
+GIVEN_FIELDS = ["u", "v", "v_previous"]
+RESULTS = WRITES["evaluate"] + WRITES["advance"]
 
 
 # The model
@@ -37,6 +46,10 @@ def calculate(text, names):
 
 def points_in(zones):
     return itertools.product(*(range(int(low), int(high) + 1) for low, high in zones))
+
+
+def points_within(shape):
+    return itertools.product(*map(range, shape))
 
 
 @functools.cache
@@ -87,12 +100,13 @@ def moved(problem, point, offsets):
     )
 
 
-def parameters_at(values, point):
-    return {"a": values["a"], "h": values["h"], "p": values["p"][point[:1]]}
+def parameters_at(problem, values, point):
+    varying = {name: values[name][tuple(point[i] for i in axes)] for name, axes in problem.varying.items()}
+    return {"a": values["a"], "h": values["h"]} | varying
 
 
 def right_side(problem, equation, values, point):
-    parameters = parameters_at(values, point)
+    parameters = parameters_at(problem, values, point)
     total = 0
     for term in equation.terms:
         value = term.number * math.prod(parameters[name] ** n for name, n in term.powers.items())
@@ -120,6 +134,22 @@ def next_value(problem, equation, values, point):
     return 2 * now - values[f"{equation.field}_previous"][point] + values["dt"] ** 2 * rate
 
 
+def shapes(problem):
+    """The sizes of each argument of the C functions."""
+    grid = [axis.points for axis in problem.axes]
+    varying = {name: [grid[i] for i in axes] for name, axes in problem.varying.items()}
+    return {"a": [], "h": [], "dt": []} | varying | dict.fromkeys(GIVEN_FIELDS + RESULTS, grid)
+
+
+def declarations(problem, function):
+    """The arguments that the C function should have."""
+    declared = []
+    for name in ARGUMENTS[function]:
+        sizes = "".join(f"[{size}]" for size in shapes(problem)[name])
+        declared.append(f"{'const ' if sizes and name not in WRITES[function] else ''}double {name}{sizes}")
+    return declared
+
+
 # Drawing a problem, and writing it down
 
 
@@ -130,7 +160,7 @@ def draw_problem(draw):
 
     def term(fields):
         orders = [draw.choice([0, draw.randint(1, highest)]) for _ in names]
-        powers = {name: draw.choice([-5, -2, -1, 1, 2, 4]) for name in "ahp" if draw.random() < 0.3}
+        powers = {name: draw.choice([-5, -2, -1, 1, 2, 4]) for name in "ahpq" if draw.random() < 0.3}
         number = Fraction(draw.choice([-3, -1, 1, 1, 2]), draw.choice([1, 1, 4]))
         return Term(number, powers, draw.choice(fields * 4 + [None]), orders)
 
@@ -148,7 +178,17 @@ def draw_problem(draw):
             default=1,
         )
         axes.append(Axis(name, fewest + draw.choice([0, 1, 3]), draw.choice(SPACINGS), edges))
-    return Problem(axes, accuracy, equations)
+    varying = {"p": [0], "q": draw.sample(range(len(axes)), draw.choice([min(2, len(axes)), len(axes)]))}
+    return Problem(axes, accuracy, equations, varying)
+
+
+def draw_values(problem, number):
+    """Calls `number` for all that the C functions are given. An array maps its points to values."""
+    return {
+        name: {point: number() for point in points_within(shape)} if shape else number()
+        for name, shape in shapes(problem).items()
+        if name not in RESULTS
+    }
 
 
 def orders_along(equations, index):
@@ -175,16 +215,38 @@ def written(problem):
 
     lines = ["parameter a, h", f"accuracy {problem.accuracy}", "field u, v, w"]
     lines += [f"axis {a.name}: {a.points} points, spacing {a.spacing}, {a.edges}" for a in problem.axes]
-    lines += ["parameter p(x)"]
+    for name, axes in problem.varying.items():
+        lines += [f"parameter {name}({', '.join(problem.axes[i].name for i in axes)})"]
     lines += [f"{left_side(e)} = {' + '.join(map(term, e.terms))}" for e in problem.equations]
     return "\n".join(lines) + "\n"
 
 
+def features(problem):
+    """Yields the hard cases that the problem has."""
+    read = [a for i, a in enumerate(problem.axes) if orders_along(problem.equations, i)]
+    yield "+".join(sorted(axis.edges for axis in read))
+    q_axes = problem.varying["q"]
+    is_q_used = any("q" in term.powers for e in problem.equations for term in e.terms)
+    if is_q_used and len(set(shapes(problem)["q"])) > 1:
+        yield f"q with unequal sizes, {'in' if q_axes == sorted(q_axes) else 'out of'} the grid's order"
+        if len(q_axes) < len(problem.axes):
+            yield "q along two of three axes"
+
+
+NEEDED_FEATURES = {
+    "fixed", "periodic", "fixed+fixed", "fixed+periodic", "periodic+periodic", "fixed+fixed+periodic",
+    "q with unequal sizes, in the grid's order", "q with unequal sizes, out of the grid's order",
+    "q along two of three axes",
+}
+
+
 def for_each_problem(check):
     """Runs the program on each problem, and calls check(problem, draw) with its files in out/."""
+    missing = set(NEEDED_FEATURES)
     for seed in range(60):
         draw = random.Random(seed)
         problem = draw_problem(draw)
+        missing -= set(features(problem))
         with open("problem", "w") as file:
             file.write(written(problem))
         try:
@@ -193,3 +255,4 @@ def for_each_problem(check):
         except Exception:
             print(f"This problem failed, from seed {seed}:\n{written(problem)}")
             raise
+    assert not missing, f"no problem had {missing}"

@@ -11,8 +11,8 @@ import re
 from fractions import Fraction
 
 from model import (
-    calculate, compiled, for_each_problem, leading_error, left_side, moved, next_value, orders_along,
-    parameters_at, points_in, result_name, right_side, stencil,
+    RESULTS, calculate, compiled, declarations, draw_values, for_each_problem, leading_error, left_side,
+    moved, next_value, orders_along, parameters_at, points_in, result_name, right_side, stencil,
 )
 
 # Reading the program's files back
@@ -57,7 +57,7 @@ def tabled_results(problem, equation, values):
         if row["result"] != left_side(equation):
             continue
         for point in points_in((row[f"{a.name}_from"], row[f"{a.name}_to"]) for a in problem.axes):
-            value = weight_in(row) * calculate(row["factor"], parameters_at(values, point))
+            value = weight_in(row) * calculate(row["factor"], parameters_at(problem, values, point))
             if row["field"]:
                 offsets = [int(row[f"{a.name}_offset"]) for a in problem.axes]
                 value *= values[row["field"]][moved(problem, point, offsets)]
@@ -135,7 +135,7 @@ def typeset_results(problem, equation, values):
         for point in points_in(zones_in(place)):
             sample = lambda field, offsets: values[field][moved(problem, point, offsets)]
             helpers = {"Fraction": Fraction, "sample": sample}
-            results[point] = eval(compiled(code), helpers, parameters_at(values, point))
+            results[point] = eval(compiled(code), helpers, parameters_at(problem, values, point))
     return results
 
 
@@ -152,20 +152,17 @@ def check_stencils(problem):
     for key, weights in expected.items():
         weights = {x: Fraction(weight) for x, weight in weights.items()}
         error = leading_error(key[1], weights)
-        assert in_table[key] == (error[0] - 1, weights), key
-        assert in_appendix[key] == (error[0] - 1, {x: w for x, w in weights.items() if w}, error), key
+        # A shifted stencil promises what it's solved for, even where it's exact for more by luck.
+        degree = error[0] - 1 if min(weights) == -max(weights) else len(weights) - 1
+        assert key[0] == "t" or key[1] + problem.accuracy - 1 <= degree < error[0], key
+        assert in_table[key] == (degree, weights), key
+        assert in_appendix[key] == (degree, {x: w for x, w in weights.items() if w}, error), key
 
 
 def check_formulas(problem, draw):
-    def number():
-        return Fraction(draw.randint(1, 10**9), 1009)
-
-    def array(axes):
-        return Array({point: number() for point in points_in((0, a.points - 1) for a in axes)})
-
-    given = {"a": number(), "h": number(), "dt": number(), "p": array(problem.axes[:1])}
-    given |= {name: array(problem.axes) for name in ["u", "v", "v_previous"]}
-    computed = {name: Array() for name in ["w", "du_dt", "d2v_dt2", "u_next", "v_next"]}
+    drawn = draw_values(problem, lambda: Fraction(draw.randint(1, 10**9), 1009))
+    given = {name: Array(value) if isinstance(value, dict) else value for name, value in drawn.items()}
+    computed = {name: Array() for name in RESULTS}
     run_statements("evaluate", given | computed)
     run_statements("advance", given | computed)
 
@@ -181,7 +178,16 @@ def check_formulas(problem, draw):
             assert computed[f"{equation.field}_next"] == stepped, "the time step"
 
 
+def check_declarations(problem):
+    with open("out/formulas.c") as file:
+        functions = dict(re.findall(r"^void (\w+)\(\s*(.*?)\) \{", file.read(), re.S | re.M))
+    assert list(functions) == ["evaluate", "advance"]
+    for function, arguments in functions.items():
+        assert re.split(r",\s*", arguments) == declarations(problem, function), function
+
+
 def check(problem, draw):
+    check_declarations(problem)
     check_stencils(problem)
     check_formulas(problem, draw)
 
