@@ -51,6 +51,45 @@ END
 compile heat.c -o heat -lm
 ./heat || { echo "the rod didn't cool as it should"; exit 1; }
 
+# A wave crosses a torus, by leapfrog steps. It wraps around both axes, and is back after one period.
+cat > torus <<'END'
+parameter dx, dy
+axis x: 24 points, spacing dx, periodic
+axis y: 32 points, spacing dy, periodic
+accuracy 8
+field u
+d2u/dt2 = d2u/dx2 + d2u/dy2
+END
+"$PROGRAM" torus -o out
+cat > wave.c <<'END'
+#include <math.h>
+#include "out/formulas.c"
+
+static double wave(int i, int j, double periods) {
+  return sin(2 * acos(-1) * (i / 24.0 + 2 * j / 32.0 - periods));
+}
+
+int main(void) {
+  const int steps = 1000;
+  static double level[2][24][32], rate[24][32];
+  for (int i = 0; i < 24; i++)
+    for (int j = 0; j < 32; j++) {
+      level[0][i][j] = wave(i, j, 0);
+      level[1][i][j] = wave(i, j, -1.0 / steps);
+    }
+  for (int step = 0; step < steps; step++) {
+    void *current = level[step % 2], *previous = level[1 - step % 2];
+    evaluate(1.0 / 24, 1.0 / 32, current, rate);
+    advance(1 / sqrt(5) / steps, previous, current, (void *)rate, previous);
+    for (int i = 0; i < 24; i++)
+      for (int j = 0; j < 32; j++)
+        if (!(fabs(level[1 - step % 2][i][j] - wave(i, j, (step + 1.0) / steps)) < 2e-5)) return 1;
+  }
+}
+END
+compile wave.c -o wave -lm
+./wave || { echo "the wave didn't travel as it should"; exit 1; }
+
 # The largest error on the grid, edges included, falls by 2^accuracy when the spacing is halved.
 cat > error.c <<'END'
 #include <math.h>

@@ -105,23 +105,25 @@ def parameters_at(problem, values, point):
     return {"a": values["a"], "h": values["h"]} | varying
 
 
-def right_side(problem, equation, values, point):
+def addends(problem, equation, values, point):
+    """Yields each product in the equation's right side, with nothing combined."""
     parameters = parameters_at(problem, values, point)
-    total = 0
     for term in equation.terms:
         value = term.number * math.prod(parameters[name] ** n for name, n in term.powers.items())
-        if term.field:
-            stencils = []
-            for axis, i, order in zip(problem.axes, point, term.orders):
-                stencils.append(stencil(axis, i, order, problem.accuracy).items())
-                value /= calculate(axis.spacing, parameters) ** order
-            value *= sum(
-                math.prod(weight for _, weight in picks)
-                * values[term.field][moved(problem, point, [x for x, _ in picks])]
-                for picks in itertools.product(*stencils)
-            )
-        total += value
-    return total
+        if not term.field:
+            yield value
+            continue
+        stencils = []
+        for axis, i, order in zip(problem.axes, point, term.orders):
+            stencils.append(stencil(axis, i, order, problem.accuracy).items())
+            value /= calculate(axis.spacing, parameters) ** order
+        for picks in itertools.product(*stencils):
+            sample = values[term.field][moved(problem, point, [x for x, _ in picks])]
+            yield value * math.prod(weight for _, weight in picks) * sample
+
+
+def right_side(problem, equation, values, point):
+    return sum(addends(problem, equation, values, point))
 
 
 def next_value(problem, equation, values, point):

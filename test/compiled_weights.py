@@ -1,0 +1,99 @@
+#!/usr/bin/env python3
+"""Compiles the statements for random problems, runs them, and compares every point with model.py.
+
+The calling program declares the functions and the arrays from the model, so the compiler refuses
+statements that declare them differently. An index outside its array stops the program.
+"""
+import math
+import os
+import shutil
+import subprocess
+import sys
+from fractions import Fraction
+
+from model import (
+    ARGUMENTS, RESULTS, addends, declarations, draw_values, for_each_problem, next_value, points_within,
+    result_name, shapes,
+)
+
+COMPILE = "cc -std=c99 -Wall -Wextra -Werror -fsanitize=undefined -fsanitize-undefined-trap-on-error".split()
+
+# The share of the addends' total size that rounding may cost. It's some 500 units in the last place.
+ROUNDING = Fraction(1, 10**13)
+
+# The statements allow a field's next values to go into an array of its earlier ones.
+IN_PLACE = [
+    {},
+    {"u_next": "u", "v_next": "v"},
+    {"u_next": "u", "v_next": "v_previous"},
+]
+
+
+def element(name, point):
+    return name + "".join(f"[{i}]" for i in point)
+
+
+def call(problem, function, in_place):
+    arguments = []
+    for name in ARGUMENTS[function]:
+        name = in_place.get(name, name)
+        # C99 doesn't convert between arrays of arrays that differ only in const.
+        arguments.append(f"(void *){name}" if shapes(problem)[name] else name)
+    return f"{function}({', '.join(arguments)});"
+
+
+def calling_program(problem, given):
+    """Prints each of RESULTS at every point, once for each way of taking the step."""
+    lines = ["#include <math.h>", "#include <stdio.h>"]
+    lines += [f"void {function}({', '.join(declarations(problem, function))});" for function in ARGUMENTS]
+    lines += ['#include "out/formulas.c"']
+    lines += [f"double {element(name, shape)};" for name, shape in shapes(problem).items()]
+    grid = list(points_within(shapes(problem)["u"]))
+    lines += ["static void reset(void) {"]
+    for name, value in given.items():
+        at_points = value if isinstance(value, dict) else {(): value}
+        lines += [f"{element(name, point)} = {float(number).hex()};" for point, number in at_points.items()]
+    lines += [f"{element(name, point)} = NAN;" for name in RESULTS for point in grid]
+    lines += ["}", "static void print(const void *array) {"]
+    lines += [f'for (int i = 0; i < {len(grid)}; i++) printf("%a\\n", ((const double *)array)[i]);']
+    lines += ["}", "int main(void) {"]
+    for in_place in IN_PLACE:
+        lines += ["reset();", call(problem, "evaluate", {}), call(problem, "advance", in_place)]
+        lines += [f"print({in_place.get(name, name)});" for name in RESULTS]
+    return "\n".join(lines + ["}", ""])
+
+
+def run(problem, given):
+    with open("main.c", "w") as file:
+        file.write(calling_program(problem, given))
+    subprocess.run(COMPILE + ["main.c", "-o", "main"], check=True)
+    printed = subprocess.run(["./main"], check=True, capture_output=True, text=True).stdout
+    numbers = [float.fromhex(word) for word in printed.split()]
+    assert all(map(math.isfinite, numbers)), "a point wasn't assigned"
+    rest = map(Fraction, numbers)
+    grid = list(points_within(shapes(problem)["u"]))
+    apart, *in_place = [{name: {point: next(rest) for point in grid} for name in RESULTS} for _ in IN_PLACE]
+    assert all(results == apart for results in in_place), "a step in place"
+    return apart
+
+
+def check(problem, draw):
+    # A double holds these exactly, and they're close enough in size for every term to count.
+    given = draw_values(problem, lambda: 1 + Fraction(draw.getrandbits(30), 2**30))
+    values = given | run(problem, given)
+    for equation in problem.equations:
+        for point, computed in values[result_name(equation)].items():
+            parts = list(addends(problem, equation, values, point))
+            assert abs(computed - sum(parts)) <= ROUNDING * sum(map(abs, parts)), (equation.field, point)
+            if equation.time_order:
+                # The levels add up to less than 6, and dt^2 is less than 4.
+                error = values[f"{equation.field}_next"][point] - next_value(problem, equation, values, point)
+                assert abs(error) <= ROUNDING * (6 + 4 * abs(computed)), ("step", equation.field, point)
+
+
+if not shutil.which("cc"):
+    with open(os.environ["SKIP_FILE"], "w") as file:
+        file.write("there's no C compiler\n")
+    sys.exit()
+
+for_each_problem(check)
