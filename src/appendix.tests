@@ -40,3 +40,14 @@ test "it says which parameters vary" {
   expect appendix(heat.replace("field T", "parameter n_0(x)\nfield T"))
     .contains(`$n_{0}$ varies along $x$,`)
 }
+
+test "it gives a leapfrog step from the two known levels" {
+  expect appendix(heat.replace("dT/dt", "d2T/dt2")).contains(
+    `T(t+\Delta t) = 2\,T(t) - T(t-\Delta t) + \Delta t^{2}\,\frac{\partial^{2} T}{\partial t^{2}}`
+  )
+}
+
+test "an equation is restated with its signs" {
+  expect appendix(heat.replace("kappa * d2T/dx2", "-kappa * T + h - 2/3 * dT/dx"))
+    .contains(`= -\kappa\,T + h - \frac{2}{3}\,\frac{\partial T}{\partial x}`)
+}

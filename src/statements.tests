@@ -76,3 +76,9 @@ test "a weight that a double can't hold is refused" {
   expect code("{ring}field u, v\nv = {each("1e309", "1e-309")} * u") fails BeyondDouble {}
   expect code("{ring}field u, v\nv = 1e308 * u").contains("1{"0".repeat(308)}.0 * u")
 }
+
+test "a parameter is declared and read with its axes in the order that they were listed" {
+  text = code("{ring}axis y: 3 points, spacing 1, fixed\nparameter n(y, x)\nfield u, v\nv = n * u")
+  expect text.contains("const double n[3][8],")
+  expect text.contains("v[i_x][i_y] = n[i_y][i_x] * u[i_x][i_y];")
+}

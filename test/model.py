@@ -126,9 +126,13 @@ def right_side(problem, equation, values, point):
     return sum(addends(problem, equation, values, point))
 
 
+def is_on_fixed_edge(problem, point):
+    return any(a.edges == "fixed" and i in (0, a.points - 1) for a, i in zip(problem.axes, point))
+
+
 def next_value(problem, equation, values, point):
     now = values[equation.field][point]
-    if any(a.edges == "fixed" and i in (0, a.points - 1) for a, i in zip(problem.axes, point)):
+    if is_on_fixed_edge(problem, point):
         return now
     rate = values[result_name(equation)][point]
     if equation.time_order == 1:

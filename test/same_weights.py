@@ -11,8 +11,9 @@ import re
 from fractions import Fraction
 
 from model import (
-    RESULTS, calculate, compiled, declarations, draw_values, for_each_problem, leading_error, left_side,
-    moved, next_value, orders_along, parameters_at, points_in, result_name, right_side, stencil,
+    RESULTS, calculate, compiled, declarations, draw_values, for_each_problem, is_on_fixed_edge,
+    leading_error, left_side, moved, next_value, orders_along, parameters_at, points_in, result_name,
+    right_side, stencil,
 )
 
 # Reading the program's files back
@@ -86,10 +87,39 @@ def as_python(tex):
     return tex.replace(r"\Bigl(", "*(").replace(r"\Bigr)", ")")
 
 
+def subsection(title):
+    with open("out/appendix.tex") as file:
+        return file.read().split(rf"\subsection{{{title}")[1].split(r"\subsection")[0]
+
+
+def raised(base, exponent):
+    return base if int(exponent) == 1 else f"{base}^{{{exponent}}}"
+
+
+def partial(field, orders):
+    """A derivative as it should be typeset. `orders` pairs each axis with the order along it."""
+    below = [rf"\partial {raised(axis, order)}" for axis, order in orders if order]
+    if not below:
+        return field
+    above = raised(r"\partial", sum(order for _, order in orders))
+    return r"\frac{%s %s}{%s}" % (above, field, r"\,".join(below))
+
+
+def typeset_left(equation):
+    return partial(equation.field, [("t", equation.time_order)])
+
+
+def value_of(tex, symbols, parameters):
+    """Works out a formula, where `symbols` has a value for each piece of LaTeX that isn't arithmetic."""
+    names = {symbol: f"symbol_{i}" for i, symbol in enumerate(symbols)}
+    longest_first = "|".join(map(re.escape, sorted(symbols, key=len, reverse=True)))
+    code = as_python(re.sub(longest_first, lambda found: names[found[0]], tex) if symbols else tex)
+    return eval(code, {"Fraction": Fraction}, parameters | {names[s]: symbols[s] for s in symbols})
+
+
 def typeset(section):
     """Yields the heading, the place and the formula, for each formula in a part of the appendix."""
-    with open("out/appendix.tex") as file:
-        text = file.read().split(rf"\subsection{{{section}")[1].split(r"\subsection")[0]
+    text = subsection(section)
     for part in text.split(r"\subsubsection*")[1:]:
         for place, formula in re.findall(r"\\place(.*?)\n\\begin\{formula\}(.*?)\\end", part, re.S):
             yield part.split("\n")[0], place, formula
@@ -109,8 +139,10 @@ def typeset_stencils():
     stencils = {}
     for heading, place, formula in typeset("Stencils"):
         order, axis = re.search(r"order (\d+) along \$(\w)\$", heading).groups()
-        scale, *terms, _, error, _ = formula.strip().split("\n")
-        assert scale == rf"\frac{{1}}{{\Delta {axis}{'' if order == '1' else f'^{{{order}}}'}}} \Bigl("
+        scale, *terms, exact, error, rest = [line.strip() for line in formula.strip().split("\n")]
+        step = rf"\Delta {axis}"
+        assert scale == rf"\frac{{1}}{{{raised(step, order)}}} \Bigl("
+        assert exact == rf"\Bigr) = {partial('f', [(axis, int(order))])}"
         weights = {}
         for term in terms:
             weight, offset = re.fullmatch(rf"(.*)f\[i_\{{{axis}\}}(.*)\]", term).groups()
@@ -120,6 +152,9 @@ def typeset_stencils():
         ).groups()
         degree, stated_order = re.search(r"degree (\d+) and of order (\d+)", place).groups()
         assert int(higher) - int(order) == int(power or 1) == int(stated_order)
+        assert error.endswith(partial("f", [(axis, int(higher))])) and error[0] in "+-"
+        assert rest == f"+ O({raised(step, int(stated_order) + 1)})"
+        assert re.findall(r"i_\{(\w)\}", place) == ([] if axis == "t" else [axis])
         for (point,) in points_in(zones_in(place) or [(0, 0)]):
             assert (axis, int(order), point) not in stencils
             stencils[axis, int(order), point] = int(degree), weights, (int(higher), number_in(coefficient))
@@ -131,7 +166,11 @@ def typeset_results(problem, equation, values):
     for heading, place, formula in typeset("Combined"):
         if f"${equation.field}$" not in heading or r"\approx" not in formula:
             continue
-        code = re.sub(r"(\w)\[(.*?)\]", r"sample('\1', [\2])", as_python(formula.split(r"\approx")[1]))
+        left, right = formula.split(r"\approx")
+        assert left.strip() == typeset_left(equation)
+        for indexes in [place] + re.findall(r"\[.*?\]", right):
+            assert re.findall(r"i_\{(\w)\}", indexes) == [axis.name for axis in problem.axes]
+        code = re.sub(r"(\w)\[(.*?)\]", r"sample('\1', [\2])", as_python(right))
         for point in points_in(zones_in(place)):
             sample = lambda field, offsets: values[field][moved(problem, point, offsets)]
             helpers = {"Fraction": Fraction, "sample": sample}
@@ -139,7 +178,67 @@ def typeset_results(problem, equation, values):
     return results
 
 
+def typeset_next_values(problem, equation, values):
+    field = equation.field
+    [(place, formula)] = [
+        (place, formula)
+        for heading, place, formula in typeset("Combined")
+        if f"${field}$" in heading and r"\approx" not in formula
+    ]
+    holds_edges = any(axis.edges == "fixed" for axis in problem.axes)
+    exception = " leaves the fixed edges as they are, and elsewhere" if holds_edges else ""
+    assert place == f"{{A time step{exception} gives:}}"
+    left, right = formula.split("=")
+    assert left.strip() == rf"{field}(t+\Delta t)"
+    results = dict(values[field])
+    for point in results:
+        if is_on_fixed_edge(problem, point):
+            continue
+        symbols = {r"\Delta t": values["dt"], f"{field}(t)": values[field][point]}
+        symbols[typeset_left(equation)] = values[result_name(equation)][point]
+        if equation.time_order == 2:
+            symbols[rf"{field}(t-\Delta t)"] = values[f"{field}_previous"][point]
+        results[point] = value_of(right, symbols, {})
+    return results
+
+
 # The checks
+
+
+def check_restated_equations(problem, number):
+    """With a random value for each parameter and derivative, the two right sides have to agree."""
+    formulas = re.findall(r"\\begin\{formula\}(.*?)\\end", subsection("Equations"), re.S)
+    assert len(formulas) == len(problem.equations)
+    parameters = {name: number() for name in "ahpq"}
+    for equation, formula in zip(problem.equations, formulas):
+        derivatives, expected = {}, 0
+        for term in equation.terms:
+            value = term.number * math.prod(parameters[name] ** n for name, n in term.powers.items())
+            if term.field:
+                symbol = partial(term.field, [(a.name, n) for a, n in zip(problem.axes, term.orders)])
+                value *= derivatives.setdefault(symbol, number())
+            expected += value
+        left, right = formula.split("=")
+        assert left.strip() == typeset_left(equation)
+        assert value_of(right, derivatives, parameters) == expected, "the restated equation"
+
+
+def check_restated_grid(problem, number):
+    text = " ".join(subsection("Equations").split())
+    assert f"is of order {problem.accuracy} or higher" in text
+    items = re.findall(r"\\item \$(\w)\$ has the points (.*?), with the spacing \$(.*?)\$\. (.*?)\.", text)
+    assert len(items) == len(problem.axes)
+    parameters = {"h": number()}
+    for axis, (name, points, spacing, edges) in zip(problem.axes, items):
+        assert name == axis.name and zones_in(points) == [("0", str(axis.points - 1))]
+        step, size = spacing.split(" = ")
+        assert step == rf"\Delta {name}"
+        assert value_of(size, {}, parameters) == calculate(axis.spacing, parameters)
+        wraps = f"It wraps around, so $i_{{{name}}}$ is taken modulo {axis.points}"
+        assert edges == {"fixed": "Its edges are fixed", "periodic": wraps}[axis.edges]
+    assert re.findall(r"\$(\w)\$ varies along (.*?),", text) == [
+        (name, " and ".join(f"${problem.axes[i].name}$" for i in axes)) for name, axes in problem.varying.items()
+    ]
 
 
 def check_stencils(problem):
@@ -159,8 +258,8 @@ def check_stencils(problem):
         assert in_appendix[key] == (degree, {x: w for x, w in weights.items() if w}, error), key
 
 
-def check_formulas(problem, draw):
-    drawn = draw_values(problem, lambda: Fraction(draw.randint(1, 10**9), 1009))
+def check_formulas(problem, number):
+    drawn = draw_values(problem, number)
     given = {name: Array(value) if isinstance(value, dict) else value for name, value in drawn.items()}
     computed = {name: Array() for name in RESULTS}
     run_statements("evaluate", given | computed)
@@ -176,6 +275,7 @@ def check_formulas(problem, draw):
         if equation.time_order:
             stepped = {point: next_value(problem, equation, values, point) for point in expected}
             assert computed[f"{equation.field}_next"] == stepped, "the time step"
+            assert typeset_next_values(problem, equation, values) == stepped, "the appendix's time step"
 
 
 def check_declarations(problem):
@@ -187,9 +287,14 @@ def check_declarations(problem):
 
 
 def check(problem, draw):
+    def number():
+        return Fraction(draw.randint(1, 10**9), 1009)
+
     check_declarations(problem)
+    check_restated_equations(problem, number)
+    check_restated_grid(problem, number)
     check_stencils(problem)
-    check_formulas(problem, draw)
+    check_formulas(problem, number)
 
 
 for_each_problem(check)
