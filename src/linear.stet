@@ -9,7 +9,10 @@ pub table AlgebraError | message: Str {
   huge_power           | "this power is too large"
 }
 
-pub data Power { name: Text, exponent: Int }
+// The lowest Int is left out, so that every exponent can be negated.
+pub type Exponent = Int where it > Int.min_value()
+
+pub data Power { name: Text, exponent: Exponent }
 
 // A product of parameters, such as kappa / dx^2. The powers are in order of their names and none
 // has the exponent 0, so `==` compares values.
@@ -32,7 +35,8 @@ pub fn Factor.times(self, other: Factor) -> Factor {
   var powers = copy @powers
   for power in other.powers {
     if edit powers.first_where(mine => mine.name == power.name) is some(same) {
-      same.exponent = same.exponent.checked_add(power.exponent) else fail AlgebraError.huge_power
+      total = same.exponent.checked_add(power.exponent) else fail AlgebraError.huge_power
+      same.exponent = Exponent.of(total) else fail AlgebraError.huge_power
     } else {
       powers.push(power)
     }
@@ -43,10 +47,7 @@ pub fn Factor.times(self, other: Factor) -> Factor {
 
 fn Factor.inverse(self) -> Factor {
   var powers = copy @powers
-  for edit power in powers {
-    power.exponent = Int(0).checked_sub(power.exponent) else fail AlgebraError.huge_power
-  }
-
+  for edit power in powers { power.exponent = -power.exponent }
   Factor { powers }
 }
 

@@ -162,3 +162,10 @@ test "damaged input gives files or a refusal, and never a crash or a hang" (
     () => generate("input", input.utf8_lossy()).size catch _ { 0 },
   )
 }
+
+test "an exponent of exactly -2^63 is refused, and doesn't crash the writers" {
+  power = "((((a^-32768)^16384)^16384)^16384)^64"
+  expect generate("input", "parameter a\n{heat.replace("d2u/dx2", power)}") fails Failure.refused(
+    "input:5:39: this power is too large"
+  )
+}
