@@ -1,4 +1,5 @@
 import scan
+import ./helpers { ratio }
 
 fn parsed(text: Str) -> Sum {
   scope = Scope {
@@ -75,4 +76,154 @@ test "a mistake is reported where it is" {
   expect read("1e999999999") == "3: this exponent is too large"
   expect read("u +") == "4: expected a number, a name or a derivative"
   expect read("(".repeat(2000)) == "too deep"
+}
+
+// What follows works out an expression directly, without multiplying anything out.
+table Leaf | written: Str | above: Int | below: Int | is_field: Bool {
+  three    | "3"          | 3          | 1          | false
+  decimal  | "2.5e-1"     | 1          | 4          | false
+  a        | "a"          | -7         | 5          | false
+  dx       | "dx"         | 11         | 13         | false
+  u        | "u"          | 17         | 19         | true
+  slope    | "du/dy"      | -23        | 29         | true
+  mixed    | "d2T_e/dxdy" | 31         | 37         | true
+}
+
+// A step with two operands takes its left one from those that were set aside.
+type Step = add | subtract | multiply | divide | negate | raise(SmallPower) | set_aside(Leaf)
+type SmallPower = Int where -2 <= it <= 2
+type Steps = List<Step> where it.size <= 12
+
+type Binding = sum | product | signed | power | operand
+
+// `value` is none after a division by zero. As it's written, a plain expression is linear and only
+// divides by products, so it has to be accepted.
+data Expression {
+  text: Text,
+  binding: Binding,
+  value: Fraction?,
+  has_field: Bool,
+  has_sum: Bool = false,
+  is_plain: Bool = true,
+}
+
+fn Leaf.expression(self) -> Expression {
+  value = ratio(@above, @below)
+  Expression { text: @written, binding: :operand, value, has_field: @is_field }
+}
+
+// It gets parentheses only where it needs them.
+fn Expression.within(self, binding: Binding) -> Text {
+  if Int(@binding) < Int(binding) { "({@text})" } else { @text }
+}
+
+fn Expression.can_divide(self) -> Bool { not @has_field and not @has_sum }
+
+fn raised_value(base: Fraction?, exponent: Int) -> Fraction? {
+  factor = try if exponent < 0 { base?.inverse() } else { base }
+  var value = ratio(1, 1)
+  for _ in 0..exponent.abs() { value = value.times(factor) }
+  value
+}
+
+fn Expression.raised(self, exponent: Int) -> Expression {
+  // After a derivative, ^ would be read as part of it.
+  base = if @text.contains("/d") { "({@text})" } else { @within(:operand) }
+  Expression {
+    ..self,
+    text: "{base}^{exponent}",
+    binding: :power,
+    value: raised_value(@value, exponent),
+    is_plain: @is_plain
+      and if exponent < 0 { @can_divide() } else { exponent < 2 or not @has_field },
+  }
+}
+
+fn Expression.negated(self) -> Expression {
+  Expression { ..self, text: "-{@within(:power)}", binding: :signed, value: @value?.negated() }
+}
+
+fn joined_value(left: Fraction?, step: Step, right: Fraction?) -> Fraction? {
+  (first, second) = (try left, try right)
+  match step {
+    :add => first.plus(second)
+    :subtract => first.plus(second.negated())
+    :multiply => first.times(second)
+    else => first.times(try second.inverse())
+  }
+}
+
+fn joined(left: Expression, step: Step, right: Expression) -> Expression {
+  is_sum = step is :add | :subtract
+  (sign, is_allowed) = match step {
+    :add => ("+", true)
+    :subtract => ("-", true)
+    :multiply => ("*", not (left.has_field and right.has_field))
+    else => ("/", right.can_divide())
+  }
+
+  binding: Binding = if is_sum { :sum } else { :product }
+  Expression {
+    text: "{left.within(binding)} {sign} {right.within(if is_sum { :product } else { :signed })}",
+    binding,
+    value: joined_value(left.value, step, right.value),
+    has_field: left.has_field or right.has_field,
+    has_sum: is_sum or left.has_sum or right.has_sum,
+    is_plain: left.is_plain and right.is_plain and is_allowed,
+  }
+}
+
+fn leaf_value(written: Str) -> Fraction {
+  leaf = Leaf.all.first_where(leaf => leaf.written == written) else panic("{written} isn't a leaf")
+  ratio(leaf.above, leaf.below)
+}
+
+fn value_of(sum: Sum) -> Fraction {
+  var total = ratio(0, 1)
+  for term, coefficient in sum.terms {
+    var value = coefficient
+    for power in term.factor.powers {
+      value = value.times(raised_value(leaf_value(power.name), power.exponent) else panic("not 0"))
+    }
+
+    if term.derivative is some(derivative) {
+      value = value.times(leaf_value(match "{derivative.field}{derivative.orders}" {
+        "u[0, 0, 0]" => "u"
+        "u[0, 1, 0]" => "du/dy"
+        "T_e[1, 1, 0]" => "d2T_e/dxdy"
+        else => "another derivative"
+      }))
+    }
+
+    total = total.plus(value)
+  }
+
+  total
+}
+
+fn check_reading(expression: Expression) {
+  sum = parsed(expression.text) catch _ {
+    expect not expression.is_plain
+    return
+  }
+
+  expect value_of(sum) == expression.value
+}
+
+test "an expression keeps its value or is refused, and a plain one is accepted" (
+  first: Leaf,
+  second: Leaf,
+  steps: Steps,
+) {
+  var aside: List<Expression> = [first.expression()], current = second.expression()
+  for step in steps {
+    match step {
+      :negate => current = current.negated()
+      :raise(exponent) => current = current.raised(exponent)
+      :set_aside(leaf) => aside.push(replace(edit current, leaf.expression()))
+      else => current = joined(aside.pop() else first.expression(), step, current)
+    }
+
+    check_reading(current)
+  }
 }
