@@ -18,6 +18,10 @@ pub spec fn Ratio.times(self, other: Ratio) -> Ratio {
 
 pub spec fn Ratio.negated(self) -> Ratio { Ratio { above: -@above, below: @below } }
 
+pub spec fn Ratio.equals(self, other: Ratio) -> Bool {
+  @below > 0 and other.below > 0 and @above * other.below == other.above * @below
+}
+
 pub spec fn Fraction.ratio(self) -> Ratio {
   Ratio { above: @numerator.value(), below: @denominator.value() }
 }

@@ -1,5 +1,5 @@
 // Sums that are linear in the fields, kept multiplied out, with like terms combined.
-import ./fraction { Fraction }
+import ./fraction { Fraction, Ratio }
 
 pub table AlgebraError | message: Str {
   not_linear           | "this isn't linear: it multiplies a field by a field"
@@ -24,8 +24,17 @@ pub data Derivative { field: Text, orders: List<Size> }
 // A term with no derivative is a source, which no field affects.
 pub data Term { factor: Factor, derivative: Derivative? }
 
-// No term's coefficient is zero.
 pub type Sum { pub readonly terms: Map<Term, Fraction> = Map() }
+  claim every _, coefficient in @terms { coefficient.numerator.value() != 0 }
+
+// A term that isn't there has the coefficient 0.
+pub spec fn Sum.coefficient(self, term: Term) -> Ratio {
+  if @terms.get(term) is some(found) { found.ratio() } else { Ratio { above: 0, below: 1 } }
+}
+
+pub spec fn Sum.has_field(self) -> Bool {
+  any term, _ in @terms { term.derivative is not none }
+}
 
 pub fn Sum.zero() -> Sum { Sum {} }
 
@@ -61,6 +70,11 @@ Factor is Shown {
 }
 
 fn Sum.add_term(edit self, term: Term, coefficient: Fraction) {
+  claim @coefficient(term).equals((old self).coefficient(term).plus(coefficient.ratio()))
+  claim every other: Term {
+    other == term or @terms.get(other) == (old @terms).get(other)
+  }
+
   total = if @terms.get(term) is some(before) { before.plus(coefficient) } else { coefficient }
   if total.is_zero() { _ = @terms.swap_remove(term) } else { @terms[term] = total }
 }
@@ -95,16 +109,50 @@ pub fn Sum.as_product(self) -> (Factor, Fraction)? {
 }
 
 pub fn Sum.add(edit self, other: Sum) {
-  for term, coefficient in other.terms { @add_term(term, coefficient) }
+  // Like terms add up, and no other coefficient changes.
+  claim every term: Term {
+    @coefficient(term).equals((old self).coefficient(term).plus(other.coefficient(term)))
+  }
+
+  for term, coefficient in other.terms {
+    invariant every each: Term {
+      if _rest.has(each) {
+        @terms.get(each) == (old @terms).get(each)
+      } else {
+        @coefficient(each).equals((old self).coefficient(each).plus(other.coefficient(each)))
+      }
+    }
+
+    @add_term(term, coefficient)
+  }
 }
 
 pub fn Sum.negated(self) -> Sum {
+  claim every term: Term {
+    result.coefficient(term).equals(@coefficient(term).negated())
+  }
+
   var sum = Sum {}
-  for term, coefficient in @terms { sum.add_term(term, coefficient.negated()) }
+  for term, coefficient in @terms {
+    invariant every each: Term {
+      if _rest.has(each) {
+        not sum.terms.has(each)
+      } else {
+        sum.coefficient(each).equals(@coefficient(each).negated())
+      }
+    }
+
+    sum.add_term(term, coefficient.negated())
+  }
+
   sum
 }
 
 pub fn Sum.times(self, other: Sum) -> Sum {
+  // A product of fields is always refused, and no other is called nonlinear.
+  claim if @has_field() and other.has_field() { fails }
+  claim if fails AlgebraError.not_linear { @has_field() and other.has_field() }
+
   var product = Sum {}
   for left, left_coefficient in @terms {
     for right, right_coefficient in other.terms {
@@ -122,6 +170,8 @@ pub fn Sum.times(self, other: Sum) -> Sum {
 }
 
 pub fn Sum.inverse(self) -> Sum {
+  claim if @has_field() or @terms.size != 1 { fails } else { succeeds }
+
   if @terms.is_empty() { fail AlgebraError.over_zero }
   if not @derivatives().is_empty() { fail AlgebraError.over_field }
   (factor, coefficient) = @as_product() else fail AlgebraError.over_sum
