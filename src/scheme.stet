@@ -1,5 +1,5 @@
 // Works out all the weights for a problem. Every output is written from one Scheme.
-import ./fraction { Fraction }
+import ./fraction { Fraction, Ratio }
 import ./grid { Placement, Zone, reach }
 import ./linear { Derivative, Factor, Sum }
 import ./problem { Equation, Problem }
@@ -77,10 +77,15 @@ fn weights_along(
 }
 
 // A mixed derivative applies one stencil after another, so its weights are their products.
-fn entries_for(solved: [AxisDerivative], derivative: Derivative?, block: [Zone]) -> List<Entry> {
+fn entries_for(
+  solved: [AxisDerivative],
+  coefficient: Fraction,
+  derivative: Derivative?,
+  block: [Zone],
+) -> List<Entry> {
   Derivative { field, orders } =
-    derivative else return [Entry { sample: none, weight: Fraction.whole(1) }]
-  var products: List<(List<Int>, Fraction)> = [([], Fraction.whole(1))]
+    derivative else return [Entry { sample: none, weight: coefficient }]
+  var products: List<(List<Int>, Fraction)> = [([], coefficient)]
   for axis, order in orders {
     along = weights_along(solved, axis, order, block[axis])
     products = products.flat_map(((offsets, product)) => {
@@ -115,21 +120,63 @@ fn in_reading_order(entries: [Entry]) -> List<Entry> {
   })
 }
 
-fn combine(solved: [AxisDerivative], scaled: Sum, block: [Zone]) -> Formula {
-  var totals = Map<Factor, Map<Sample?, Fraction>>()
-  for term, coefficient in scaled.terms {
-    edit weights = totals.get_or_insert(term.factor, Map())
-    for entry in entries_for(solved, term.derivative, block) {
-      edit total = weights.get_or_insert(entry.sample, Fraction.whole(0))
-      total = total.plus(coefficient.times(entry.weight))
-    }
+// The sum of the weights that the first `count` entries give to a sample.
+spec fn total_weight(entries: [Entry], count: Int, sample: Sample?) -> Ratio {
+  claim result.below > 0
+
+  entry = entries.get(count - 1) else return Ratio { above: 0, below: 1 }
+  before = total_weight(entries, count - 1, sample)
+  if entry.sample == sample { before.plus(entry.weight.ratio()) } else { before }
+}
+
+fn add_up(entries: [Entry]) -> Map<Sample?, Fraction> {
+  claim every sample: Sample? {
+    total = total_weight(entries, entries.size, sample)
+    if result.get(sample) is some(weight) { weight.equals(total) } else { total.above == 0 }
   }
 
-  groups = totals.map((factor, weights) => {
-    entries = weights.map((sample, weight) => Entry { sample, weight })
-    Group { factor, entries: in_reading_order(entries.filter(entry => not entry.weight.is_zero())) }
-  })
+  var totals = Map<Sample?, Fraction>()
+  for at, entry in entries {
+    invariant every sample: Sample? {
+      so_far = total_weight(entries, at, sample)
+      if totals.get(sample) is some(weight) { weight.equals(so_far) } else { so_far.above == 0 }
+    }
 
+    edit total = totals.get_or_insert(entry.sample, Fraction.whole(0))
+    total = total.plus(entry.weight)
+  }
+
+  totals
+}
+
+fn merged(entries: [Entry]) -> List<Entry> {
+  // Each weight is the exact sum of those for its sample.
+  claim every entry in result {
+    entry.weight.equals(total_weight(entries, entries.size, entry.sample))
+  }
+
+  // A sample is listed once, unless its weights cancel.
+  claim every sample: Sample? {
+    result.count(entry => entry.sample == sample)
+      == if total_weight(entries, entries.size, sample).above == 0 { 0 } else { 1 }
+  }
+
+  var kept = List<Entry>()
+  for sample, weight in add_up(entries) {
+    if not weight.is_zero() { kept.push(Entry { sample, weight }) }
+  }
+
+  in_reading_order(kept)
+}
+
+fn combine(solved: [AxisDerivative], scaled: Sum, block: [Zone]) -> Formula {
+  var by_factor = Map<Factor, List<Entry>>()
+  for term, coefficient in scaled.terms {
+    entries = entries_for(solved, coefficient, term.derivative, block)
+    by_factor.get_or_insert(term.factor, []).append(entries)
+  }
+
+  groups = by_factor.map((factor, entries) => Group { factor, entries: merged(entries) })
   Formula { block, groups: groups.filter(group => not group.entries.is_empty()) }
 }
 
