@@ -1,6 +1,6 @@
 // Works out all the weights for a problem. Every output is written from one Scheme.
 import ./fraction { Fraction, Ratio }
-import ./grid { Placement, Zone, reach }
+import ./grid { Axis, Placement, Zone, reach }
 import ./linear { Derivative, Factor, Sum }
 import ./problem { Equation, Problem }
 import ./time_step { TimeStep }
@@ -30,6 +30,28 @@ pub type Scheme {
   pub readonly derivatives: List<AxisDerivative>,
   pub readonly equations: List<DiscreteEquation>,
 }
+  // Every point of the grid gets exactly one formula for each equation.
+  claim @equations.size == @problem.equations.size
+  claim every discrete in @equations {
+    every point: List<Int> {
+      if is_in_grid(@problem.axes, point) {
+        discrete.formulas.count(formula => covers(formula.block, point)) == 1
+      }
+    }
+  }
+
+  claim every discrete in @equations {
+    every formula in discrete.formulas { formula.block.size == @problem.axes.size }
+  }
+
+spec fn is_in_grid(axes: [Axis], point: [Int]) -> Bool {
+  point.size == axes.size and every i in 0..axes.size { 0 <= point[i] < axes[i].points }
+}
+
+// Whether the point is in the block, along each axis for which the block has a zone.
+spec fn covers(block: [Zone], point: [Int]) -> Bool {
+  block.size <= point.size and every i in 0..block.size { block[i].has(point[i]) }
+}
 
 fn solve_derivatives(problem: Problem) -> List<AxisDerivative> {
   var derivatives = List<AxisDerivative>()
@@ -44,10 +66,81 @@ fn solve_derivatives(problem: Problem) -> List<AxisDerivative> {
   derivatives
 }
 
+// Cuts each block along the next axis.
+fn cut_along(blocks: [List<Zone>], axis: Size, zones: [Zone]) -> List<List<Zone>> {
+  proved require every block in blocks { block.size == axis }
+  claim every block in result { block.size == axis + 1 }
+  claim every point: List<Int> {
+    if axis < point.size and zones.count(zone => zone.has(point[axis])) == 1 {
+      result.count(block => covers(block, point)) == blocks.count(block => covers(block, point))
+    }
+  }
+
+  var cut = List<List<Zone>>()
+  for at, block in blocks {
+    invariant every piece in cut { piece.size == axis + 1 }
+    invariant every point: List<Int> {
+      if axis < point.size and zones.count(zone => zone.has(point[axis])) == 1 {
+        cut.count(it => covers(it, point)) == blocks[..at].count(it => covers(it, point))
+      }
+    }
+
+    cut.append(pieces_of(block, zones))
+  }
+
+  cut
+}
+
+fn pieces_of(block: List<Zone>, zones: [Zone]) -> List<List<Zone>> {
+  claim every piece in result { piece.size == block.size + 1 }
+  claim every point: List<Int> {
+    if block.size < point.size {
+      result.count(piece => covers(piece, point))
+        == if covers(block, point) { zones.count(zone => zone.has(point[block.size])) } else { 0 }
+    }
+  }
+
+  var pieces = List<List<Zone>>()
+  for at, zone in zones {
+    invariant every piece in pieces { piece.size == block.size + 1 }
+    invariant every point: List<Int> {
+      if block.size < point.size {
+        pieces.count(piece => covers(piece, point))
+          == if covers(block, point) {
+            zones[..at].count(it => it.has(point[block.size]))
+          } else {
+            0
+          }
+      }
+    }
+
+    piece = block + [zone]
+    prove every point: List<Int> {
+      if block.size < point.size {
+        covers(piece, point) == (covers(block, point) and zone.has(point[block.size]))
+      }
+    }
+
+    pieces.push(piece)
+  }
+
+  pieces
+}
+
 // Cuts the grid into blocks, in each of which all of the equation's stencils stay the same.
 fn blocks_for(problem: Problem, equation: Equation) -> List<List<Zone>> {
+  claim every block in result { block.size == problem.axes.size }
+  claim every point: List<Int> {
+    if is_in_grid(problem.axes, point) { result.count(block => covers(block, point)) == 1 }
+  }
+
   var blocks: List<List<Zone>> = [[]]
   for index, axis in problem.axes {
+    invariant every block in blocks { block.size == index }
+    invariant every point: List<Int> {
+      if is_in_grid(problem.axes, point) { blocks.count(block => covers(block, point)) == 1 }
+    }
+
     margin = if equation.orders_along(index).last() is some(highest) {
       reach(highest, problem.accuracy)
     } else {
@@ -55,7 +148,13 @@ fn blocks_for(problem: Problem, equation: Equation) -> List<List<Zone>> {
     }
 
     zones = axis.zones(margin)
-    blocks = blocks.flat_map(block => zones.map(zone => block + [zone]))
+    prove every point: List<Int> {
+      if is_in_grid(problem.axes, point) {
+        0 <= point[index] < axis.points and zones.count(zone => zone.has(point[index])) == 1
+      }
+    }
+
+    blocks = cut_along(blocks, index, zones)
   }
 
   blocks
@@ -170,6 +269,8 @@ fn merged(entries: [Entry]) -> List<Entry> {
 }
 
 fn combine(solved: [AxisDerivative], scaled: Sum, block: [Zone]) -> Formula {
+  claim result.block == block
+
   var by_factor = Map<Factor, List<Entry>>()
   for term, coefficient in scaled.terms {
     entries = entries_for(solved, coefficient, term.derivative, block)
@@ -184,7 +285,16 @@ fn combine(solved: [AxisDerivative], scaled: Sum, block: [Zone]) -> Formula {
 pub fn Scheme.new(take problem: Problem) -> Scheme {
   derivatives = solve_derivatives(problem)
   var equations = List<DiscreteEquation>()
-  for equation in problem.equations {
+  for at, equation in problem.equations {
+    invariant equations.size == at
+    invariant every discrete in equations {
+      every point: List<Int> {
+        if is_in_grid(problem.axes, point) {
+          discrete.formulas.count(formula => covers(formula.block, point)) == 1
+        }
+      }
+    }
+
     scaled = over_spacings(equation.right, problem.spacings)
     formulas = blocks_for(problem, equation).map(block => combine(derivatives, scaled, block))
     step = Count.of(equation.time_order).map(order => TimeStep(order))
