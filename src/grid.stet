@@ -54,8 +54,6 @@ pub fn Axis.zones(self, margin: Size) -> List<Zone> {
 
   var zones = List<Zone>(), from: Size = 0
   while from < @points {
-    invariant from <= @points
-
     // The zones so far cover each point before `from` once, and no other.
     invariant every point in 0..@points {
       zones.count(zone => zone.has(point)) == if point < from { 1 } else { 0 }

@@ -67,9 +67,7 @@ fn check_contents(folder: Path) {
     read_or_empty("{folder}/{record_name}"),
     read_or_empty("{folder}/{Typeset.log.file_name}"),
   )
-  for at, entry in entries {
-    invariant every done in entries[..at] { Evidence.accounts_for(_, done.name, _) returned true }
-
+  for entry in entries {
     if not evidence.accounts_for(entry.name, io.read("{folder}/{entry.name}")) {
       fail ForeignFile { name: entry.name, is_namesake: true }
     }

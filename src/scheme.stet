@@ -77,16 +77,7 @@ fn cut_along(blocks: [List<Zone>], axis: Size, zones: [Zone]) -> List<List<Zone>
   }
 
   var cut = List<List<Zone>>()
-  for at, block in blocks {
-    invariant every piece in cut { piece.size == axis + 1 }
-    invariant every point: List<Int> {
-      if axis < point.size and zones.count(zone => zone.has(point[axis])) == 1 {
-        cut.count(it => covers(it, point)) == blocks[..at].count(it => covers(it, point))
-      }
-    }
-
-    cut.append(pieces_of(block, zones))
-  }
+  for block in blocks { cut.append(pieces_of(block, zones)) }
 
   cut
 }
@@ -100,31 +91,7 @@ fn pieces_of(block: List<Zone>, zones: [Zone]) -> List<List<Zone>> {
     }
   }
 
-  var pieces = List<List<Zone>>()
-  for at, zone in zones {
-    invariant every piece in pieces { piece.size == block.size + 1 }
-    invariant every point: List<Int> {
-      if block.size < point.size {
-        pieces.count(piece => covers(piece, point))
-          == if covers(block, point) {
-            zones[..at].count(it => it.has(point[block.size]))
-          } else {
-            0
-          }
-      }
-    }
-
-    piece = block + [zone]
-    prove every point: List<Int> {
-      if block.size < point.size {
-        covers(piece, point) == (covers(block, point) and zone.has(point[block.size]))
-      }
-    }
-
-    pieces.push(piece)
-  }
-
-  pieces
+  zones.map(zone => block + [zone])
 }
 
 // Cuts the grid into blocks, in each of which all of the equation's stencils stay the same.
@@ -137,6 +104,8 @@ fn blocks_for(problem: Problem, equation: Equation) -> List<List<Zone>> {
   var blocks: List<List<Zone>> = [[]]
   for index, axis in problem.axes {
     invariant every block in blocks { block.size == index }
+
+    // Along the axes so far, each point is in one block.
     invariant every point: List<Int> {
       if is_in_grid(problem.axes, point) { blocks.count(block => covers(block, point)) == 1 }
     }
@@ -285,8 +254,7 @@ fn combine(solved: [AxisDerivative], scaled: Sum, block: [Zone]) -> Formula {
 pub fn Scheme.new(take problem: Problem) -> Scheme {
   derivatives = solve_derivatives(problem)
   var equations = List<DiscreteEquation>()
-  for at, equation in problem.equations {
-    invariant equations.size == at
+  for equation in problem.equations {
     invariant every discrete in equations {
       every point: List<Int> {
         if is_in_grid(problem.axes, point) {

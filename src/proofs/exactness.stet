@@ -184,6 +184,7 @@ proof fn moment_of_difference(weights: [Integer], n: Int, x: Int, k: Int) {
   require is_forward_difference(weights, n), 0 <= k <= n
   claim moment_of(weights, x, k) == true_moment(n, k)
 
+  // The list of weights is the n-th difference, whose effect on a low power is known.
   partial_moment_of_difference(weights, n, n + 1, x, k)
   whole_difference(n, x, k)
   difference_of_low_power(n, x, k)
