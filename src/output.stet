@@ -54,8 +54,8 @@ fn read_or_empty(path: Path) -> List<u8> {
 fn check_contents(folder: Path) {
   claim never uses files except [files.read]
   claim if succeeds {
-    io.exists returned false
-      or last io.list(_) returned entries and every entry in entries {
+    io.exists(folder) returned false
+      or last io.list(folder) returned entries and every entry in entries {
         entry.stat.kind == :file and Evidence.accounts_for(_, entry.name, _) returned true
       }
   }
