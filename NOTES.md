@@ -31,6 +31,8 @@
 
 ## Other rules
 - Centered stencils have even orders, so an odd accuracy is rounded up away from the edges.
+- The degree given for a stencil is its promised one. A shifted stencil may happen to be exact for
+  more, which only their leading error shows.
 - An axis needs m + p points if it's fixed, and as many as the centered stencil reads if it's
   periodic. A smaller grid is refused, and never given a lower accuracy.
 - A periodic axis doesn't repeat its first point at the end, so its length is points times spacing.
@@ -42,7 +44,8 @@
 - A weight of 0 is listed in stencils.csv, and left out everywhere else.
 - A divisor or a spacing has to be a product, and not a sum, of parameters.
 - An exponent is a whole number from -32768 to 32767, a count is at most 2^48, and parentheses nest
-  less than 1000 deep. A weight whose numerator or denominator is too large for a double is refused.
+  less than 1000 deep. A weight whose numerator or denominator is too large for a double is refused,
+  and so is a parameter whose power multiplies out to 2^63 or more, of either sign.
 - In the statements, a name that C reserves or that's already in use gets an underscore added.
 - The output folder's parent has to exist, and the folder can't be a link or `.`.
 - A folder with no `.stencilgen` is refused unless it's empty, even if an older version wrote it.

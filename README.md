@@ -47,18 +47,35 @@ if the folder can't be written.
 
 ## What's proved, and what's tested
 
-**Proved,** for the stencils along an axis, at any order, accuracy and number of points:
-- Every point has exactly one stencil for a derivative, and that stencil is exact for every
-  polynomial up to degree m + p - 1, near an edge too.
-- No stencil reads beyond a fixed edge, or is wider than its periodic axis.
-- A stencil's leading error comes from the first power that it gets wrong, with the right
-  coefficient.
+**Proved,** for every input, of the calls that finish:
+
+| What's proved | Where the proof stops |
+|-|-|
+| Along an axis, every point has exactly one stencil for a derivative. It's exact for every polynomial up to degree m + p - 1, near an edge too. | That the solver finishes, and the choice of the narrowest stencil, are only tested. |
+| No stencil reads beyond a fixed edge, or is wider than its periodic axis. | For combined formulas, that's checked on every run. |
+| A stencil's leading error comes from the first power that it gets wrong, with the right coefficient. | Typesetting it is only tested. |
+| On a grid with any number of axes, every point has exactly one formula for each equation. | Writing each formula's loops is only tested. |
+| Given an offset that the grid allows, an index in the statements is inside its axis and is the point at that offset, wrapped around if the axis is periodic. | Spelling the index in C, and declaring the arrays, are only tested. |
+| Adding, multiplying, negating and inverting fractions are exact. | That they end in lowest terms is only tested. |
+| Adding or negating sums of terms does just that to each coefficient. A product of fields, or a division by one, is refused. | Multiplying sums out, and powers of parameters, are only tested. |
+| Among the weights that share a factor, those for one value of a field add up exactly. The total is listed once, unless it's 0. | Picking each term's stencils, multiplying them for a mixed derivative, dividing by the spacings and grouping by factor are only tested. |
+| Files are changed in one place, at most once in a run. The new folder is only handed over to be swapped in after each entry of the old one was judged to be a run's. | The judging, by checksums and LaTeX's log, and the swap are only tested. A file that another program saves between the two is lost (see NOTES.md). |
 
 **Checked on every run:** that reducing a fraction keeps its value, which those proofs rely on, and
-that each offset written into the statements stays within the grid.
+that each offset written into the statements stays within the grid. If either failed, the run would
+stop before it wrote anything.
 
-**Only tested:** that the solver finishes, reading the equations, combining terms, wrapping indexes,
-writing the four files, and replacing the folder all at once. On random problems, each file is read
-back and carried out in fractions, against a separate model, to see that all carry the same weights.
-The C is also compiled and run, and its doubles round the weights. The appendix hasn't been run
-through LaTeX.
+**Only tested,** besides those: reading the equations, the time steps, and writing the four files.
+- Generated expressions are read, and compared with their values worked out directly.
+- On 60 random problems, each file is read back and carried out in fractions, against a separate
+  model. That covers the C declarations, and the appendix's equations, grid, stencils, errors,
+  formulas and time steps.
+- The C for the same problems is compiled and run, and has to match the model to within rounding.
+  They have up to three axes, fixed and periodic, arrays of parameters, and both kinds of time step.
+  The C also has to cool a rod, carry a wave around a torus, and converge at the right order. These
+  tests are skipped where there's no C compiler.
+- The folder has to be the old one or the new one after a kill, a power loss, a failing disk, or two
+  runs at once.
+
+**Not tested:** the appendix hasn't been run through LaTeX, and the tests' LaTeX log was written by
+hand.
