@@ -32,7 +32,7 @@
 ## Other rules
 - Centered stencils have even orders, so an odd accuracy is rounded up away from the edges.
 - The degree given for a stencil is its promised one. A shifted stencil may happen to be exact for
-  more, which only their leading error shows.
+  more, which only its leading error shows.
 - An axis needs m + p points if it's fixed, and as many as the centered stencil reads if it's
   periodic. A smaller grid is refused, and never given a lower accuracy.
 - A periodic axis doesn't repeat its first point at the end, so its length is points times spacing.
