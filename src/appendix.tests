@@ -51,3 +51,10 @@ test "an equation is restated with its signs" {
   expect appendix(heat.replace("kappa * d2T/dx2", "-kappa * T + h - 2/3 * dT/dx"))
     .contains(`= -\kappa\,T + h - \frac{2}{3}\,\frac{\partial T}{\partial x}`)
 }
+
+// For u = exp(x), v is off by 2 at the first point and by 1 at the second, however fine the grid.
+test "it says when a derivative of a derivative may not converge" {
+  beam = "axis x: 9 points, spacing 1, fixed\naccuracy 2\nfield u, w, v\nw = d2u/dx2\nv = d2w/dx2"
+  expect appendix(beam).contains("Near a fixed edge, $v$ may not converge")
+  expect not appendix(beam).contains("The accuracy in space is of order 2")
+}
