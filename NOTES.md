@@ -11,6 +11,10 @@
 - **Which time scheme?** The spec names none. A first time derivative takes a forward Euler step,
   and a second one a leapfrog step. The right-hand sides are a function of their own, so that
   another scheme can call it.
+- **Should a derivative of a defined field keep the accuracy that was asked for?** Near a fixed edge
+  it doesn't (see README.md): `w = d2u/dx2` and `v = d2w/dx2` at accuracy 2 never converge there. We
+  write the usual stencils, and warn. We could widen w's stencils instead, which needs more points
+  and gives weights that the user didn't ask for, or refuse such equations.
 - **Does rule 7 have to cover a file that's saved during a run?** The old folder is checked once the
   new files are written, and then they're synced and swapped in. A file that another program saves
   there between the check and the swap goes with the old folder. Closing that gap would take a swap
@@ -22,7 +26,8 @@
 2. No formula reads outside the grid. Near a fixed edge a stencil shifts inward, and at a periodic
    edge it wraps around.
 3. Every grid point gets exactly one formula for each equation.
-4. The leading error that the appendix gives for a stencil is its true one.
+4. The leading error that the appendix gives for a stencil is its true one, and it promises no
+   equation a higher order than its formulas have.
 5. Combining terms never changes what an equation says. What isn't linear is refused.
 6. The statements, the tables and the appendix all carry the same weights, even after a run that
    failed or was killed.
@@ -37,8 +42,7 @@
   periodic. A smaller grid is refused, and never given a lower accuracy.
 - A periodic axis doesn't repeat its first point at the end, so its length is points times spacing.
 - Equations run in the file's order, and a field has at most one. A field that's defined, as in
-  `E = -dphi/dx`, can only be used by later equations. Differentiating it applies one stencil after
-  another, which can lose an order of accuracy near a fixed edge.
+  `E = -dphi/dx`, can only be used by later equations.
 - Terms are combined when they have the same product of parameters and spacings. A spacing that's a
   number is multiplied into the combined weights.
 - A weight of 0 is listed in stencils.csv, and left out everywhere else.

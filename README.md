@@ -40,6 +40,10 @@ if the folder can't be written.
   and parentheses, and has to be linear in the fields.
 - An m-th derivative at accuracy p uses the narrowest centered stencil of that accuracy. Where that
   would cross a fixed edge, it uses the m + p points nearest the edge.
+- Differentiating a defined field applies one stencil to the results of another. If both run along
+  the same fixed axis, an m-th derivative loses m orders of accuracy near the edges, and may not
+  converge at all. The run warns you, and the appendix says which order is left. To avoid it, write
+  the derivative out, as `d2phi/dr2` and not `dE/dr`, or raise the accuracy.
 - `advance` takes a forward Euler step, or a leapfrog step for a second derivative, and leaves
   values on a fixed edge as they are. Whether the step is stable is for you to judge: Euler's isn't
   for undamped waves, so there call `evaluate` from a scheme such as Runge-Kutta.
@@ -74,6 +78,7 @@ stop before it wrote anything.
   They have up to three axes, fixed and periodic, arrays of parameters, and both kinds of time step.
   The C also has to cool a rod, carry a wave around a torus, and converge at the right order. These
   tests are skipped where there's no C compiler.
+- On 100 random chains of definitions, each equation's measured order has to be the appendix's.
 - The folder has to be the old one or the new one after a kill, a power loss, a failing disk, or two
   runs at once.
 

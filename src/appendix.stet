@@ -1,4 +1,5 @@
 // Writes the appendix, as a LaTeX document.
+import ./accuracy { shortfalls }
 import ./expression { time }
 import ./fraction { Fraction }
 import ./grid { Zone }
@@ -58,7 +59,7 @@ fn add_problem(edit tex: Text, problem: Problem) {
     add_formula(edit tex, ["{left_side(equation)} ="] + sum_pieces(problem, equation.right))
   }
 
-  tex += "The accuracy in space is of order {problem.accuracy} or higher, on this grid:\n"
+  tex += "Each stencil in space is of order {problem.accuracy} or higher, on this grid:\n"
   tex += "\\begin\{itemize}\n"
   for i, axis in problem.axes {
     whole = zone_text(axis.name, Zone { from: 0, to: axis.points - 1 })
@@ -76,6 +77,10 @@ fn add_problem(edit tex: Text, problem: Problem) {
   for parameter in problem.parameters.filter(it => not it.axes.is_empty()) {
     axes = parameter.axes.map(i => "${symbol(problem.axes[i].name)}$").join(" and ")
     tex += "${symbol(parameter.name)}$ varies along {axes}, and is taken at the point itself.\n"
+  }
+
+  for shortfall in shortfalls(problem) {
+    tex += "\nNear a fixed edge, ${left_side(shortfall.equation)}$ {shortfall.verdict()}.\n"
   }
 }
 

@@ -2,6 +2,7 @@
 import cli
 import io
 import system
+import ./accuracy { shortfalls }
 import ./linear { AlgebraError }
 import ./output { ForeignFile }
 import ./ownership { OutputFile }
@@ -25,12 +26,15 @@ Options is cli.Cli { equations as "EQUATIONS", out as "-o --out FOLDER" }
 // Each case holds the message for the user.
 type Failure = refused(Text) | read_failed(Text) | write_failed(Text)
 
-fn generate(file_name: Str, text: Str) -> List<OutputFile> {
+data Generated { files: List<OutputFile>, warnings: List<Text> }
+
+fn generate(file_name: Str, text: Str) -> Generated {
   parsed = problem.parse(text) catch e {
     fail Failure.refused("{file_name}:{e.line}:{e.column}: {e.message}")
   }
 
-  output.render(Scheme(parsed)) catch e {
+  warnings = shortfalls(parsed).map(it => "near a fixed edge, {it.equation.left()} {it.verdict()}")
+  files = output.render(Scheme(parsed)) catch e {
     message = match e {
       AlgebraError(error) => error.message
       BeyondDouble(_) => "a weight has too many digits for the statements' doubles"
@@ -38,24 +42,28 @@ fn generate(file_name: Str, text: Str) -> List<OutputFile> {
 
     fail Failure.refused("{file_name}: {message}")
   }
+
+  Generated { files, warnings }
 }
 
 fn run(options: Options) {
   // All the files come from one reading of the equations, and are saved together.
   claim generate.calls.size <= 1 and output.save.calls.size <= 1
-  claim before output.save(_, saved) { last generate returned made and made == saved }
+  claim before output.save(_, saved) { last generate returned made and made.files == saved }
 
   bytes = io.read(options.equations.path()) catch e { fail Failure.read_failed("{e}") }
 
   // Only comments go beyond ASCII, so their encoding doesn't matter.
-  files = generate("{options.equations}", bytes.utf8_lossy())
-  output.save(options.out.path(), files) catch e {
+  generated = generate("{options.equations}", bytes.utf8_lossy())
+  output.save(options.out.path(), generated.files) catch e {
     fail Failure.write_failed(match e {
       ForeignFile(foreign) => "won't replace {options.out}, since it holds {foreign.name}"
         + if foreign.is_namesake { ", which may be your own work" } else { "" }
       else => "can't write {options.out}: {e}"
     })
   }
+
+  for warning in generated.warnings { io.print_error("stencilgen: warning: {warning}") }
 }
 
 fn report_error(exit_code: u8, message: Str) -> u8 {

@@ -33,6 +33,17 @@ test "a run writes the folder, and a second one replaces it" with scenarios {
   })
 }
 
+test "an equation that loses accuracy is written, with a warning" with scenarios {
+  with_tool(() => {
+    write_file("twice", "{heat.replace("periodic", "fixed")}du/dt = dv/dx")
+    warning =
+      "stencilgen: warning: near a fixed edge, du/dt may only be of order 1, since it comes "
+        + "from applying one stencil to the results of another\n"
+    expect run_command("twice -o out") == CommandResult { stderr: warning }
+    expect read_file("out/formulas.c") is not none
+  })
+}
+
 test "each kind of failure has its exit code, and writes nothing" with scenarios {
   with_tool(() => {
     message = "stencilgen: bad:4:7: this isn't linear: it multiplies a field by a field\n"
@@ -159,7 +170,7 @@ test "damaged input gives files or a refusal, and never a crash or a hang" (
   if new_byte is some(byte) { input[index] = byte } else { input.truncate(index) }
   _ = tasks.isolated(
     limits: tasks.Limits { cpu: :total(10s), memory: 1 << 28 },
-    () => generate("input", input.utf8_lossy()).size catch _ { 0 },
+    () => generate("input", input.utf8_lossy()).files.size catch _ { 0 },
   )
 }
 
