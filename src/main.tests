@@ -2,7 +2,8 @@
 import sim
 import tasks
 import server/scenarios {
-  CommandResult, check_all_or_nothing, check_concurrent, read_file, run_command, write_file,
+  CommandResult, check_all_or_nothing, check_concurrent, read_file, remove_file, run_command,
+  write_file,
 }
 import ./helpers { latex_log }
 
@@ -135,6 +136,19 @@ test "files that only have LaTeX's names are left alone, with the old weights" w
     write_file("out/{name}", "%PDF-mine")
     expect run_command("finer -o out") == namesake_refusal("out", name)
     expect read_file("out/{name}") == "%PDF-mine" and read_file("out/stencils.csv") == before
+  })
+}
+
+test "the PDF of an edited appendix is left alone, once that appendix is moved out" with scenarios {
+  with_tool(() => {
+    expect run_command("heat -o out") == CommandResult {}
+    write_file("out/appendix.tex", "my text")
+    write_file("out/appendix.log", latex_log)
+    write_file("out/appendix.pdf", "%PDF-own")
+    expect run_command("finer -o out").exit_code == 3
+    remove_file("out/appendix.tex")
+    expect run_command("finer -o out") == namesake_refusal("out", "appendix.log")
+    expect read_file("out/appendix.pdf") == "%PDF-own"
   })
 }
 
