@@ -152,6 +152,50 @@ test "the PDF of an edited appendix is left alone, once that appendix is moved o
   })
 }
 
+type Action = edit_appendix | typeset | move_appendix_out | move_pdf_out | run
+type Actions = List<Action> where it.size <= 8
+
+// The user's work is marked, wherever it ends up.
+fn is_mine(name: Str) -> Bool {
+  read_file("out/{name}") is some(text) and text.ends_with("own")
+}
+
+fn run_and_check() {
+  names = ["appendix.tex", "appendix.pdf"]
+  mine = names.filter(name => is_mine(name))
+  has_lone_pdf = read_file("out/appendix.pdf") is not none and read_file("out/appendix.tex") is none
+  exit_code = run_command("heat -o out").exit_code
+  expect names.filter(name => is_mine(name)) == mine
+  expect exit_code == if mine.is_empty() and not has_lone_pdf { 0 } else { 3 }
+}
+
+fn Action.carry_out(self) {
+  has_appendix = read_file("out/appendix.tex") is not none
+  match self {
+    :edit_appendix => write_file("out/appendix.tex", "my own")
+    :typeset => if has_appendix {
+      write_file("out/appendix.log", latex_log)
+      write_file("out/appendix.pdf", if is_mine("appendix.tex") { "%PDF-own" } else { "%PDF-old" })
+    }
+    :move_appendix_out => if has_appendix { remove_file("out/appendix.tex") }
+    :move_pdf_out => if read_file("out/appendix.pdf") is not none {
+      remove_file("out/appendix.log")
+      remove_file("out/appendix.pdf")
+    }
+    :run => run_and_check()
+  }
+}
+
+test "whatever is done with the appendix, a run keeps the user's work and replaces its own" (
+  actions: Actions,
+) with scenarios {
+  with_tool(() => {
+    run_and_check()
+    for action in actions { action.carry_out() }
+    run_and_check()
+  })
+}
+
 test "whatever fails, the folder is the old one or the new one" with scenarios {
   with_tool(() => {
     expect run_command("heat -o out") == CommandResult {}
