@@ -53,6 +53,7 @@
 - In the statements, a name that C reserves or that's already in use gets an underscore added.
 - The output folder's parent has to exist, and the folder can't be a link or `.`.
 - A folder with no `.stencilgen` is refused unless it's empty, even if an older version wrote it.
-- appendix.aux, .log and .pdf count as LaTeX's only beside a run's record and TeX's own log of the
-  appendix. The PDF has to have the size that the log gives, so one with remarks added is refused, as
-  is one from an engine that logs no size. Edits to LaTeX's .aux or .log aren't noticed.
+- appendix.aux, .log and .pdf count as LaTeX's only beside a run's record, its unedited
+  appendix.tex and TeX's own log of it. The PDF has to have the size that the log gives, so one with
+  remarks added is refused, as is one from an engine that logs no size.
+  Edits to LaTeX's .aux or .log aren't noticed.

@@ -63,10 +63,11 @@ fn check_contents(folder: Path) {
   if not io.exists(folder) { return }
   entries = io.list(folder)
   if unexpected_entry(entries) is some(name) { fail ForeignFile { name } }
-  evidence = Evidence(
-    read_or_empty("{folder}/{record_name}"),
-    read_or_empty("{folder}/{Typeset.log.file_name}"),
-  )
+
+  // Without the appendix to check, LaTeX's files may have come from one that the user edited.
+  has_appendix = entries.any(entry => entry.name == Output.appendix.file_name)
+  log: List<u8> = if has_appendix { read_or_empty("{folder}/{Typeset.log.file_name}") } else { [] }
+  evidence = Evidence(read_or_empty("{folder}/{record_name}"), log)
   for entry in entries {
     if not evidence.accounts_for(entry.name, io.read("{folder}/{entry.name}")) {
       fail ForeignFile { name: entry.name, is_namesake: true }
