@@ -94,3 +94,8 @@ test "bad declarations" {
     "field u\nparameter a\naxis x: 4 points, spacing {each("0", "-1", "1 + a", "u")}, fixed"
   ) == "3:27: a spacing has to be a positive product of numbers and parameters"
 }
+
+test "a comment ends at a lone carriage return" {
+  expect parse(preamble + "v = u  # the first term\r  + du/dx\n").equations
+    == parse(preamble + "v = u + du/dx").equations
+}
