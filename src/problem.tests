@@ -99,3 +99,30 @@ test "a comment ends at a lone carriage return" {
   expect parse(preamble + "v = u  # the first term\r  + du/dx\n").equations
     == parse(preamble + "v = u + du/dx").equations
 }
+
+// Unicode says that each of these ends a line.
+table LineBreak       | written: Str {
+  lf                  | "\n"
+  cr_lf               | "\r\n"
+  cr                  | "\r"
+  vertical_tab        | "\u{b}"
+  form_feed           | "\u{c}"
+  next_line           | "\u{85}"
+  line_separator      | "\u{2028}"
+  paragraph_separator | "\u{2029}"
+}
+
+data LineEnd { has_comment: Bool, line_break: LineBreak }
+
+test "comments and line breaks change neither a problem nor the number of a line" (
+  ends: [LineEnd; 6],
+) {
+  lines = preamble.lines() + ["v = u", "  + du/dx", "du/dt = v"]
+  var text = ""
+  for i, end in ends {
+    text += "{lines[i]}{if end.has_comment { "  # a note" } else { "" }}{end.line_break.written}"
+  }
+
+  expect parse(text) == parse(lines.join("\n"))
+  expect refusal(text + "v = u") == "7:1: v already has an equation"
+}
