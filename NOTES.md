@@ -43,6 +43,7 @@
 - A periodic axis doesn't repeat its first point at the end, so its length is points times spacing.
 - Equations run in the file's order, and a field has at most one. A field that's defined, as in
   `E = -dphi/dx`, can only be used by later equations.
+- A line, and so a comment, ends at any of Unicode's line breaks, such as a lone CR.
 - Terms are combined when they have the same product of parameters and spacings. A spacing that's a
   number is multiplied into the combined weights.
 - A weight of 0 is listed in stencils.csv, and left out everywhere else.

@@ -261,8 +261,21 @@ fn Draft.read_statement(edit self, edit input: Scanner) {
   }
 }
 
+// The scanner only ends a comment at LF, but an editor may start a line after any of these.
+const other_line_breaks: List<Text> = [
+  "\r\n",
+  "\r",
+  "\u{b}",
+  "\u{c}",
+  "\u{85}",
+  "\u{2028}",
+  "\u{2029}",
+]
+
 pub fn parse(text: Str) -> Problem {
-  var input = scan.new(text.trim_prefix("\u{feff}"), scan.Comments { line: "#" })
+  var lines: Text = text.trim_prefix("\u{feff}")
+  for line_break in other_line_breaks { lines = lines.replace(line_break, "\n") }
+  var input = scan.new(lines, scan.Comments { line: "#" })
   var draft = Draft {}
   while input.skip_to_token() is not none {
     draft.read_statement(edit input) catch TooDeep(_) {
