@@ -84,6 +84,10 @@ pub fn save(folder: Path, files: [OutputFile]) {
     file_trees.TreeWriter.add_file,
   ]
 
+  // The only folder that's replaced is the one that the closure below checks.
+  claim file_trees.save_tree_with.calls.size <= 1
+  claim before file_trees.save_tree_with(target, _, _) { target == folder }
+
   // This refuses most wrong folders before anything is written beside them.
   if io.exists(folder) and unexpected_entry(io.list(folder)) is some(name) {
     fail ForeignFile { name }
