@@ -3,7 +3,8 @@
 ## Open questions
 - **What does a fixed edge do to a field that evolves?** The spec only says that stencils shift
   inward there. We take "fixed" to mean that a time step leaves the edge's value as it is.
-  Right-hand sides are still worked out on the edge itself, with one-sided stencils.
+  Right-hand sides are still worked out on the edge itself, with one-sided stencils. A fixed axis of
+  one or two points is all edge, so on such a grid no field ever changes. Should that be refused?
 - **Can one edge of an axis wrap while the other is fixed?** We take it that it can't, since an
   edge wraps onto the opposite one. So the choice is made once for each axis.
 - **Which languages?** The spec names none. The statements are C, the tables are CSV and the
@@ -15,10 +16,19 @@
   it doesn't (see README.md): `w = d2u/dx2` and `v = d2w/dx2` at accuracy 2 never converge there. We
   write the usual stencils, and warn. We could widen w's stencils instead, which needs more points
   and gives weights that the user didn't ask for, or refuse such equations.
+- **Should a power of a sum be multiplied out?** It is, so that like terms combine. That's exact in
+  the tables, but the statements' doubles can lose every digit: `(w - w0)^2` comes to 0, and not
+  1e6, for w0 = 1e11 and w = w0 + 1000. Nothing limits the work either, so `(a + b)^32767` runs
+  on and on, as does `1e32767^32767`. Keeping a sum whole, as a factor, would save the digits and
+  allow dividing by one, but fewer terms would combine and the `factor` column would hold sums.
 - **Does rule 7 have to cover a file that's saved during a run?** The old folder is checked once the
   new files are written, and then they're synced and swapped in. A file that another program saves
   there between the check and the swap goes with the old folder. Closing that gap would take a swap
   of our own, and the right to edit the folder's parent, so we've left it.
+- **Should a run remove LaTeX's files at all?** It does, so that no PDF outlives its weights. But it
+  can't see edits to appendix.aux or .log, or that the PDF came from an edited appendix.tex that has
+  since been put back as it was. Those files are lost. Refusing them all would lose nothing, but
+  you'd have to remove them before each run.
 
 ## Rules that must always hold
 1. Each stencil is exact, in fractions, for every polynomial up to its promised degree. That's
@@ -57,4 +67,3 @@
 - appendix.aux, .log and .pdf count as LaTeX's only beside a run's record, its unedited
   appendix.tex and TeX's own log of it. The PDF has to have the size that the log gives, so one with
   remarks added is refused, as is one from an engine that logs no size.
-  Edits to LaTeX's .aux or .log aren't noticed.

@@ -43,7 +43,9 @@ if the folder can't be written.
 - Differentiating a defined field applies one stencil to the results of another. If both run along
   the same fixed axis, an m-th derivative loses m orders of accuracy near the edges, and may not
   converge at all. The run warns you, and the appendix says which order is left. To avoid it, write
-  the derivative out, as `d2phi/dr2` and not `dE/dr`, or raise the accuracy.
+  the derivative out, as `-d2phi/dr2` in place of `dE/dr`.
+- Sums are multiplied out, so in C `(R - R0)^10` loses its digits to rounding where R is close to
+  R0, with no warning. Declare such a difference as a parameter of its own.
 - `advance` takes a forward Euler step, or a leapfrog step for a second derivative, and leaves
   values on a fixed edge as they are. Whether the step is stable is for you to judge: Euler's isn't
   for undamped waves, so there call `evaluate` from a scheme such as Runge-Kutta.
@@ -51,19 +53,20 @@ if the folder can't be written.
 
 ## What's proved, and what's tested
 
-**Proved,** for every input, of the calls that finish:
+**Proved,** for every input, of the calls that finish. The proofs are about exact fractions, and say
+nothing of rounding in the C.
 
 | What's proved | Where the proof stops |
 |-|-|
-| Along an axis, every point has exactly one stencil for a derivative. It's exact for every polynomial up to degree m + p - 1, near an edge too. | That the solver finishes, and the choice of the narrowest stencil, are only tested. |
+| Along an axis, every point has exactly one stencil for a derivative. It's exact for every polynomial up to degree m + p - 1, near an edge too. | That the solver finishes, the choice of the narrowest stencil, and the order that's left when one stencil follows another are only tested. |
 | No stencil reads beyond a fixed edge, or is wider than its periodic axis. | For combined formulas, that's checked on every run. |
 | A stencil's leading error comes from the first power that it gets wrong, with the right coefficient. | Typesetting it is only tested. |
 | On a grid with any number of axes, every point has exactly one formula for each equation. | Writing each formula's loops is only tested. |
 | Given an offset that the grid allows, an index in the statements is inside its axis and is the point at that offset, wrapped around if the axis is periodic. | Spelling the index in C, and declaring the arrays, are only tested. |
 | Adding, multiplying, negating and inverting fractions are exact. | That they end in lowest terms is only tested. |
-| Adding or negating sums of terms does just that to each coefficient. A product of fields, or a division by one, is refused. | Multiplying sums out, and powers of parameters, are only tested. |
+| Adding or negating sums of terms does just that to each coefficient. Multiplying two fields, or dividing by a field, is refused. | Multiplying sums out, and powers of parameters, are only tested. |
 | Among the weights that share a factor, those for one value of a field add up exactly. The total is listed once, unless it's 0. | Picking each term's stencils, multiplying them for a mixed derivative, dividing by the spacings and grouping by factor are only tested. |
-| Files are changed in one place, at most once in a run. The new folder is only handed over to be swapped in after each entry of the old one was judged to be a run's. | The judging, by checksums and LaTeX's log, and the swap are only tested. A file that another program saves between the two is lost (see NOTES.md). |
+| Files are changed in one place, at most once in a run. The new folder is only handed over to be swapped in after each entry of the old one was judged to be a run's. | The judging, by checksums and LaTeX's log, and the swap are only tested. A file that another program saves during the judging or before the swap is lost, and so are edits to LaTeX's .aux and .log (see NOTES.md). |
 
 **Checked on every run:** that reducing a fraction keeps its value, which those proofs rely on, and
 that each offset written into the statements stays within the grid. If either failed, the run would
