@@ -79,6 +79,13 @@ test "a parameter may vary along axes, unless it's in a spacing" {
     == "5:27: a spacing has to be uniform, but n varies"
 }
 
+test "an undeclared axis whose name starts with t isn't taken for time" {
+  expect refusal(preamble + "v = du/dtheta") == "4:9: theta isn't a declared axis"
+  expect refusal(preamble + "v = d2u/dtheta2") == "4:10: theta isn't a declared axis"
+  expect refusal(preamble + "v = d2u/dxdtheta") == "4:12: theta isn't a declared axis"
+  expect refusal(preamble + "du/dtheta = v") == "4:5: theta isn't a declared axis"
+}
+
 test "bad declarations" {
   expect refusal("accuracy 0") == "1:10: expected the order of accuracy, as a whole number above 0"
   expect refusal("accuracy 99999999999999999999") == "1:10: this number is too large"
