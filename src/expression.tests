@@ -78,6 +78,40 @@ test "a mistake is reported where it is" {
   expect read("(".repeat(2000)) == "too deep"
 }
 
+// An axis's name is one of these and an ending, so it begins like time or like a declared axis.
+table Stem    | written: Str {
+  time        | "t"
+  axis        | "y"
+  longer_axis | "x2"
+}
+
+table Ending | written: Str {
+  letter     | "i"
+  word       | "heta"
+  subscript  | "_1"
+  with_d     | "idal"
+}
+
+test "an axis is known by its whole name, wherever it stands in a derivative" {
+  name = "{each(Stem.all).written}{each(Ending.all).written}"
+  (before, after) = each(
+    ("du/d", ""),
+    ("d2u/d", "2"),
+    ("d^2u/d", "^2"),
+    ("d2u/dxd", ""),
+    ("d2u/dt d", ""),
+    ("d2u/d", "dy"),
+    ("d2u/d", " dy"),
+    ("d4u/d", "2dy2"),
+  )
+  expect read("{before}{name}{after}") == "{before.size + 1}: {name} isn't a declared axis"
+
+  // Once it's declared, the same text is a derivative along it.
+  var input = scan.new("{before}{name}{after}")
+  written = read_derivative(edit input, Scope { axes: [name, "x", "y", "x2"], fields: ["u"] })
+  expect written is some(it) and it.in_space.orders[0] > 0 and input.is_at_end()
+}
+
 // What follows works out an expression directly, without multiplying anything out.
 table Leaf | written: Str | above: Int | below: Int | is_field: Bool {
   three    | "3"          | 3          | 1          | false
