@@ -104,6 +104,42 @@ fn read_numerator(edit input: Scanner, scope: Scope) -> (Text, Count)? {
   (field, order)
 }
 
+// Whether `word` begins with the whole of this name, and not with a longer one. Only an order and
+// the d of another axis may follow it.
+fn begins_with_axis(word: Str, name: Str, names: [Text], may_go_on: Bool) -> Bool {
+  after = word.strip_prefix(name) else return false
+  rest = after[after.skip(0, digits)..]
+  next = rest.strip_prefix("d") else return rest.is_empty()
+  may_go_on or names.any(other => next.starts_with(other))
+}
+
+// Our best guess at the undeclared name in a word such as `theta2` or `thetadx`, for a message.
+fn undeclared_axis(word: Str, names: [Text], orders_left: Int) -> Str {
+  if orders_left == 1 { return word }
+  var end = word.size
+  for at in reverse 1..word.size {
+    if word[at] == 'd' and names.any(name => begins_with_axis(word[at + 1..], name, names, false)) {
+      end = at
+    }
+  }
+
+  ends_in_order = word[end - 1].to_digit(10) is some(order) and 2 <= order <= orders_left
+  word[..if ends_in_order { end - 1 } else { end }]
+}
+
+// Reads the name that follows a d below the /, and returns its position in `names`.
+fn read_axis(edit input: Scanner, names: [Text], orders_left: Int) -> Size {
+  word: Text = input.rest[..input.rest.skip(0, name_characters)]
+  name = names.filter(name => word.starts_with(name)).max_by(name => name.size)
+    else fail input.error("expected the name of an axis, or t")
+  if not begins_with_axis(word, name, names, orders_left > 1) {
+    fail input.error("{undeclared_axis(word, names, orders_left)} isn't a declared axis")
+  }
+
+  _ = input.eat(name)
+  names.find(name) else panic("it came from there")
+}
+
 // Reads a derivative such as `du/dt`, `d2u/dx2` or `d^3u/dx^2 dy`, if one comes next.
 pub fn read_derivative(edit input: Scanner, scope: Scope) -> WrittenDerivative? {
   start = token_start(edit input)
@@ -113,11 +149,9 @@ pub fn read_derivative(edit input: Scanner, scope: Scope) -> WrittenDerivative? 
   while total < order {
     input.skip_while(spaces)
     if not input.eat("d") { break }
-    name = names.filter(name => input.rest.starts_with(name)).max_by(name => name.size)
-      else fail input.error("expected the name of an axis, or t")
-    _ = input.eat(name)
+    axis = read_axis(edit input, names, order - total)
     part = read_order(edit input)
-    orders[names.find(name) else panic("it came from there")] += part
+    orders[axis] += part
     total += part
   }
 
