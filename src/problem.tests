@@ -43,6 +43,18 @@ test "a grid that's too small is refused, and the smallest one isn't" {
   expect refusal(ring.replace("5", "4")).ends_with("needs 5 points along x, which has 4")
 }
 
+test "a fixed axis that's all edge is refused, if a field has to evolve" {
+  points = each(1, 2)
+  ring = "axis y: 8 points, spacing 1, periodic\naccuracy 2\nfield u, v\nv = d2u/dy2\n"
+  grid = "axis psi: {points} points, spacing 1, fixed\n{ring}"
+  equation = each("du/dt = v", "d2u/dt2 = d2u/dy2")
+  expect refusal(grid + equation)
+    == "6:1: u could never change: a time step holds the edges of psi, which has no other points"
+  expect refusal(grid) == "accepted"
+  expect refusal(grid.replace("fixed", "periodic") + equation) == "accepted"
+  expect refusal(grid.replace("psi: {points}", "psi: 3") + equation) == "accepted"
+}
+
 test "equations that no assignment could carry out are refused" {
   expect refusal(preamble + "u = d2u/dx2")
     == "4:1: u is defined by itself, which no assignment can solve"
