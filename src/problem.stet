@@ -25,6 +25,13 @@ pub type Problem {
   pub readonly fields: List<Text>,
   pub readonly equations: List<Equation>,
 }
+  // If a field evolves, the grid has a point that's on no fixed edge, for a time step to change.
+  claim every equation in @equations { equation.time_order == 0 or has_inner_point(@axes) }
+
+// Point 1 is the first that may lie between an axis's two edges.
+spec fn has_inner_point(axes: [Axis]) -> Bool {
+  every axis in axes { axis.edges == :periodic or 1 < axis.points - 1 }
+}
 
 // What has been read so far.
 type Draft {
