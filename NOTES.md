@@ -3,8 +3,7 @@
 ## Open questions
 - **What does a fixed edge do to a field that evolves?** The spec only says that stencils shift
   inward there. We take "fixed" to mean that a time step leaves the edge's value as it is.
-  Right-hand sides are still worked out on the edge itself, with one-sided stencils. A fixed axis of
-  one or two points is all edge, so on such a grid no field ever changes. Should that be refused?
+  Right-hand sides are still worked out on the edge itself, with one-sided stencils.
 - **Can one edge of an axis wrap while the other is fixed?** We take it that it can't, since an
   edge wraps onto the opposite one. So the choice is made once for each axis.
 - **Which languages?** The spec names none. The statements are C, the tables are CSV and the
@@ -50,6 +49,8 @@
   more, which only its leading error shows.
 - An axis needs m + p points if it's fixed, and as many as the centered stencil reads if it's
   periodic. A smaller grid is refused, and never given a lower accuracy.
+- A fixed axis of one or two points is all edge, so it's refused if any equation has a time
+  derivative. With only definitions, it's allowed.
 - A periodic axis doesn't repeat its first point at the end, so its length is points times spacing.
 - Equations run in the file's order, and a field has at most one. A field that's defined, as in
   `E = -dphi/dx`, can only be used by later equations.

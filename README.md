@@ -62,6 +62,7 @@ nothing of rounding in the C.
 | No stencil reads beyond a fixed edge, or is wider than its periodic axis. | For combined formulas, that's checked on every run. |
 | A stencil's leading error comes from the first power that it gets wrong, with the right coefficient. | Typesetting it is only tested. |
 | On a grid with any number of axes, every point has exactly one formula for each equation. | Writing each formula's loops is only tested. |
+| If an equation has a time derivative, the grid has a point that's on no fixed edge. | That a step changes it, and that no other grid is refused for this, are only tested. |
 | Given an offset that the grid allows, an index in the statements is inside its axis and is the point at that offset, wrapped around if the axis is periodic. | Spelling the index in C, and declaring the arrays, are only tested. |
 | Adding, multiplying, negating and inverting fractions are exact. | That they end in lowest terms is only tested. |
 | Adding or negating sums of terms does just that to each coefficient. Multiplying two fields, or dividing by a field, is refused. | Multiplying sums out, and powers of parameters, are only tested. |

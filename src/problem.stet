@@ -42,6 +42,7 @@ type Draft {
   parameters: List<Parameter> = [],
   equations: List<Equation> = [],
 }
+  claim every equation in @equations { equation.time_order == 0 or has_inner_point(@axes) }
 
 type Keyword = axis | accuracy | parameter | field
 
@@ -199,6 +200,8 @@ fn Draft.read_left_side(self, edit input: Scanner) -> (Text, TimeOrder) {
 
 // Says why the equation can't be added to those before it, if it can't.
 fn Draft.objection_to(self, equation: Equation) -> Text? {
+  claim if result is none { equation.time_order == 0 or has_inner_point(@axes) }
+
   accuracy = @accuracy else return "give the accuracy before the equations, as in: accuracy 2"
   if @axes.is_empty() { return "give at least one axis before the equations" }
   field = equation.field
@@ -223,6 +226,12 @@ fn Draft.objection_to(self, equation: Equation) -> Text? {
           + "{axis.name}, which has {axis.points}"
       }
     }
+  }
+
+  all_edge = @axes.first_where(axis => axis.edges == :fixed and axis.points <= 2)
+  if equation.time_order > 0 and all_edge is some(axis) {
+    return "{field} could never change: a time step holds the edges of {axis.name}, which has no "
+      + "other points"
   }
 
   none

@@ -207,9 +207,6 @@ fn Writer.add_update(self, edit code: Text, equation: Equation, step: TimeStep) 
 fn Writer.on_fixed_edge(self) -> Text? {
   fixed = @problem.axes.filter(axis => axis.edges == :fixed)
   if fixed.is_empty() { return none }
-
-  // An axis of one point has no loop, and is all edge.
-  if fixed.any(axis => axis.points == 1) { return "1" }
   fixed
     .map(axis => {
       variable = @names.of(:index(axis.name))

@@ -19,7 +19,7 @@ done
 cat > awkward <<'END'
 parameter power, long, dt, unused, i_x
 axis x: 4 points, spacing power^4, fixed
-axis if: 1 points, spacing 1, fixed
+axis if: 1 points, spacing 1, periodic
 accuracy 1
 field evaluate, u, u_next, du_dt
 du_dt = u - u
@@ -27,6 +27,11 @@ du/dt = long * dt * i_x * d2u/dx2 + u_next
 d2evaluate/dt2 = devaluate/dx
 END
 "$PROGRAM" awkward -o out
+compile -c out/formulas.c
+
+# The axis of one point may be fixed if nothing evolves.
+sed 's/periodic/fixed/; s/^du.dt = long/evaluate = long/; /^d2evaluate/d' awkward > still
+"$PROGRAM" still -o out
 compile -c out/formulas.c
 
 # A sine between cold ends decays as exp(-pi^2 t).

@@ -242,8 +242,18 @@ def features(problem):
 NEEDED_FEATURES = {
     "fixed", "periodic", "fixed+fixed", "fixed+periodic", "periodic+periodic", "fixed+fixed+periodic",
     "q with unequal sizes, in the grid's order", "q with unequal sizes, out of the grid's order",
-    "q along two of three axes",
+    "q along two of three axes", "an axis that's all edge",
 }
+
+
+def is_all_edge(axis):
+    return axis.edges == "fixed" and axis.points <= 2
+
+
+def run_program(problem):
+    with open("problem", "w") as file:
+        file.write(written(problem))
+    return subprocess.run([os.environ["PROGRAM"], "problem", "-o", "out"], stderr=subprocess.PIPE, text=True)
 
 
 def for_each_problem(check):
@@ -252,11 +262,16 @@ def for_each_problem(check):
     for seed in range(60):
         draw = random.Random(seed)
         problem = draw_problem(draw)
-        missing -= set(features(problem))
-        with open("problem", "w") as file:
-            file.write(written(problem))
         try:
-            subprocess.run([os.environ["PROGRAM"], "problem", "-o", "out"], check=True)
+            # Nothing could evolve on an axis that's all edge. Once that's refused, it gets a third point.
+            if frozen := next(filter(is_all_edge, problem.axes), None):
+                run = run_program(problem)
+                assert run.returncode == 1 and f"edges of {frozen.name}," in run.stderr, run
+                problem = problem._replace(axes=[a._replace(points=3) if is_all_edge(a) else a for a in problem.axes])
+                missing -= {"an axis that's all edge"}
+            missing -= set(features(problem))
+            run = run_program(problem)
+            assert run.returncode == 0, run
             check(problem, draw)
         except Exception:
             print(f"This problem failed, from seed {seed}:\n{written(problem)}")
