@@ -45,6 +45,27 @@ test "an equation that loses accuracy is written, with a warning" with scenarios
   })
 }
 
+const rod = "parameter a, b, h\naxis x: 17 points, spacing h, fixed\naccuracy 2\nfield u, v, q\n"
+
+test "sound waves lose no accuracy, since no field of theirs is a defined one" with scenarios {
+  with_tool(() => {
+    write_file("sound", "{rod}field n\ndn/dt = -dv/dx\ndv/dt = -dn/dx")
+    expect run_command("sound -o out") == CommandResult {}
+    expect read_file("out/appendix.tex") is some(tex) and not tex.contains("Near a fixed edge, $")
+  })
+}
+
+test "each equation that loses accuracy gets its warning" with scenarios {
+  with_tool(() => {
+    write_file("chain", "{rod}v = du/dx\nq = dv/dx\ndu/dt = dq/dx")
+    reason = "since it comes from applying one stencil to the results of another"
+    warnings = ["q may only be of order 1", "du/dt may not converge"].map(
+      loss => "stencilgen: warning: near a fixed edge, {loss}, {reason}\n"
+    )
+    expect run_command("chain -o out") == CommandResult { stderr: warnings.join("") }
+  })
+}
+
 test "each kind of failure has its exit code, and writes nothing" with scenarios {
   with_tool(() => {
     message = "stencilgen: bad:4:7: this isn't linear: it multiplies a field by a field\n"
