@@ -66,6 +66,27 @@ test "each equation that loses accuracy gets its warning" with scenarios {
   })
 }
 
+test "a sum of parameters may be a power's base, a divisor or in a spacing" with scenarios {
+  with_tool(() => {
+    write_file(
+      "sums",
+      """
+        parameter a, b, R0, s = a + b
+        axis x: 17 points, spacing (b - a)/16, fixed
+        parameter R(x)
+        accuracy 2
+        field u, v
+        v = (R - R0)^10 * u + u/s
+        du/dt = d2u/dx2 / (1 + (R - R0)^2)
+        """,
+    )
+    expect run_command("sums -o out") == CommandResult {}
+    table = read_file("out/formulas.csv") else panic("the run wrote it")
+    expect table.contains("v,0,16,(R - R0)^10,u,0,1,1\nv,0,16,(a + b)^-1,u,0,1,1\n")
+    expect table.contains("du/dt,1,15,(b - a)^-2*(1 + (R - R0)^2)^-1,u,0,-512,1\n")
+  })
+}
+
 test "each kind of failure has its exit code, and writes nothing" with scenarios {
   with_tool(() => {
     message = "stencilgen: bad:4:7: this isn't linear: it multiplies a field by a field\n"

@@ -34,6 +34,29 @@ sed 's/periodic/fixed/; s/^du.dt = long/evaluate = long/; /^d2evaluate/d' awkwar
 "$PROGRAM" still -o out
 compile -c out/formulas.c
 
+# A difference of nearly equal parameters keeps its digits.
+cat > close <<'END'
+parameter w, w0, R, R0
+axis x: 1 points, spacing 1, periodic
+accuracy 2
+field u, v, q
+v = (w - w0)^2 * u
+q = (R - R0)^10
+END
+"$PROGRAM" close -o out
+cat > close.c <<'END'
+#include <math.h>
+#include "out/formulas.c"
+
+int main(void) {
+  double u = 1, v, q;
+  evaluate(1e11 + 1000, 1e11, 6.4, 6.2, &u, &v, &q);
+  return !(v == 1e6 && fabs(q - 1.024e-7) < 1e-19);
+}
+END
+compile close.c -o close -lm
+./close || { echo "a difference of parameters lost its digits"; exit 1; }
+
 # A sine between cold ends decays as exp(-pi^2 t).
 "$PROGRAM" "$examples/heat.txt" -o out
 cat > heat.c <<'END'
