@@ -130,14 +130,13 @@ type Steps = List<Step> where it.size <= 12
 
 type Binding = sum | product | signed | power | operand
 
-// `value` is none after a division by zero. As it's written, a plain expression is linear and only
-// divides by products, so it has to be accepted.
+// `value` is none after a division by zero. As it's written, a plain expression is linear and never
+// divides by zero, so it has to be accepted.
 data Expression {
   text: Text,
   binding: Binding,
   value: Fraction?,
   has_field: Bool,
-  has_sum: Bool = false,
   is_plain: Bool = true,
 }
 
@@ -151,7 +150,7 @@ fn Expression.within(self, binding: Binding) -> Text {
   if Int(@binding) < Int(binding) { "({@text})" } else { @text }
 }
 
-fn Expression.can_divide(self) -> Bool { not @has_field and not @has_sum }
+fn Expression.can_divide(self) -> Bool { not @has_field and @value?.is_zero() == false }
 
 fn raised_value(base: Fraction?, exponent: Int) -> Fraction? {
   factor = try if exponent < 0 { base?.inverse() } else { base }
@@ -202,7 +201,6 @@ fn joined(left: Expression, step: Step, right: Expression) -> Expression {
     binding,
     value: joined_value(left.value, step, right.value),
     has_field: left.has_field or right.has_field,
-    has_sum: is_sum or left.has_sum or right.has_sum,
     is_plain: left.is_plain and right.is_plain and is_allowed,
   }
 }

@@ -13,14 +13,17 @@ from collections import namedtuple
 from fractions import Fraction
 
 Axis = namedtuple("Axis", "name points spacing edges")
-# number * (product of parameters' powers) * derivative of the field, or a source if that's None
+# number * (product of powers of parameters and SUMS) * derivative of the field, or a source if that's None
 Term = namedtuple("Term", "number powers field orders")
 Equation = namedtuple("Equation", "field time_order terms")
 # `varying` has the positions of the axes along which p and q vary, in the order of their indexes
 Problem = namedtuple("Problem", "axes accuracy equations varying")
 
 FIELDS = ["u", "v", "w"]
-SPACINGS = ["h", "3*h/2", "1/7", "2"]
+SPACINGS = ["h", "3*h/2", "1/7", "2", "(3*a - h)/16", "s", "h/(1 + a)"]
+GIVEN_SUM = "a + h/3"  # the value of the parameter s
+# None of these is near 0 for values from 1 to 2.
+SUMS = ["s", "(a + p)", "(p + a)", "(-3*q + h)", "(1/2 + (a - q)^2)", "(p + s)", "(q - (h - 5)/s^3)"]
 
 ARGUMENTS = {
     "evaluate": ["a", "h", "p", "q", "u", "v", "w", "du_dt", "d2v_dt2"],
@@ -100,6 +103,14 @@ def moved(problem, point, offsets):
     )
 
 
+def with_given_sum(parameters):
+    return parameters | {"s": calculate(GIVEN_SUM, parameters)}
+
+
+def coefficient(term, parameters):
+    return term.number * math.prod(calculate(base, parameters) ** n for base, n in term.powers.items())
+
+
 def parameters_at(problem, values, point):
     varying = {name: values[name][tuple(point[i] for i in axes)] for name, axes in problem.varying.items()}
     return {"a": values["a"], "h": values["h"]} | varying
@@ -107,9 +118,9 @@ def parameters_at(problem, values, point):
 
 def addends(problem, equation, values, point):
     """Yields each product in the equation's right side, with nothing combined."""
-    parameters = parameters_at(problem, values, point)
+    parameters = with_given_sum(parameters_at(problem, values, point))
     for term in equation.terms:
-        value = term.number * math.prod(parameters[name] ** n for name, n in term.powers.items())
+        value = coefficient(term, parameters)
         if not term.field:
             yield value
             continue
@@ -166,7 +177,8 @@ def draw_problem(draw):
 
     def term(fields):
         orders = [draw.choice([0, draw.randint(1, highest)]) for _ in names]
-        powers = {name: draw.choice([-5, -2, -1, 1, 2, 4]) for name in "ahpq" if draw.random() < 0.3}
+        bases = [name for name in "ahpq" if draw.random() < 0.3] + draw.sample(SUMS, draw.choice([0, 0, 1, 2]))
+        powers = {base: draw.choice([-5, -2, -1, 1, 2, 4]) for base in bases}
         number = Fraction(draw.choice([-3, -1, 1, 1, 2]), draw.choice([1, 1, 4]))
         return Term(number, powers, draw.choice(fields * 4 + [None]), orders)
 
@@ -219,7 +231,7 @@ def written(problem):
             parts.append(t.field)
         return " * ".join(parts)
 
-    lines = ["parameter a, h", f"accuracy {problem.accuracy}", "field u, v, w"]
+    lines = [f"parameter a, h, s = {GIVEN_SUM}", f"accuracy {problem.accuracy}", "field u, v, w"]
     lines += [f"axis {a.name}: {a.points} points, spacing {a.spacing}, {a.edges}" for a in problem.axes]
     for name, axes in problem.varying.items():
         lines += [f"parameter {name}({', '.join(problem.axes[i].name for i in axes)})"]

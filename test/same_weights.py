@@ -11,9 +11,9 @@ import re
 from fractions import Fraction
 
 from model import (
-    RESULTS, calculate, compiled, declarations, draw_values, for_each_problem, is_on_fixed_edge,
-    leading_error, left_side, moved, next_value, orders_along, parameters_at, points_in, result_name,
-    right_side, stencil,
+    RESULTS, calculate, coefficient, compiled, declarations, draw_values, for_each_problem,
+    is_on_fixed_edge, leading_error, left_side, moved, next_value, orders_along, parameters_at, points_in,
+    result_name, right_side, stencil, with_given_sum,
 )
 
 # Reading the program's files back
@@ -83,7 +83,9 @@ def run_statements(function, arrays):
 def as_python(tex):
     tex = re.sub(r"\^\{(\d+)\}", r"**\1", " ".join(tex.split()))
     tex = re.sub(r"i_\{(\w)\}", "0", tex).replace(r"\,", "*")
-    tex = re.sub(r"\\frac\{([^{}]*)\}\{([^{}]*)\}", r"(Fraction(\1)/(\2))", tex)
+    tex = tex.replace(r"\left(", "(").replace(r"\right)", ")")
+    while innermost := re.search(r"\\frac\{([^{}]*)\}\{([^{}]*)\}", tex):
+        tex = tex.replace(innermost[0], f"(Fraction({innermost[1]})/({innermost[2]}))")
     return tex.replace(r"\Bigl(", "*(").replace(r"\Bigr)", ")")
 
 
@@ -213,7 +215,7 @@ def check_restated_equations(problem, number):
     for equation, formula in zip(problem.equations, formulas):
         derivatives, expected = {}, 0
         for term in equation.terms:
-            value = term.number * math.prod(parameters[name] ** n for name, n in term.powers.items())
+            value = coefficient(term, with_given_sum(parameters))
             if term.field:
                 symbol = partial(term.field, [(a.name, n) for a, n in zip(problem.axes, term.orders)])
                 value *= derivatives.setdefault(symbol, number())
@@ -228,12 +230,12 @@ def check_restated_grid(problem, number):
     assert f"is of order {problem.accuracy} or higher" in text
     items = re.findall(r"\\item \$(\w)\$ has the points (.*?), with the spacing \$(.*?)\$\. (.*?)\.", text)
     assert len(items) == len(problem.axes)
-    parameters = {"h": number()}
+    parameters = {"a": number(), "h": number()}
     for axis, (name, points, spacing, edges) in zip(problem.axes, items):
         assert name == axis.name and zones_in(points) == [("0", str(axis.points - 1))]
         step, size = spacing.split(" = ")
         assert step == rf"\Delta {name}"
-        assert value_of(size, {}, parameters) == calculate(axis.spacing, parameters)
+        assert value_of(size, {}, parameters) == calculate(axis.spacing, with_given_sum(parameters))
         wraps = f"It wraps around, so $i_{{{name}}}$ is taken modulo {axis.points}"
         assert edges == {"fixed": "Its edges are fixed", "periodic": wraps}[axis.edges]
     assert re.findall(r"\$(\w)\$ varies along (.*?),", text) == [
