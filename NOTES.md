@@ -15,11 +15,6 @@
   it doesn't (see README.md): `w = d2u/dx2` and `v = d2w/dx2` at accuracy 2 never converge there. We
   write the usual stencils, and warn. We could widen w's stencils instead, which needs more points
   and gives weights that the user didn't ask for, or refuse such equations.
-- **Should a power of a sum be multiplied out?** It is, so that like terms combine. That's exact in
-  the tables, but the statements' doubles can lose every digit: `(w - w0)^2` comes to 0, and not
-  1e6, for w0 = 1e11 and w = w0 + 1000. Nothing limits the work either, so `(a + b)^32767` runs
-  on and on, as does `1e32767^32767`. Keeping a sum whole, as a factor, would save the digits and
-  allow dividing by one, but fewer terms would combine and the `factor` column would hold sums.
 - **Does rule 7 have to cover a file that's saved during a run?** The old folder is checked once the
   new files are written, and then they're synced and swapped in. A file that another program saves
   there between the check and the swap goes with the old folder. Closing that gap would take a swap
@@ -42,6 +37,9 @@
    failed or was killed.
 7. A run never removes a file of mine. A file's name doesn't make it a run's, and one that I've
    edited is mine.
+8. The statements never lose digits by multiplying out a sum of parameters that I wrote as one
+   factor.
+9. Keeping a sum whole never changes what an equation says, and all four files agree on it.
 
 ## Other rules
 - Centered stencils have even orders, so an odd accuracy is rounded up away from the edges.
@@ -55,13 +53,22 @@
 - Equations run in the file's order, and a field has at most one. A field that's defined, as in
   `E = -dphi/dx`, can only be used by later equations.
 - A line, and so a comment, ends at any of Unicode's line breaks, such as a lone CR.
-- Terms are combined when they have the same product of parameters and spacings. A spacing that's a
-  number is multiplied into the combined weights.
+- Terms are combined when they have the same product of parameters, whole sums and spacings. A
+  spacing that's a number is multiplied into the combined weights.
+- Inside a whole sum, like terms combine first. One term left is a plain product, and none is 0,
+  which can't be a divisor.
+- Sums with the same terms, in any order, are the same factor, and `-(a + b)` is -1 times it. It's
+  worked out in the order that it was first written. Inner parentheses, as in `(c + (w - w0))`, are
+  kept unless they hold a term that combines with one outside them.
+- A sum that holds a field is multiplied out, but a sum of parameters inside it stays whole, so
+  `c * (u + (a + b))` is `c*u + c*(a + b)`.
 - A weight of 0 is listed in stencils.csv, and left out everywhere else.
-- A divisor or a spacing has to be a product, and not a sum, of parameters.
+- Nothing in a spacing may vary along an axis. A negative one is refused, unless it holds a sum,
+  whose sign is the user's concern.
 - An exponent is a whole number from -32768 to 32767, a count is at most 2^48, and parentheses nest
   less than 1000 deep. A weight whose numerator or denominator is too large for a double is refused,
-  and so is a parameter whose power multiplies out to 2^63 or more, of either sign.
+  as is such a number inside a sum, and a power of a parameter or a sum whose exponent comes to 2^63
+  or more, of either sign.
 - In the statements, a name that C reserves or that's already in use gets an underscore added.
 - The output folder's parent has to exist, and the folder can't be a link or `.`.
 - A folder with no `.stencilgen` is refused unless it's empty, even if an older version wrote it.

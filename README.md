@@ -44,8 +44,10 @@ if the folder can't be written.
   the same fixed axis, an m-th derivative loses m orders of accuracy near the edges, and may not
   converge at all. The run warns you, and the appendix says which order is left. To avoid it, write
   the derivative out, as `-d2phi/dr2` in place of `dE/dr`.
-- Sums are multiplied out, so in C `(R - R0)^10` loses its digits to rounding where R is close to
-  R0, with no warning. Declare such a difference as a parameter of its own.
+- A sum of numbers and parameters stays whole, as one factor, wherever it's multiplied, divided,
+  divided by or raised to a power, as in `(R - R0)^10`, `u/(a + b)` or `spacing (b - a)/16`. So does
+  a parameter's given value. The statements work the sum out before they use it, and the appendix and
+  the `factor` column show it in parentheses. A sum that holds a field is multiplied out.
 - `advance` takes a forward Euler step, or a leapfrog step for a second derivative, and leaves
   values on a fixed edge as they are. Whether the step is stable is for you to judge: Euler's isn't
   for undamped waves, so there call `evaluate` from a scheme such as Runge-Kutta.

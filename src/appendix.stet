@@ -5,7 +5,7 @@ import ./fraction { Fraction }
 import ./grid { Zone }
 import ./latex { over, raised, symbol }
 import ./layout { group_pieces, sign }
-import ./linear { Factor, Sum }
+import ./linear { Sum }
 import ./problem { Equation, Problem }
 import ./scheme { DiscreteEquation, Scheme }
 import ./stencil { Stencil }
@@ -30,8 +30,8 @@ fn zone_text(axis: Str, zone: Zone) -> Text {
   "${zone.from} \\le {index(axis, 0)} \\le {zone.to}$"
 }
 
-fn signed_product(weight: Fraction, factor: Factor, rest: [Text], is_first: Bool) -> Text {
-  "{sign(weight.is_negative(), is_first)}{latex.product(weight.abs(), factor, rest)}"
+fn signed_product(weight: Fraction, rest: [Text], is_first: Bool) -> Text {
+  "{sign(weight.is_negative(), is_first)}{latex.weighted(weight.abs(), rest)}"
 }
 
 fn sum_pieces(problem: Problem, sum: Sum) -> List<Text> {
@@ -43,7 +43,8 @@ fn sum_pieces(problem: Problem, sum: Sum) -> List<Text> {
       rest.push(latex.derivative(it.field, orders))
     }
 
-    pieces.push(signed_product(coefficient, term.factor, rest, pieces.is_empty()))
+    product = latex.product(problem.sums, coefficient.abs(), term.factor, rest)
+    pieces.push("{sign(coefficient.is_negative(), pieces.is_empty())}{product}")
   }
 
   if pieces.is_empty() { ["0"] } else { pieces }
@@ -91,7 +92,7 @@ fn add_stencil(edit tex: Text, axis: Str, place: Str, stencil: Stencil) {
   var terms = List<Text>()
   for (offset, weight) in stencil.by_offset() {
     if weight.is_zero() { continue }
-    terms.push(signed_product(weight, Factor.one(), ["f[{index(axis, offset)}]"], terms.is_empty()))
+    terms.push(signed_product(weight, ["f[{index(axis, offset)}]"], terms.is_empty()))
   }
 
   exact = latex.derivative("f", [(axis, stencil.derivative)])
@@ -99,7 +100,7 @@ fn add_stencil(edit tex: Text, axis: Str, place: Str, stencil: Stencil) {
   opening = ["{over("1", raised(step, stencil.derivative))} \\Bigl("]
   closing = [
     "\\Bigr) = {exact}",
-    signed_product(error.coefficient, Factor.one(), error_parts, false),
+    signed_product(error.coefficient, error_parts, false),
     "+ O({raised(step, order + 1)})",
   ]
   tex += "\n\\place\{{place}, exact up to degree {stencil.degree} and of order {order}:}\n"
@@ -152,7 +153,7 @@ fn add_combined(edit tex: Text, problem: Problem, discrete: DiscreteEquation) {
         []
       }
 
-      latex.product(weight, factor, rest)
+      latex.product(problem.sums, weight, factor, rest)
     })
 
     add_formula(
@@ -175,9 +176,7 @@ fn at_level(field: Str, level: Level) -> Text {
 fn add_update(edit tex: Text, problem: Problem, equation: Equation, step: TimeStep) {
   var pieces: List<Text> = ["{at_level(equation.field, :next)} ="]
   for i, known in step.known {
-    pieces.push(
-      signed_product(known.weight, Factor.one(), [at_level(equation.field, known.level)], i == 0)
-    )
+    pieces.push(signed_product(known.weight, [at_level(equation.field, known.level)], i == 0))
   }
 
   pieces.push("+ {raised(step_along(time), step.stencil.derivative)}\\,{left_side(equation)}")

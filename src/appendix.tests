@@ -52,6 +52,13 @@ test "an equation is restated with its signs" {
     .contains(`= -\kappa\,T + h - \frac{2}{3}\,\frac{\partial T}{\partial x}`)
 }
 
+test "a sum is shown in parentheses, which are tall if it holds a fraction" {
+  tex = appendix(heat.replace("spacing h", "spacing h + 1").replace("kappa *", "(kappa - 1/2) *"))
+  expect tex.contains(`= \left(\kappa - \frac{1}{2}\right)\,\frac{\partial^{2} T}`)
+  expect tex.contains(`$\Delta x = (h + 1)$`)
+  expect tex.contains(`\approx \frac{\left(\kappa - \frac{1}{2}\right)}{(h + 1)^{2}} \Bigl(`)
+}
+
 // For u = exp(x), v is off by 2 at the first point and by 1 at the second, however fine the grid.
 test "it says when a derivative of a derivative may not converge" {
   beam = "axis x: 9 points, spacing 1, fixed\naccuracy 2\nfield u, w, v\nw = d2u/dx2\nv = d2w/dx2"

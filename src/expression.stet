@@ -5,6 +5,7 @@ import system
 import ./fraction { Fraction }
 import ./linear { AlgebraError, Derivative, Sum }
 import ./stencil { Count }
+import ./whole_sums { Operand, WholeSums }
 
 const digits = ascii_set("0123456789")
 const spaces = ascii_set(" \t")
@@ -13,11 +14,13 @@ pub const name_characters = ascii_set_where(c => c is 'a'..='z' | 'A'..='Z' | '0
 // Time is written like an axis in a derivative, but has no grid.
 pub const time = "t"
 
-// The names that have been declared so far. `parameters` holds what each one stands for.
+// The names that have been declared so far. `parameters` holds what each one stands for, and
+// `sums` what their factors and the equations' refer to.
 pub data Scope {
   axes: List<Text> = [],
   fields: List<Text> = [],
-  parameters: Map<Text, Sum> = Map(),
+  parameters: Map<Text, Operand> = Map(),
+  sums: WholeSums = WholeSums(),
 }
 
 pub data WrittenDerivative { in_space: Derivative, time_order: Size }
@@ -163,14 +166,14 @@ pub fn read_derivative(edit input: Scanner, scope: Scope) -> WrittenDerivative? 
   WrittenDerivative { in_space: Derivative { field, orders }, time_order }
 }
 
-fn read_operand(edit input: Scanner, scope: Scope) -> Sum {
+fn read_operand(edit input: Scanner, edit scope: Scope) -> Operand {
   start = token_start(edit input)
   if input.peek_byte() is some(first) and first.is_digit() {
-    return Sum.number(read_number(edit input))
+    return Operand(Sum.number(read_number(edit input)))
   }
 
   if input.eat("(") {
-    inner = read_sum(edit input, scope)
+    inner = read_whole(edit input, edit scope)
     input.expect_token(")")
     return inner
   }
@@ -180,18 +183,18 @@ fn read_operand(edit input: Scanner, scope: Scope) -> Sum {
       fail input.error_at(start, "a time derivative can only stand alone, left of the =")
     }
 
-    return Sum.derivative(written.in_space)
+    return Operand(Sum.derivative(written.in_space))
   }
 
   name = read_name(edit input, "a number, a name or a derivative")
-  if scope.fields.has(name) { return Sum.derivative(scope.undifferentiated(name)) }
+  if scope.fields.has(name) { return Operand(Sum.derivative(scope.undifferentiated(name))) }
   if scope.parameters.get(name) is some(value) { return value }
   hint = if name.starts_with("d") { ", or a derivative of a declared field" } else { "" }
   fail input.error_at(start, "{name} isn't a declared field or parameter{hint}")
 }
 
-fn read_power(edit input: Scanner, scope: Scope) -> Sum {
-  base = read_operand(edit input, scope)
+fn read_power(edit input: Scanner, edit scope: Scope) -> Operand {
+  base = read_operand(edit input, edit scope)
   at = token_start(edit input)
   if not input.eat("^") { return base }
   input.skip_while(spaces)
@@ -201,19 +204,19 @@ fn read_power(edit input: Scanner, scope: Scope) -> Sum {
   }
 }
 
-fn read_signed(edit input: Scanner, scope: Scope) -> Sum {
-  if input.eat_token("-") { return read_power(edit input, scope).negated() }
+fn read_signed(edit input: Scanner, edit scope: Scope) -> Operand {
+  if input.eat_token("-") { return read_power(edit input, edit scope).negated() }
   _ = input.eat_token("+")
-  read_power(edit input, scope)
+  read_power(edit input, edit scope)
 }
 
-fn read_product(edit input: Scanner, scope: Scope) -> Sum {
-  var product = read_signed(edit input, scope)
+fn read_product(edit input: Scanner, edit scope: Scope) -> Operand {
+  var product = read_signed(edit input, edit scope)
   loop {
     at = token_start(edit input)
     divides = input.eat("/")
     if not divides and not input.eat("*") { return product }
-    operand = read_signed(edit input, scope)
+    operand = read_signed(edit input, edit scope)
     product = product.times(if divides { operand.inverse() } else { operand }) catch e {
       fail input.error_at(at, e.message)
     }
@@ -221,17 +224,24 @@ fn read_product(edit input: Scanner, scope: Scope) -> Sum {
 }
 
 // It goes on over line breaks, for as long as an operator follows.
-pub fn read_sum(edit input: Scanner, scope: Scope) -> Sum {
+pub fn read_sum(edit input: Scanner, edit scope: Scope) -> Operand {
   max_depth 1000
 
-  var sum = read_product(edit input, scope)
+  var sum = read_product(edit input, edit scope)
   loop {
     if input.eat_token("+") {
-      sum.add(read_product(edit input, scope))
+      sum.add(read_product(edit input, edit scope))
     } else if input.eat_token("-") {
-      sum.add(read_product(edit input, scope).negated())
+      sum.add(read_product(edit input, edit scope).negated())
     } else {
       return sum
     }
   }
+}
+
+// Reads a sum that's used as one operand.
+pub fn read_whole(edit input: Scanner, edit scope: Scope) -> Operand {
+  start = token_start(edit input)
+  inside = read_sum(edit input, edit scope)
+  scope.sums.enclose(inside) catch e { fail input.error_at(start, e.message) }
 }

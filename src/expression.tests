@@ -1,22 +1,27 @@
 import scan
 import ./helpers { ratio }
+import ./linear { Base }
+import ./tables
 
-fn parsed(text: Str) -> Sum {
-  scope = Scope {
+fn parsed(text: Str) -> (Sum, WholeSums) {
+  var scope = Scope {
     axes: ["x", "y", "x2"],
     fields: ["u", "T_e", "w"],
-    parameters: Map.of(["a", "d", "dx", "dw"], name => (Text(name), Sum.parameter(name))),
+    parameters: Map.of(
+      ["a", "d", "dx", "dw"],
+      name => (Text(name), Operand(Sum.base(:parameter(name)))),
+    ),
   }
 
   var input = scan.new(text)
-  sum = read_sum(edit input, scope)
+  sum = read_sum(edit input, edit scope).as_terms
   input.expect_end()
-  sum
+  (sum, scope.sums)
 }
 
 // The terms, or else the error's column and message.
 fn read(text: Str) -> Text {
-  sum = parsed(text) catch e {
+  (sum, sums) = parsed(text) catch e {
     return match e {
       scan.ParseError(error) => "{error.column}: {error.message}"
       TooDeep(_) => "too deep"
@@ -26,7 +31,7 @@ fn read(text: Str) -> Text {
   sum.terms
     .map((term, coefficient) => {
       of = if term.derivative is some(it) { " {it.field}{it.orders}" } else { "" }
-      "{coefficient} {term.factor}{of}"
+      "{coefficient} {tables.product(sums, ratio(1, 1), term.factor)}{of}"
     })
     .join("; ")
 }
@@ -55,6 +60,43 @@ test "a parameter may look like part of a derivative" {
   expect read("d^2 * du/dx / dx") == "1 d^2*dx^-1 u[1, 0, 0]"
   expect read("dw/2") == "1/2 dw"
   expect read("dw/dx") == "1: dw is both a name and the start of a derivative of w: rename one"
+}
+
+test "a sum of parameters stays whole wherever it's multiplied, divided or raised" {
+  expect read("(a - d) * 2") == "2 (a - d)" and read("(a - d) / 2") == "1/2 (a - d)"
+  expect read("1 / (a - d)") == "1 (a - d)^-1" and read("(a - d)^32767") == "1 (a - d)^32767"
+  expect read("1 * (a - d)") == "1 (a - d)" and read("(a - d)^1") == "1 (a - d)"
+  expect read("(1 - 3/2 * a / (a + d)^2) * a") == "1 a*(1 - 3/2*a*(a + d)^-2)"
+}
+
+test "a sum that's only added gives its terms to the equation" {
+  expect read("u - (a + d) + (a + 1)") == "1 1 u[0, 0, 0]; -1 d; 1 1"
+}
+
+test "a sum that holds a field is multiplied out, but not a sum of parameters inside it" {
+  expect read("2 * (a + d + u)") == "2 a; 2 d; 2 1 u[0, 0, 0]"
+  expect read("2 * (u - (a + d))") == "2 1 u[0, 0, 0]; -2 (a + d)"
+  expect read("(a + d) * (u + 1)") == "1 (a + d) u[0, 0, 0]; 1 (a + d)"
+  expect read("2 * (a + u + d - u)") == "2 (a + d)"
+}
+
+test "like terms combine inside a sum" {
+  expect read("2 * (a + 1 + a + 2)") == "2 (2*a + 3)"
+  expect read("2 * (a + d + a - d)") == "4 a" and read("2 * ((a + d) - a)") == "2 d"
+  expect read("2 * ((a + d) - a + 1)") == "2 (d + 1)"
+  expect read("2 * (1 + (2 + (a - d)))") == "2 (3 + (a - d))"
+  expect read("u * ((a + d) - (d + a))") == ""
+  expect read(
+    "u / {each("((a + d) - a - d)", "((a + d)^2 - (d + a)^2)", "(1 * (a + d) - (a + d))")}"
+  ) == "3: this divides by zero"
+}
+
+test "sums with the same terms are the same factor" {
+  expect read("(a + d) * u - (d + a) * u") == "" and read("-(a + d) * u + u * (d + a)") == ""
+  expect read("(a + (d + 1)) * u - ((1 + a) + d) * u") == ""
+  expect read("(1 + (a + d)^2) / ((d + a) * (a + d) + 1)") == "1 1"
+  expect read("(a + 1) * (d + 1) + (1 + d) * (1 + a)") == "2 (a + 1)*(d + 1)"
+  expect read("2 * (a + d) + 2 * (a - d)") == "2 (a + d); 2 (a - d)"
 }
 
 test "what isn't linear is refused" {
@@ -210,12 +252,20 @@ fn leaf_value(written: Str) -> Fraction {
   ratio(leaf.above, leaf.below)
 }
 
-fn value_of(sum: Sum) -> Fraction {
+fn base_value(base: Base, sums: WholeSums) -> Fraction {
+  match base {
+    :parameter(name) => leaf_value(name)
+    :sum(position) => value_of(sums.written(position), sums)
+  }
+}
+
+fn value_of(sum: Sum, sums: WholeSums) -> Fraction {
   var total = ratio(0, 1)
   for term, coefficient in sum.terms {
     var value = coefficient
     for power in term.factor.powers {
-      value = value.times(raised_value(leaf_value(power.name), power.exponent) else panic("not 0"))
+      value =
+        value.times(raised_value(base_value(power.base, sums), power.exponent) else panic("not 0"))
     }
 
     if term.derivative is some(derivative) {
@@ -234,12 +284,12 @@ fn value_of(sum: Sum) -> Fraction {
 }
 
 fn check_reading(expression: Expression) {
-  sum = parsed(expression.text) catch _ {
+  (sum, sums) = parsed(expression.text) catch _ {
     expect not expression.is_plain
     return
   }
 
-  expect value_of(sum) == expression.value
+  expect value_of(sum, sums) == expression.value
 }
 
 test "an expression keeps its value or is refused, and a plain one is accepted" (

@@ -1,6 +1,8 @@
 // Writes names, fractions and derivatives as LaTeX mathematics.
 import ./fraction { Fraction }
-import ./linear { Factor }
+import ./layout { joined_terms }
+import ./linear { Base, Factor }
+import ./whole_sums { WholeSums }
 
 const greek = """
   alpha beta gamma delta epsilon zeta eta theta iota kappa lambda mu nu xi pi rho sigma tau upsilon
@@ -34,27 +36,41 @@ fn side_by_side(parts: [Text]) -> Text {
   if parts.is_empty() { "1" } else { parts.join("\\,") }
 }
 
-// A positive weight, times a factor, times whatever else there is.
-pub fn product(weight: Fraction, factor: Factor, rest: [Text]) -> Text {
-  var parts = List<Text>(), above = List<Text>(), below = List<Text>()
+fn base_text(sums: WholeSums, base: Base) -> Text {
+  match base {
+    :parameter(name) => symbol(name)
+    :sum(position) => {
+      inside =
+        joined_terms(sums.written(position), (number, factor) => product(sums, number, factor, []))
+
+      // A fraction needs tall parentheses, but TeX can only break a line between plain ones.
+      if inside.contains("\\frac") { "\\left({inside}\\right)" } else { "({inside})" }
+    }
+  }
+}
+
+// A positive weight, times whatever else there is.
+pub fn weighted(weight: Fraction, rest: [Text]) -> Text {
+  var parts = List<Text>()
   if not weight.is_whole() {
     parts.push(over("{weight.numerator}", "{weight.denominator}"))
   } else if not weight.is_one() {
     parts.push("{weight}")
   }
 
+  side_by_side(parts + rest)
+}
+
+// A positive weight, times a factor, times whatever else there is.
+pub fn product(sums: WholeSums, weight: Fraction, factor: Factor, rest: [Text]) -> Text {
+  var above = List<Text>(), below = List<Text>()
   for power in factor.powers {
-    part = raised(symbol(power.name), power.exponent.abs())
+    part = raised(base_text(sums, power.base), power.exponent.abs())
     if power.exponent > 0 { above.push(part) } else { below.push(part) }
   }
 
-  if below.is_empty() {
-    parts.append(above)
-  } else {
-    parts.push(over(side_by_side(above), side_by_side(below)))
-  }
-
-  side_by_side(parts + rest)
+  if not below.is_empty() { above = [over(side_by_side(above), side_by_side(below))] }
+  weighted(weight, above + rest)
 }
 
 // A partial derivative, with its order along each named axis.

@@ -13,11 +13,11 @@ test "an underscore that isn't a subscript is escaped" {
 }
 
 test "products" {
-  sum = Sum.parameter("nu").times(Sum.parameter("h").power(2).inverse())
+  sum = Sum.base(:parameter("nu")).times(Sum.base(:parameter("h")).power(2).inverse())
   (factor, _) = sum.as_product() else panic("it's a product")
-  expect product(ratio(2, 3), factor, ["u"]) == `\frac{2}{3}\,\frac{\nu}{h^{2}}\,u`
-  expect product(ratio(1, 1), Factor.one(), ["u"]) == "u"
-  expect product(ratio(1, 1), Factor.one(), []) == "1"
+  expect product(WholeSums(), ratio(2, 3), factor, ["u"]) == `\frac{2}{3}\,\frac{\nu}{h^{2}}\,u`
+  expect product(WholeSums(), ratio(1, 1), Factor.one(), ["u"]) == "u"
+  expect product(WholeSums(), ratio(1, 1), Factor.one(), []) == "1"
 }
 
 test "derivatives" {

@@ -1,6 +1,6 @@
-// How the statements and the appendix both lay out a sum.
+// How the writers all lay out a sum.
 import ./fraction { Fraction }
-import ./linear { Factor }
+import ./linear { Factor, Sum }
 import ./scheme { Group, Sample }
 
 pub fn sign(is_negative: Bool, is_first: Bool) -> Str {
@@ -9,6 +9,18 @@ pub fn sign(is_negative: Bool, is_first: Bool) -> Str {
   } else {
     if is_first { "" } else { "+ " }
   }
+}
+
+// Writes a sum that has no field, on one line. `product` writes a positive number times a factor.
+pub fn joined_terms<E>(sum: Sum, product: fn(Fraction, Factor) -> Text fails E) -> Text {
+  var pieces = List<Text>()
+  for term, number in sum.terms {
+    pieces.push(
+      "{sign(number.is_negative(), pieces.is_empty())}{product(number.abs(), term.factor)}"
+    )
+  }
+
+  pieces.join(" ")
 }
 
 // Writes each group as pieces, between which a line may break. A factor with several entries goes

@@ -1,21 +1,23 @@
-// Sums that are linear in the fields, kept multiplied out, with like terms combined.
+// Sums that are linear in the fields, with like terms combined.
 import ./fraction { Fraction, Ratio }
 
 pub table AlgebraError | message: Str {
   not_linear           | "this isn't linear: it multiplies a field by a field"
   over_field           | "this isn't linear: it divides by a field"
   over_zero            | "this divides by zero"
-  over_sum             | "can't divide by a sum of parameters: declare the sum as a parameter of its own"
   huge_power           | "this power is too large"
 }
 
 // The lowest Int is left out, so that every exponent can be negated.
 pub type Exponent = Int where it > Int.min_value()
 
-pub data Power { name: Text, exponent: Exponent }
+// A sum of numbers and parameters that's kept whole is known by its position in `WholeSums`.
+pub type Base = parameter(Text) | sum(Size)
 
-// A product of parameters, such as kappa / dx^2. The powers are in order of their names and none
-// has the exponent 0, so `==` compares values.
+pub data Power { base: Base, exponent: Exponent }
+
+// A product of parameters and whole sums, such as (a + b) / dx^2. The powers are in order of their
+// ranks and none has the exponent 0, so `==` finds like terms.
 pub type Factor { pub readonly powers: List<Power> = [] }
 
 // `orders` has one entry for each axis. If all are 0, this is the field itself.
@@ -38,12 +40,20 @@ pub spec fn Sum.has_field(self) -> Bool {
 
 pub fn Sum.zero() -> Sum { Sum {} }
 
+// Parameters come first, by name, and then sums.
+pub fn Base.rank(self) -> (Int, Text) {
+  match self {
+    :parameter(name) => (-1, name)
+    :sum(position) => (position, "")
+  }
+}
+
 pub fn Factor.one() -> Factor { Factor {} }
 
 pub fn Factor.times(self, other: Factor) -> Factor {
   var powers = copy @powers
   for power in other.powers {
-    if edit powers.first_where(mine => mine.name == power.name) is some(same) {
+    if edit powers.first_where(mine => mine.base == power.base) is some(same) {
       total = same.exponent.checked_add(power.exponent) else fail AlgebraError.huge_power
       same.exponent = Exponent.of(total) else fail AlgebraError.huge_power
     } else {
@@ -51,22 +61,15 @@ pub fn Factor.times(self, other: Factor) -> Factor {
     }
   }
 
-  Factor { powers: powers.filter(power => power.exponent != 0).sorted_by(power => power.name[..]) }
+  Factor {
+    powers: powers.filter(power => power.exponent != 0).sorted_by(power => power.base.rank()),
+  }
 }
 
 fn Factor.inverse(self) -> Factor {
   var powers = copy @powers
   for edit power in powers { power.exponent = -power.exponent }
   Factor { powers }
-}
-
-Factor is Shown {
-  fn text(self) -> Text {
-    if @powers.is_empty() { return "1" }
-    @powers
-      .map(power => if power.exponent == 1 { power.name } else { "{power.name}^{power.exponent}" })
-      .join("*")
-  }
 }
 
 fn Sum.add_term(edit self, term: Term, coefficient: Fraction) {
@@ -89,8 +92,8 @@ pub fn Sum.number(value: Fraction) -> Sum {
   Sum.of(Term { factor: Factor.one(), derivative: none }, value)
 }
 
-pub fn Sum.parameter(name: Str) -> Sum {
-  factor = Factor { powers: [Power { name, exponent: 1 }] }
+pub fn Sum.base(base: Base) -> Sum {
+  factor = Factor { powers: [Power { base, exponent: 1 }] }
   Sum.of(Term { factor, derivative: none }, Fraction.whole(1))
 }
 
@@ -102,7 +105,7 @@ pub fn Sum.derivatives(self) -> List<Derivative> {
   @terms.keys().filter_map(term => term.derivative)
 }
 
-// The factor and the coefficient, if the sum is one product of numbers and parameters.
+// The factor and the coefficient, if the sum is one term with no field.
 pub fn Sum.as_product(self) -> (Factor, Fraction)? {
   [only] = @terms.entry_list() else return none
   if only.key.derivative is none { (only.key.factor, only.value) } else { none }
@@ -174,7 +177,7 @@ pub fn Sum.inverse(self) -> Sum {
 
   if @terms.is_empty() { fail AlgebraError.over_zero }
   if not @derivatives().is_empty() { fail AlgebraError.over_field }
-  (factor, coefficient) = @as_product() else fail AlgebraError.over_sum
+  (factor, coefficient) = @as_product() else panic("a sum of parameters is made whole first")
   inverse = coefficient.inverse() else panic("no term's coefficient is zero")
   Sum.of(Term { factor: factor.inverse(), derivative: none }, inverse)
 }

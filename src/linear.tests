@@ -13,7 +13,7 @@ table Atom | is_field: Bool | value: Int {
 
 fn Atom.sum(self) -> Sum {
   if self == :two { return Sum.number(ratio(2, 1)) }
-  if not @is_field { return Sum.parameter(@name) }
+  if not @is_field { return Sum.base(:parameter(@name)) }
   Sum.derivative(Derivative { field: @name, orders: [0] })
 }
 
@@ -28,11 +28,8 @@ fn evaluated(sum: Sum) -> Fraction {
     }
 
     for power in term.factor.powers {
-      base = if power.exponent > 0 {
-        ratio(value_of(power.name), 1)
-      } else {
-        ratio(1, value_of(power.name))
-      }
+      :parameter(name) = power.base else panic("nothing here keeps a sum whole")
+      base = if power.exponent > 0 { ratio(value_of(name), 1) } else { ratio(1, value_of(name)) }
 
       for _ in 0..power.exponent.abs() { value = value.times(base) }
     }
@@ -93,10 +90,6 @@ test "a power is multiplied out" {
   expect Atom.a.sum().power(1 << 40).power(1 << 40) fails AlgebraError.huge_power
 }
 
-test "only a product can be divided by" {
-  var sum = Sum {}
-  expect sum.inverse() fails AlgebraError.over_zero
-  sum.add(Atom.a.sum())
-  sum.add(Atom.two.sum())
-  expect sum.inverse() fails AlgebraError.over_sum
+test "nothing can be divided by an empty sum" {
+  expect Sum.zero().inverse() fails AlgebraError.over_zero
 }

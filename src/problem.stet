@@ -1,11 +1,13 @@
 // Reads the file in which a user describes the grid and the equations.
 import scan { Scanner }
 import ./expression {
-  Scope, name_characters, read_count, read_derivative, read_name, read_sum, time, token_start,
+  Scope, name_characters, read_count, read_derivative, read_name, read_sum, read_whole, time,
+  token_start,
 }
 import ./grid { Axis, Edges, points_needed }
 import ./linear { Sum }
 import ./stencil { Count }
+import ./whole_sums { Operand, WholeSums }
 
 // The left side is the field itself, or its first or second derivative in time.
 pub type TimeOrder = Int where 0 <= it <= 2
@@ -15,13 +17,14 @@ pub data Equation { field: Text, time_order: TimeOrder, right: Sum }
 // It varies along these axes, as a density profile does. With none, it's a constant.
 pub data Parameter { name: Text, axes: List<Size> }
 
-// Each axis has enough points for every derivative along it. `spacings` has one product of numbers
-// and parameters for each axis. `parameters` leaves out those that the file gives a value.
+// Each axis has enough points for every derivative along it. `spacings` has one term, with no
+// field, for each axis. `parameters` leaves out those that the file gives a value.
 pub type Problem {
   pub readonly axes: List<Axis>,
   pub readonly spacings: List<Sum>,
   pub readonly accuracy: Count,
   pub readonly parameters: List<Parameter>,
+  pub readonly sums: WholeSums,
   pub readonly fields: List<Text>,
   pub readonly equations: List<Equation>,
 }
@@ -92,12 +95,16 @@ fn Draft.read_new_name(self, edit input: Scanner) -> Text {
   name
 }
 
-fn Draft.read_spacing(self, edit input: Scanner) -> Sum {
+fn Draft.read_spacing(edit self, edit input: Scanner) -> Sum {
   start = token_start(edit input)
-  spacing = read_sum(edit input, @scope)
-  if spacing.as_product() is some((factor, number)) and not number.is_negative() {
+  spacing = read_whole(edit input, edit @scope).as_factor
+
+  // A sum may have either sign, so one may make up for a negative number.
+  if spacing.as_product() is some((factor, number))
+      and (not number.is_negative() or factor.powers.any(it => it.base is :sum(_))) {
+    powers = @scope.sums.powers_within(factor)
     for parameter in @parameters {
-      if not parameter.axes.is_empty() and factor.powers.any(it => it.name == parameter.name) {
+      if not parameter.axes.is_empty() and powers.any(it => it.base == :parameter(parameter.name)) {
         fail input.error_at(start, "a spacing has to be uniform, but {parameter.name} varies")
       }
     }
@@ -160,13 +167,13 @@ fn Draft.read_parameter(edit self, edit input: Scanner) {
   name = @read_new_name(edit input)
   if not input.eat_token("=") {
     @parameters.push(Parameter { name, axes: @read_varying_axes(edit input) })
-    @scope.parameters[name] = Sum.parameter(name)
+    @scope.parameters[name] = Operand(Sum.base(:parameter(name)))
     return
   }
 
   start = token_start(edit input)
-  value = read_sum(edit input, @scope)
-  if not value.derivatives().is_empty() {
+  value = read_whole(edit input, edit @scope)
+  if not value.as_terms.derivatives().is_empty() {
     fail input.error_at(start, "a parameter can't depend on a field")
   }
 
@@ -243,7 +250,7 @@ fn Draft.read_equation(edit self, edit input: Scanner) {
   start = token_start(edit input)
   (field, time_order) = @read_left_side(edit input)
   input.expect_token("=")
-  equation = Equation { field, time_order, right: read_sum(edit input, @scope) }
+  equation = Equation { field, time_order, right: read_sum(edit input, edit @scope).as_terms }
   if @objection_to(equation) is some(objection) { fail input.error_at(start, objection) }
   @equations.push(equation)
 }
@@ -305,6 +312,7 @@ pub fn parse(text: Str) -> Problem {
     spacings: draft.spacings,
     accuracy: draft.accuracy else panic("it comes before the first equation"),
     parameters: draft.parameters,
+    sums: draft.scope.sums,
     fields: draft.scope.fields,
     equations: draft.equations,
   }

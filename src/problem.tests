@@ -91,6 +91,14 @@ test "a parameter may vary along axes, unless it's in a spacing" {
     == "5:27: a spacing has to be uniform, but n varies"
 }
 
+test "a spacing may hold a sum, of either sign, if nothing in it varies" {
+  declared = "{preamble}parameter a, b, n(x), s = 1 + (n - a)^2\naxis y: 4 points, spacing "
+  uniform = each("b - a", "(b - a)/16", "-(a - b)/16", "-a - b", "1/(a + b)^2", "n + a + b - n")
+  expect refusal("{declared}{uniform}, fixed\nv = du/dy") == "accepted"
+  expect refusal("{declared}{each("a + n", "s", "a/(b + s)")}, fixed")
+    == "5:27: a spacing has to be uniform, but n varies"
+}
+
 test "an undeclared axis whose name starts with t isn't taken for time" {
   expect refusal(preamble + "v = du/dtheta") == "4:9: theta isn't a declared axis"
   expect refusal(preamble + "v = d2u/dtheta2") == "4:10: theta isn't a declared axis"
@@ -110,7 +118,7 @@ test "bad declarations" {
   expect refusal(preamble + "u = v\naxis y") == "5:6: axes come before the equations"
   expect refusal(preamble + "u = " + "(".repeat(2000)).ends_with("nested too deeply")
   expect refusal(
-    "field u\nparameter a\naxis x: 4 points, spacing {each("0", "-1", "1 + a", "u")}, fixed"
+    "field u\nparameter a\naxis x: 4 points, spacing {each("0", "-1", "-a", "a - a", "u")}, fixed"
   ) == "3:27: a spacing has to be a positive product of numbers and parameters"
 }
 

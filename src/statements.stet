@@ -4,8 +4,8 @@ import ./c_index { Index }
 import ./c_names { Names }
 import ./fraction { Fraction }
 import ./grid { Axis, Zone }
-import ./layout { filled_lines, group_pieces, sign }
-import ./linear { Factor }
+import ./layout { filled_lines, group_pieces, joined_terms, sign }
+import ./linear { Base, Factor, Power }
 import ./problem { Equation, Parameter, Problem }
 import ./scheme { Formula, Group, Sample, Scheme }
 import ./time_step { Level, TimeStep }
@@ -20,9 +20,6 @@ const heading = """
   // Points are numbered from 0, and an array has one index for each axis.
 
   """
-
-// A higher power than this calls `power`, instead of being multiplied out.
-const longest_product = 3
 
 const power_function = """
 
@@ -47,8 +44,10 @@ fn fraction_literal(value: Fraction) -> Text {
   "{literal(value.numerator)}/{literal(value.denominator)}"
 }
 
-fn repeated(base: Str, times: Int) -> List<Text> {
-  if times > longest_product { ["power({base}, {times})"] } else { List.filled(times, Text(base)) }
+// A low power of a parameter is written as a product. A sum is only written, and worked out, once.
+fn needs_power_function(power: Power) -> Bool {
+  longest_product = if power.base is :sum(_) { 1 } else { 3 }
+  power.exponent.abs() > longest_product
 }
 
 fn Writer.subscript(self, axis: Axis, zone: Zone, offset: Int) -> Text {
@@ -72,12 +71,28 @@ fn Writer.parameter_here(self, parameter: Parameter, block: [Zone]) -> Text {
   text
 }
 
+fn Writer.base_here(self, base: Base, block: [Zone]) -> Text {
+  match base {
+    :parameter(name) => @parameter_here(@problem.parameter(name), block)
+    :sum(position) => {
+      sum = @problem.sums.written(position)
+      "({joined_terms(sum, (number, factor) => @product(block, number, factor, none))})"
+    }
+  }
+}
+
 // As in `2.0/3.0 * kappa / (dx * dx) * u[i_x + 1]`.
 fn Writer.product(self, block: [Zone], weight: Fraction, factor: Factor, sample: Sample?) -> Text {
   var above = List<Text>(), below = List<Text>()
   if not weight.is_one() { above.push(fraction_literal(weight)) }
   for power in factor.powers {
-    parts = repeated(@parameter_here(@problem.parameter(power.name), block), power.exponent.abs())
+    (base, times) = (@base_here(power.base, block), power.exponent.abs())
+    parts: List<Text> = if needs_power_function(power) {
+      ["power({base}, {times})"]
+    } else {
+      List.filled(times, base)
+    }
+
     if power.exponent > 0 { above.append(parts) } else { below.append(parts) }
   }
 
@@ -144,11 +159,18 @@ fn all_groups(scheme: Scheme) -> List<Group> {
   scheme.equations.flat_map(it => it.formulas).flat_map(formula => formula.groups)
 }
 
+fn all_powers(scheme: Scheme) -> List<Power> {
+  all_groups(scheme).flat_map(group => scheme.problem.sums.powers_within(group.factor))
+}
+
 // The parameters and fields that no statement mentions.
 fn unused_names(scheme: Scheme) -> List<Text> {
   var used = Set<Text>()
+  for power in all_powers(scheme) {
+    if power.base is :parameter(name) { used.add(name) }
+  }
+
   for group in all_groups(scheme) {
-    for power in group.factor.powers { used.add(power.name) }
     for entry in group.entries {
       if entry.sample is some(sample) { used.add(sample.field) }
     }
@@ -190,7 +212,7 @@ fn Writer.add_update(self, edit code: Text, equation: Equation, step: TimeStep) 
     pieces.push("{sign(known.weight.is_negative(), i == 0)}{multiplier}{value}")
   }
 
-  time_steps = repeated(@names.of(:time_step), step.stencil.derivative).join(" * ")
+  time_steps = List.filled(step.stencil.derivative, @names.of(:time_step)).join(" * ")
   pieces.push("+ {time_steps} * {@element_here(@result(equation), whole_grid)}")
   target = "{@element_here(@names.of(:level(field, :next)), whole_grid)} ="
   indent = @add_loops(edit code, whole_grid)
@@ -239,8 +261,7 @@ fn Writer.add_advance(self, edit code: Text, scheme: Scheme) {
 pub fn write(scheme: Scheme) -> Text {
   writer = Writer { problem: scheme.problem, names: Names(scheme.problem) }
   var code: Text = heading
-  powers = all_groups(scheme).flat_map(group => group.factor.powers)
-  if powers.any(power => power.exponent.abs() > longest_product) { code += power_function }
+  if all_powers(scheme).any(power => needs_power_function(power)) { code += power_function }
   writer.add_evaluate(edit code, scheme)
   if not scheme.problem.evolving().is_empty() { writer.add_advance(edit code, scheme) }
   code

@@ -77,6 +77,19 @@ test "a weight that a double can't hold is refused" {
   expect code("{ring}field u, v\nv = 1e308 * u").contains("1{"0".repeat(308)}.0 * u")
 }
 
+test "a sum is worked out once, before it's used" {
+  text = code("{ring}parameter a, b, R(x), s = R - a\nfield u, v\nv = s^2 / (1/2 + b^4) * u")
+  expect text.contains("v[i_x] = power((R[i_x] - a), 2) / (1.0/2.0 + power(b, 4)) * u[i_x];")
+  expect not text.contains("(void)")
+}
+
+test "a number inside a sum has to fit a double too" {
+  declared = "{ring}parameter a\nfield u, v\n"
+  sum = each("a + 1e309", "1 + 1e-309 * a", "1 + (a - 1e309)^2")
+  expect code("{declared}v = u / ({sum})") fails BeyondDouble {}
+  expect code("{declared}v = (a + 1e308)^2 * u").contains("(a + 1{"0".repeat(308)}.0)")
+}
+
 test "a parameter is declared and read with its axes in the order that they were listed" {
   text = code("{ring}axis y: 3 points, spacing 1, fixed\nparameter n(y, x)\nfield u, v\nv = n * u")
   expect text.contains("const double n[3][8],")

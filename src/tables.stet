@@ -1,8 +1,12 @@
 // Writes the coefficient tables, as CSV. No cell can hold a comma or a quote. A weight takes two
 // columns, since a spreadsheet would read 1/12 as a date.
 import ./expression { time }
+import ./fraction { Fraction }
+import ./layout { joined_terms }
+import ./linear { Factor }
 import ./scheme { Scheme }
 import ./stencil { Stencil }
+import ./whole_sums { WholeSums }
 
 fn add_stencil(edit csv: Text, axis: Str, points: Str, stencil: Stencil) {
   for (offset, weight) in stencil.by_offset() {
@@ -25,6 +29,23 @@ pub fn stencil_table(scheme: Scheme) -> Text {
   csv
 }
 
+// A positive number times a factor, in the input's notation, as in `3/2*h^-2*(a + b)`.
+pub fn product(sums: WholeSums, number: Fraction, factor: Factor) -> Text {
+  var parts = List<Text>()
+  if not number.is_one() or factor.powers.is_empty() { parts.push("{number}") }
+  for power in factor.powers {
+    base = match power.base {
+      :parameter(name) => name
+      :sum(position) =>
+        "({joined_terms(sums.written(position), (n, inner) => product(sums, n, inner))})"
+    }
+
+    parts.push(if power.exponent == 1 { base } else { "{base}^{power.exponent}" })
+  }
+
+  parts.join("*")
+}
+
 // Has a row for each weight of each combined formula. A source has no field and no offsets.
 pub fn formula_table(scheme: Scheme) -> Text {
   axes = scheme.problem.axes
@@ -35,13 +56,14 @@ pub fn formula_table(scheme: Scheme) -> Text {
     for formula in discrete.formulas {
       block = formula.block.map(zone => "{zone.from},{zone.to}").join(",")
       for group in formula.groups {
+        factor = product(scheme.problem.sums, Fraction.whole(1), group.factor)
         for entry in group.entries {
           sample = match entry.sample {
             some(it) => "{it.field},{it.offsets.map(offset => "{offset}").join(",")}"
             none => ",".repeat(axes.size)
           }
 
-          csv += "{discrete.equation.left()},{block},{group.factor},{sample},"
+          csv += "{discrete.equation.left()},{block},{factor},{sample},"
           csv += "{entry.weight.numerator},{entry.weight.denominator}\n"
         }
       }

@@ -29,6 +29,18 @@ test "weights that cancel are left out, as in an upwind difference" {
     == ["v,0,4,0,4,h^-1,u,-1,0,-1,1", "v,0,4,0,4,h^-1,u,0,0,1,1"]
 }
 
+test "a sum is one factor, whether it's in the equation or in a spacing" {
+  text = """
+    parameter a, b, s = b - a
+    axis x: 5 points, spacing s/4, periodic
+    accuracy 2
+    field u, v
+    v = (-a + b) * du/dx + u
+    """
+  expect formula_table(Scheme(problem.parse(text))).lines()[1..]
+    == ["v,0,4,1,u,-1,-2,1", "v,0,4,1,u,0,1,1", "v,0,4,1,u,1,2,1"]
+}
+
 test "a stencil in time is listed once" {
   text = "accuracy 2\naxis x: 1 points, spacing 1, periodic\nfield u, v\ndu/dt = v\ndv/dt = -u"
   expect stencil_table(Scheme(problem.parse(text))).lines()[1..]

@@ -1,0 +1,99 @@
+// Keeps a sum of numbers and parameters whole, as one factor, wherever it's multiplied, divided,
+// divided by or raised to a power. In doubles, multiplying out (w - w0)^2 can lose every digit.
+import ./fraction { Fraction }
+import ./linear { Factor, Power, Sum }
+
+// A part of an expression, in two forms that have the same value. A sum in parentheses gives all of
+// its terms to `as_terms`, which is for adding, and is one term of `as_factor`, which is for
+// multiplying.
+pub type Operand { pub readonly as_terms: Sum, pub readonly as_factor: Sum }
+
+// `terms` says which sum it is. `written` has their value, in the order that it's worked out, and
+// with the inner parentheses that it keeps.
+data WholeSum { terms: Sum, written: Sum }
+
+// A problem's whole sums, each listed once. A factor refers to one by its position.
+pub type WholeSums {
+  sums: List<WholeSum> = [],
+  by_terms: Map<List<(Factor, Fraction)>, Size> = Map(),
+}
+
+pub fn Operand.new(take sum: Sum) -> Operand { Operand { as_terms: sum, as_factor: sum } }
+
+pub fn Operand.add(edit self, other: Operand) {
+  @as_terms.add(other.as_terms)
+  @as_factor.add(other.as_factor)
+}
+
+pub fn Operand.negated(self) -> Operand {
+  Operand { as_terms: @as_terms.negated(), as_factor: @as_factor.negated() }
+}
+
+pub fn Operand.times(self, other: Operand) -> Operand { Operand(@as_factor.times(other.as_factor)) }
+
+pub fn Operand.inverse(self) -> Operand { Operand(@as_factor.inverse()) }
+
+pub fn Operand.power(self, exponent: Size) -> Operand { Operand(@as_factor.power(exponent)) }
+
+pub fn WholeSums.new() -> WholeSums { WholeSums {} }
+
+// The terms that the writers put between the parentheses.
+pub fn WholeSums.written(self, position: Size) -> read Sum { @sums[position].written }
+
+// The factor's powers, and those inside its sums, however deep.
+pub fn WholeSums.powers_within(self, factor: Factor) -> List<Power> {
+  var powers = copy factor.powers, next = 0
+  while next < powers.size {
+    if powers[next].base is :sum(position) {
+      for term, _ in @written(position).terms { powers.extend(term.factor.powers) }
+    }
+
+    next += 1
+  }
+
+  powers
+}
+
+// Drops the parentheses of each sum in `grouped` that has a term in common with the rest, so that
+// like terms combine. `combined` is the outer sum with all such parentheses dropped.
+fn WholeSums.opened(self, grouped: Sum, combined: Sum) -> Sum {
+  var opened = Sum.zero()
+  for term, multiple in grouped.terms {
+    if term.factor.powers is [Power { base: :sum(position), exponent: 1 }]
+        and not combined.terms.has(term)
+        and @sums[position].terms.terms.any(
+          (inner, coefficient) => combined.terms.get(inner) != coefficient.times(multiple)
+        ) {
+      opened.add(@opened(@written(position).times(Sum.number(multiple)), combined))
+    } else {
+      opened.add(Sum.of(term, multiple))
+    }
+  }
+
+  opened
+}
+
+// Sums with the same terms, in any order, get the same position, and are written as the first was.
+fn WholeSums.position_of(edit self, take sum: WholeSum) -> Size {
+  key = sum.terms.terms
+    .map((term, coefficient) => (term.factor, coefficient))
+    .sorted_by(((factor, _)) => factor.powers.map(power => (power.base.rank(), power.exponent)))
+  position = @by_terms.get_or_insert(key, @sums.size)
+  if position == @sums.size { @sums.push(sum) }
+  position
+}
+
+// Makes one operand of what stands between parentheses, or is a parameter's value or a spacing.
+pub fn WholeSums.enclose(edit self, take inside: Operand) -> Operand {
+  // A sum is only left to be multiplied out if it holds a field.
+  claim if succeeds {
+    result.as_factor.has_field() or result.as_factor.terms.size <= 1
+  }
+
+  if not inside.as_factor.derivatives().is_empty() { return inside }
+  terms = inside.as_terms
+  if terms.terms.size <= 1 { return Operand(terms) }
+  written = @opened(inside.as_factor, terms)
+  if written.terms.size <= 1 { return Operand { as_terms: terms, as_factor: written } }
+  Operand { as_terms: terms, as_factor: Sum.base(:sum(@position_of(WholeSum { terms, written }))) }
+}
