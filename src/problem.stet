@@ -97,7 +97,7 @@ fn Draft.read_new_name(self, edit input: Scanner) -> Text {
 
 fn Draft.read_spacing(edit self, edit input: Scanner) -> Sum {
   start = token_start(edit input)
-  spacing = read_whole(edit input, edit @scope).as_factor
+  spacing: Sum = read_whole(edit input, edit @scope).as_factor()
 
   // A sum may have either sign, so one may make up for a negative number.
   if spacing.as_product() is some((factor, number))

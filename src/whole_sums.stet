@@ -4,9 +4,9 @@ import ./fraction { Fraction }
 import ./linear { Factor, Power, Sum }
 
 // A part of an expression, in two forms that have the same value. A sum in parentheses gives all of
-// its terms to `as_terms`, which is for adding, and is one term of `as_factor`, which is for
-// multiplying.
-pub type Operand { pub readonly as_terms: Sum, pub readonly as_factor: Sum }
+// its terms to `as_terms`, which is for adding, and is one term of `grouped`, which is for
+// multiplying. With no such sum the two would be the same, and `grouped` is none.
+pub type Operand { pub readonly as_terms: Sum, grouped: Sum? = none }
 
 // `terms` says which sum it is. `written` has their value, in the order that it's worked out, and
 // with the inner parentheses that it keeps.
@@ -18,22 +18,29 @@ pub type WholeSums {
   by_terms: Map<List<(Factor, Fraction)>, Size> = Map(),
 }
 
-pub fn Operand.new(take sum: Sum) -> Operand { Operand { as_terms: sum, as_factor: sum } }
+pub fn Operand.new(take sum: Sum) -> Operand { Operand { as_terms: sum } }
+
+pub fn Operand.as_factor(self) -> read Sum {
+  if @grouped is some(grouped) { grouped } else { @as_terms }
+}
 
 pub fn Operand.add(edit self, other: Operand) {
+  if @grouped is none and other.grouped is not none { @grouped = @as_terms }
+  if edit @grouped is some(grouped) { grouped.add(other.as_factor()) }
   @as_terms.add(other.as_terms)
-  @as_factor.add(other.as_factor)
 }
 
 pub fn Operand.negated(self) -> Operand {
-  Operand { as_terms: @as_terms.negated(), as_factor: @as_factor.negated() }
+  Operand { as_terms: @as_terms.negated(), grouped: @grouped?.negated() }
 }
 
-pub fn Operand.times(self, other: Operand) -> Operand { Operand(@as_factor.times(other.as_factor)) }
+pub fn Operand.times(self, other: Operand) -> Operand {
+  Operand(@as_factor().times(other.as_factor()))
+}
 
-pub fn Operand.inverse(self) -> Operand { Operand(@as_factor.inverse()) }
+pub fn Operand.inverse(self) -> Operand { Operand(@as_factor().inverse()) }
 
-pub fn Operand.power(self, exponent: Size) -> Operand { Operand(@as_factor.power(exponent)) }
+pub fn Operand.power(self, exponent: Size) -> Operand { Operand(@as_factor().power(exponent)) }
 
 pub fn WholeSums.new() -> WholeSums { WholeSums {} }
 
@@ -87,13 +94,13 @@ fn WholeSums.position_of(edit self, take sum: WholeSum) -> Size {
 pub fn WholeSums.enclose(edit self, take inside: Operand) -> Operand {
   // A sum is only left to be multiplied out if it holds a field.
   claim if succeeds {
-    result.as_factor.has_field() or result.as_factor.terms.size <= 1
+    result.as_factor().has_field() or result.as_factor().terms.size <= 1
   }
 
-  if not inside.as_factor.derivatives().is_empty() { return inside }
+  if not inside.as_factor().derivatives().is_empty() { return inside }
   terms = inside.as_terms
   if terms.terms.size <= 1 { return Operand(terms) }
-  written = @opened(inside.as_factor, terms)
-  if written.terms.size <= 1 { return Operand { as_terms: terms, as_factor: written } }
-  Operand { as_terms: terms, as_factor: Sum.base(:sum(@position_of(WholeSum { terms, written }))) }
+  written = @opened(inside.as_factor(), terms)
+  if written.terms.size <= 1 { return Operand { as_terms: terms, grouped: written } }
+  Operand { as_terms: terms, grouped: Sum.base(:sum(@position_of(WholeSum { terms, written }))) }
 }
