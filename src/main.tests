@@ -280,3 +280,19 @@ test "an exponent of exactly -2^63 is refused, and doesn't crash the writers" {
     "input:5:39: this power is too large"
   )
 }
+
+fn outcome_in_time(equation: Str) -> Text {
+  tasks.isolated(limits: tasks.Limits { cpu: :total(10s) }, () => {
+    _ = generate("input", "{rod}{equation}") catch failure {
+      return if failure is :refused(message) { message } else { "another failure" }
+    }
+
+    "written"
+  })
+}
+
+test "a huge power is written or refused at once" {
+  expect outcome_in_time("v = (a + b)^32767 * u") == "written"
+  expect outcome_in_time("v = 1e32767^32767 * u")
+    == "input:5:12: this number is too large: it works out to over 100,000 digits"
+}
