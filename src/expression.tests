@@ -120,6 +120,30 @@ test "a mistake is reported where it is" {
   expect read("(".repeat(2000)) == "too deep"
 }
 
+// Each of these works out to a number with `digits` digits above or below the line.
+fn ways_to_reach(digits: Int) -> List<Text> {
+  (zeros, rest) = ("0".repeat(digits - 1), digits - 1 - 90000)
+  [
+    "9".repeat(digits),
+    "0.{zeros[1..]}1",
+    "{"0".repeat(500000)}1{zeros}.{"0".repeat(500000)}",
+    "1e30000^3 * 1e{rest}",
+    "u / 1e-30000^-3 / 1e{rest}",
+    "(a + 1e30000^3 * 1e{rest})^2",
+    "{"9".repeat(digits - 1)} * a + a",
+    "1/3{zeros[50000..]} - 1/{"7".repeat(50000)}",
+    "(1e{(digits - 1) / 9} * a)^9 * 1e{(digits - 1) % 9}",
+  ]
+}
+
+test "a number may have 100,000 digits and no more, however it comes about" {
+  set_time_limit(120s)
+  for text in ways_to_reach(100_000) { _ = parsed(text) }
+  for text in ways_to_reach(100_001) {
+    expect read(text).ends_with("this number is too large: it works out to over 100,000 digits")
+  }
+}
+
 // An axis's name is one of these and an ending, so it begins like time or like a declared axis.
 table Stem    | written: Str {
   time        | "t"

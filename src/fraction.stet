@@ -1,5 +1,5 @@
 // Exact fractions of any size.
-import big { Integer }
+import big { Integer, power }
 
 // It's kept in lowest terms, so `==` compares values.
 pub type Fraction { pub readonly numerator: Integer, pub readonly denominator: Integer }
@@ -33,6 +33,10 @@ pub spec fn Fraction.equals(self, ratio: Ratio) -> Bool {
 // Whether the fraction's value is `above` / `below`.
 pub spec fn Fraction.is_ratio(self, above: Int, below: Int) -> Bool {
   @numerator.value() * below == above * @denominator.value()
+}
+
+pub spec fn Fraction.is_within_digits(self, digits: Size) -> Bool {
+  -power(10, digits) < @numerator.value() < power(10, digits) and @denominator.value() < power(10, digits)
 }
 
 fn divide_exactly(dividend: Integer, divisor: Integer) -> Integer {

@@ -1,6 +1,9 @@
 // Sums that are linear in the fields, with like terms combined.
 import ./fraction { Fraction, Ratio }
 
+// The most that a number may have in its numerator, and in its denominator.
+pub const max_digits = 100_000
+
 pub table AlgebraError | message: Str {
   not_linear           | "this isn't linear: it multiplies a field by a field"
   over_field           | "this isn't linear: it divides by a field"
@@ -28,6 +31,9 @@ pub data Term { factor: Factor, derivative: Derivative? }
 
 pub type Sum { pub readonly terms: Map<Term, Fraction> = Map() }
   claim every _, coefficient in @terms { coefficient.numerator.value() != 0 }
+
+  // No arithmetic on sums ever starts from a huge number, so each step of it is quick.
+  claim every _, coefficient in @terms { coefficient.is_within_digits(max_digits) }
 
 // A term that isn't there has the coefficient 0.
 pub spec fn Sum.coefficient(self, term: Term) -> Ratio {
