@@ -69,6 +69,8 @@
   less than 1000 deep. A weight whose numerator or denominator is too large for a double is refused,
   as is such a number inside a sum, and a power of a parameter or a sum whose exponent comes to 2^63
   or more, of either sign.
+- A number that works out to over 100,000 digits, in its numerator or its denominator, is refused at
+  once, even if a later step would have cancelled it.
 - In the statements, a name that C reserves or that's already in use gets an underscore added.
 - The output folder's parent has to exist, and the folder can't be a link or `.`.
 - A folder with no `.stencilgen` is refused unless it's empty, even if an older version wrote it.

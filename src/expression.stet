@@ -3,7 +3,7 @@ import big { Integer }
 import scan { Scanner }
 import system
 import ./fraction { Fraction }
-import ./linear { AlgebraError, Derivative, Sum }
+import ./linear { AlgebraError, Derivative, Sum, max_digits }
 import ./stencil { Count }
 import ./whole_sums { Operand, WholeSums }
 
@@ -54,7 +54,7 @@ pub fn read_count(edit input: Scanner, expected: Str) -> Count {
   fail input.error_at(start, "this number is too large")
 }
 
-// An i16 is far more than the statements' doubles can take, and its powers are quick to work out.
+// An i16 is far more than the statements' doubles can take.
 fn read_exponent(edit input: Scanner) -> i16 {
   start = input.offset()
   _ = input.eat("-") or input.eat("+")
@@ -69,15 +69,28 @@ fn read_exponent(edit input: Scanner) -> i16 {
   fail input.error_at(start, "this exponent is too large")
 }
 
+// The number that's `written` times 10^exponent.
+fn decimal(written: Str, exponent: Int) -> Sum {
+  last = written.bytes.find_last_where(digit => digit != '0') else return Sum.zero()
+  figures = written[..last + 1].trim_chars("0")
+  shift = exponent + (written.size - 1 - last)
+
+  // Reducing a long decimal is slow. It only cancels 2s or only 5s, which can't save one this long.
+  if max(figures.size, shift.abs()) > 4 * max_digits { fail AlgebraError.huge_number }
+  number = Integer.parse_decimal(figures, system.no_limit) else panic("they're all digits")
+  ten = Integer.from_int(10)
+  Sum.number(Fraction(number.mul(ten.pow(max(shift, 0))), ten.pow(max(-shift, 0))))
+}
+
 // A decimal such as 2.5e-3 is read exactly.
-fn read_number(edit input: Scanner) -> Fraction {
+fn read_number(edit input: Scanner) -> Sum {
+  start = input.offset()
   whole: Text = input.eat_while(digits)
   decimals: Text = if input.eat(".") { input.eat_while(digits) } else { "" }
   exponent = if input.eat("e") or input.eat("E") { Int(read_exponent(edit input)) } else { 0 }
-  figures = Integer.parse_decimal(whole + decimals, system.no_limit)
-    else panic("a number begins with a digit")
-  ten = Integer.from_int(10)
-  Fraction(figures.mul(ten.pow(max(exponent, 0))), ten.pow(decimals.size + max(-exponent, 0)))
+  decimal(whole + decimals, exponent - decimals.size) catch e {
+    fail input.error_at(start, e.message)
+  }
 }
 
 // Reads the 2 of `d2`, `d^2`, `dx2` or `dx^2`, and returns 1 if there's none.
@@ -169,7 +182,7 @@ pub fn read_derivative(edit input: Scanner, scope: Scope) -> WrittenDerivative? 
 fn read_operand(edit input: Scanner, edit scope: Scope) -> Operand {
   start = token_start(edit input)
   if input.peek_byte() is some(first) and first.is_digit() {
-    return Operand(Sum.number(read_number(edit input)))
+    return Operand(read_number(edit input))
   }
 
   if input.eat("(") {
@@ -229,12 +242,12 @@ pub fn read_sum(edit input: Scanner, edit scope: Scope) -> Operand {
 
   var sum = read_product(edit input, edit scope)
   loop {
-    if input.eat_token("+") {
-      sum.add(read_product(edit input, edit scope))
-    } else if input.eat_token("-") {
-      sum.add(read_product(edit input, edit scope).negated())
-    } else {
-      return sum
+    at = token_start(edit input)
+    subtracts = input.eat("-")
+    if not subtracts and not input.eat("+") { return sum }
+    operand = read_product(edit input, edit scope)
+    sum.add(if subtracts { operand.negated() } else { operand }) catch e {
+      fail input.error_at(at, e.message)
     }
   }
 }

@@ -1,5 +1,5 @@
 // Exact fractions of any size.
-import big { Integer, power }
+import big { Integer, Nat, power }
 
 // It's kept in lowest terms, so `==` compares values.
 pub type Fraction { pub readonly numerator: Integer, pub readonly denominator: Integer }
@@ -36,7 +36,8 @@ pub spec fn Fraction.is_ratio(self, above: Int, below: Int) -> Bool {
 }
 
 pub spec fn Fraction.is_within_digits(self, digits: Size) -> Bool {
-  -power(10, digits) < @numerator.value() < power(10, digits) and @denominator.value() < power(10, digits)
+  -power(10, digits) < @numerator.value() < power(10, digits)
+    and @denominator.value() < power(10, digits)
 }
 
 fn divide_exactly(dividend: Integer, divisor: Integer) -> Integer {
@@ -87,8 +88,38 @@ pub fn Fraction.is_one(self) -> Bool {
   @numerator == @denominator
 }
 
+proof fn three_bits_fit_a_digit(bits: Int, digits: Int) {
+  require 0 <= digits, bits <= 3 * digits
+  claim power(2, bits) <= power(10, digits)
+
+  if digits > 0 {
+    three_bits_fit_a_digit(bits - 3, digits - 1)
+    prove power(2, bits) <= 8 * power(2, bits - 3) by { unfold power(2, bits) 4 }
+  }
+}
+
+fn fits_digits(number: Nat, digits: Size) -> Bool {
+  claim result == (number.value() < power(10, digits))
+
+  // Most numbers are far smaller than the power of 10, which takes a while to work out.
+  bits = number.bit_length()
+  if bits <= 3 * digits {
+    proof three_bits_fit_a_digit(bits, digits)
+    return true
+  }
+
+  number.compare(Nat.from_u64(10).pow(digits)) < 0
+}
+
+pub fn Fraction.fits_digits(self, digits: Size) -> Bool {
+  claim result == @is_within_digits(digits)
+
+  fits_digits(@numerator.magnitude, digits) and fits_digits(@denominator.magnitude, digits)
+}
+
 pub fn Fraction.negated(self) -> Fraction {
   claim result.equals(@ratio().negated())
+  claim result.numerator.value() == -@numerator.value() and result.denominator == @denominator
 
   Fraction { numerator: @numerator.neg(), denominator: @denominator }
 }

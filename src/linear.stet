@@ -9,6 +9,7 @@ pub table AlgebraError | message: Str {
   over_field           | "this isn't linear: it divides by a field"
   over_zero            | "this divides by zero"
   huge_power           | "this power is too large"
+  huge_number          | "this number is too large: it works out to over 100,000 digits"
 }
 
 // The lowest Int is left out, so that every exponent can be negated.
@@ -78,13 +79,24 @@ fn Factor.inverse(self) -> Factor {
   Factor { powers }
 }
 
+// Whether adding this to the term's coefficient would give a number with too many digits.
+spec fn Sum.overflows(self, term: Term, coefficient: Fraction) -> Bool {
+  total = if @terms.get(term) is some(before) { before.plus(coefficient) } else { coefficient }
+  not total.is_within_digits(max_digits)
+}
+
 fn Sum.add_term(edit self, term: Term, coefficient: Fraction) {
-  claim @coefficient(term).equals((old self).coefficient(term).plus(coefficient.ratio()))
+  claim fails == (old self).overflows(term, coefficient)
+  claim if succeeds {
+    @coefficient(term).equals((old self).coefficient(term).plus(coefficient.ratio()))
+  }
+
   claim every other: Term {
     other == term or @terms.get(other) == (old @terms).get(other)
   }
 
   total = if @terms.get(term) is some(before) { before.plus(coefficient) } else { coefficient }
+  if not total.fits_digits(max_digits) { fail AlgebraError.huge_number }
   if total.is_zero() { _ = @terms.swap_remove(term) } else { @terms[term] = total }
 }
 
@@ -98,13 +110,17 @@ pub fn Sum.number(value: Fraction) -> Sum {
   Sum.of(Term { factor: Factor.one(), derivative: none }, value)
 }
 
+fn Sum.once(term: Term) -> Sum {
+  Sum.of(term, Fraction.whole(1)) catch _ { panic("1 has one digit") }
+}
+
 pub fn Sum.base(base: Base) -> Sum {
   factor = Factor { powers: [Power { base, exponent: 1 }] }
-  Sum.of(Term { factor, derivative: none }, Fraction.whole(1))
+  Sum.once(Term { factor, derivative: none })
 }
 
 pub fn Sum.derivative(derivative: Derivative) -> Sum {
-  Sum.of(Term { factor: Factor.one(), derivative }, Fraction.whole(1))
+  Sum.once(Term { factor: Factor.one(), derivative })
 }
 
 pub fn Sum.derivatives(self) -> List<Derivative> {
@@ -119,8 +135,14 @@ pub fn Sum.as_product(self) -> (Factor, Fraction)? {
 
 pub fn Sum.add(edit self, other: Sum) {
   // Like terms add up, and no other coefficient changes.
-  claim every term: Term {
-    @coefficient(term).equals((old self).coefficient(term).plus(other.coefficient(term)))
+  claim if succeeds {
+    every term: Term {
+      @coefficient(term).equals((old self).coefficient(term).plus(other.coefficient(term)))
+    }
+  }
+
+  claim if fails {
+    any term, coefficient in other.terms { (old self).overflows(term, coefficient) }
   }
 
   for term, coefficient in other.terms {
@@ -151,7 +173,7 @@ pub fn Sum.negated(self) -> Sum {
       }
     }
 
-    sum.add_term(term, coefficient.negated())
+    sum.terms[term] = coefficient.negated()
   }
 
   sum
@@ -185,7 +207,9 @@ pub fn Sum.inverse(self) -> Sum {
   if not @derivatives().is_empty() { fail AlgebraError.over_field }
   (factor, coefficient) = @as_product() else panic("a sum of parameters is made whole first")
   inverse = coefficient.inverse() else panic("no term's coefficient is zero")
-  Sum.of(Term { factor: factor.inverse(), derivative: none }, inverse)
+  Sum.of(Term { factor: factor.inverse(), derivative: none }, inverse) catch _ {
+    panic("an inverse has the same digits")
+  }
 }
 
 pub fn Sum.power(self, exponent: Size) -> Sum {

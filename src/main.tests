@@ -295,4 +295,8 @@ test "a huge power is written or refused at once" {
   expect outcome_in_time("v = (a + b)^32767 * u") == "written"
   expect outcome_in_time("v = 1e32767^32767 * u")
     == "input:5:12: this number is too large: it works out to over 100,000 digits"
+  expect outcome_in_time("v = 0.{"123".repeat(1_000_000)}")
+    .contains("5:5: this number is too large")
+  expect outcome_in_time("axis y: 9 points, spacing 1e30000, fixed\nv = d4u/dy4")
+    == "input: this number is too large: it works out to over 100,000 digits"
 }

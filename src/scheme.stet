@@ -250,7 +250,7 @@ fn combine(solved: [AxisDerivative], scaled: Sum, block: [Zone]) -> Formula {
   Formula { block, groups: groups.filter(group => not group.entries.is_empty()) }
 }
 
-// Fails if a spacing's power is too large.
+// Fails if dividing by a spacing makes a power or a number too large.
 pub fn Scheme.new(take problem: Problem) -> Scheme {
   derivatives = solve_derivatives(problem)
   var equations = List<DiscreteEquation>()
