@@ -140,7 +140,8 @@ fn undeclared_axis(word: Str, names: [Text], orders_left: Int) -> Str {
   }
 
   ends_in_order = word[end - 1].to_digit(10) is some(order) and 2 <= order <= orders_left
-  word[..if ends_in_order { end - 1 } else { end }]
+  guess = word[..if ends_in_order { end - 1 } else { end }]
+  if names.has(guess) { word } else { guess }
 }
 
 // Reads the name that follows a d below the /, and returns its position in `names`.

@@ -106,6 +106,11 @@ test "an undeclared axis whose name starts with t isn't taken for time" {
   expect refusal(preamble + "du/dtheta = v") == "4:5: theta isn't a declared axis"
 }
 
+test "a declared axis is never called undeclared" {
+  expect refusal(preamble + "axis xd: 4 points, spacing 1, fixed\nv = d2u/dxdxd")
+    == "5:10: xdxd isn't a declared axis"
+}
+
 test "bad declarations" {
   expect refusal("accuracy 0") == "1:10: expected the order of accuracy, as a whole number above 0"
   expect refusal("accuracy 99999999999999999999") == "1:10: this number is too large"
