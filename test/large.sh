@@ -32,3 +32,11 @@ expect_count "$(grep -c '^ *du_dt\[.* =' out/formulas.c)" $((9 * 9 * 9)) stateme
 } > long
 "$PROGRAM" long -o out
 grep -qx 'v,0,7,1,u,1,50000,1' out/formulas.csv
+
+# Sums nest as deep as parentheses may, each raised to the highest power, and are written once each.
+{
+  printf 'parameter a\naxis x: 8 points, spacing 1, periodic\naccuracy 2\nfield u, v\nv = u / '
+  awk 'BEGIN { for (i = 0; i < 999; i++) printf "(1 + "; printf "a"; for (i = 0; i < 999; i++) printf ")^32767" }'
+} > deep
+"$PROGRAM" deep -o out
+expect_count "$(grep -o 'power((1.0 + ' out/formulas.c | wc -l)" 999 sums
