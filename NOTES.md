@@ -1,28 +1,14 @@
 # Notes
 
 ## Open questions
-- **What does a fixed edge do to a field that evolves?** The spec only says that stencils shift
-  inward there. We take "fixed" to mean that a time step leaves the edge's value as it is.
-  Right-hand sides are still worked out on the edge itself, with one-sided stencils.
-- **Can one edge of an axis wrap while the other is fixed?** We take it that it can't, since an
-  edge wraps onto the opposite one. So the choice is made once for each axis.
-- **Which languages?** The spec names none. The statements are C, the tables are CSV and the
-  appendix is LaTeX.
-- **Which time scheme?** The spec names none. A first time derivative takes a forward Euler step,
-  and a second one a leapfrog step. The right-hand sides are a function of their own, so that
-  another scheme can call it.
-- **Should a derivative of a defined field keep the accuracy that was asked for?** Near a fixed edge
-  it doesn't (see README.md): `w = d2u/dx2` and `v = d2w/dx2` at accuracy 2 never converge there. We
-  write the usual stencils, and warn. We could widen w's stencils instead, which needs more points
-  and gives weights that the user didn't ask for, or refuse such equations.
-- **Does rule 7 have to cover a file that's saved during a run?** The old folder is checked once the
-  new files are written, and then they're synced and swapped in. A file that another program saves
-  there between the check and the swap goes with the old folder. Closing that gap would take a swap
-  of our own, and the right to edit the folder's parent, so we've left it.
-- **Should a run remove LaTeX's files at all?** It does, so that no PDF outlives its weights. But it
-  can't see edits to appendix.aux or .log, or that the PDF came from an edited appendix.tex that has
-  since been put back as it was. Those files are lost. Refusing them all would lose nothing, but
-  you'd have to remove them before each run.
+- **Should a sum that's only added to an equation stay whole too?** It doesn't, so that equations
+  with no multiplied sum keep their files. `v = u + (w - w0)` is worked out as `u + w - w0`, which
+  loses u's digits if w is large. `v = u + 1*(w - w0)` keeps them.
+- **Should a divisor be refused if it's 0 only once it's multiplied out?** We only look for like
+  terms, so `u / (2*(a + b) - 2*a - 2*b)` is written, and its C divides by 0 or by a rounding error.
+- **May the files name a parameter that has a given value?** They spell its sum out at each use. So
+  a recurrence that uses each parameter twice, as Chebyshev's does, grows exponentially, and 30
+  steps of it take 70 MB.
 
 ## Rules that must always hold
 1. Each stencil is exact, in fractions, for every polynomial up to its promised degree. That's
@@ -36,12 +22,14 @@
 6. The statements, the tables and the appendix all carry the same weights, even after a run that
    failed or was killed.
 7. A run never removes a file of mine. A file's name doesn't make it a run's, and one that I've
-   edited is mine.
+   edited is mine. That leaves out edits to LaTeX's files, and a file saved during the run.
 8. The statements never lose digits by multiplying out a sum of parameters that I wrote as one
    factor.
 9. Keeping a sum whole never changes what an equation says, and all four files agree on it.
 
 ## Other rules
+- A time step holds a fixed edge's values, but right sides are still worked out on the edge itself.
+- An axis wraps at both edges or at neither.
 - Centered stencils have even orders, so an odd accuracy is rounded up away from the edges.
 - The degree given for a stencil is its promised one. A shifted stencil may happen to be exact for
   more, which only its leading error shows.

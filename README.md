@@ -16,6 +16,10 @@ Running it again replaces the whole folder, including a PDF made there from the 
 knows its own files by their checksums, which it keeps there in `.stencilgen`. It refuses a folder
 that holds anything else, or a file that you've edited: move that out, or name another folder.
 
+That check has limits. A file that another program saves into the folder during a run can be lost.
+So are edits to LaTeX's appendix.aux and appendix.log, and the PDF of an edited appendix.tex that
+you've since put back as it was.
+
 The exit code is 1 for a mistake in the equations, 2 for bad arguments or an unreadable file, and 3
 if the folder can't be written.
 
@@ -47,7 +51,8 @@ if the folder can't be written.
 - A sum of numbers and parameters stays whole, as one factor, wherever it's multiplied, divided,
   divided by or raised to a power, as in `(R - R0)^10`, `u/(a + b)` or `spacing (b - a)/16`. So does
   a parameter's given value. The statements work the sum out before they use it, and the appendix and
-  the `factor` column show it in parentheses. A sum that holds a field is multiplied out.
+  the `factor` column show it in parentheses. A sum that holds a field is multiplied out, and one
+  that's only added to an equation gives it its terms one by one.
 - `advance` takes a forward Euler step, or a leapfrog step for a second derivative, and leaves
   values on a fixed edge as they are. Whether the step is stable is for you to judge: Euler's isn't
   for undamped waves, so there call `evaluate` from a scheme such as Runge-Kutta.
@@ -67,9 +72,11 @@ nothing of rounding in the C.
 | If an equation has a time derivative, the grid has a point that's on no fixed edge. | That a step changes it, and that no other grid is refused for this, are only tested. |
 | Given an offset that the grid allows, an index in the statements is inside its axis and is the point at that offset, wrapped around if the axis is periodic. | Spelling the index in C, and declaring the arrays, are only tested. |
 | Adding, multiplying, negating and inverting fractions are exact. | That they end in lowest terms is only tested. |
-| Adding or negating sums of terms does just that to each coefficient. Multiplying two fields, or dividing by a field, is refused. | Multiplying sums out, and powers of parameters, are only tested. |
+| Adding or negating sums of terms does just that to each coefficient. Multiplying two fields, or dividing by a field, is refused. | Multiplying out a sum that holds a field, and powers of parameters, are only tested. |
+| Making a sum with no field whole leaves at most one term to multiply by. | That the reader does so for every such sum, that the term has the sum's value, that sums with the same terms are one factor, and the digits that the C keeps are only tested. |
+| No number in a sum of terms has over 100,000 digits above or below the line. Adding sums is only refused if a total would. | The time that a refusal takes, and that a smaller literal, product or power is accepted, are only tested. |
 | Among the weights that share a factor, those for one value of a field add up exactly. The total is listed once, unless it's 0. | Picking each term's stencils, multiplying them for a mixed derivative, dividing by the spacings and grouping by factor are only tested. |
-| Files are changed in one place, at most once in a run. The new folder is only handed over to be swapped in after each entry of the old one was judged to be a run's. | The judging, by checksums and LaTeX's log, and the swap are only tested. A file that another program saves during the judging or before the swap is lost, and so are edits to LaTeX's .aux and .log (see NOTES.md). |
+| Files are changed in one place, at most once in a run. The new folder is only handed over to be swapped in after each entry of the old one was judged to be a run's. | The judging, by checksums and LaTeX's log, and the swap are only tested. A file that another program saves during the judging or before the swap is lost, and so are edits to LaTeX's files. |
 
 **Checked on every run:** that reducing a fraction keeps its value, which those proofs rely on, and
 that each offset written into the statements stays within the grid. If either failed, the run would
@@ -81,9 +88,10 @@ stop before it wrote anything.
   model. That covers the C declarations, and the appendix's equations, grid, stencils, errors,
   formulas and time steps.
 - The C for the same problems is compiled and run, and has to match the model to within rounding.
-  They have up to three axes, fixed and periodic, arrays of parameters, and both kinds of time step.
-  The C also has to cool a rod, carry a wave around a torus, and converge at the right order. These
-  tests are skipped where there's no C compiler.
+  They have up to three axes, fixed and periodic, arrays and sums of parameters, and both kinds of
+  time step. The C also has to cool a rod, carry a wave around a torus, and converge at the right
+  order. On 300 random equations with differences of nearly equal parameters, it has to keep 13
+  digits. These tests are skipped where there's no C compiler.
 - On 100 random chains of definitions, each equation's measured order has to be the appendix's.
 - The folder has to be the old one or the new one after a kill, a power loss, a failing disk, or two
   runs at once.

@@ -139,7 +139,7 @@ test "a run's file becomes the user's once it's edited" with scenarios {
 }
 
 // The new files take the first 40 or so file operations, and then the old folder is checked. What's
-// saved between that check and the swap is lost, as NOTES.md says.
+// saved between that check and the swap is lost, as README.md says.
 test "a file that's saved while the new ones are written is left alone" with scenarios {
   with_tool(() => {
     expect run_command("heat -o out") == CommandResult {}
