@@ -94,6 +94,8 @@ proof fn three_bits_fit_a_digit(bits: Int, digits: Int) {
 
   if digits > 0 {
     three_bits_fit_a_digit(bits - 3, digits - 1)
+
+    // Three more bits multiply by 8, and one more digit by 10.
     prove power(2, bits) <= 8 * power(2, bits - 3) by { unfold power(2, bits) 4 }
   }
 }
