@@ -1,14 +1,7 @@
 # Notes
 
 ## Open questions
-- **Should a sum that's only added to an equation stay whole too?** It doesn't, so that equations
-  with no multiplied sum keep their files. `v = u + (w - w0)` is worked out as `u + w - w0`, which
-  loses u's digits if w is large. `v = u + 1*(w - w0)` keeps them.
-- **Should a divisor be refused if it's 0 only once it's multiplied out?** We only look for like
-  terms, so `u / (2*(a + b) - 2*a - 2*b)` is written, and its C divides by 0 or by a rounding error.
-- **May the files name a parameter that has a given value?** They spell its sum out at each use. So
-  a recurrence that uses each parameter twice, as Chebyshev's does, grows exponentially, and 30
-  steps of it take 70 MB.
+None.
 
 ## Rules that must always hold
 1. Each stencil is exact, in fractions, for every polynomial up to its promised degree. That's
@@ -26,9 +19,22 @@
 8. The statements never lose digits by multiplying out a sum of parameters that I wrote as one
    factor.
 9. Keeping a sum whole never changes what an equation says, and all four files agree on it.
+10. Once the edges are set, each condition is met exactly, in fractions, at every point that it
+    decides.
+11. Setting the edges changes no other point, and all outputs carry the same edge formulas.
+12. Neither a time step nor setting the edges uses the old value or rate of a point that a condition
+    sets.
+13. A problem with no condition gets the same files as it did before there were conditions.
 
 ## Other rules
-- A time step holds a fixed edge's values, but right sides are still worked out on the edge itself.
+- Right sides are worked out on a fixed edge too, whether it's held or set by a condition.
+- A point is held if any fixed edge that it's on has no condition for the field. Otherwise the last
+  declared of those axes decides it, whatever order the conditions are in.
+- A condition is judged once its like terms have combined, so a field or a derivative that cancels
+  doesn't count. A condition with no derivative needs no more points than the equation does.
+- In a condition, each side's terms with no field are added up first, and then the left's are taken
+  from the right's. That's one whole sum, and so is the edge value's weight.
+- A statement that begins with `edge` is a condition, unless `=` comes next.
 - An axis wraps at both edges or at neither.
 - Centered stencils have even orders, so an odd accuracy is rounded up away from the edges.
 - The degree given for a stencil is its promised one. A shifted stencil may happen to be exact for
@@ -50,7 +56,9 @@
   kept unless they hold a term that combines with one outside them.
 - A sum that holds a field is multiplied out, but a sum of parameters inside it stays whole, so
   `c * (u + (a + b))` is `c*u + c*(a + b)`.
-- A weight of 0 is listed in stencils.csv, and left out everywhere else.
+- A weight of 0 is listed in stencils.csv, and left out everywhere else. But an edge that's set to 0
+  gets one row of 0 in formulas.csv, since an edge with no row is held.
+- For a derivative that only conditions use, just the stencils at their edges are listed.
 - Nothing in a spacing may vary along an axis. A negative one is refused, unless it holds a sum,
   whose sign is the user's concern.
 - An exponent is a whole number from -32768 to 32767, a count is at most 2^48, and parentheses nest

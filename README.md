@@ -52,7 +52,13 @@ if the folder can't be written.
   divided by or raised to a power, as in `(R - R0)^10`, `u/(a + b)` or `spacing (b - a)/16`. So does
   a parameter's given value. The statements work the sum out before they use it, and the appendix and
   the `factor` column show it in parentheses. A sum that holds a field is multiplied out, and one
-  that's only added to an equation gives it its terms one by one.
+  that's only added to an equation gives it its terms one by one. That has three limits:
+  - `v = u + (w - w0)` is worked out as `u + w - w0`, which loses u's digits if w is large.
+    `v = u + 1*(w - w0)` keeps them.
+  - A divisor is only refused if it's 0 once like terms combine. `u / (2*(a + b) - 2*a - 2*b)` is
+    written, and its C divides by 0 or by a rounding error.
+  - The files spell out a given value at each use. So a recurrence that uses each parameter twice,
+    as Chebyshev's does, grows exponentially, and 30 steps of it take 70 MB.
 - `advance` takes a forward Euler step, or a leapfrog step for a second derivative, and leaves
   values on a fixed edge as they are. Whether the step is stable is for you to judge: Euler's isn't
   for undamped waves, so there call `evaluate` from a scheme such as Runge-Kutta.
