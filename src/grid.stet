@@ -6,12 +6,21 @@ pub type Edges = periodic | fixed
 // Its points are numbered from 0.
 pub data Axis { name: Text, points: Count, edges: Edges }
 
+pub type End = low | high
+
 // The points from `from` to `to`, both included, which share one formula.
 pub data Zone { from: Size, to: Size } where from <= to
 
 pub data Placement { zone: Zone, stencil: Stencil }
 
 pub fn Zone.has(self, point: Int) -> Bool { @from <= point <= @to }
+
+pub fn Axis.point_at(self, end: End) -> Size {
+  match end {
+    :low => 0
+    :high => @points - 1
+  }
+}
 
 // Whether every point of the zone finds a point of the grid at this offset. A periodic axis wraps
 // around, but less than once.
@@ -106,4 +115,15 @@ pub fn Axis.placements(self, derivative: Count, accuracy: Count) -> List<Placeme
 
   @zones(reach(derivative, accuracy))
     .map(zone => Placement { zone, stencil: @stencil_at(zone.from, derivative, accuracy) })
+}
+
+// The stencil that `placements` gives the point at one end of a fixed axis.
+pub fn Axis.placement_at(self, end: End, derivative: Count, accuracy: Count) -> Placement {
+  require @edges == :fixed, derivative + accuracy < @points
+
+  point = @point_at(end)
+  Placement {
+    zone: Zone { from: point, to: point },
+    stencil: @stencil_at(point, derivative, accuracy),
+  }
 }

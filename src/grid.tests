@@ -28,3 +28,11 @@ test "the smallest grid may have no point where a centered stencil fits" {
 test "a long axis costs no more than a short one" {
   expect layout(1 << 48, :fixed, 1, 2)[1] == "1..{(1 << 48) - 2} reads -1..1"
 }
+
+test "an end has its usual stencil" {
+  (derivative, accuracy) = (each(1..=4), each(1..=4))
+  axis = Axis { name: "x", points: derivative + accuracy + each(1, 5), edges: :fixed }
+  usual = axis.placements(derivative, accuracy)
+  expect axis.placement_at(:low, derivative, accuracy) == usual[0]
+  expect axis.placement_at(:high, derivative, accuracy) == usual[usual.size - 1]
+}
