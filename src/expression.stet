@@ -21,6 +21,7 @@ pub data Scope {
   fields: List<Text> = [],
   parameters: Map<Text, Operand> = Map(),
   sums: WholeSums = WholeSums(),
+  is_in_condition: Bool = false,
 }
 
 pub data WrittenDerivative { in_space: Derivative, time_order: Size }
@@ -193,7 +194,9 @@ fn read_operand(edit input: Scanner, edit scope: Scope) -> Operand {
   }
 
   if read_derivative(edit input, scope) is some(written) {
-    if written.time_order > 0 {
+    if written.time_order > 0 and scope.is_in_condition {
+      fail input.error_at(start, "a condition can't hold a derivative in time")
+    } else if written.time_order > 0 {
       fail input.error_at(start, "a time derivative can only stand alone, left of the =")
     }
 

@@ -127,6 +127,12 @@ pub fn Sum.derivatives(self) -> List<Derivative> {
   @terms.keys().filter_map(term => term.derivative)
 }
 
+pub fn Sum.terms_where(self, keeps: fn(Term) -> Bool) -> Sum {
+  var terms = copy @terms
+  terms.retain((term, _) => keeps(term))
+  Sum { terms }
+}
+
 // The factor and the coefficient, if the sum is one term with no field.
 pub fn Sum.as_product(self) -> (Factor, Fraction)? {
   [only] = @terms.entry_list() else return none

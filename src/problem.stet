@@ -1,10 +1,11 @@
 // Reads the file in which a user describes the grid and the equations.
 import scan { Scanner }
+import ./boundary { Edge }
 import ./expression {
   Scope, name_characters, read_count, read_derivative, read_name, read_sum, read_whole, time,
   token_start,
 }
-import ./grid { Axis, Edges, points_needed }
+import ./grid { Axis, Edges, End, points_needed }
 import ./linear { Sum }
 import ./stencil { Count }
 import ./whole_sums { Operand, WholeSums }
@@ -13,6 +14,18 @@ import ./whole_sums { Operand, WholeSums }
 pub type TimeOrder = Int where 0 <= it <= 2
 
 pub data Equation { field: Text, time_order: TimeOrder, right: Sum }
+
+// What has to hold for a field on an edge. `left` and `right` are its sides, and `balance` is their
+// difference, with at most one term that has no field. It was written at `line` and `column`.
+pub data Condition {
+  field: Text,
+  edge: Edge,
+  left: Sum,
+  right: Sum,
+  balance: Sum,
+  line: Int,
+  column: Int,
+}
 
 // It varies along these axes, as a density profile does. With none, it's a constant.
 pub data Parameter { name: Text, axes: List<Size> }
@@ -27,6 +40,7 @@ pub type Problem {
   pub readonly sums: WholeSums,
   pub readonly fields: List<Text>,
   pub readonly equations: List<Equation>,
+  pub readonly conditions: List<Condition>,
 }
   // If a field evolves, the grid has a point that's on no fixed edge, for a time step to change.
   claim every equation in @equations { equation.time_order == 0 or has_inner_point(@axes) }
@@ -44,6 +58,7 @@ type Draft {
   accuracy: Count? = none,
   parameters: List<Parameter> = [],
   equations: List<Equation> = [],
+  conditions: List<Condition> = [],
 }
   claim every equation in @equations { equation.time_order == 0 or has_inner_point(@axes) }
 
@@ -58,10 +73,15 @@ pub fn Equation.left(self) -> Text {
   }
 }
 
-// The orders in which the equation differentiates along an axis, lowest first.
-pub fn Equation.orders_along(self, axis: Size) -> List<Count> {
-  Set.of(@right.derivatives().filter_map(it => Count.of(it.orders[axis]))).keys().sorted()
+// The orders in which the sum differentiates along an axis, lowest first.
+fn orders_in(sum: Sum, axis: Size) -> List<Count> {
+  Set.of(sum.derivatives().filter_map(it => Count.of(it.orders[axis]))).keys().sorted()
 }
+
+pub fn Equation.orders_along(self, axis: Size) -> List<Count> { orders_in(@right, axis) }
+
+// The orders of its derivatives, which are all along its edge's axis.
+pub fn Condition.orders(self) -> List<Count> { orders_in(@balance, @edge.axis) }
 
 // Whether an equation gives the field itself, and not its change in time.
 pub fn Problem.defines(self, field: Str) -> Bool {
@@ -255,6 +275,92 @@ fn Draft.read_equation(edit self, edit input: Scanner) {
   @equations.push(equation)
 }
 
+// `r low`
+fn Draft.read_edge(self, edit input: Scanner) -> Edge {
+  start = token_start(edit input)
+  name = read_name(edit input, "an axis")
+  axis = @axes.find_where(it => it.name == name)
+    else fail input.error_at(start, "{name} isn't a declared axis")
+  if @axes[axis].edges == :periodic {
+    fail input.error_at(start, "{name} is periodic, so it has no edge for a condition")
+  }
+
+  end_start = token_start(edit input)
+  end = End.from_name(input.eat_while(name_characters))
+    else fail input.error_at(end_start, "expected low or high")
+  Edge { axis, end }
+}
+
+// Says why the condition can't be added to what's before it, if it can't.
+fn Draft.objection_to_condition(self, condition: Condition) -> Text? {
+  (field, edge) = (condition.field, condition.edge)
+  axis = @axes[edge.axis]
+  for derivative in condition.balance.derivatives() {
+    if derivative.field != field {
+      return "a condition is for one field, but this holds {field} and {derivative.field}"
+    }
+
+    for index, order in derivative.orders {
+      if order > 0 and index != edge.axis {
+        return "a condition on an edge of {axis.name} can't hold a derivative along "
+          + @axes[index].name
+      }
+    }
+  }
+
+  if not @equations.any(equation => equation.field == field and equation.time_order > 0) {
+    return "{field} needs a time equation before it can have a condition"
+  }
+
+  if @conditions.any(other => other.field == field and other.edge == edge) {
+    return "{field} already has a condition at the {edge.end.name} end of {axis.name}"
+  }
+
+  accuracy = @accuracy else panic("it comes before the first equation")
+  if condition.orders().last() is some(order) and order + accuracy >= axis.points {
+    return "a condition with a derivative of order {order} at accuracy {accuracy} needs "
+      + "{order + accuracy + 1} points along {axis.name}, which has {axis.points}"
+  }
+
+  none
+}
+
+// edge r high: -chi*dT/dr = h*(T - T_wall)
+fn Draft.read_condition(edit self, edit input: Scanner) {
+  start = token_start(edit input)
+  expect_word(edit input, "edge")
+  edge = @read_edge(edit input)
+  input.expect_token(":")
+  @scope.is_in_condition = true
+  left = read_sum(edit input, edit @scope)
+  input.expect_token("=")
+  right = read_sum(edit input, edit @scope)
+  @scope.is_in_condition = false
+
+  balance = @scope.sums.balance(left, right) catch e { fail input.error_at(start, e.message) }
+  first = balance.derivatives().first()
+    else fail input.error_at(start, "a condition has to hold a field, with a weight that isn't 0")
+  place = input.error_at(start, "")
+  condition = Condition {
+    field: first.field,
+    edge,
+    left: left.as_terms,
+    right: right.as_terms,
+    balance,
+    line: place.line,
+    column: place.column,
+  }
+
+  if @objection_to_condition(condition) is some(objection) { fail input.error_at(start, objection) }
+  @conditions.push(condition)
+}
+
+// `edge` isn't a keyword, so it may also be a field that an equation defines.
+fn is_at_condition(input: Scanner) -> Bool {
+  var ahead = input
+  ahead.eat_keyword("edge", name_characters) and not ahead.eat_token("=")
+}
+
 fn read_keyword(edit input: Scanner) -> Keyword? {
   for keyword in Keyword.all {
     if input.eat_keyword(keyword.name, name_characters) { return keyword }
@@ -280,6 +386,7 @@ fn Draft.read_statement(edit self, edit input: Scanner) {
     some(:accuracy) => @read_accuracy(edit input)
     some(:parameter) => read_list(edit input, rest => @read_parameter(edit rest))
     some(:field) => read_list(edit input, rest => @read_field(edit rest))
+    none if is_at_condition(input) => @read_condition(edit input)
     none => @read_equation(edit input)
   }
 }
@@ -315,5 +422,6 @@ pub fn parse(text: Str) -> Problem {
     sums: draft.scope.sums,
     fields: draft.scope.fields,
     equations: draft.equations,
+    conditions: draft.conditions,
   }
 }

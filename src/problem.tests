@@ -158,3 +158,88 @@ test "comments and line breaks change neither a problem nor the number of a line
   expect parse(text) == parse(lines.join("\n"))
   expect refusal(text + "v = u") == "7:1: v already has an equation"
 }
+
+const plate = """
+  parameter a, b
+  axis x: 5 points, spacing 1, fixed
+  axis theta: 8 points, spacing 1, periodic
+  accuracy 2
+  field T, q, n
+  q = -dT/dx
+  dT/dt = d2T/dx2
+
+  """
+
+test "a condition's field may be on either side, as itself or its derivatives" {
+  problem = parse("{plate}edge x high: a = d2T/dx2\n  + T - dT/dx\n  edge x low : T = 0")
+  expect problem.conditions.map(it => (it.field, it.edge, it.orders(), it.line, it.column)) == [
+    ("T", Edge { axis: 0, end: :high }, [1, 2], 8, 1),
+    ("T", Edge { axis: 0, end: :low }, [], 10, 3),
+  ]
+}
+
+test "edge, low and high are still names" {
+  problem = parse("""
+    parameter low
+    axis high: 6 points, spacing 1, fixed
+    accuracy 2
+    field edge, high, edge_2
+    edge
+      = dhigh/dhigh
+    edge_2 = edge
+    dhigh/dt = edge
+    edge high high: high = low
+    """)
+  expect problem.equations.size == 3 and problem.conditions.map(it => it.field) == ["high"]
+}
+
+test "a condition is for one end of a declared, fixed axis" {
+  expect refusal("{plate}edge y low: T = 0") == "8:6: y isn't a declared axis"
+  expect refusal("{plate}edge t low: T = 0") == "8:6: t isn't a declared axis"
+  expect refusal("{plate}edge theta low: dT/dtheta = 0")
+    == "8:6: theta is periodic, so it has no edge for a condition"
+  expect refusal("{plate}edge x lower: T = 0") == "8:8: expected low or high"
+}
+
+test "each field has at most one condition at each end" {
+  both = "{plate}dn/dt = T\nedge x low: T = 0\nedge x high: T = 0\nedge x low: n = 0\n"
+  expect refusal(both) == "accepted"
+  expect refusal("{both}edge x high: dT/dx = 1")
+    == "12:1: T already has a condition at the high end of x"
+}
+
+test "a condition holds one field, and only its derivatives along the axis" {
+  expect refusal("{plate}edge x low: {each("a = 1", "0 = 0", "T = T + 1", "0 * dT/dx = a")}")
+    == "8:1: a condition has to hold a field, with a weight that isn't 0"
+  expect refusal("{plate}edge x low: {each("dn/dx = T", "T + n = 0")}")
+    == "8:1: a condition is for one field, but this holds T and n"
+  expect refusal("{plate}edge x low: {each("dT/dt = 0", "d2T/dxdt = T")}")
+    == "8:13: a condition can't hold a derivative in time"
+  expect refusal("{plate}edge x low: {each("dT/dx = dT/dtheta", "d2T/dxdtheta = 0")}")
+    == "8:1: a condition on an edge of x can't hold a derivative along theta"
+  expect refusal("{plate}edge x low: T * T = 1")
+    == "8:15: this isn't linear: it multiplies a field by a field"
+  expect refusal("{plate}edge x low: T + n = n") == "accepted"
+  expect refusal("{plate}edge x low: T = 0\ndn/dt = dT/dt")
+    == "9:9: a time derivative can only stand alone, left of the ="
+}
+
+test "a condition comes after its field's time equation" {
+  expect refusal("{plate}edge x low: q = 0")
+    == "8:1: q needs a time equation before it can have a condition"
+  expect refusal("{plate}edge x low: n = 0\ndn/dt = T")
+    == "8:1: n needs a time equation before it can have a condition"
+  expect refusal("axis x: 5 points, spacing 1, fixed\nfield n\nedge x low: dn/dx = 0")
+    == "3:1: n needs a time equation before it can have a condition"
+  expect refusal("{plate}d2n/dt2 = T\nedge x low: n = 0") == "accepted"
+}
+
+test "a condition never reads the far edge" {
+  end = each("low", "high")
+  expect refusal("{plate}edge x {end}: d2T/dx2 = dT/dx") == "accepted"
+  expect refusal("{plate}edge x {end}: d3T/dx3 = dT/dx")
+    == "8:1: a condition with a derivative of order 3 at accuracy 2 needs 6 points along x, "
+      + "which has 5"
+  short = "axis x: 3 points, spacing 1, fixed\naccuracy 8\nfield n\ndn/dt = -n\n"
+  expect refusal("{short}edge x {end}: n = 1") == "accepted"
+}

@@ -42,6 +42,14 @@ pub fn Operand.inverse(self) -> Operand { Operand(@as_factor().inverse()) }
 
 pub fn Operand.power(self, exponent: Size) -> Operand { Operand(@as_factor().power(exponent)) }
 
+// The terms with no field.
+fn Operand.sources(self) -> Operand {
+  Operand {
+    as_terms: @as_terms.terms_where(term => term.derivative is none),
+    grouped: @grouped?.terms_where(term => term.derivative is none),
+  }
+}
+
 pub fn WholeSums.new() -> WholeSums { WholeSums {} }
 
 // The terms that the writers put between the parentheses.
@@ -103,4 +111,15 @@ pub fn WholeSums.enclose(edit self, take inside: Operand) -> Operand {
   written = @opened(inside.as_factor(), terms)
   if written.terms.size <= 1 { return Operand { as_terms: terms, grouped: written } }
   Operand { as_terms: terms, grouped: Sum.base(:sum(@position_of(WholeSum { terms, written }))) }
+}
+
+// The right side minus the left, where all the terms with no field make one term. Each side's are
+// added up first, as they were written.
+pub fn WholeSums.balance(edit self, left: Operand, right: Operand) -> Sum {
+  var sources = @enclose(right.sources())
+  sources.add(@enclose(left.sources()).negated())
+  var balance = right.as_terms.terms_where(term => term.derivative is not none)
+  balance.add(left.as_terms.terms_where(term => term.derivative is not none).negated())
+  balance.add(@enclose(sources).as_factor())
+  balance
 }
