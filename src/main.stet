@@ -7,7 +7,7 @@ import ./linear { AlgebraError }
 import ./output { ForeignFile }
 import ./ownership { OutputFile }
 import ./problem
-import ./scheme { Scheme }
+import ./scheme { Scheme, Unsolvable }
 import ./statements { BeyondDouble }
 
 // `output.save` has the only way to change a file, and checks what it replaces.
@@ -35,12 +35,11 @@ fn generate(file_name: Str, text: Str) -> Generated {
 
   warnings = shortfalls(parsed).map(it => "near a fixed edge, {it.equation.left()} {it.verdict()}")
   files = output.render(Scheme(parsed)) catch e {
-    message = match e {
-      AlgebraError(error) => error.message
-      BeyondDouble(_) => "a weight has too many digits for the statements' doubles"
-    }
-
-    fail Failure.refused("{file_name}: {message}")
+    fail Failure.refused(match e {
+      Unsolvable(it) => "{file_name}:{it.line}:{it.column}: {it.message}"
+      AlgebraError(error) => "{file_name}: {error.message}"
+      BeyondDouble(_) => "{file_name}: a weight has too many digits for the statements' doubles"
+    })
   }
 
   Generated { files, warnings }

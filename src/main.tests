@@ -300,3 +300,48 @@ test "a huge power is written or refused at once" {
   expect outcome_in_time("axis y: 9 points, spacing 1e30000, fixed\nv = d4u/dy4")
     == "input: this number is too large: it works out to over 100,000 digits"
 }
+
+test "a condition that can't be used is refused with its line, and writes nothing" with scenarios {
+  with_tool(() => {
+    (text, message) = each(
+      (
+        "axis theta: 8 points, spacing 1, periodic\naccuracy 2\nfield n\ndn/dt = d2n/dtheta2\n"
+          + "edge theta low: dn/dtheta = 0\n",
+        "5:6: theta is periodic, so it has no edge for a condition",
+      ),
+      (
+        "parameter chi\naxis r: 9 points, spacing 1, fixed\naccuracy 2\nfield T, q\n"
+          + "q = -chi * dT/dr\ndT/dt = chi * d2T/dr2\nedge r low: q = 0\n",
+        "7:1: q needs a time equation before it can have a condition",
+      ),
+      (
+        "axis x: 3 points, spacing 1, fixed\naccuracy 2\nfield n\ndn/dt = -dn/dx\n"
+          + "edge x high: dn/dx = 0\n",
+        "5:1: a condition with a derivative of order 1 at accuracy 2 needs 4 points along x, "
+          + "which has 3",
+      ),
+      (
+        "axis x: 9 points, spacing 1/2, fixed\naccuracy 2\nfield T\ndT/dt = d2T/dx2\n"
+          + "edge x high: dT/dx + 3*T = 0\nedge x low: dT/dx + 3*T = 0\n",
+        "6:1: this gives the edge value the weight 0, so it can't be solved for it",
+      ),
+    )
+    write_file("e.txt", text)
+    expect run_command("e.txt -o out")
+      == CommandResult { exit_code: 1, stderr: "stencilgen: e.txt:{message}\n" }
+    expect read_file("out/formulas.c") is none
+  })
+}
+
+test "a weight is 0 if its like terms cancel, even through a spacing" {
+  refusal = "input:6:1: this gives the edge value the weight 0, so it can't be solved for it"
+  condition = each("2*h*du/dx + 3*u = a", "(a + b)*du/dx = -3/2*(b + a)*u/h")
+  expect outcome_in_time("du/dt = 0\nedge x low: {condition}") == refusal
+  expect outcome_in_time("du/dt = 0\nedge x high: {condition}") == "written"
+}
+
+test "a number that's too large once it's divided by the spacing is refused with its line" {
+  wide = "axis y: 9 points, spacing 1e30000, fixed\ndu/dt = 0\n"
+  expect outcome_in_time("{wide}edge y low: d4u/dy4 = 0")
+    == "input:7:1: this number is too large: it works out to over 100,000 digits"
+}

@@ -93,6 +93,14 @@ pub fn Problem.evolving(self) -> List<Equation> {
   @equations.filter(equation => equation.time_order > 0)
 }
 
+// The edges that have a condition for the field.
+pub fn Problem.set_edges(self, field: Str) -> List<Edge> {
+  @conditions.filter(condition => condition.field == field).map(condition => condition.edge)
+}
+
+// Makes one term of a sum that has no field, unless it's 0.
+pub fn Problem.as_whole(edit self, sum: Sum) -> Sum { @sums.enclose(Operand(sum)).as_factor() }
+
 // The parameters that have no value, and then the fields.
 pub fn Problem.names(self) -> List<Text> { @parameters.map(parameter => parameter.name) + @fields }
 

@@ -1,12 +1,14 @@
 // Works out all the weights for a problem. Every output is written from one Scheme.
+import ./boundary { decided_block }
 import ./fraction { Fraction, Ratio }
-import ./grid { Axis, Placement, Zone, reach }
-import ./linear { Derivative, Factor, Sum }
-import ./problem { Equation, Problem }
+import ./grid { Axis, End, Placement, Zone, reach }
+import ./linear { Derivative, Factor, Sum, Term }
+import ./problem { Condition, Equation, Problem }
 import ./time_step { TimeStep }
 import ./stencil { Count, Stencil }
 
-// The stencils for one derivative along one axis.
+// The stencils for one derivative along one axis. If only conditions use it, they're just those at
+// their edges.
 pub data AxisDerivative { axis: Size, order: Count, placements: List<Placement> }
 
 // A field's value, at these offsets from the point being worked out, one for each axis.
@@ -25,10 +27,18 @@ pub data Formula { block: List<Zone>, groups: List<Group> }
 // It has a step if its left side is a derivative in time.
 pub data DiscreteEquation { equation: Equation, formulas: List<Formula>, step: TimeStep? }
 
+// The field's value on the block that a condition decides.
+pub data EdgeFormula { condition: Condition, formula: Formula }
+
+// A condition can't be solved for its edge value.
+pub data Unsolvable { line: Int, column: Int, message: Text }
+
+// `edges` is in the order that they have to be set.
 pub type Scheme {
   pub readonly problem: Problem,
   pub readonly derivatives: List<AxisDerivative>,
   pub readonly equations: List<DiscreteEquation>,
+  pub readonly edges: List<EdgeFormula>,
 }
   // Every point of the grid gets exactly one formula for each equation.
   claim @equations.size == @problem.equations.size
@@ -57,8 +67,17 @@ fn solve_derivatives(problem: Problem) -> List<AxisDerivative> {
   var derivatives = List<AxisDerivative>()
   for index, axis in problem.axes {
     orders = Set.of(problem.equations.flat_map(equation => equation.orders_along(index)))
-    for order in orders.keys().sorted() {
-      placements = axis.placements(order, problem.accuracy)
+    conditions = problem.conditions.filter(condition => condition.edge.axis == index)
+    edge_orders = Set.of(conditions.flat_map(condition => condition.orders()))
+    for order in orders.union(edge_orders).keys().sorted() {
+      placements = if orders.has(order) {
+        axis.placements(order, problem.accuracy)
+      } else {
+        End.all
+          .filter(end => conditions.any(it => it.edge.end == end and it.orders().has(order)))
+          .map(end => axis.placement_at(end, order, problem.accuracy))
+      }
+
       derivatives.push(AxisDerivative { axis: index, order, placements })
     }
   }
@@ -138,7 +157,7 @@ fn weights_along(
 ) -> List<(Int, Fraction)> {
   if order == 0 { return [(0, Fraction.whole(1))] }
   derivative = solved.first_where(it => it.axis == axis and it.order == order)
-    else panic("every derivative in the equations was solved for")
+    else panic("every derivative in the problem was solved for")
   placed = derivative.placements.first_where(it => it.zone.has(zone.from) and it.zone.has(zone.to))
     else panic("a block lies within one zone of each of its stencils")
   placed.stencil.by_offset()
@@ -250,9 +269,73 @@ fn combine(solved: [AxisDerivative], scaled: Sum, block: [Zone]) -> Formula {
   Formula { block, groups: groups.filter(group => not group.entries.is_empty()) }
 }
 
-// Fails if dividing by a spacing makes a power or a number too large.
+fn Entry.is_at_point(self) -> Bool {
+  @sample is some(sample) and sample.offsets.all(offset => offset == 0)
+}
+
+// The weight that the groups give to the value at the point itself.
+fn weight_at_point(groups: [Group]) -> Sum {
+  var weight = Sum.zero()
+  for group in groups {
+    if group.entries.first_where(entry => entry.is_at_point()) is some(entry) {
+      weight.add(Sum.of(Term { factor: group.factor, derivative: none }, entry.weight))
+    }
+  }
+
+  weight
+}
+
+// Solves `groups = 0` for the value at the point. Returns none if that has the weight 0.
+fn solved_for_point(edit problem: Problem, groups: [Group]) -> List<Group>? {
+  weight = weight_at_point(groups)
+  first = try weight.terms.values().first()
+
+  // The weight is written with a positive first term, whichever side it came from.
+  divisor = if first.is_negative() {
+    problem.as_whole(weight.negated())
+  } else {
+    problem.as_whole(weight).negated()
+  }
+
+  (factor, number) = divisor.inverse().as_product() else panic("an inverse is one term")
+  groups
+    .map(group => Group {
+      factor: group.factor.times(factor),
+      entries: group.entries
+        .filter(entry => not entry.is_at_point())
+        .map(entry => Entry { sample: entry.sample, weight: entry.weight.times(number) }),
+    })
+    .filter(group => not group.entries.is_empty())
+}
+
+fn edge_formula(edit problem: Problem, solved: [AxisDerivative], condition: Condition) -> Formula {
+  (line, column) = (condition.line, condition.column)
+  block = decided_block(problem.axes, problem.set_edges(condition.field), condition.edge)
+  groups = {
+    balance = combine(solved, over_spacings(condition.balance, problem.spacings), block)
+    solved_for_point(edit problem, balance.groups)
+  } catch e {
+    fail Unsolvable { line, column, message: e.message }
+  }
+
+  message = "this gives the edge value the weight 0, so it can't be solved for it"
+  Formula { block, groups: groups else fail Unsolvable { line, column, message } }
+}
+
+// An edge's formula reads the edges of earlier axes, so those come first.
+fn edge_formulas(edit problem: Problem, solved: [AxisDerivative]) -> List<EdgeFormula> {
+  var edges = List<EdgeFormula>()
+  for condition in copy problem.conditions {
+    edges.push(EdgeFormula { condition, formula: edge_formula(edit problem, solved, condition) })
+  }
+
+  edges.sorted_by(it => it.condition.edge.axis)
+}
+
+// Fails if dividing by a spacing makes a power or a number too large, or a condition is unsolvable.
 pub fn Scheme.new(take problem: Problem) -> Scheme {
   derivatives = solve_derivatives(problem)
+  edges = edge_formulas(edit problem, derivatives)
   var equations = List<DiscreteEquation>()
   for equation in problem.equations {
     invariant every discrete in equations {
@@ -269,7 +352,7 @@ pub fn Scheme.new(take problem: Problem) -> Scheme {
     equations.push(DiscreteEquation { equation, formulas, step })
   }
 
-  Scheme { problem, derivatives, equations }
+  Scheme { problem, derivatives, equations, edges }
 }
 
 // The stencils in time that the equations use, each once.

@@ -4,7 +4,7 @@ import ./expression { time }
 import ./fraction { Fraction }
 import ./layout { joined_terms }
 import ./linear { Factor }
-import ./scheme { Scheme }
+import ./scheme { Entry, Formula, Group, Scheme }
 import ./stencil { Stencil }
 import ./whole_sums { WholeSums }
 
@@ -46,28 +46,44 @@ pub fn product(sums: WholeSums, number: Fraction, factor: Factor) -> Text {
   parts.join("*")
 }
 
-// Has a row for each weight of each combined formula. A source has no field and no offsets.
+// A source has no field and no offsets.
+fn add_formula(edit csv: Text, sums: WholeSums, name: Str, formula: Formula) {
+  block = formula.block.map(zone => "{zone.from},{zone.to}").join(",")
+  for group in formula.groups {
+    factor = product(sums, Fraction.whole(1), group.factor)
+    for entry in group.entries {
+      sample = match entry.sample {
+        some(it) => "{it.field},{it.offsets.map(offset => "{offset}").join(",")}"
+        none => ",".repeat(formula.block.size)
+      }
+
+      csv += "{name},{block},{factor},{sample},"
+      csv += "{entry.weight.numerator},{entry.weight.denominator}\n"
+    }
+  }
+}
+
+// An edge with no row is held, so one that's set to 0 is given a source of 0.
+fn with_a_row(formula: Formula) -> Formula {
+  if not formula.groups.is_empty() { return formula }
+  zero = Entry { sample: none, weight: Fraction.whole(0) }
+  Formula { block: formula.block, groups: [Group { factor: Factor.one(), entries: [zero] }] }
+}
+
+// Has a row for each weight of each combined formula, and then of each edge formula.
 pub fn formula_table(scheme: Scheme) -> Text {
-  axes = scheme.problem.axes
+  (axes, sums) = (scheme.problem.axes, scheme.problem.sums)
   zone_columns = axes.map(axis => "{axis.name}_from,{axis.name}_to").join(",")
   offset_columns = axes.map(axis => "{axis.name}_offset").join(",")
   var csv = "result,{zone_columns},factor,field,{offset_columns},numerator,denominator\n"
   for discrete in scheme.equations {
     for formula in discrete.formulas {
-      block = formula.block.map(zone => "{zone.from},{zone.to}").join(",")
-      for group in formula.groups {
-        factor = product(scheme.problem.sums, Fraction.whole(1), group.factor)
-        for entry in group.entries {
-          sample = match entry.sample {
-            some(it) => "{it.field},{it.offsets.map(offset => "{offset}").join(",")}"
-            none => ",".repeat(axes.size)
-          }
-
-          csv += "{discrete.equation.left()},{block},{factor},{sample},"
-          csv += "{entry.weight.numerator},{entry.weight.denominator}\n"
-        }
-      }
+      add_formula(edit csv, sums, discrete.equation.left(), formula)
     }
+  }
+
+  for edge in scheme.edges {
+    add_formula(edit csv, sums, edge.condition.field, with_a_row(edge.formula))
   }
 
   csv
