@@ -28,6 +28,9 @@ fn Names.assign(edit self, role: Role, wanted: Str) {
 pub fn Names.new(problem: Problem) -> Names {
   var names = Names { taken: Set.of(reserved.words().map(word => Text(word))) }
 
+  // `advance` calls this function, so no argument may hide it.
+  if not problem.conditions.is_empty() { names.taken.add("set_edges") }
+
   // The names that C allows go first, so that they stay as the user wrote them.
   declared = problem.names().sorted_by(name => names.taken.has(name))
   for name in declared { names.assign(:declared(name), name) }

@@ -1,5 +1,6 @@
 // Writes the formulas as assignment statements in C.
 import big { Integer }
+import ./boundary { Edge, held_edges }
 import ./c_index { Index }
 import ./c_names { Names }
 import ./fraction { Fraction }
@@ -128,7 +129,7 @@ fn Writer.result(self, equation: Equation) -> Text {
   )
 }
 
-fn Writer.add_formula(self, edit code: Text, equation: Equation, formula: Formula) {
+fn Writer.add_formula(self, edit code: Text, array: Str, formula: Formula) {
   indent = @add_loops(edit code, formula.block)
   pieces = group_pieces(
     formula.groups,
@@ -136,7 +137,7 @@ fn Writer.add_formula(self, edit code: Text, equation: Equation, formula: Formul
     ")",
     (weight, factor, sample) => @product(formula.block, weight, factor, sample),
   )
-  code += "{filled_lines(indent, "{@element_here(@result(equation), formula.block)} =", pieces)};\n"
+  code += "{filled_lines(indent, "{@element_here(array, formula.block)} =", pieces)};\n"
 }
 
 fn Writer.output(self, name: Str) -> Text {
@@ -155,34 +156,40 @@ fn signature(name: Str, arguments: [Text]) -> Text {
   "void {name}(\n    {arguments.join(",\n    ")}) \{\n"
 }
 
-fn all_groups(scheme: Scheme) -> List<Group> {
+fn equation_groups(scheme: Scheme) -> List<Group> {
   scheme.equations.flat_map(it => it.formulas).flat_map(formula => formula.groups)
 }
 
-fn all_powers(scheme: Scheme) -> List<Power> {
-  all_groups(scheme).flat_map(group => scheme.problem.sums.powers_within(group.factor))
+fn edge_groups(scheme: Scheme) -> List<Group> { scheme.edges.flat_map(it => it.formula.groups) }
+
+fn Writer.powers_in(self, groups: [Group]) -> List<Power> {
+  groups.flat_map(group => @problem.sums.powers_within(group.factor))
 }
 
-// The parameters and fields that no statement mentions.
-fn unused_names(scheme: Scheme) -> List<Text> {
+// Keeps C from warning about those of these parameters and fields that no group mentions.
+fn Writer.mark_unused(self, edit code: Text, names: [Text], groups: [Group]) {
   var used = Set<Text>()
-  for power in all_powers(scheme) {
+  for power in @powers_in(groups) {
     if power.base is :parameter(name) { used.add(name) }
   }
 
-  for group in all_groups(scheme) {
+  for group in groups {
     for entry in group.entries {
       if entry.sample is some(sample) { used.add(sample.field) }
     }
   }
 
-  problem = scheme.problem
-  problem.names().filter(name => not used.has(name) and not problem.defines(name))
+  for name in names {
+    if not used.has(name) { code += "  (void){@names.of(:declared(name))};\n" }
+  }
+}
+
+fn Writer.parameter_arguments(self) -> List<Text> {
+  @problem.parameters.map(parameter => @parameter_argument(parameter))
 }
 
 // The arguments are the parameters and the fields as they were declared, and then the rates.
 fn Writer.add_evaluate(self, edit code: Text, scheme: Scheme) {
-  parameters = @problem.parameters.map(parameter => @parameter_argument(parameter))
   fields = @problem.fields.map(field => {
     name = @names.of(:declared(field))
     if @problem.defines(field) { @output(name) } else { @input(name) }
@@ -190,12 +197,36 @@ fn Writer.add_evaluate(self, edit code: Text, scheme: Scheme) {
 
   rates = @problem.evolving().map(equation => @output(@result(equation)))
   code += "\n// Works out each equation's right side at every point. No output may overlap another array.\n"
-  code += signature("evaluate", parameters + fields + rates)
-  for name in unused_names(scheme) { code += "  (void){@names.of(:declared(name))};\n" }
+  code += signature("evaluate", @parameter_arguments() + fields + rates)
+  inputs = @problem.names().filter(name => not @problem.defines(name))
+  @mark_unused(edit code, inputs, equation_groups(scheme))
   for i, discrete in scheme.equations {
     if i > 0 { code += "\n" }
     code += "  // {discrete.equation.left()}\n"
-    for formula in discrete.formulas { @add_formula(edit code, discrete.equation, formula) }
+    for formula in discrete.formulas {
+      @add_formula(edit code, @result(discrete.equation), formula)
+    }
+  }
+
+  code += "}\n"
+}
+
+// The fields that have a condition, as they were declared.
+fn Writer.set_fields(self) -> List<Text> {
+  @problem.fields.filter(field => not @problem.set_edges(field).is_empty())
+}
+
+// The arguments are the parameters, as for `evaluate`, and then the fields that have a condition.
+fn Writer.add_set_edges(self, edit code: Text, scheme: Scheme) {
+  fields = @set_fields().map(field => @output(@names.of(:declared(field))))
+  code += "\n// Sets each edge that has a condition, in place, from the points inside it.\n"
+  code += signature("set_edges", @parameter_arguments() + fields)
+  @mark_unused(edit code, @problem.parameters.map(it => it.name), edge_groups(scheme))
+  for i, edge in scheme.edges {
+    (field, place) = (edge.condition.field, edge.condition.edge)
+    if i > 0 { code += "\n" }
+    code += "  // {field} at the {place.end.name} end of {@problem.axes[place.axis].name}\n"
+    @add_formula(edit code, @names.of(:declared(field)), edge.formula)
   }
 
   code += "}\n"
@@ -216,29 +247,38 @@ fn Writer.add_update(self, edit code: Text, equation: Equation, step: TimeStep) 
   pieces.push("+ {time_steps} * {@element_here(@result(equation), whole_grid)}")
   target = "{@element_here(@names.of(:level(field, :next)), whole_grid)} ="
   indent = @add_loops(edit code, whole_grid)
-  if @on_fixed_edge() is some(condition) {
+  set = @problem.set_edges(field)
+  held = held_edges(@problem.axes, set)
+  var otherwise = List<Text>()
+  if not held.is_empty() {
     current = @element_here(@names.of(:level(field, :current)), whole_grid)
-    code += "{indent}if ({condition})\n{indent}  {target} {current};\n{indent}else\n"
-    code += "{filled_lines("{indent}  ", target, [pieces])};\n"
-  } else {
+    code += "{indent}if ({@compared_with(held, "==").join(" || ")})\n"
+    code += "{indent}  {target} {current};\n"
+    otherwise.push("else")
+  }
+
+  // The points that a condition sets are left to `set_edges`, as their rates may be infinite.
+  if not set.is_empty() {
+    otherwise.push("if ({@compared_with(set, "!=").join(" && ")})")
+  }
+
+  if otherwise.is_empty() {
     code += "{filled_lines(indent, target, [pieces])};\n"
+  } else {
+    code += "{indent}{otherwise.join(" ")}\n{filled_lines("{indent}  ", target, [pieces])};\n"
   }
 }
 
-// The test for a point on a fixed edge, if the grid has any such edge.
-fn Writer.on_fixed_edge(self) -> Text? {
-  fixed = @problem.axes.filter(axis => axis.edges == :fixed)
-  if fixed.is_empty() { return none }
-  fixed
-    .map(axis => {
-      variable = @names.of(:index(axis.name))
-      "{variable} == 0 || {variable} == {axis.points - 1}"
-    })
-    .join(" || ")
+// Compares the loops' point with each edge, as in `i_x == 0`.
+fn Writer.compared_with(self, edges: [Edge], operator: Str) -> List<Text> {
+  edges.map(edge => {
+    axis = @problem.axes[edge.axis]
+    "{@names.of(:index(axis.name))} {operator} {axis.point_at(edge.end)}"
+  })
 }
 
 // The arguments are dt, and for each field that evolves its known levels, its rate and its next
-// level.
+// level. If there are conditions, the parameters come before those.
 fn Writer.add_advance(self, edit code: Text, scheme: Scheme) {
   var arguments: List<Text> = ["double {@names.of(:time_step)}"], body = ""
   for discrete in scheme.equations {
@@ -253,7 +293,18 @@ fn Writer.add_advance(self, edit code: Text, scheme: Scheme) {
     @add_update(edit body, discrete.equation, step)
   }
 
-  code += "\n// Takes one time step with the rates from `evaluate`. Values on a fixed edge stay as they are.\n"
+  code += "\n// Takes one time step with the rates from `evaluate`. "
+  if scheme.edges.is_empty() {
+    code += "Values on a fixed edge stay as they are.\n"
+  } else {
+    code += "It moves the inner points, and then sets\n"
+    code += "// the edges from their new values. A fixed edge with no condition stays as it is.\n"
+    arguments = @parameter_arguments() + arguments
+    passed = @problem.parameters.map(parameter => @names.of(:declared(parameter.name)))
+      + @set_fields().map(field => @names.of(:level(field, :next)))
+    body += "  set_edges({passed.join(", ")});\n"
+  }
+
   code += "// A field's next values may go into the array of its current or previous ones.\n"
   code += "{signature("advance", arguments)}{body}}\n"
 }
@@ -261,8 +312,10 @@ fn Writer.add_advance(self, edit code: Text, scheme: Scheme) {
 pub fn write(scheme: Scheme) -> Text {
   writer = Writer { problem: scheme.problem, names: Names(scheme.problem) }
   var code: Text = heading
-  if all_powers(scheme).any(power => needs_power_function(power)) { code += power_function }
+  powers = writer.powers_in(equation_groups(scheme) + edge_groups(scheme))
+  if powers.any(power => needs_power_function(power)) { code += power_function }
   writer.add_evaluate(edit code, scheme)
+  if not scheme.edges.is_empty() { writer.add_set_edges(edit code, scheme) }
   if not scheme.problem.evolving().is_empty() { writer.add_advance(edit code, scheme) }
   code
 }

@@ -95,3 +95,62 @@ test "a parameter is declared and read with its axes in the order that they were
   expect text.contains("const double n[3][8],")
   expect text.contains("v[i_x][i_y] = n[i_y][i_x] * u[i_x][i_y];")
 }
+
+const plate = """
+  parameter a, b
+  axis x: 4 points, spacing 1, fixed
+  axis y: 4 points, spacing 1, fixed
+  field u, v
+  d2u/dt2 = d2u/dx2 + b * d2u/dy2
+  dv/dt = u
+  edge y low: u = a
+  edge y high: du/dy = 0
+  edge x low: u = 1
+  """
+
+test "the edges are set in place, one axis after another" {
+  expect code(plate).contains("""
+    void set_edges(
+        double a,
+        double b,
+        double u[4][4]) \{
+      (void)b;
+      // u at the low end of x
+      for (long i_y = 1; i_y <= 2; i_y++)
+        u[0][i_y] = 1.0;
+
+      // u at the low end of y
+      for (long i_x = 0; i_x <= 2; i_x++)
+        u[i_x][0] = a;
+
+      // u at the high end of y
+      for (long i_x = 0; i_x <= 2; i_x++)
+        u[i_x][3] = -1.0/3.0 * u[i_x][1] + 4.0/3.0 * u[i_x][2];
+    }
+    """)
+}
+
+test "a time step skips the points that a condition sets, and sets them last" {
+  expect code(plate).contains("void advance(\n    double a,\n    double b,\n    double dt,\n")
+  expect code(plate).ends_with("""
+          if (i_x == 3)
+            u_next[i_x][i_y] = u[i_x][i_y];
+          else if (i_y != 0 && i_y != 3 && i_x != 0)
+            u_next[i_x][i_y] = 2.0 * u[i_x][i_y] - u_previous[i_x][i_y] + dt * dt * d2u_dt2[i_x][i_y];
+      for (long i_x = 0; i_x <= 3; i_x++)
+        for (long i_y = 0; i_y <= 3; i_y++)
+          if (i_x == 0 || i_x == 3 || i_y == 0 || i_y == 3)
+            v_next[i_x][i_y] = v[i_x][i_y];
+          else
+            v_next[i_x][i_y] = v[i_x][i_y] + dt * dv_dt[i_x][i_y];
+      set_edges(a, b, u_next);
+    }
+
+    """)
+}
+
+test "set_edges is only kept from the user's names if there's a condition" {
+  rod = "axis x: 4 points, spacing 1, fixed\nparameter set_edges\nfield u\ndu/dt = set_edges\n"
+  expect code(rod).contains("du_dt[i_x] = set_edges;")
+  expect code("{rod}edge x low: u = 0").contains("set_edges(set_edges_, u_next);")
+}

@@ -29,6 +29,22 @@ END
 "$PROGRAM" awkward -o out
 compile -c out/formulas.c
 
+# Conditions with awkward names, where only a condition has a power or uses a parameter.
+cat > edges <<'END'
+parameter low, set_edges, unused, u_next
+axis x: 6 points, spacing 1, fixed
+accuracy 2
+field edge, high, u
+edge = dhigh/dx
+dhigh/dt = d2high/dx2 + edge
+du/dt = 0
+edge x low: high = low
+edge x high: d2high/dx2 = 0
+edge x high: u = set_edges^4 * u_next
+END
+"$PROGRAM" edges -o out
+compile -c out/formulas.c
+
 # The axis of one point may be fixed if nothing evolves.
 sed 's/periodic/fixed/; s/^du.dt = long/evaluate = long/; /^d2evaluate/d' awkward > still
 "$PROGRAM" still -o out
@@ -78,6 +94,83 @@ int main(void) {
 END
 compile heat.c -o heat -lm
 ./heat || { echo "the rod didn't cool as it should"; exit 1; }
+
+# A heated cylinder settles to 1 - r^2, although the rate at its center isn't finite.
+"$PROGRAM" "$examples/cylinder.txt" -o out
+grep -qF 'T[0] = 48.0/25.0 * T[1] - 36.0/25.0 * T[2] + 16.0/25.0 * T[3] - 3.0/25.0 * T[4];' out/formulas.c
+cat > cylinder.c <<'END'
+#include <math.h>
+#include "out/formulas.c"
+
+int main(void) {
+  double r[33], T[33] = {0}, rate[33];
+  for (int i = 0; i <= 32; i++) r[i] = i / 32.0;
+  for (int step = 0; step < 50000; step++) {
+    evaluate(1, 4, r, T, rate);
+    advance(1, 4, r, 1e-4, T, rate, T);
+  }
+  for (int i = 0; i <= 32; i++)
+    if (!(fabs(T[i] - (1 - r[i] * r[i])) < 1e-10)) return 1;
+  return isfinite(rate[0]);
+}
+END
+compile cylinder.c -o cylinder -lm
+./cylinder || { echo "the cylinder didn't settle as it should"; exit 1; }
+
+# A given gradient at one end, and a wall that cools at the other. The gradient keeps its digits.
+cat > wall <<'END'
+parameter chi, h, dr, T_wall, a, b
+axis r: 5 points, spacing dr, fixed
+accuracy 2
+field T
+dT/dt = chi * d2T/dr2
+edge r low: dT/dr = a - b
+edge r high: -chi*dT/dr = h*(T - T_wall)
+END
+"$PROGRAM" wall -o out
+cat > wall.c <<'END'
+#include <math.h>
+#include "out/formulas.c"
+
+static int is_set(double a, double b, double edge) {
+  double T[5] = {edge, 4, 2, 3, edge};
+  set_edges(1, 2, 0.5, 5, a, b, T);
+  return fabs(T[0] - 11.0 / 3) < 1e-14 && T[1] == 4 && T[2] == 2 && T[3] == 3 && fabs(T[4] - 4) < 1e-14;
+}
+
+int main(void) { return !(is_set(4, 1, 9) && is_set(1e15 + 4, 1e15 + 1, INFINITY)); }
+END
+compile wall.c -o wall_edges -lm
+./wall_edges || { echo "the wall's edges weren't set as they should be"; exit 1; }
+
+# The later axis decides a corner, unless one of its edges is held.
+cat > plate <<'END'
+axis x: 4 points, spacing 1, fixed
+axis y: 4 points, spacing 1, fixed
+accuracy 2
+field u
+d2u/dt2 = d2u/dx2 + d2u/dy2
+edge y low: u = 2
+edge y high: du/dy = 0
+edge x low: u = 1
+END
+"$PROGRAM" plate -o out
+cat > plate.c <<'END'
+#include <math.h>
+#include "out/formulas.c"
+
+int main(void) {
+  double previous[4][4] = {{0}}, u[4][4], rate[4][4];
+  for (int i = 0; i < 16; i++) u[i / 4][i % 4] = 10 + i;
+  evaluate((void *)u, rate);
+  advance(0.1, (void *)previous, (void *)u, (void *)rate, u);
+  for (int j = 0; j < 4; j++)
+    if (u[3][j] != 22 + j) return 1;
+  return !(u[0][0] == 2 && fabs(u[0][3] - 1) < 1e-15);
+}
+END
+compile plate.c -o corners -lm
+./corners || { echo "the plate's corners weren't set as they should be"; exit 1; }
 
 # A wave crosses a torus, by leapfrog steps. It wraps around both axes, and is back after one period.
 cat > torus <<'END'
