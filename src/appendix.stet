@@ -1,5 +1,6 @@
 // Writes the appendix, as a LaTeX document.
 import ./accuracy { shortfalls }
+import ./boundary { Edge, held_edges }
 import ./expression { time }
 import ./fraction { Fraction }
 import ./grid { Zone }
@@ -7,7 +8,7 @@ import ./latex { over, raised, symbol }
 import ./layout { group_pieces, sign }
 import ./linear { Sum }
 import ./problem { Equation, Problem }
-import ./scheme { DiscreteEquation, Scheme }
+import ./scheme { DiscreteEquation, EdgeFormula, Formula, Scheme }
 import ./stencil { Stencil }
 import ./time_step { Level, TimeStep }
 
@@ -80,6 +81,11 @@ fn add_problem(edit tex: Text, problem: Problem) {
     tex += "${symbol(parameter.name)}$ varies along {axes}, and is taken at the point itself.\n"
   }
 
+  if not problem.conditions.is_empty() {
+    tex += "\nAn equation's order assumes exact edge values. Those that a condition sets carry the\n"
+    tex += "errors of its stencils.\n"
+  }
+
   for shortfall in shortfalls(problem) {
     tex += "\nNear a fixed edge, ${left_side(shortfall.equation)}$ {shortfall.verdict()}.\n"
   }
@@ -140,26 +146,27 @@ fn element(problem: Problem, field: Str, offsets: [Int]) -> Text {
   "{symbol(field)}[{indexes.join(", ")}]"
 }
 
+// `opening` is what the formula gives, with the sign that follows it.
+fn add_block(edit tex: Text, problem: Problem, opening: Text, formula: Formula) {
+  zones = List.filled_by(formula.block.size, i => zone_text(problem.axes[i].name, formula.block[i]))
+  tex += "\n\\place\{For {zones.join(" and ")}:}\n"
+  groups = group_pieces(formula.groups, " \\Bigl( ", " \\Bigr)", (weight, factor, sample) => {
+    rest: List<Text> = if sample is some(it) {
+      [element(problem, it.field, it.offsets)]
+    } else {
+      []
+    }
+
+    latex.product(problem.sums, weight, factor, rest)
+  })
+
+  add_formula(edit tex, [opening] + groups.flat_map(pieces => pieces))
+}
+
 fn add_combined(edit tex: Text, problem: Problem, discrete: DiscreteEquation) {
   tex += "\n\\subsubsection*\{The equation for ${symbol(discrete.equation.field)}$}\n"
   for formula in discrete.formulas {
-    zones =
-      List.filled_by(formula.block.size, i => zone_text(problem.axes[i].name, formula.block[i]))
-    tex += "\n\\place\{For {zones.join(" and ")}:}\n"
-    groups = group_pieces(formula.groups, " \\Bigl( ", " \\Bigr)", (weight, factor, sample) => {
-      rest: List<Text> = if sample is some(it) {
-        [element(problem, it.field, it.offsets)]
-      } else {
-        []
-      }
-
-      latex.product(problem.sums, weight, factor, rest)
-    })
-
-    add_formula(
-      edit tex,
-      ["{left_side(discrete.equation)} \\approx"] + groups.flat_map(pieces => pieces),
-    )
+    add_block(edit tex, problem, "{left_side(discrete.equation)} \\approx", formula)
   }
 }
 
@@ -181,7 +188,9 @@ fn add_update(edit tex: Text, problem: Problem, equation: Equation, step: TimeSt
 
   pieces.push("+ {raised(step_along(time), step.stencil.derivative)}\\,{left_side(equation)}")
   has_fixed_edges = problem.axes.any(axis => axis.edges == :fixed)
-  exception = if has_fixed_edges {
+  exception = if not problem.set_edges(equation.field).is_empty() {
+    " sets or holds the fixed edges as given below, and elsewhere"
+  } else if has_fixed_edges {
     " leaves the fixed edges as they are, and elsewhere"
   } else {
     ""
@@ -189,6 +198,44 @@ fn add_update(edit tex: Text, problem: Problem, equation: Equation, step: TimeSt
 
   tex += "\n\\place\{A time step{exception} gives:}\n"
   add_formula(edit tex, pieces)
+}
+
+fn edge_text(problem: Problem, edge: Edge) -> Text {
+  axis = problem.axes[edge.axis]
+  "${index(axis.name, 0)} = {axis.point_at(edge.end)}$"
+}
+
+fn add_condition(edit tex: Text, problem: Problem, edge: EdgeFormula) {
+  condition = edge.condition
+  tex += "\n\\place\{The condition at {edge_text(problem, condition.edge)} is:}\n"
+  add_formula(
+    edit tex,
+    sum_pieces(problem, condition.left) + ["="] + sum_pieces(problem, condition.right),
+  )
+  value = element(problem, condition.field, List.filled(problem.axes.size, 0))
+  add_block(edit tex, problem, "{value} =", edge.formula)
+}
+
+const about_edges = """
+  Each derivative in a condition takes the edge point's stencil, whose leading error is given above,
+  and the condition is solved for the edge value. A time step moves the inner points, and then sets
+  the edges from the new values, in the order below. A point is held if any edge that it is on is
+  held.
+
+  """
+
+fn add_edges(edit tex: Text, scheme: Scheme) {
+  problem = scheme.problem
+  tex += "\n\\subsection\{Edge conditions}\n{about_edges}"
+  for equation in problem.evolving() {
+    field = equation.field
+    tex += "\n\\subsubsection*\{The edges of ${symbol(field)}$}\n"
+    held = held_edges(problem.axes, problem.set_edges(field)).map(it => edge_text(problem, it))
+    tex += if held.is_empty() { "No edge is held.\n" } else { "Still held: {held.join(", ")}.\n" }
+    for edge in scheme.edges {
+      if edge.condition.field == field { add_condition(edit tex, problem, edge) }
+    }
+  }
 }
 
 pub fn write(scheme: Scheme) -> Text {
@@ -204,5 +251,6 @@ pub fn write(scheme: Scheme) -> Text {
     }
   }
 
+  if not scheme.edges.is_empty() { add_edges(edit tex, scheme) }
   tex + "\n\\end\{document}\n"
 }

@@ -65,3 +65,36 @@ test "it says when a derivative of a derivative may not converge" {
   expect appendix(beam).contains("Near a fixed edge, $v$ may not converge")
   expect not appendix(beam).contains("The accuracy in space is of order 2")
 }
+
+const cooled = "{heat}\nedge x high: -kappa*dT/dx = T - 1"
+
+test "it gives each condition, its formula and its stencil's leading error" {
+  expect appendix(cooled).contains(
+    [
+      `\place{The condition at $i_{x} = 8$ is:}`,
+      `\begin{formula} -\kappa\,\frac{\partial T}{\partial x} = T - 1`,
+      `\end{formula}`,
+      "",
+      `\place{For $i_{x} = 8$:}`,
+      `\begin{formula} T[i_{x}] = \frac{1}{\left(1 + \frac{3}{2}\,\frac{\kappa}{h}\right)}`
+        + ` + \frac{\kappa}{h\,\left(1 + \frac{3}{2}\,\frac{\kappa}{h}\right)}`
+        + ` \Bigl( -\frac{1}{2}\,T[i_{x}-2] + 2\,T[i_{x}-1] \Bigr)`,
+      `\end{formula}`,
+    ].join("\n")
+  )
+  expect appendix(cooled)
+    .contains(`= \frac{\partial f}{\partial x} - \frac{1}{3}\,\Delta x^{2}\,\frac{\partial^{3} f}`)
+}
+
+test "it says which edges are still held" {
+  expect appendix(cooled).contains("Still held: $i_\{x} = 0$.")
+  expect not appendix(cooled).contains("leaves the fixed edges as they are")
+  expect appendix("{cooled}\nedge x low: T = 0").contains("No edge is held.")
+  expect appendix("{cooled}\nfield n\ndn/dt = T")
+    .contains("The edges of $n$}\nStill held: $i_\{x} = 0$, $i_\{x} = 8$.")
+}
+
+test "it says that an order assumes exact edge values, if there's a condition" {
+  expect appendix(cooled).contains("An equation's order assumes exact edge values.")
+  expect not appendix(heat).contains("edge values") and not appendix(heat).contains("condition")
+}

@@ -259,6 +259,8 @@ const every_feature = """
   w = (n + a)^2 * d^2u/dx dy - c
   du/dt = -dw/dx + v / a
   d2v/dt2 = d2v/dy2
+  edge x low: n*du/dx = c*(u - a) + 1
+  edge x high: d2v/dx2 = 0
   """
 
 test "damaged input gives files or a refusal, and never a crash or a hang" (
@@ -299,6 +301,32 @@ test "a huge power is written or refused at once" {
     .contains("5:5: this number is too large")
   expect outcome_in_time("axis y: 9 points, spacing 1e30000, fixed\nv = d4u/dy4")
     == "input: this number is too large: it works out to over 100,000 digits"
+}
+
+test "conditions are written with no warning" with scenarios {
+  with_tool(() => {
+    write_file(
+      "e.txt",
+      """
+        parameter low
+        axis x: 6 points, spacing 1, fixed
+        accuracy 2
+        field edge, high
+        edge = dhigh/dx
+        dhigh/dt = d2high/dx2 + edge
+        edge x low: high = low
+        edge x high: d2high/dx2 = 0
+        """,
+    )
+    expect run_command("e.txt -o out") == CommandResult {}
+    expect read_file("out/formulas.csv") is some(table) and table.ends_with("""
+      high,0,0,low,,,1,1
+      high,5,5,1,high,-3,1,2
+      high,5,5,1,high,-2,-2,1
+      high,5,5,1,high,-1,5,2
+
+      """)
+  })
 }
 
 test "a condition that can't be used is refused with its line, and writes nothing" with scenarios {
