@@ -12,8 +12,8 @@ import sys
 from fractions import Fraction
 
 from model import (
-    ARGUMENTS, RESULTS, addends, declarations, draw_values, for_each_problem, next_value, points_within,
-    result_name, shapes,
+    RESULTS, STEPPED_FROM, WRITES, addends, arguments, decider, declarations, draw_values,
+    for_each_problem, imbalance, next_value, points_within, result_name, shapes,
 )
 
 COMPILE = "cc -std=c99 -Wall -Wextra -Werror -fsanitize=undefined -fsanitize-undefined-trap-on-error".split()
@@ -34,18 +34,18 @@ def element(name, point):
 
 
 def call(problem, function, in_place):
-    arguments = []
-    for name in ARGUMENTS[function]:
+    passed = []
+    for name in arguments(problem)[function]:
         name = in_place.get(name, name)
         # C99 doesn't convert between arrays of arrays that differ only in const.
-        arguments.append(f"(void *){name}" if shapes(problem)[name] else name)
-    return f"{function}({', '.join(arguments)});"
+        passed.append(f"(void *){name}" if shapes(problem)[name] else name)
+    return f"{function}({', '.join(passed)});"
 
 
 def calling_program(problem, given):
     """Prints each of RESULTS at every point, once for each way of taking the step."""
     lines = ["#include <math.h>", "#include <stdio.h>"]
-    lines += [f"void {function}({', '.join(declarations(problem, function))});" for function in ARGUMENTS]
+    lines += [f"void {function}({', '.join(declarations(problem, function))});" for function in arguments(problem)]
     lines += ['#include "out/formulas.c"']
     lines += [f"double {element(name, shape)};" for name, shape in shapes(problem).items()]
     grid = list(points_within(shapes(problem)["u"]))
@@ -54,12 +54,18 @@ def calling_program(problem, given):
         at_points = value if isinstance(value, dict) else {(): value}
         lines += [f"{element(name, point)} = {float(number).hex()};" for point, number in at_points.items()]
     lines += [f"{element(name, point)} = NAN;" for name in RESULTS for point in grid]
+    # Nothing may be worked out from what a point held before a condition set it.
+    lines += ["}", "static void spoil(void) {"]
+    for name, field in STEPPED_FROM.items():
+        lines += [f"{element(name, point)} = INFINITY;" for point in grid if decider(problem, field, point)]
     lines += ["}", "static void print(const void *array) {"]
     lines += [f'for (int i = 0; i < {len(grid)}; i++) printf("%a\\n", ((const double *)array)[i]);']
     lines += ["}", "int main(void) {"]
     for in_place in IN_PLACE:
-        lines += ["reset();", call(problem, "evaluate", {}), call(problem, "advance", in_place)]
-        lines += [f"print({in_place.get(name, name)});" for name in RESULTS]
+        lines += ["reset();", call(problem, "evaluate", {})]
+        lines += [f"print({name});" for name in WRITES["evaluate"]]
+        lines += ["spoil();", call(problem, "advance", in_place)]
+        lines += [f"print({in_place.get(name, name)});" for name in WRITES["advance"]]
     return "\n".join(lines + ["}", ""])
 
 
@@ -83,9 +89,13 @@ def check(problem, draw):
     values = given | run(problem, given)
     for equation in problem.equations:
         for point, computed in values[result_name(equation)].items():
-            parts = list(addends(problem, equation, values, point))
+            parts = list(addends(problem, equation.terms, values, point))
             assert abs(computed - sum(parts)) <= ROUNDING * sum(map(abs, parts)), (equation.field, point)
-            if equation.time_order:
+            if condition := decider(problem, equation.field, point):
+                stepped = values | {equation.field: values[f"{equation.field}_next"]}
+                parts = imbalance(problem, condition, stepped, point)
+                assert abs(sum(parts)) <= ROUNDING * sum(map(abs, parts)), ("edge", equation.field, point)
+            elif equation.time_order:
                 # The levels add up to less than 6, and dt^2 is less than 4.
                 error = values[f"{equation.field}_next"][point] - next_value(problem, equation, values, point)
                 assert abs(error) <= ROUNDING * (6 + 4 * abs(computed)), ("step", equation.field, point)

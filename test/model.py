@@ -17,7 +17,9 @@ Axis = namedtuple("Axis", "name points spacing edges")
 Term = namedtuple("Term", "number powers field orders")
 Equation = namedtuple("Equation", "field time_order terms")
 # `varying` has the positions of the axes along which p and q vary, in the order of their indexes
-Problem = namedtuple("Problem", "axes accuracy equations varying")
+Problem = namedtuple("Problem", "axes accuracy equations varying conditions", defaults=[()])
+# `axis` is a position, `end` is low or high, and each side is a list of terms
+Condition = namedtuple("Condition", "field axis end left right")
 
 FIELDS = ["u", "v", "w"]
 SPACINGS = ["h", "3*h/2", "1/7", "2", "(3*a - h)/16", "s", "h/(1 + a)"]
@@ -29,8 +31,10 @@ ARGUMENTS = {
     "evaluate": ["a", "h", "p", "q", "u", "v", "w", "du_dt", "d2v_dt2"],
     "advance": ["dt", "u", "du_dt", "u_next", "v_previous", "v", "d2v_dt2", "v_next"],
 }
-WRITES = {"evaluate": ["w", "du_dt", "d2v_dt2"], "advance": ["u_next", "v_next"]}
+WRITES = {"evaluate": ["w", "du_dt", "d2v_dt2"], "set_edges": ["u", "v"], "advance": ["u_next", "v_next"]}
 GIVEN_FIELDS = ["u", "v", "v_previous"]
+# The arrays that a step starts from, each with its field.
+STEPPED_FROM = {"u": "u", "du_dt": "u", "v": "v", "v_previous": "v", "d2v_dt2": "v"}
 RESULTS = WRITES["evaluate"] + WRITES["advance"]
 
 
@@ -116,10 +120,10 @@ def parameters_at(problem, values, point):
     return {"a": values["a"], "h": values["h"]} | varying
 
 
-def addends(problem, equation, values, point):
-    """Yields each product in the equation's right side, with nothing combined."""
+def addends(problem, terms, values, point):
+    """Yields each product in the sum of the terms, with nothing combined."""
     parameters = with_given_sum(parameters_at(problem, values, point))
-    for term in equation.terms:
+    for term in terms:
         value = coefficient(term, parameters)
         if not term.field:
             yield value
@@ -134,14 +138,45 @@ def addends(problem, equation, values, point):
 
 
 def right_side(problem, equation, values, point):
-    return sum(addends(problem, equation, values, point))
+    return sum(addends(problem, equation.terms, values, point))
 
 
 def is_on_fixed_edge(problem, point):
     return any(a.edges == "fixed" and i in (0, a.points - 1) for a, i in zip(problem.axes, point))
 
 
+def edge_point(axis, end):
+    return {"low": 0, "high": axis.points - 1}[end]
+
+
+def fixed_edges(problem):
+    return [(i, end) for i, a in enumerate(problem.axes) if a.edges == "fixed" for end in ["low", "high"]]
+
+
+def conditions_by_edge(problem, field):
+    return {(c.axis, c.end): c for c in problem.conditions if c.field == field}
+
+
+def decider(problem, field, point):
+    """The condition that decides the point. It's None for an inner point, and for one that's held."""
+    given = conditions_by_edge(problem, field)
+    on = [(i, end) for i, end in fixed_edges(problem) if point[i] == edge_point(problem.axes[i], end)]
+    return given[max(on)] if on and all(edge in given for edge in on) else None
+
+
+def undecided(problem, field, array):
+    """The array without the points that a condition decides."""
+    return {point: value for point, value in array.items() if not decider(problem, field, point)}
+
+
+def imbalance(problem, condition, values, point):
+    """The products on the condition's two sides, which add up to 0 where it's met."""
+    left, right = (addends(problem, side, values, point) for side in [condition.left, condition.right])
+    return [*left, *(-part for part in right)]
+
+
 def next_value(problem, equation, values, point):
+    """For a point that no condition decides."""
     now = values[equation.field][point]
     if is_on_fixed_edge(problem, point):
         return now
@@ -158,16 +193,34 @@ def shapes(problem):
     return {"a": [], "h": [], "dt": []} | varying | dict.fromkeys(GIVEN_FIELDS + RESULTS, grid)
 
 
+def arguments(problem):
+    """Maps each C function to the names of its arguments."""
+    if not problem.conditions:
+        return ARGUMENTS
+    return {
+        "evaluate": ARGUMENTS["evaluate"],
+        "set_edges": list("ahpq") + sorted({condition.field for condition in problem.conditions}),
+        "advance": list("ahpq") + ARGUMENTS["advance"],
+    }
+
+
 def declarations(problem, function):
     """The arguments that the C function should have."""
     declared = []
-    for name in ARGUMENTS[function]:
+    for name in arguments(problem)[function]:
         sizes = "".join(f"[{size}]" for size in shapes(problem)[name])
         declared.append(f"{'const ' if sizes and name not in WRITES[function] else ''}double {name}{sizes}")
     return declared
 
 
 # Drawing a problem, and writing it down
+
+
+def draw_multiple(draw):
+    """A term's number and powers."""
+    bases = [name for name in "ahpq" if draw.random() < 0.3] + draw.sample(SUMS, draw.choice([0, 0, 1, 2]))
+    powers = {base: draw.choice([-5, -2, -1, 1, 2, 4]) for base in bases}
+    return Fraction(draw.choice([-3, -1, 1, 1, 2]), draw.choice([1, 1, 4])), powers
 
 
 def draw_problem(draw):
@@ -177,10 +230,7 @@ def draw_problem(draw):
 
     def term(fields):
         orders = [draw.choice([0, draw.randint(1, highest)]) for _ in names]
-        bases = [name for name in "ahpq" if draw.random() < 0.3] + draw.sample(SUMS, draw.choice([0, 0, 1, 2]))
-        powers = {base: draw.choice([-5, -2, -1, 1, 2, 4]) for base in bases}
-        number = Fraction(draw.choice([-3, -1, 1, 1, 2]), draw.choice([1, 1, 4]))
-        return Term(number, powers, draw.choice(fields * 4 + [None]), orders)
+        return Term(*draw_multiple(draw), draw.choice(fields * 4 + [None]), orders)
 
     equations = [
         Equation("w", 0, [term(["u", "v"]) for _ in range(draw.randint(1, 3))]),
@@ -198,6 +248,25 @@ def draw_problem(draw):
         axes.append(Axis(name, fewest + draw.choice([0, 1, 3]), draw.choice(SPACINGS), edges))
     varying = {"p": [0], "q": draw.sample(range(len(axes)), draw.choice([min(2, len(axes)), len(axes)]))}
     return Problem(axes, accuracy, equations, varying)
+
+
+def with_conditions(problem, draw):
+    """Gives most fixed edges a condition, in any order, and each axis the points that those need."""
+    axes, conditions = list(problem.axes), []
+    for field, (index, end) in itertools.product("uv", fixed_edges(problem)):
+        if draw.random() < 0.3:
+            continue
+        orders = draw.sample(range([5, 4, 3][len(axes) - 1]), draw.randint(1, 3))
+        along = lambda order: [order * (i == index) for i in range(len(axes))]
+        terms = [Term(*draw_multiple(draw), field, along(order)) for order in orders]
+        terms += [Term(*draw_multiple(draw), None, along(0)) for _ in range(draw.randint(0, 3))]
+        draw.shuffle(terms)
+        cut = draw.randint(0, len(terms))
+        conditions.append(Condition(field, index, end, terms[:cut], terms[cut:]))
+        if max(orders):
+            axes[index] = axes[index]._replace(points=max(axes[index].points, max(orders) + problem.accuracy + 1))
+    draw.shuffle(conditions)
+    return problem._replace(axes=axes, conditions=conditions)
 
 
 def draw_values(problem, number):
@@ -236,6 +305,9 @@ def written(problem):
     for name, axes in problem.varying.items():
         lines += [f"parameter {name}({', '.join(problem.axes[i].name for i in axes)})"]
     lines += [f"{left_side(e)} = {' + '.join(map(term, e.terms))}" for e in problem.equations]
+    for c in problem.conditions:
+        left, right = (" + ".join(map(term, side)) or "0" for side in [c.left, c.right])
+        lines += [f"edge {problem.axes[c.axis].name} {c.end}: {left} = {right}"]
     return "\n".join(lines) + "\n"
 
 
@@ -249,12 +321,24 @@ def features(problem):
         yield f"q with unequal sizes, {'in' if q_axes == sorted(q_axes) else 'out of'} the grid's order"
         if len(q_axes) < len(problem.axes):
             yield "q along two of three axes"
+    for c in problem.conditions:
+        others = {edge in conditions_by_edge(problem, c.field) for edge in fixed_edges(problem) if edge[0] != c.axis}
+        yield from ("a corner that's set" if is_set else "a corner that's held" for is_set in others)
+        yield f"a condition among {len(fixed_edges(problem)) // 2} fixed axes"
+        if any(axis.edges == "periodic" for axis in problem.axes):
+            yield "a condition beside a periodic axis"
+        if all(term.field and not any(term.orders) for term in c.left + c.right):
+            yield "an edge that's set to 0"
+    if len({c.field for c in problem.conditions}) == 1:
+        yield "a field with no condition, beside one that has some"
 
 
 NEEDED_FEATURES = {
     "fixed", "periodic", "fixed+fixed", "fixed+periodic", "periodic+periodic", "fixed+fixed+periodic",
     "q with unequal sizes, in the grid's order", "q with unequal sizes, out of the grid's order",
     "q along two of three axes", "an axis that's all edge",
+    "a corner that's set", "a corner that's held", "a condition among 3 fixed axes", "an edge that's set to 0",
+    "a condition beside a periodic axis", "a field with no condition, beside one that has some",
 }
 
 
@@ -269,9 +353,12 @@ def run_program(problem):
 
 
 def for_each_problem(check):
-    """Runs the program on each problem, and calls check(problem, draw) with its files in out/."""
+    """Runs the program on each problem, and calls check(problem, draw) with its files in out/.
+
+    The first 60 problems have no conditions.
+    """
     missing = set(NEEDED_FEATURES)
-    for seed in range(60):
+    for seed in range(100):
         draw = random.Random(seed)
         problem = draw_problem(draw)
         try:
@@ -281,6 +368,8 @@ def for_each_problem(check):
                 assert run.returncode == 1 and f"edges of {frozen.name}," in run.stderr, run
                 problem = problem._replace(axes=[a._replace(points=3) if is_all_edge(a) else a for a in problem.axes])
                 missing -= {"an axis that's all edge"}
+            if seed >= 60:
+                problem = with_conditions(problem, draw)
             missing -= set(features(problem))
             run = run_program(problem)
             assert run.returncode == 0, run

@@ -11,9 +11,10 @@ import re
 from fractions import Fraction
 
 from model import (
-    RESULTS, calculate, coefficient, compiled, declarations, draw_values, for_each_problem,
-    is_on_fixed_edge, leading_error, left_side, moved, next_value, orders_along, parameters_at, points_in,
-    result_name, right_side, stencil, with_given_sum,
+    RESULTS, STEPPED_FROM, arguments, calculate, coefficient, compiled, conditions_by_edge, decider, declarations,
+    draw_values, edge_point, fixed_edges, for_each_problem, imbalance, is_on_fixed_edge, leading_error,
+    left_side, moved, next_value, orders_along, parameters_at, points_in, result_name, right_side, stencil,
+    undecided, with_given_sum,
 )
 
 # Reading the program's files back
@@ -52,31 +53,51 @@ def tabled_stencils():
     return stencils
 
 
+def block_of(problem, row):
+    return [(row[f"{a.name}_from"], row[f"{a.name}_to"]) for a in problem.axes]
+
+
+def row_value(problem, row, values, point):
+    value = weight_in(row) * calculate(row["factor"], parameters_at(problem, values, point))
+    if row["field"]:
+        offsets = [int(row[f"{a.name}_offset"]) for a in problem.axes]
+        value *= values[row["field"]][moved(problem, point, offsets)]
+    return value
+
+
 def tabled_results(problem, equation, values):
     results = dict.fromkeys(values["u"], 0)
     for row in table("formulas.csv"):
         if row["result"] != left_side(equation):
             continue
-        for point in points_in((row[f"{a.name}_from"], row[f"{a.name}_to"]) for a in problem.axes):
-            value = weight_in(row) * calculate(row["factor"], parameters_at(problem, values, point))
-            if row["field"]:
-                offsets = [int(row[f"{a.name}_offset"]) for a in problem.axes]
-                value *= values[row["field"]][moved(problem, point, offsets)]
-            results[point] += value
+        for point in points_in(block_of(problem, row)):
+            results[point] += row_value(problem, row, values, point)
     return results
 
 
-def run_statements(function, arrays):
+def set_tabled_edges(problem, field, values):
+    rows = [row for row in table("formulas.csv") if row["result"] == field]
+    for block, same_block in itertools.groupby(rows, lambda row: block_of(problem, row)):
+        same_block = list(same_block)
+        for point in points_in(block):
+            values[field][point] = sum(row_value(problem, row, values, point) for row in same_block)
+
+
+def run_statements(problem, function, arrays):
     """Turns one of the C functions into Python, and runs it."""
     with open("out/formulas.c") as file:
         body = re.search(rf"void {function}\(.*?\{{\n(.*?)^\}}", file.read(), re.S | re.M)[1]
     body = re.sub(r" *(//.*|\(void\)\w+;)\n", "", body)
     body = re.sub(r"for \(long (\w+) = (\d+); \1 <= (\d+); \1\+\+\)", r"for \1 in range(\2, \3 + 1):", body)
     body = re.sub(r"(if \(.*\)|else)\n", r"\1:\n", body).replace("||", "or")
+    body = body.replace("else if", "elif").replace("&&", "and")
     body = re.sub(r"(?<![:;\n])\n +", " ", body)
     body = re.sub(r"\(([^()]*)\) % (\d+)", r"remainder(\1, \2)", body)
     body = re.sub(r"(\d+)\.0", r"Fraction(\1)", body).replace("][", ", ")
     helpers = {"Fraction": Fraction, "power": pow, "remainder": lambda a, b: int(math.fmod(a, b))}
+    helpers["set_edges"] = lambda *passed: run_statements(
+        problem, "set_edges", dict(zip(arguments(problem)["set_edges"], passed, strict=True))
+    )
     exec("if True:\n" + body, helpers | arrays)
 
 
@@ -163,6 +184,16 @@ def typeset_stencils():
     return stencils
 
 
+def assign_typeset(problem, place, formula, values, results):
+    for indexes in [place] + re.findall(r"\[.*?\]", formula):
+        assert re.findall(r"i_\{(\w)\}", indexes) == [axis.name for axis in problem.axes]
+    code = re.sub(r"(\w)\[(.*?)\]", r"sample('\1', [\2])", as_python(formula))
+    for point in points_in(zones_in(place)):
+        sample = lambda field, offsets: values[field][moved(problem, point, offsets)]
+        helpers = {"Fraction": Fraction, "sample": sample}
+        results[point] = eval(compiled(code), helpers, parameters_at(problem, values, point))
+
+
 def typeset_results(problem, equation, values):
     results = Array()
     for heading, place, formula in typeset("Combined"):
@@ -170,14 +201,16 @@ def typeset_results(problem, equation, values):
             continue
         left, right = formula.split(r"\approx")
         assert left.strip() == typeset_left(equation)
-        for indexes in [place] + re.findall(r"\[.*?\]", right):
-            assert re.findall(r"i_\{(\w)\}", indexes) == [axis.name for axis in problem.axes]
-        code = re.sub(r"(\w)\[(.*?)\]", r"sample('\1', [\2])", as_python(right))
-        for point in points_in(zones_in(place)):
-            sample = lambda field, offsets: values[field][moved(problem, point, offsets)]
-            helpers = {"Fraction": Fraction, "sample": sample}
-            results[point] = eval(compiled(code), helpers, parameters_at(problem, values, point))
+        assign_typeset(problem, place, right, values, results)
     return results
+
+
+def set_typeset_edges(problem, field, values):
+    for heading, place, formula in typeset("Edge"):
+        if f"${field}$" in heading and place.startswith("{For"):
+            left, right = formula.split("=")
+            assert left.strip() == f"{field}[{', '.join(f'i_{{{axis.name}}}' for axis in problem.axes)}]"
+            assign_typeset(problem, place, right, values, values[field])
 
 
 def typeset_next_values(problem, equation, values):
@@ -189,10 +222,12 @@ def typeset_next_values(problem, equation, values):
     ]
     holds_edges = any(axis.edges == "fixed" for axis in problem.axes)
     exception = " leaves the fixed edges as they are, and elsewhere" if holds_edges else ""
+    if conditions_by_edge(problem, field):
+        exception = " sets or holds the fixed edges as given below, and elsewhere"
     assert place == f"{{A time step{exception} gives:}}"
     left, right = formula.split("=")
     assert left.strip() == rf"{field}(t+\Delta t)"
-    results = dict(values[field])
+    results = undecided(problem, field, values[field])
     for point in results:
         if is_on_fixed_edge(problem, point):
             continue
@@ -207,22 +242,42 @@ def typeset_next_values(problem, equation, values):
 # The checks
 
 
+def check_restated_side(problem, terms, tex, number):
+    """With a random value for each parameter and derivative, the two have to agree."""
+    parameters = {name: number() for name in "ahpq"}
+    derivatives, expected = {}, 0
+    for term in terms:
+        value = coefficient(term, with_given_sum(parameters))
+        if term.field:
+            symbol = partial(term.field, [(a.name, n) for a, n in zip(problem.axes, term.orders)])
+            value *= derivatives.setdefault(symbol, number())
+        expected += value
+    assert value_of(tex, derivatives, parameters) == expected, f"the restated {tex}"
+
+
 def check_restated_equations(problem, number):
-    """With a random value for each parameter and derivative, the two right sides have to agree."""
     formulas = re.findall(r"\\begin\{formula\}(.*?)\\end", subsection("Equations"), re.S)
     assert len(formulas) == len(problem.equations)
-    parameters = {name: number() for name in "ahpq"}
     for equation, formula in zip(problem.equations, formulas):
-        derivatives, expected = {}, 0
-        for term in equation.terms:
-            value = coefficient(term, with_given_sum(parameters))
-            if term.field:
-                symbol = partial(term.field, [(a.name, n) for a, n in zip(problem.axes, term.orders)])
-                value *= derivatives.setdefault(symbol, number())
-            expected += value
         left, right = formula.split("=")
         assert left.strip() == typeset_left(equation)
-        assert value_of(right, derivatives, parameters) == expected, "the restated equation"
+        check_restated_side(problem, equation.terms, right, number)
+
+
+def check_restated_conditions(problem, number):
+    assert "An equation's order assumes exact edge values." in subsection("Equations")
+    axes = problem.axes
+    names = {(i, end): f"$i_{{{axes[i].name}}} = {edge_point(axes[i], end)}$" for i, end in fixed_edges(problem)}
+    for field in "uv":
+        given = conditions_by_edge(problem, field)
+        held = ", ".join(name for edge, name in names.items() if edge not in given)
+        assert f"of ${field}$}}\n{f'Still held: {held}' if held else 'No edge is held'}.\n" in subsection("Edge")
+        restated = [(p, f) for heading, p, f in typeset("Edge") if f"${field}$" in heading and "condition" in p]
+        assert len(restated) == len(given)
+        for edge, condition in given.items():
+            left, right = dict(restated)[f"{{The condition at {names[edge]} is:}}"].split("=")
+            check_restated_side(problem, condition.left, left, number)
+            check_restated_side(problem, condition.right, right, number)
 
 
 def check_restated_grid(problem, number):
@@ -248,6 +303,11 @@ def check_stencils(problem):
     for index, axis in enumerate(problem.axes):
         for order, point in itertools.product(orders_along(problem.equations, index), range(axis.points)):
             expected[axis.name, order, point] = stencil(axis, point, order, problem.accuracy)
+    for c in problem.conditions:
+        axis = problem.axes[c.axis]
+        point = edge_point(axis, c.end)
+        for order in {term.orders[c.axis] for term in c.left + c.right} - {0}:
+            expected[axis.name, order, point] = stencil(axis, point, order, problem.accuracy)
     in_table, in_appendix = tabled_stencils(), typeset_stencils()
     assert in_table.keys() == in_appendix.keys() == expected.keys()
     for key, weights in expected.items():
@@ -260,12 +320,42 @@ def check_stencils(problem):
         assert in_appendix[key] == (degree, {x: w for x, w in weights.items() if w}, error), key
 
 
+def check_edges(problem, field, values, others, array):
+    """The array has to meet each condition where it decides, and hold `others` everywhere else."""
+    assert array.keys() == values[field].keys() and undecided(problem, field, array) == others
+    for point in array:
+        if condition := decider(problem, field, point):
+            assert sum(imbalance(problem, condition, values | {field: array}, point)) == 0, (field, point)
+
+
+def check_setting_edges(problem, given):
+    """The points to be set are missing at first, so reading one too early fails."""
+    def start():
+        return given | {field: Array(undecided(problem, field, given[field])) for field in "uv"}
+
+    by_statements, by_table, by_appendix = start(), start(), start()
+    run_statements(problem, "set_edges", by_statements)
+    for field in "uv":
+        check_edges(problem, field, given, undecided(problem, field, given[field]), by_statements[field])
+        set_tabled_edges(problem, field, by_table)
+        set_typeset_edges(problem, field, by_appendix)
+    assert by_table == by_statements, "the table's edges"
+    assert by_appendix == by_statements, "the appendix's edges"
+
+
 def check_formulas(problem, number):
     drawn = draw_values(problem, number)
     given = {name: Array(value) if isinstance(value, dict) else value for name, value in drawn.items()}
     computed = {name: Array() for name in RESULTS}
-    run_statements("evaluate", given | computed)
-    run_statements("advance", given | computed)
+    run_statements(problem, "evaluate", given | computed)
+
+    # A step isn't given the old values or the rates of the points that it sets.
+    known = given | computed
+    for name, field in STEPPED_FROM.items():
+        known[name] = Array(undecided(problem, field, known[name]))
+    run_statements(problem, "advance", known)
+    if problem.conditions:
+        check_setting_edges(problem, given)
 
     values = dict(given)
     for equation in problem.equations:
@@ -275,17 +365,18 @@ def check_formulas(problem, number):
         assert tabled_results(problem, equation, values) == expected, "the table"
         assert typeset_results(problem, equation, values) == expected, "the appendix"
         if equation.time_order:
-            stepped = {point: next_value(problem, equation, values, point) for point in expected}
-            assert computed[f"{equation.field}_next"] == stepped, "the time step"
+            points = undecided(problem, equation.field, expected)
+            stepped = {point: next_value(problem, equation, values, point) for point in points}
+            check_edges(problem, equation.field, values, stepped, computed[f"{equation.field}_next"])
             assert typeset_next_values(problem, equation, values) == stepped, "the appendix's time step"
 
 
 def check_declarations(problem):
     with open("out/formulas.c") as file:
         functions = dict(re.findall(r"^void (\w+)\(\s*(.*?)\) \{", file.read(), re.S | re.M))
-    assert list(functions) == ["evaluate", "advance"]
-    for function, arguments in functions.items():
-        assert re.split(r",\s*", arguments) == declarations(problem, function), function
+    assert list(functions) == list(arguments(problem))
+    for function, declared in functions.items():
+        assert re.split(r",\s*", declared) == declarations(problem, function), function
 
 
 def check(problem, draw):
@@ -295,6 +386,8 @@ def check(problem, draw):
     check_declarations(problem)
     check_restated_equations(problem, number)
     check_restated_grid(problem, number)
+    if problem.conditions:
+        check_restated_conditions(problem, number)
     check_stencils(problem)
     check_formulas(problem, number)
 
