@@ -22,6 +22,15 @@ pub fn Axis.point_at(self, end: End) -> Size {
   }
 }
 
+pub spec fn is_in_grid(axes: [Axis], point: [Int]) -> Bool {
+  point.size == axes.size and every i in 0..axes.size { 0 <= point[i] < axes[i].points }
+}
+
+// Whether the point is in the block, along each axis for which the block has a zone.
+pub spec fn covers(block: [Zone], point: [Int]) -> Bool {
+  block.size <= point.size and every i in 0..block.size { block[i].has(point[i]) }
+}
+
 // Whether every point of the zone finds a point of the grid at this offset. A periodic axis wraps
 // around, but less than once.
 pub fn Axis.can_read(self, zone: Zone, offset: Int) -> Bool {
@@ -120,6 +129,15 @@ pub fn Axis.placements(self, derivative: Count, accuracy: Count) -> List<Placeme
 // The stencil that `placements` gives the point at one end of a fixed axis.
 pub fn Axis.placement_at(self, end: End, derivative: Count, accuracy: Count) -> Placement {
   require @edges == :fixed, derivative + accuracy < @points
+  claim result.zone.from == result.zone.to == if end == :low { 0 } else { @points - 1 }
+  claim result.stencil.derivative == derivative
+    and result.stencil.degree >= derivative + accuracy - 1
+
+  // Besides its own point, it only reads points between the two edges.
+  claim every i in 0..result.stencil.size() {
+    offset = result.stencil.first + i
+    offset == 0 or 0 < result.zone.from + offset < @points - 1
+  }
 
   point = @point_at(end)
   Placement {

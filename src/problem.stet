@@ -95,6 +95,10 @@ pub fn Problem.evolving(self) -> List<Equation> {
 
 // The edges that have a condition for the field.
 pub fn Problem.set_edges(self, field: Str) -> List<Edge> {
+  claim every edge: Edge {
+    result.has(edge) == any it in @conditions { it.field == field and it.edge == edge }
+  }
+
   @conditions.filter(condition => condition.field == field).map(condition => condition.edge)
 }
 

@@ -1,7 +1,7 @@
 // Works out all the weights for a problem. Every output is written from one Scheme.
-import ./boundary { decided_block }
+import ./boundary { decided_block, decides }
 import ./fraction { Fraction, Ratio }
-import ./grid { Axis, End, Placement, Zone, reach }
+import ./grid { Axis, End, Placement, Zone, covers, is_in_grid, reach }
 import ./linear { Derivative, Factor, Sum, Term }
 import ./problem { Condition, Equation, Problem }
 import ./time_step { TimeStep }
@@ -54,13 +54,40 @@ pub type Scheme {
     every formula in discrete.formulas { formula.block.size == @problem.axes.size }
   }
 
-spec fn is_in_grid(axes: [Axis], point: [Int]) -> Bool {
-  point.size == axes.size and every i in 0..axes.size { 0 <= point[i] < axes[i].points }
+  // Each condition has a formula, for just the points that it decides.
+  claim @edges.size == @problem.conditions.size
+  claim every condition in @problem.conditions {
+    any edge in @edges { edge.condition == condition }
+  }
+
+  claim every edge in @edges {
+    is_for_decided_points(@problem, edge.condition, edge.formula)
+  }
+
+  // The earlier axes are set first, and no formula reads the value that it replaces.
+  claim every i in 1..@edges.size {
+    @edges[i - 1].condition.edge.axis <= @edges[i].condition.edge.axis
+  }
+
+  claim every edge in @edges { skips_point(edge.formula.groups) }
+
+spec fn is_for_decided_points(problem: Problem, condition: Condition, formula: Formula) -> Bool {
+  formula.block.size == problem.axes.size and every point: List<Int> {
+    if is_in_grid(problem.axes, point) {
+      covers(formula.block, point)
+        == decides(problem.axes, problem.set_edges(condition.field), condition.edge, point)
+    }
+  }
 }
 
-// Whether the point is in the block, along each axis for which the block has a zone.
-spec fn covers(block: [Zone], point: [Int]) -> Bool {
-  block.size <= point.size and every i in 0..block.size { block[i].has(point[i]) }
+spec fn skips_point(groups: [Group]) -> Bool {
+  every group in groups {
+    every entry in group.entries {
+      if entry.sample is some(sample) {
+        any offset in sample.offsets { offset != 0 }
+      }
+    }
+  }
 }
 
 fn solve_derivatives(problem: Problem) -> List<AxisDerivative> {
@@ -287,6 +314,8 @@ fn weight_at_point(groups: [Group]) -> Sum {
 
 // Solves `groups = 0` for the value at the point. Returns none if that has the weight 0.
 fn solved_for_point(edit problem: Problem, groups: [Group]) -> List<Group>? {
+  claim if succeeds and result is some(solved) { skips_point(solved) }
+
   weight = weight_at_point(groups)
   first = try weight.terms.values().first()
 
@@ -309,6 +338,10 @@ fn solved_for_point(edit problem: Problem, groups: [Group]) -> List<Group>? {
 }
 
 fn edge_formula(edit problem: Problem, solved: [AxisDerivative], condition: Condition) -> Formula {
+  claim if succeeds {
+    is_for_decided_points(problem, condition, result) and skips_point(result.groups)
+  }
+
   (line, column) = (condition.line, condition.column)
   block = decided_block(problem.axes, problem.set_edges(condition.field), condition.edge)
   groups = {
@@ -324,12 +357,20 @@ fn edge_formula(edit problem: Problem, solved: [AxisDerivative], condition: Cond
 
 // An edge's formula reads the edges of earlier axes, so those come first.
 fn edge_formulas(edit problem: Problem, solved: [AxisDerivative]) -> List<EdgeFormula> {
+  claim problem.axes == (old problem).axes
+    and identical(problem.conditions, (old problem).conditions)
+  claim if succeeds {
+    result.size == problem.conditions.size and every condition in problem.conditions {
+      any edge in result { edge.condition == condition }
+    }
+  }
+
   var edges = List<EdgeFormula>()
-  for condition in copy problem.conditions {
+  for condition in problem.conditions.sorted_by(it => it.edge.axis) {
     edges.push(EdgeFormula { condition, formula: edge_formula(edit problem, solved, condition) })
   }
 
-  edges.sorted_by(it => it.condition.edge.axis)
+  edges
 }
 
 // Fails if dividing by a spacing makes a power or a number too large, or a condition is unsolvable.
