@@ -40,3 +40,13 @@ grep -qx 'v,0,7,1,u,1,50000,1' out/formulas.csv
 } > deep
 "$PROGRAM" deep -o out
 expect_count "$(grep -o 'power((1.0 + ' out/formulas.c | wc -l)" 999 sums
+
+# Conditions on the longest axis, one of a high order and one with many terms.
+{
+  printf 'axis x: 281474976710656 points, spacing 1, fixed\naccuracy 100\nfield u\ndu/dt = -u\n'
+  printf 'edge x low: d50u/dx50 = 0\nedge x high: 0 = 1\n'
+  awk 'BEGIN { for (i = 0; i < 100000; i++) print "  + du/dx" }'
+} > edges
+"$PROGRAM" edges -o out
+expect_count "$(grep -c '^x,' out/stencils.csv)" $((150 + 101)) weights
+expect_count "$(grep -c '^u,' out/formulas.csv)" $((149 + 100 + 1)) 'edge weights'
