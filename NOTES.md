@@ -28,12 +28,10 @@ None.
 
 ## Other rules
 - Right sides are worked out on a fixed edge too, whether it's held or set by a condition.
-- A point is held if any fixed edge that it's on has no condition for the field. Otherwise the last
-  declared of those axes decides it, whatever order the conditions are in.
 - A condition is judged once its like terms have combined, so a field or a derivative that cancels
   doesn't count. A condition with no derivative needs no more points than the equation does.
 - In a condition, each side's terms with no field are added up first, and then the left's are taken
-  from the right's. That's one whole sum, and so is the edge value's weight.
+  from the right's.
 - A statement that begins with `edge` is a condition, unless `=` comes next.
 - An axis wraps at both edges or at neither.
 - Centered stencils have even orders, so an odd accuracy is rounded up away from the edges.
@@ -67,7 +65,8 @@ None.
   or more, of either sign.
 - A number that works out to over 100,000 digits, in its numerator or its denominator, is refused at
   once, even if a later step would have cancelled it.
-- In the statements, a name that C reserves or that's already in use gets an underscore added.
+- In the statements, a name that C reserves or that's already in use gets an underscore added. So
+  does `set_edges`, if the problem has a condition.
 - The output folder's parent has to exist, and the folder can't be a link or `.`.
 - A folder with no `.stencilgen` is refused unless it's empty, even if an older version wrote it.
 - appendix.aux, .log and .pdf count as LaTeX's only beside a run's record, its unedited

@@ -7,9 +7,9 @@ Turns linear equations into exact finite-difference formulas, with special ones 
 
 | The folder gets | Which holds |
 |-|-|
-| formulas.c | Assignment statements. `evaluate` works out the right sides, and `advance` takes a time step. |
+| formulas.c | Assignment statements. `evaluate` works out the right sides, `advance` takes a time step, and `set_edges` applies any edge conditions. |
 | stencils.csv | Each stencil's weights for a spacing of 1, and the points that use it. |
-| formulas.csv | Each equation's combined weights, for each block of the grid. |
+| formulas.csv | Each equation's combined weights, and then each edge formula's, for each block of the grid. |
 | appendix.tex | A LaTeX document with the same stencils and formulas, and each stencil's leading error. |
 
 Running it again replaces the whole folder, including a PDF made there from the old appendix. It
@@ -60,9 +60,38 @@ if the folder can't be written.
   - The files spell out a given value at each use. So a recurrence that uses each parameter twice,
     as Chebyshev's does, grows exponentially, and 30 steps of it take 70 MB.
 - `advance` takes a forward Euler step, or a leapfrog step for a second derivative, and leaves
-  values on a fixed edge as they are. Whether the step is stable is for you to judge: Euler's isn't
-  for undamped waves, so there call `evaluate` from a scheme such as Runge-Kutta.
+  values on a fixed edge as they are, unless it has a condition. Whether the step is stable is for
+  you to judge: Euler's isn't for undamped waves, so there call `evaluate` from a scheme such as
+  Runge-Kutta.
 - In the appendix, `omega_pe` is set as a Greek letter with a subscript.
+
+## Edge conditions
+
+After a field's time equation, each end of a fixed axis may get one condition for that field:
+
+    edge r low: dT/dr = 0
+    edge r high: -chi*dT/dr = h*(T - T_wall)
+
+- `low` is point 0, and `high` the last. Each side is written as a right side is. Together they hold
+  one field, as itself or its derivatives along that axis, which keep their usual sign at both ends.
+- Each derivative takes the edge point's usual stencil, and the condition is solved for the edge
+  value. That value's weight stays one whole sum, and so do the terms with no field. A weight of one
+  term is divided out, so `r*dT/dr = 0` works where r is 0, as in examples/cylinder.txt.
+- Where edges meet, a point is held if any of them has no condition for the field. Otherwise the
+  last declared of their axes decides it.
+- `set_edges` sets the edges in place, for starting values and Runge-Kutta stages. It takes the
+  parameters, as `evaluate` does, and then the fields that have a condition, as they were declared.
+- If there's any condition, `advance` takes those parameters too, before `dt`. It moves the inner
+  points, and then calls `set_edges`. Neither uses the old value or the rate of a point that it sets.
+- In formulas.csv, an edge formula's result is the field's name. The blocks are in the order that
+  they're set, and an edge point that's in none is held.
+
+Conditions have these limits:
+- An m-th derivative at accuracy p needs m + p + 1 points, so as not to read the far edge.
+- A weight is only refused if it's 0 once like terms combine. Any other 0 divides by 0 in the C. So
+  does `r*dT/dr = r*a - r*b` where r is 0, since that sum stays whole: write `r*(a - b)`.
+- An equation's order assumes exact edge values. The appendix gives the leading errors of a
+  condition's stencils, but nothing warns of what they cost.
 
 ## What's proved, and what's tested
 
@@ -75,6 +104,8 @@ nothing of rounding in the C.
 | No stencil reads beyond a fixed edge, or is wider than its periodic axis. | For combined formulas, that's checked on every run. |
 | A stencil's leading error comes from the first power that it gets wrong, with the right coefficient. | Typesetting it is only tested. |
 | On a grid with any number of axes, every point has exactly one formula for each equation. | Writing each formula's loops is only tested. |
+| Each condition has a formula for just the points that it decides, so none for an inner point, a held one or another condition's. The formulas are in the order of their axes, and none reads the value that it replaces. | That the formula meets its condition, and that the files keep those points and that order, are only tested. |
+| A condition's stencil reads only its own point and points between the two edges. Any such point is an inner one, or is only on edges of earlier axes that have conditions. | That an edge formula reads just its stencils' points is only tested. |
 | If an equation has a time derivative, the grid has a point that's on no fixed edge. | That a step changes it, and that no other grid is refused for this, are only tested. |
 | Given an offset that the grid allows, an index in the statements is inside its axis and is the point at that offset, wrapped around if the axis is periodic. | Spelling the index in C, and declaring the arrays, are only tested. |
 | Adding, multiplying, negating and inverting fractions are exact. | That they end in lowest terms is only tested. |
@@ -88,16 +119,17 @@ nothing of rounding in the C.
 that each offset written into the statements stays within the grid. If either failed, the run would
 stop before it wrote anything.
 
-**Only tested,** besides those: reading the equations, the time steps, and writing the four files.
+**Only tested,** besides those: reading the equations and conditions, the time steps, and writing the four files.
 - Generated expressions are read, and compared with their values worked out directly.
-- On 60 random problems, each file is read back and carried out in fractions, against a separate
+- On 100 random problems, each file is read back and carried out in fractions, against a separate
   model. That covers the C declarations, and the appendix's equations, grid, stencils, errors,
-  formulas and time steps.
+  formulas and time steps. 40 of them are drawn with conditions on most fixed edges. Each has to be
+  met exactly where it decides, with no other point changed and no old edge value or rate read.
 - The C for the same problems is compiled and run, and has to match the model to within rounding.
   They have up to three axes, fixed and periodic, arrays and sums of parameters, and both kinds of
-  time step. The C also has to cool a rod, carry a wave around a torus, and converge at the right
-  order. On 300 random equations with differences of nearly equal parameters, it has to keep 13
-  digits. These tests are skipped where there's no C compiler.
+  time step. The C also has to cool a rod, heat a cylinder, carry a wave around a torus, and
+  converge at the right order. On 300 random equations with differences of nearly equal parameters,
+  it has to keep 13 digits. These tests are skipped where there's no C compiler.
 - On 100 random chains of definitions, each equation's measured order has to be the appendix's.
 - The folder has to be the old one or the new one after a kill, a power loss, a failing disk, or two
   runs at once.
