@@ -5,7 +5,7 @@ None.
 
 ## Rules that must always hold
 1. Each stencil is exact, in fractions, for every polynomial up to its promised degree. That's
-   m + p - 1 for an m-th derivative at accuracy p, near an edge as much as inside.
+   m + p - 1 for an m-th derivative along an axis of accuracy p, near an edge as much as inside.
 2. No formula reads outside the grid. Near a fixed edge a stencil shifts inward, and at a periodic
    edge it wraps around.
 3. Every grid point gets exactly one formula for each equation.
@@ -25,6 +25,8 @@ None.
 12. Neither a time step nor setting the edges uses the old value or rate of a point that a condition
     sets.
 13. A problem with no condition gets the same files as it did before there were conditions.
+14. An axis's accuracy never changes the stencils along another axis.
+15. A problem in which no axis gives an accuracy gets the same files as it did before one could.
 
 ## Other rules
 - Right sides are worked out on a fixed edge too, whether it's held or set by a condition.
@@ -34,11 +36,18 @@ None.
   from the right's.
 - A statement that begins with `edge` is a condition, unless `=` comes next.
 - An axis wraps at both edges or at neither.
+- An axis's accuracy, with its comma and its number, is on the same line as `fixed` or `periodic`. An
+  `accuracy` that begins a line is always the file's.
+- The appendix gives the lowest of the axes' accuracies for the whole grid, and each axis's own if
+  they differ.
+- An equation that loses orders along an axis gets a warning, even if another axis is less accurate
+  still. If the axes that it differentiates along differ in accuracy, the warning and the appendix
+  give its order along each of them, lowest first.
 - Centered stencils have even orders, so an odd accuracy is rounded up away from the edges.
 - The degree given for a stencil is its promised one. A shifted stencil may happen to be exact for
   more, which only its leading error shows.
-- An axis needs m + p points if it's fixed, and as many as the centered stencil reads if it's
-  periodic. A smaller grid is refused, and never given a lower accuracy.
+- An axis of accuracy p needs m + p points if it's fixed, and as many as the centered stencil reads
+  if it's periodic. A smaller grid is refused, and never given a lower accuracy.
 - A fixed axis of one or two points is all edge, so it's refused if any equation has a time
   derivative. With only definitions, it's allowed.
 - A periodic axis doesn't repeat its first point at the end, so its length is points times spacing.
