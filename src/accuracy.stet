@@ -3,13 +3,19 @@
 // The stencils change from point to point near a fixed edge, and so their error isn't smooth there.
 // An m-th derivative of a field that holds such an error divides it by the spacing m times, which
 // costs m orders.
+import ./grid { Axis }
 import ./problem { Equation, Problem }
 import ./stencil { Count }
 
 // Near a fixed edge, the equation is only sure to be of this order. With none, it may not converge.
 pub data Shortfall { equation: Equation, order: Count? }
 
-// The orders that each equation loses near this axis's edges. It's none for an equation that has no
+// An equation differentiates along the axis, and loses this many orders near its edges.
+data Loss { axis: Axis, orders: Size }
+
+fn Loss.order_left(self) -> Int { @axis.accuracy - @orders }
+
+// The orders that each equation loses if this axis is fixed. It's none for an equation that has no
 // derivative along the axis, even through the definitions that it uses.
 fn losses_along(problem: Problem, axis: Size) -> List<Size?> {
   var losses = List<Size?>(), by_definition = Map<Text, Size>()
@@ -30,15 +36,22 @@ fn losses_along(problem: Problem, axis: Size) -> List<Size?> {
 }
 
 pub fn shortfalls(problem: Problem) -> List<Shortfall> {
-  var by_axis = List<List<Size?>>(), found = List<Shortfall>()
+  var by_equation = List.filled(problem.equations.size, List<Loss>()), found = List<Shortfall>()
   for index, axis in problem.axes {
-    if axis.edges == :fixed { by_axis.push(losses_along(problem, index)) }
+    for position, loss in losses_along(problem, index) {
+      orders = loss else continue
+      by_equation[position].push(Loss {
+        axis,
+        orders: if axis.edges == :fixed { orders } else { 0 },
+      })
+    }
   }
 
-  for index, equation in problem.equations {
+  for position, equation in problem.equations {
     // Each axis's error is a term of its own, so the worst one decides.
-    if by_axis.filter_map(losses => losses[index]).max() is some(loss) and loss > 0 {
-      found.push(Shortfall { equation, order: Count.of(problem.accuracy - loss) })
+    losses = by_equation[position].sorted_by(loss => loss.order_left())
+    if losses.any(loss => loss.orders > 0) {
+      found.push(Shortfall { equation, order: Count.of(losses[0].order_left()) })
     }
   }
 

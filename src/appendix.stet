@@ -61,7 +61,8 @@ fn add_problem(edit tex: Text, problem: Problem) {
     add_formula(edit tex, ["{left_side(equation)} ="] + sum_pieces(problem, equation.right))
   }
 
-  tex += "Each stencil in space is of order {problem.accuracy} or higher, on this grid:\n"
+  lowest = problem.axes.map(axis => axis.accuracy).min() else panic("an equation needs an axis")
+  tex += "Each stencil in space is of order {lowest} or higher, on this grid:\n"
   tex += "\\begin\{itemize}\n"
   for i, axis in problem.axes {
     whole = zone_text(axis.name, Zone { from: 0, to: axis.points - 1 })

@@ -1,7 +1,8 @@
 import ./grid { Edges }
 
 fn written(edges: Edges, from: Size, to: Size, offset: Int) -> Text {
-  Index(Axis { name: "x", points: 8, edges }, Zone { from, to }, offset).written("i")
+  axis = Axis { name: "x", points: 8, edges, accuracy: 2 }
+  Index(axis, Zone { from, to }, offset).written("i")
 }
 
 test written {

@@ -3,8 +3,8 @@ import ./stencil { Count, Stencil }
 
 pub type Edges = periodic | fixed
 
-// Its points are numbered from 0.
-pub data Axis { name: Text, points: Count, edges: Edges }
+// Its points are numbered from 0. Every derivative along it has this accuracy.
+pub data Axis { name: Text, points: Count, edges: Edges, accuracy: Count }
 
 pub type End = low | high
 
@@ -90,29 +90,29 @@ pub fn Axis.zones(self, margin: Size) -> List<Zone> {
 }
 
 // The stencil is centered where it fits. Elsewhere it shifts inward, to begin at the nearer edge.
-fn Axis.stencil_at(self, point: Size, derivative: Count, accuracy: Count) -> Stencil {
-  require point < @points, points_needed(@edges, derivative, accuracy) <= @points
+fn Axis.stencil_at(self, point: Size, derivative: Count) -> Stencil {
+  require point < @points, points_needed(@edges, derivative, @accuracy) <= @points
 
-  margin = reach(derivative, accuracy)
+  margin = reach(derivative, @accuracy)
   if @edges == :periodic or margin <= point < @points - margin {
     return Stencil(derivative, -margin, 2 * margin + 1)
   }
 
-  size = derivative + accuracy
+  size = derivative + @accuracy
   start = if point < margin { 0 } else { @points - size }
   Stencil(derivative, start - point, size)
 }
 
 // The stencils that give a derivative all along the axis.
-pub fn Axis.placements(self, derivative: Count, accuracy: Count) -> List<Placement> {
-  require points_needed(@edges, derivative, accuracy) <= @points
+pub fn Axis.placements(self, derivative: Count) -> List<Placement> {
+  require points_needed(@edges, derivative, @accuracy) <= @points
 
   // Every point has one stencil.
   claim every point in 0..@points { result.count(placed => placed.zone.has(point)) == 1 }
 
   // No accuracy is lost near an edge.
   claim every placed in result {
-    placed.stencil.derivative == derivative and placed.stencil.degree >= derivative + accuracy - 1
+    placed.stencil.derivative == derivative and placed.stencil.degree >= derivative + @accuracy - 1
   }
 
   // No stencil reads outside the grid, or reads a point twice by wrapping around.
@@ -122,16 +122,16 @@ pub fn Axis.placements(self, derivative: Count, accuracy: Count) -> List<Placeme
 
   claim every placed in result { placed.stencil.size() <= @points }
 
-  @zones(reach(derivative, accuracy))
-    .map(zone => Placement { zone, stencil: @stencil_at(zone.from, derivative, accuracy) })
+  @zones(reach(derivative, @accuracy))
+    .map(zone => Placement { zone, stencil: @stencil_at(zone.from, derivative) })
 }
 
 // The stencil that `placements` gives the point at one end of a fixed axis.
-pub fn Axis.placement_at(self, end: End, derivative: Count, accuracy: Count) -> Placement {
-  require @edges == :fixed, derivative + accuracy < @points
+pub fn Axis.placement_at(self, end: End, derivative: Count) -> Placement {
+  require @edges == :fixed, derivative + @accuracy < @points
   claim result.zone.from == result.zone.to == if end == :low { 0 } else { @points - 1 }
   claim result.stencil.derivative == derivative
-    and result.stencil.degree >= derivative + accuracy - 1
+    and result.stencil.degree >= derivative + @accuracy - 1
 
   // Besides its own point, it only reads points between the two edges.
   claim every i in 0..result.stencil.size() {
@@ -140,8 +140,5 @@ pub fn Axis.placement_at(self, end: End, derivative: Count, accuracy: Count) -> 
   }
 
   point = @point_at(end)
-  Placement {
-    zone: Zone { from: point, to: point },
-    stencil: @stencil_at(point, derivative, accuracy),
-  }
+  Placement { zone: Zone { from: point, to: point }, stencil: @stencil_at(point, derivative) }
 }

@@ -35,7 +35,6 @@ pub data Parameter { name: Text, axes: List<Size> }
 pub type Problem {
   pub readonly axes: List<Axis>,
   pub readonly spacings: List<Sum>,
-  pub readonly accuracy: Count,
   pub readonly parameters: List<Parameter>,
   pub readonly sums: WholeSums,
   pub readonly fields: List<Text>,
@@ -43,24 +42,31 @@ pub type Problem {
   pub readonly conditions: List<Condition>,
 }
   // If a field evolves, the grid has a point that's on no fixed edge, for a time step to change.
-  claim every equation in @equations { equation.time_order == 0 or has_inner_point(@axes) }
+  claim every equation in @equations {
+    equation.time_order == 0 or every axis in @axes { has_inner_point(axis.edges, axis.points) }
+  }
 
 // Point 1 is the first that may lie between an axis's two edges.
-spec fn has_inner_point(axes: [Axis]) -> Bool {
-  every axis in axes { axis.edges == :periodic or 1 < axis.points - 1 }
+spec fn has_inner_point(edges: Edges, points: Count) -> Bool {
+  edges == :periodic or 1 < points - 1
 }
+
+// An axis as its line gives it. The file's accuracy may only come later.
+data DeclaredAxis { name: Text, points: Count, edges: Edges }
 
 // What has been read so far.
 type Draft {
   scope: Scope = Scope {},
-  axes: List<Axis> = [],
+  axes: List<DeclaredAxis> = [],
   spacings: List<Sum> = [],
   accuracy: Count? = none,
   parameters: List<Parameter> = [],
   equations: List<Equation> = [],
   conditions: List<Condition> = [],
 }
-  claim every equation in @equations { equation.time_order == 0 or has_inner_point(@axes) }
+  claim every equation in @equations {
+    equation.time_order == 0 or every axis in @axes { has_inner_point(axis.edges, axis.points) }
+  }
 
 type Keyword = axis | accuracy | parameter | field
 
@@ -168,7 +174,7 @@ fn Draft.read_axis(edit self, edit input: Scanner) {
   edges = Edges.from_name(input.eat_while(name_characters))
     else fail input.error_at(edges_start, "expected periodic or fixed")
   @scope.axes.push(name)
-  @axes.push(Axis { name, points, edges })
+  @axes.push(DeclaredAxis { name, points, edges })
   @spacings.push(spacing)
 }
 
@@ -176,6 +182,10 @@ fn Draft.read_accuracy(edit self, edit input: Scanner) {
   start = token_start(edit input)
   if @accuracy is not none { fail input.error_at(start, "the accuracy is already given") }
   @accuracy = read_count(edit input, "the order of accuracy")
+}
+
+fn Draft.accuracy_along(self, _axis: DeclaredAxis) -> Count {
+  @accuracy else panic("it comes before the first equation")
 }
 
 // `(r, theta)`, or nothing
@@ -239,9 +249,14 @@ fn Draft.read_left_side(self, edit input: Scanner) -> (Text, TimeOrder) {
 
 // Says why the equation can't be added to those before it, if it can't.
 fn Draft.objection_to(self, equation: Equation) -> Text? {
-  claim if result is none { equation.time_order == 0 or has_inner_point(@axes) }
+  claim if result is none {
+    equation.time_order == 0 or every axis in @axes { has_inner_point(axis.edges, axis.points) }
+  }
 
-  accuracy = @accuracy else return "give the accuracy before the equations, as in: accuracy 2"
+  if @accuracy is none {
+    return "give the accuracy before the equations, as in: accuracy 2"
+  }
+
   if @axes.is_empty() { return "give at least one axis before the equations" }
   field = equation.field
   if @equations.any(other => other.field == field) { return "{field} already has an equation" }
@@ -258,6 +273,7 @@ fn Draft.objection_to(self, equation: Equation) -> Text? {
   }
 
   for index, axis in @axes {
+    accuracy = @accuracy_along(axis)
     for order in equation.orders_along(index) {
       needed = points_needed(axis.edges, order, accuracy)
       if needed > axis.points {
@@ -328,7 +344,7 @@ fn Draft.objection_to_condition(self, condition: Condition) -> Text? {
     return "{field} already has a condition at the {edge.end.name} end of {axis.name}"
   }
 
-  accuracy = @accuracy else panic("it comes before the first equation")
+  accuracy = @accuracy_along(axis)
   if condition.orders().last() is some(order) and order + accuracy >= axis.points {
     return "a condition with a derivative of order {order} at accuracy {accuracy} needs "
       + "{order + accuracy + 1} points along {axis.name}, which has {axis.points}"
@@ -426,10 +442,13 @@ pub fn parse(text: Str) -> Problem {
   }
 
   if draft.equations.is_empty() { fail input.error("expected at least one equation") }
+  axes = draft.axes.map(it => {
+    Axis { name: it.name, points: it.points, edges: it.edges, accuracy: draft.accuracy_along(it) }
+  })
+
   Problem {
-    axes: draft.axes,
+    axes,
     spacings: draft.spacings,
-    accuracy: draft.accuracy else panic("it comes before the first equation"),
     parameters: draft.parameters,
     sums: draft.scope.sums,
     fields: draft.scope.fields,

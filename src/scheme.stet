@@ -98,11 +98,11 @@ fn solve_derivatives(problem: Problem) -> List<AxisDerivative> {
     edge_orders = Set.of(conditions.flat_map(condition => condition.orders()))
     for order in orders.union(edge_orders).keys().sorted() {
       placements = if orders.has(order) {
-        axis.placements(order, problem.accuracy)
+        axis.placements(order)
       } else {
         End.all
           .filter(end => conditions.any(it => it.edge.end == end and it.orders().has(order)))
-          .map(end => axis.placement_at(end, order, problem.accuracy))
+          .map(end => axis.placement_at(end, order))
       }
 
       derivatives.push(AxisDerivative { axis: index, order, placements })
@@ -157,7 +157,7 @@ fn blocks_for(problem: Problem, equation: Equation) -> List<List<Zone>> {
     }
 
     margin = if equation.orders_along(index).last() is some(highest) {
-      reach(highest, problem.accuracy)
+      reach(highest, axis.accuracy)
     } else {
       0
     }
