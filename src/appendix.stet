@@ -64,6 +64,7 @@ fn add_problem(edit tex: Text, problem: Problem) {
   lowest = problem.axes.map(axis => axis.accuracy).min() else panic("an equation needs an axis")
   tex += "Each stencil in space is of order {lowest} or higher, on this grid:\n"
   tex += "\\begin\{itemize}\n"
+  accuracies_differ = problem.axes.any(axis => axis.accuracy != lowest)
   for i, axis in problem.axes {
     whole = zone_text(axis.name, Zone { from: 0, to: axis.points - 1 })
     spacing = sum_pieces(problem, problem.spacings[i]).join(" ")
@@ -74,6 +75,9 @@ fn add_problem(edit tex: Text, problem: Problem) {
 
     tex += "\\item ${symbol(axis.name)}$ has the points {whole}, "
     tex += "with the spacing ${step_along(axis.name)} = {spacing}$.\n  {edges}\n"
+    if accuracies_differ {
+      tex += "  Its stencils are of order {axis.accuracy} or higher.\n"
+    }
   }
 
   tex += "\\end\{itemize}\n"

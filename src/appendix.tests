@@ -18,6 +18,19 @@ test "it gives the equation and the grid" {
     .contains(`$0 \le i_{x} \le 8$, with the spacing $\Delta x = h$. Its edges are fixed.`)
 }
 
+test "it gives the lowest accuracy for the grid, and each axis's if they differ" {
+  tex = appendix("axis y: 9 points, spacing 1, periodic, accuracy 8\n{heat}")
+  expect tex.contains("Each stencil in space is of order 2 or higher")
+  expect tex.contains("is taken modulo 9. Its stencils are of order 8 or higher.")
+  expect tex.contains("Its edges are fixed. Its stencils are of order 2 or higher.")
+  expect not appendix(heat).contains("Its stencils")
+}
+
+test "it doesn't give the file's accuracy if no axis takes it" {
+  own = heat.replace("fixed\naccuracy 2", "fixed, accuracy 2\naccuracy {each(1, 2, 6)}")
+  expect appendix(own) == appendix(heat)
+}
+
 test "it gives each stencil with its leading error" {
   expect appendix(heat).contains(
     [

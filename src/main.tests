@@ -252,7 +252,7 @@ test "two runs at once act as if one ran after the other" with scenarios {
 const every_feature = """
   parameter a, c = 2.5e-1  # a comment
   axis x: 9 points, spacing a/8, fixed
-  axis y: 6 points, spacing 0.1, periodic
+  axis y: 6 points, spacing 0.1, periodic, accuracy 4
   accuracy 2
   parameter n(y, x)
   field u, v, w
@@ -372,4 +372,103 @@ test "a number that's too large once it's divided by the spacing is refused with
   wide = "axis y: 9 points, spacing 1e30000, fixed\ndu/dt = 0\n"
   expect outcome_in_time("{wide}edge y low: d4u/dy4 = 0")
     == "input:7:1: this number is too large: it works out to over 100,000 digits"
+}
+
+// Runs the tool on the text, and returns the rows of one of its tables that begin with `start`.
+fn rows_from(text: Str, table: Str, start: Str) -> List<Text> {
+  write_file("e.txt", text)
+  expect run_command("e.txt -o out") == CommandResult {}
+  written = read_file("out/{table}.csv")?.utf8() else panic("the run wrote it")
+  written.lines().filter_map(row => row.strip_prefix(start).map(rest => Text(rest)))
+}
+
+test "an axis's own accuracy leaves the other axis at the file's" with scenarios {
+  with_tool(() => {
+    text = """
+      axis r: 9 points, spacing 1, fixed
+      axis theta: 16 points, spacing 1, periodic, accuracy 4
+      accuracy 2
+      field n
+      dn/dt = d2n/dr2 + d2n/dtheta2
+      """
+    expect rows_from(text, "stencils", "theta,2,0,15,5,")
+      == ["-2,-1,12", "-1,4,3", "0,-5,2", "1,4,3", "2,-1,12"]
+    expect rows_from(text, "stencils", "r,2,1,7,3,") == ["-1,1,1", "0,-2,1", "1,1,1"]
+    expect rows_from(text, "formulas", "dn/dt,1,7,0,15,1,n,0,0,") == ["-9,2"]
+  })
+}
+
+test "a mixed derivative takes each axis's own accuracy" with scenarios {
+  with_tool(() => {
+    text = """
+      accuracy 2
+      axis x: 5 points, spacing 1, periodic, accuracy 4
+      axis y: 3 points, spacing 1, periodic
+      field u, w
+      w = d2u/dx dy
+      """
+    expect rows_from(text, "formulas", "w,0,4,0,2,1,u,") == [
+      "-2,-1,-1,24", "-2,1,1,24", "-1,-1,1,3", "-1,1,-1,3", "1,-1,-1,3", "1,1,1,3", "2,-1,1,24",
+      "2,1,-1,24",
+    ]
+  })
+}
+
+test "a condition takes its axis's accuracy" with scenarios {
+  with_tool(() => {
+    text = """
+      axis r: 6 points, spacing 1, fixed, accuracy 4
+      axis z: 3 points, spacing 1, fixed
+      accuracy 2
+      field T
+      dT/dt = d2T/dr2 - dT/dz
+      edge r low: dT/dr = 0
+      """
+    expect rows_from(text, "formulas", "T,0,0,1,1,1,T,")
+      == ["1,0,48,25", "2,0,-36,25", "3,0,16,25", "4,0,-3,25"]
+  })
+}
+
+test "an axis's odd accuracy is rounded up away from its edges" with scenarios {
+  with_tool(() => {
+    text = """
+      axis x: 7 points, spacing 1, fixed, accuracy 3  # odd, so 4 in the middle
+      accuracy 1
+      field u, w
+      w = du/dx
+      """
+    expect rows_from(text, "stencils", "x,1,0,0,3,") == ["0,-11,6", "1,3,1", "2,-3,2", "3,1,3"]
+    expect rows_from(text, "stencils", "x,1,2,4,4,")
+      == ["-2,1,12", "-1,-2,3", "0,0,1", "1,2,3", "2,-1,12"]
+  })
+}
+
+test "an axis's accuracy that can't be used is refused, and writes nothing" with scenarios {
+  with_tool(() => {
+    (text, message) = each(
+      (
+        "axis theta: 6 points, spacing 1, periodic, accuracy 6\naccuracy 2\nfield n\n"
+          + "dn/dt = -dn/dtheta\n",
+        "4:1: a derivative of order 1 at accuracy 6 needs 7 points along theta, which has 6",
+      ),
+      (
+        "axis x: 5 points, spacing 1, fixed, accuracy 4\naccuracy 2\nfield n\ndn/dt = -dn/dx\n"
+          + "edge x high: dn/dx = 0\n",
+        "5:1: a condition with a derivative of order 1 at accuracy 4 needs 6 points along x, "
+          + "which has 5",
+      ),
+      (
+        "axis x: 9 points, spacing 1, fixed, accuracy 0\naccuracy 2\nfield n\ndn/dt = -dn/dx\n",
+        "1:46: an accuracy has to be a whole number from 1 to 2^48",
+      ),
+      (
+        "axis x: 9 points, spacing 1, fixed, accuracy 4\nfield n\ndn/dt = -dn/dx\n",
+        "3:1: give the accuracy before the equations, as in: accuracy 2",
+      ),
+    )
+    write_file("e.txt", text)
+    expect run_command("e.txt -o out")
+      == CommandResult { exit_code: 1, stderr: "stencilgen: e.txt:{message}\n" }
+    expect read_file("out/formulas.c") is none
+  })
 }

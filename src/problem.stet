@@ -52,7 +52,7 @@ spec fn has_inner_point(edges: Edges, points: Count) -> Bool {
 }
 
 // An axis as its line gives it. The file's accuracy may only come later.
-data DeclaredAxis { name: Text, points: Count, edges: Edges }
+data DeclaredAxis { name: Text, points: Count, edges: Edges, own_accuracy: Count? }
 
 // What has been read so far.
 type Draft {
@@ -153,7 +153,32 @@ fn Draft.read_spacing(edit self, edit input: Scanner) -> Sum {
   fail input.error_at(start, "a spacing has to be a positive product of numbers and parameters")
 }
 
-// x: 101 points, spacing 0.01, fixed
+// Whether only blanks and a comment are left on the line.
+fn is_at_line_end(input: Scanner) -> Bool {
+  var ahead = input
+  ahead.skip_to_token() is none or ahead.text_since(input.offset()).has('\n')
+}
+
+// `, accuracy 8`, or nothing. It has to stay on its line, since the next may give the file's.
+fn read_own_accuracy(edit input: Scanner) -> Count? {
+  if is_at_line_end(input) { return none }
+  start = token_start(edit input)
+  has_label = input.eat(",") and input.eat_keyword("accuracy", name_characters)
+  if not has_label or input.text_since(start).has('\n') or is_at_line_end(input) {
+    fail input.error_at(start, "expected the end of the line, or an ending such as: , accuracy 4")
+  }
+
+  number_start = token_start(edit input)
+  accuracy = read_count(edit input, "the axis's accuracy") catch _ {
+    fail input.error_at(number_start, "an accuracy has to be a whole number from 1 to 2^48")
+  }
+
+  if is_at_line_end(input) { return accuracy }
+  rest_start = token_start(edit input)
+  fail input.error_at(rest_start, "an axis has one accuracy, a whole number that ends its line")
+}
+
+// x: 101 points, spacing 0.01, fixed, accuracy 4
 fn Draft.read_axis(edit self, edit input: Scanner) {
   start = token_start(edit input)
   name = read_name(edit input, "the axis's name")
@@ -171,10 +196,14 @@ fn Draft.read_axis(edit self, edit input: Scanner) {
   spacing = @read_spacing(edit input)
   input.expect_token(",")
   edges_start = token_start(edit input)
-  edges = Edges.from_name(input.eat_while(name_characters))
-    else fail input.error_at(edges_start, "expected periodic or fixed")
+  word = input.eat_while(name_characters)
+  if word == "accuracy" {
+    fail input.error_at(edges_start, "an axis's accuracy comes after periodic or fixed")
+  }
+
+  edges = Edges.from_name(word) else fail input.error_at(edges_start, "expected periodic or fixed")
   @scope.axes.push(name)
-  @axes.push(DeclaredAxis { name, points, edges })
+  @axes.push(DeclaredAxis { name, points, edges, own_accuracy: read_own_accuracy(edit input) })
   @spacings.push(spacing)
 }
 
@@ -184,8 +213,8 @@ fn Draft.read_accuracy(edit self, edit input: Scanner) {
   @accuracy = read_count(edit input, "the order of accuracy")
 }
 
-fn Draft.accuracy_along(self, _axis: DeclaredAxis) -> Count {
-  @accuracy else panic("it comes before the first equation")
+fn Draft.accuracy_along(self, axis: DeclaredAxis) -> Count {
+  axis.own_accuracy else @accuracy else panic("it comes before the first equation")
 }
 
 // `(r, theta)`, or nothing

@@ -43,6 +43,57 @@ test "a grid that's too small is refused, and the smallest one isn't" {
   expect refusal(ring.replace("5", "4")).ends_with("needs 5 points along x, which has 4")
 }
 
+test "an axis takes its own accuracy, or else the file's, wherever that's given" {
+  var lines: List<Text> = [
+    "axis x: 9 points, spacing 1, fixed, accuracy 1  # lower",
+    "axis y: 9 points, spacing 1, fixed",
+    "axis z: 9 points, spacing 1, periodic ,accuracy  08",
+  ]
+  lines.insert(each(0..=3), "accuracy 4")
+  expect parse("{lines.join("\n")}\nfield u\nu = 1").axes.map(axis => axis.accuracy) == [1, 4, 8]
+}
+
+const open_axis = "axis x: 9 points, spacing 1, fixed"
+
+// What's on the next line never completes this one.
+fn ending_refusal(ending: Str) -> Text {
+  refusal(
+    open_axis + ending + each("", "\naccuracy 2\nfield u\nu = 1", "  # 4\n4", "\r, accuracy 4")
+  )
+}
+
+test "an axis's accuracy is a whole number above 0" {
+  expect ending_refusal(
+    ", accuracy {each("0", "-2", "+2", "2.5", "4.0", "p", "(4)", "= 4", "281474976710657")}"
+  ) == "1:46: an accuracy has to be a whole number from 1 to 2^48"
+}
+
+test "an axis has one accuracy, which ends its line" {
+  expect ending_refusal(", accuracy 4{each(", accuracy 4", ", accuracy 6", ",", "e1", "/2", "th")}")
+    == "1:47: an axis has one accuracy, a whole number that ends its line"
+  expect refusal("{open_axis}, accuracy 4 accuracy 6")
+    == "1:48: an axis has one accuracy, a whole number that ends its line"
+  expect refusal("axis x: 9 points, spacing 1, accuracy 4, fixed")
+    == "1:30: an axis's accuracy comes after periodic or fixed"
+}
+
+test "an axis's line ends with nothing but an accuracy" {
+  message = "expected the end of the line, or an ending such as: , accuracy 4"
+  expect ending_refusal(each(",", ", accuracy", ", 4", ", order 4", ", accuracy4"))
+    == "1:35: {message}"
+  expect refusal("{open_axis} accuracy 4") == "1:36: {message}"
+}
+
+test "the points that an axis needs follow from its own accuracy" {
+  grid = "accuracy 8\naxis x: 4 points, spacing 1, fixed, accuracy 2\n"
+    + "axis y: 10 points, spacing 1, periodic, accuracy 10\nfield u\n"
+  expect refusal("{grid}du/dt = d2u/dx2\nedge x low: du/dx = 0") == "accepted"
+  expect refusal("{grid}du/dt = d3u/dx3")
+    == "5:1: a derivative of order 3 at accuracy 2 needs 5 points along x, which has 4"
+  expect refusal("{grid}du/dt = d2u/dx dy")
+    == "5:1: a derivative of order 1 at accuracy 10 needs 11 points along y, which has 10"
+}
+
 test "a fixed axis that's all edge is refused, if a field has to evolve" {
   points = each(1, 2)
   ring = "axis y: 8 points, spacing 1, periodic\naccuracy 2\nfield u, v\nv = d2u/dy2\n"
