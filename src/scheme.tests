@@ -81,3 +81,22 @@ test "each point has one formula, which stays in the grid and is exact as calcul
     }
   }
 }
+
+// The stencils along x, given how each axis's line ends.
+fn stencils_along_x(x: Str, y: Str) -> List<AxisDerivative> {
+  scheme = Scheme(problem.parse("""
+    axis y: 9 points, spacing 1, {y}
+    axis x: 9 points, spacing 1, {x}
+    accuracy 3
+    field u
+    du/dt = d2u/dx dy + d2u/dy2
+    {if x.starts_with("fixed") { "edge x low: d2u/dx2 = 0" } else { "" }}
+    """))
+  scheme.derivatives.filter(derivative => derivative.axis == 1)
+}
+
+test "an axis's accuracy never changes the stencils along another" {
+  x = each(Edges.all).name + each("", ", accuracy 1", ", accuracy 6")
+  y = each(Edges.all).name
+  expect stencils_along_x(x, "{y}, accuracy {each(1, 6)}") == stencils_along_x(x, y)
+}

@@ -12,7 +12,8 @@ import subprocess
 from collections import namedtuple
 from fractions import Fraction
 
-Axis = namedtuple("Axis", "name points spacing edges")
+# `own_accuracy` is None if the axis gives none
+Axis = namedtuple("Axis", "name points spacing edges own_accuracy", defaults=[None])
 # number * (product of powers of parameters and SUMS) * derivative of the field, or a source if that's None
 Term = namedtuple("Term", "number powers field orders")
 Equation = namedtuple("Equation", "field time_order terms")
@@ -90,9 +91,14 @@ def centered(order, accuracy):
             return weights
 
 
-def stencil(axis, point, order, accuracy):
+def accuracy_along(problem, axis):
+    return axis.own_accuracy or problem.accuracy
+
+
+def stencil(problem, axis, point, order):
     if order == 0:
         return {0: Fraction(1)}
+    accuracy = accuracy_along(problem, axis)
     weights = centered(order, accuracy)
     if axis.edges == "periodic" or all(0 <= point + x < axis.points for x in weights):
         return weights
@@ -130,7 +136,7 @@ def addends(problem, terms, values, point):
             continue
         stencils = []
         for axis, i, order in zip(problem.axes, point, term.orders):
-            stencils.append(stencil(axis, i, order, problem.accuracy).items())
+            stencils.append(stencil(problem, axis, i, order).items())
             value /= calculate(axis.spacing, parameters) ** order
         for picks in itertools.product(*stencils):
             sample = values[term.field][moved(problem, point, [x for x, _ in picks])]
@@ -223,7 +229,7 @@ def draw_multiple(draw):
     return Fraction(draw.choice([-3, -1, 1, 1, 2]), draw.choice([1, 1, 4])), powers
 
 
-def draw_problem(draw):
+def draw_problem(draw, with_own_accuracies):
     names = "xyz"[: draw.choice([1, 1, 2, 2, 3])]
     accuracy = draw.randint(1, [9, 4, 2][len(names) - 1])
     highest = [5, 3, 2][len(names) - 1]
@@ -240,12 +246,13 @@ def draw_problem(draw):
     axes = []
     for index, name in enumerate(names):
         edges = draw.choice(["fixed", "fixed", "periodic"])
-        orders = orders_along(equations, index)
+        own = draw.randint(1, [9, 6, 3][len(names) - 1]) if with_own_accuracies and draw.random() < 0.7 else None
+        orders, along = orders_along(equations, index), own or accuracy
         fewest = max(
-            [order + accuracy if edges == "fixed" else len(centered(order, accuracy)) for order in orders],
+            [order + along if edges == "fixed" else len(centered(order, along)) for order in orders],
             default=1,
         )
-        axes.append(Axis(name, fewest + draw.choice([0, 1, 3]), draw.choice(SPACINGS), edges))
+        axes.append(Axis(name, fewest + draw.choice([0, 1, 3]), draw.choice(SPACINGS), edges, own))
     varying = {"p": [0], "q": draw.sample(range(len(axes)), draw.choice([min(2, len(axes)), len(axes)]))}
     return Problem(axes, accuracy, equations, varying)
 
@@ -264,7 +271,8 @@ def with_conditions(problem, draw):
         cut = draw.randint(0, len(terms))
         conditions.append(Condition(field, index, end, terms[:cut], terms[cut:]))
         if max(orders):
-            axes[index] = axes[index]._replace(points=max(axes[index].points, max(orders) + problem.accuracy + 1))
+            needed = max(orders) + accuracy_along(problem, axes[index]) + 1
+            axes[index] = axes[index]._replace(points=max(axes[index].points, needed))
     draw.shuffle(conditions)
     return problem._replace(axes=axes, conditions=conditions)
 
@@ -301,7 +309,9 @@ def written(problem):
         return " * ".join(parts)
 
     lines = [f"parameter a, h, s = {GIVEN_SUM}", f"accuracy {problem.accuracy}", "field u, v, w"]
-    lines += [f"axis {a.name}: {a.points} points, spacing {a.spacing}, {a.edges}" for a in problem.axes]
+    for a in problem.axes:
+        ending = f", accuracy {a.own_accuracy}" if a.own_accuracy else ""
+        lines += [f"axis {a.name}: {a.points} points, spacing {a.spacing}, {a.edges}{ending}"]
     for name, axes in problem.varying.items():
         lines += [f"parameter {name}({', '.join(problem.axes[i].name for i in axes)})"]
     lines += [f"{left_side(e)} = {' + '.join(map(term, e.terms))}" for e in problem.equations]
@@ -315,6 +325,12 @@ def features(problem):
     """Yields the hard cases that the problem has."""
     read = [a for i, a in enumerate(problem.axes) if orders_along(problem.equations, i)]
     yield "+".join(sorted(axis.edges for axis in read))
+    for axis in read:
+        if axis.own_accuracy not in (None, problem.accuracy):
+            yield f"a {axis.edges} axis {'above' if axis.own_accuracy > problem.accuracy else 'below'} the file's accuracy"
+    for term in (term for e in problem.equations for term in e.terms if term.field):
+        if len({accuracy_along(problem, a) for a, n in zip(problem.axes, term.orders) if n}) > 1:
+            yield "a mixed derivative of two accuracies"
     q_axes = problem.varying["q"]
     is_q_used = any("q" in term.powers for e in problem.equations for term in e.terms)
     if is_q_used and len(set(shapes(problem)["q"])) > 1:
@@ -329,6 +345,9 @@ def features(problem):
             yield "a condition beside a periodic axis"
         if all(term.field and not any(term.orders) for term in c.left + c.right):
             yield "an edge that's set to 0"
+        if accuracy_along(problem, problem.axes[c.axis]) != problem.accuracy:
+            if {term.orders[c.axis] for term in c.left + c.right} - {0} - orders_along(problem.equations, c.axis):
+                yield "a derivative that only a condition has, at its axis's own accuracy"
     if len({c.field for c in problem.conditions}) == 1:
         yield "a field with no condition, beside one that has some"
 
@@ -339,6 +358,9 @@ NEEDED_FEATURES = {
     "q along two of three axes", "an axis that's all edge",
     "a corner that's set", "a corner that's held", "a condition among 3 fixed axes", "an edge that's set to 0",
     "a condition beside a periodic axis", "a field with no condition, beside one that has some",
+    "a fixed axis above the file's accuracy", "a fixed axis below the file's accuracy",
+    "a periodic axis above the file's accuracy", "a periodic axis below the file's accuracy",
+    "a mixed derivative of two accuracies", "a derivative that only a condition has, at its axis's own accuracy",
 }
 
 
@@ -355,12 +377,12 @@ def run_program(problem):
 def for_each_problem(check):
     """Runs the program on each problem, and calls check(problem, draw) with its files in out/.
 
-    The first 60 problems have no conditions.
+    Problems 60 to 119 have conditions. From 100 on, most axes have their own accuracy.
     """
     missing = set(NEEDED_FEATURES)
-    for seed in range(100):
+    for seed in range(140):
         draw = random.Random(seed)
-        problem = draw_problem(draw)
+        problem = draw_problem(draw, with_own_accuracies=seed >= 100)
         try:
             # Nothing could evolve on an axis that's all edge. Once that's refused, it gets a third point.
             if frozen := next(filter(is_all_edge, problem.axes), None):
@@ -368,7 +390,7 @@ def for_each_problem(check):
                 assert run.returncode == 1 and f"edges of {frozen.name}," in run.stderr, run
                 problem = problem._replace(axes=[a._replace(points=3) if is_all_edge(a) else a for a in problem.axes])
                 missing -= {"an axis that's all edge"}
-            if seed >= 60:
+            if 60 <= seed < 120:
                 problem = with_conditions(problem, draw)
             missing -= set(features(problem))
             run = run_program(problem)

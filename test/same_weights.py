@@ -11,8 +11,8 @@ import re
 from fractions import Fraction
 
 from model import (
-    RESULTS, STEPPED_FROM, arguments, calculate, coefficient, compiled, conditions_by_edge, decider, declarations,
-    draw_values, edge_point, fixed_edges, for_each_problem, imbalance, is_on_fixed_edge, leading_error,
+    RESULTS, STEPPED_FROM, accuracy_along, arguments, calculate, coefficient, compiled, conditions_by_edge, decider,
+    declarations, draw_values, edge_point, fixed_edges, for_each_problem, imbalance, is_on_fixed_edge, leading_error,
     left_side, moved, next_value, orders_along, parameters_at, points_in, result_name, right_side, stencil,
     undecided, with_given_sum,
 )
@@ -282,7 +282,10 @@ def check_restated_conditions(problem, number):
 
 def check_restated_grid(problem, number):
     text = " ".join(subsection("Equations").split())
-    assert f"is of order {problem.accuracy} or higher" in text
+    accuracies = [accuracy_along(problem, axis) for axis in problem.axes]
+    assert f"is of order {min(accuracies)} or higher" in text
+    by_axis = [re.findall(r"Its stencils are of order (\d+) or higher", item) for item in text.split(r"\item")[1:]]
+    assert by_axis == [[str(accuracy)] if len(set(accuracies)) > 1 else [] for accuracy in accuracies]
     items = re.findall(r"\\item \$(\w)\$ has the points (.*?), with the spacing \$(.*?)\$\. (.*?)\.", text)
     assert len(items) == len(problem.axes)
     parameters = {"a": number(), "h": number()}
@@ -302,20 +305,21 @@ def check_stencils(problem):
     expected = {("t", 1, 0): {0: -1, 1: 1}, ("t", 2, 0): {-1: 1, 0: -2, 1: 1}}
     for index, axis in enumerate(problem.axes):
         for order, point in itertools.product(orders_along(problem.equations, index), range(axis.points)):
-            expected[axis.name, order, point] = stencil(axis, point, order, problem.accuracy)
+            expected[axis.name, order, point] = stencil(problem, axis, point, order)
     for c in problem.conditions:
         axis = problem.axes[c.axis]
         point = edge_point(axis, c.end)
         for order in {term.orders[c.axis] for term in c.left + c.right} - {0}:
-            expected[axis.name, order, point] = stencil(axis, point, order, problem.accuracy)
+            expected[axis.name, order, point] = stencil(problem, axis, point, order)
     in_table, in_appendix = tabled_stencils(), typeset_stencils()
     assert in_table.keys() == in_appendix.keys() == expected.keys()
+    accuracies = {axis.name: accuracy_along(problem, axis) for axis in problem.axes}
     for key, weights in expected.items():
         weights = {x: Fraction(weight) for x, weight in weights.items()}
         error = leading_error(key[1], weights)
         # A shifted stencil promises what it's solved for, even where it's exact for more by luck.
         degree = error[0] - 1 if min(weights) == -max(weights) else len(weights) - 1
-        assert key[0] == "t" or key[1] + problem.accuracy - 1 <= degree < error[0], key
+        assert key[0] == "t" or key[1] + accuracies[key[0]] - 1 <= degree < error[0], key
         assert in_table[key] == (degree, weights), key
         assert in_appendix[key] == (degree, {x: w for x, w in weights.items() if w}, error), key
 
