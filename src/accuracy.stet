@@ -5,10 +5,10 @@
 // costs m orders.
 import ./grid { Axis }
 import ./problem { Equation, Problem }
-import ./stencil { Count }
 
-// Near a fixed edge, the equation is only sure to be of this order. With none, it may not converge.
-pub data Shortfall { equation: Equation, order: Count? }
+// The equation loses orders near a fixed edge. `losses` has each axis that it differentiates along,
+// from the one with the lowest order left.
+pub type Shortfall { pub readonly equation: Equation, losses: List<Loss> }
 
 // An equation differentiates along the axis, and loses this many orders near its edges.
 data Loss { axis: Axis, orders: Size }
@@ -50,16 +50,23 @@ pub fn shortfalls(problem: Problem) -> List<Shortfall> {
   for position, equation in problem.equations {
     // Each axis's error is a term of its own, so the worst one decides.
     losses = by_equation[position].sorted_by(loss => loss.order_left())
-    if losses.any(loss => loss.orders > 0) {
-      found.push(Shortfall { equation, order: Count.of(losses[0].order_left()) })
-    }
+    if losses.any(loss => loss.orders > 0) { found.push(Shortfall { equation, losses }) }
   }
 
   found
 }
 
-// What the appendix and the warning both say of the equation's left side.
-pub fn Shortfall.verdict(self) -> Text {
-  outcome = if @order is some(order) { "may only be of order {order}" } else { "may not converge" }
-  "{outcome}, since it comes from applying one stencil to the results of another"
+// What the appendix and the warning both say of the equation's left side. `spelled` writes an axis.
+pub fn Shortfall.verdict(self, spelled: fn(Str) -> Text) -> Text {
+  worst = @losses[0]
+  reason = "since it comes from applying one stencil to the results of another"
+  if worst.order_left() <= 0 { return "may not converge, {reason}" }
+  if @losses.all(loss => loss.axis.accuracy == worst.axis.accuracy) {
+    return "may only be of order {worst.order_left()}, {reason}"
+  }
+
+  // One number would mislead, since the lowest may be that of an axis that loses nothing.
+  orders = @losses.map(loss => "{loss.order_left()} along {spelled(loss.axis.name)}")
+  losing = @losses.filter(loss => loss.orders > 0).map(loss => spelled(loss.axis.name))
+  "may only be of order {orders.join(" and ")}, {reason} along {losing.join(" and ")}"
 }

@@ -92,7 +92,8 @@ fn add_problem(edit tex: Text, problem: Problem) {
   }
 
   for shortfall in shortfalls(problem) {
-    tex += "\nNear a fixed edge, ${left_side(shortfall.equation)}$ {shortfall.verdict()}.\n"
+    verdict = shortfall.verdict(axis => "${symbol(axis)}$")
+    tex += "\nNear a fixed edge, ${left_side(shortfall.equation)}$ {verdict}.\n"
   }
 }
 

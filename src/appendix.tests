@@ -79,6 +79,21 @@ test "it says when a derivative of a derivative may not converge" {
   expect not appendix(beam).contains("The accuracy in space is of order 2")
 }
 
+test "it gives the order that's left along each axis, if their accuracies differ" {
+  tex = appendix("""
+    axis r_1: 9 points, spacing 1, fixed, accuracy 4
+    axis theta: 9 points, spacing 1, periodic, accuracy 8
+    accuracy 2
+    field u, w, v
+    w = d2u/dr_1 dtheta
+    v = dw/dr_1
+    """)
+  expect tex.contains(
+    `$v$ may only be of order 3 along $r_{1}$ and 8 along $\theta$, since it comes from applying `
+      + `one stencil to the results of another along $r_{1}$.`
+  )
+}
+
 const cooled = "{heat}\nedge x high: -kappa*dT/dx = T - 1"
 
 test "it gives each condition, its formula and its stencil's leading error" {

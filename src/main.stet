@@ -33,7 +33,10 @@ fn generate(file_name: Str, text: Str) -> Generated {
     fail Failure.refused("{file_name}:{e.line}:{e.column}: {e.message}")
   }
 
-  warnings = shortfalls(parsed).map(it => "near a fixed edge, {it.equation.left()} {it.verdict()}")
+  warnings = shortfalls(parsed).map(it => {
+    "near a fixed edge, {it.equation.left()} {it.verdict(axis => Text(axis))}"
+  })
+
   files = output.render(Scheme(parsed)) catch e {
     fail Failure.refused(match e {
       Unsolvable(it) => "{file_name}:{it.line}:{it.column}: {it.message}"

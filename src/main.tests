@@ -66,6 +66,28 @@ test "each equation that loses accuracy gets its warning" with scenarios {
   })
 }
 
+test "orders are lost from each axis's own accuracy, and a lower one is never hidden" {
+  reason = "since it comes from applying one stencil to the results of another"
+  (right, verdict) = each(
+    ("dv/dr", "may only be of order 5, {reason}"),
+    ("dv/dr + du/dy", "may only be of order 2 along y and 5 along r, {reason} along r"),
+    ("d2v/dr dy", "may only be of order 2 along y and 5 along r, {reason} along r"),
+    ("dv/dr + dq/dz", "may only be of order 2 along z and 5 along r, {reason} along z and r"),
+    ("dv/dr + d3q/dz3", "may not converge, {reason}"),
+  )
+  text = """
+    axis r: 9 points, spacing 1, fixed, accuracy 6
+    axis y: 9 points, spacing 1, periodic
+    axis z: 6 points, spacing 1, fixed, accuracy 3
+    accuracy 2
+    field u, v, q
+    v = du/dr
+    q = du/dz
+    du/dt = {right}
+    """
+  expect generate("input", text).warnings == ["near a fixed edge, du/dt {verdict}"]
+}
+
 test "a sum of parameters may be a power's base, a divisor or in a spacing" with scenarios {
   with_tool(() => {
     write_file(
