@@ -122,6 +122,9 @@ pub fn Axis.placements(self, derivative: Count) -> List<Placement> {
 
   claim every placed in result { placed.stencil.size() <= @points }
 
+  // None is more than a point wider than the axis's accuracy needs.
+  claim every placed in result { placed.stencil.size() <= derivative + @accuracy + 1 }
+
   @zones(reach(derivative, @accuracy))
     .map(zone => Placement { zone, stencil: @stencil_at(zone.from, derivative) })
 }
@@ -132,6 +135,7 @@ pub fn Axis.placement_at(self, end: End, derivative: Count) -> Placement {
   claim result.zone.from == result.zone.to == if end == :low { 0 } else { @points - 1 }
   claim result.stencil.derivative == derivative
     and result.stencil.degree >= derivative + @accuracy - 1
+  claim result.stencil.size() <= derivative + @accuracy + 1
 
   // Besides its own point, it only reads points between the two edges.
   claim every i in 0..result.stencil.size() {

@@ -40,6 +40,9 @@ pub type Scheme {
   pub readonly equations: List<DiscreteEquation>,
   pub readonly edges: List<EdgeFormula>,
 }
+  // Each stencil has its own axis's accuracy, whether an equation uses it or a condition does.
+  claim every derivative in @derivatives { has_its_axis_accuracy(@problem.axes, derivative) }
+
   // Every point of the grid gets exactly one formula for each equation.
   claim @equations.size == @problem.equations.size
   claim every discrete in @equations {
@@ -71,6 +74,19 @@ pub type Scheme {
 
   claim every edge in @edges { skips_point(edge.formula.groups) }
 
+spec fn has_its_axis_accuracy(axes: [Axis], derivative: AxisDerivative) -> Bool {
+  derivative.axis < axes.size and every placed in derivative.placements {
+    has_accuracy(placed.stencil, derivative.order, axes[derivative.axis].accuracy)
+  }
+}
+
+// It's as exact as the accuracy promises, and at most a point wider than that needs.
+spec fn has_accuracy(stencil: Stencil, order: Count, accuracy: Count) -> Bool {
+  stencil.derivative == order
+    and stencil.degree >= order + accuracy - 1
+    and stencil.size() <= order + accuracy + 1
+}
+
 spec fn is_for_decided_points(problem: Problem, condition: Condition, formula: Formula) -> Bool {
   formula.block.size == problem.axes.size and every point: List<Int> {
     if is_in_grid(problem.axes, point) {
@@ -90,24 +106,46 @@ spec fn skips_point(groups: [Group]) -> Bool {
   }
 }
 
-fn solve_derivatives(problem: Problem) -> List<AxisDerivative> {
-  var derivatives = List<AxisDerivative>()
-  for index, axis in problem.axes {
-    orders = Set.of(problem.equations.flat_map(equation => equation.orders_along(index)))
-    conditions = problem.conditions.filter(condition => condition.edge.axis == index)
-    edge_orders = Set.of(conditions.flat_map(condition => condition.orders()))
-    for order in orders.union(edge_orders).keys().sorted() {
-      placements = if orders.has(order) {
-        axis.placements(order)
-      } else {
-        End.all
-          .filter(end => conditions.any(it => it.edge.end == end and it.orders().has(order)))
-          .map(end => axis.placement_at(end, order))
-      }
+// The stencils for a derivative at just the ends whose conditions use it.
+fn edge_placements(axis: Axis, conditions: [Condition], order: Count) -> List<Placement> {
+  claim every placed in result { has_accuracy(placed.stencil, order, axis.accuracy) }
 
-      derivatives.push(AxisDerivative { axis: index, order, placements })
+  var placements = List<Placement>()
+  for end in End.all {
+    if conditions.any(it => it.edge.end == end and it.orders().has(order)) {
+      placements.push(axis.placement_at(end, order))
     }
   }
+
+  placements
+}
+
+fn derivatives_along(problem: Problem, index: Size) -> List<AxisDerivative> {
+  claim every derivative in result { has_its_axis_accuracy(problem.axes, derivative) }
+
+  axis = problem.axes[index]
+  orders = Set.of(problem.equations.flat_map(equation => equation.orders_along(index)))
+  conditions = problem.conditions.filter(condition => condition.edge.axis == index)
+  edge_orders = Set.of(conditions.flat_map(condition => condition.orders()))
+  var derivatives = List<AxisDerivative>()
+  for order in orders.union(edge_orders).keys().sorted() {
+    placements = if orders.has(order) {
+      axis.placements(order)
+    } else {
+      edge_placements(axis, conditions, order)
+    }
+
+    derivatives.push(AxisDerivative { axis: index, order, placements })
+  }
+
+  derivatives
+}
+
+fn solve_derivatives(problem: Problem) -> List<AxisDerivative> {
+  claim every derivative in result { has_its_axis_accuracy(problem.axes, derivative) }
+
+  var derivatives = List<AxisDerivative>()
+  for index in 0..problem.axes.size { derivatives.append(derivatives_along(problem, index)) }
 
   derivatives
 }
