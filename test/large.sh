@@ -50,3 +50,18 @@ expect_count "$(grep -o 'power((1.0 + ' out/formulas.c | wc -l)" 999 sums
 "$PROGRAM" edges -o out
 expect_count "$(grep -c '^x,' out/stencils.csv)" $((150 + 101)) weights
 expect_count "$(grep -c '^u,' out/formulas.csv)" $((149 + 100 + 1)) 'edge weights'
+
+# Each axis has its own accuracy: a high one, a low one, and the highest, which nothing uses.
+cat > own <<'END'
+axis x: 281474976710656 points, spacing 1, fixed, accuracy 100
+axis y: 3 points, spacing 1, periodic, accuracy 1
+axis z: 3 points, spacing 1, fixed, accuracy 281474976710656
+accuracy 281474976710656
+field u
+du/dt = d2u/dx dy
+edge x low: du/dx = 0
+END
+"$PROGRAM" own -o out
+expect_count "$(grep -c '^x,' out/stencils.csv)" $((101 * 101)) 'weights along x'
+expect_count "$(grep -c '^y,' out/stencils.csv)" 3 'weights along y'
+expect_count "$(grep -c '^u,' out/formulas.csv)" 100 'edge weights'
