@@ -28,7 +28,7 @@ if the folder can't be written.
     # Names are declared before they're used. Axes and the accuracy come before the equations.
     parameter D, dr, c = 3/2
     axis r: 65 points, spacing dr, fixed
-    axis theta: 128 points, spacing 0.05, periodic
+    axis theta: 128 points, spacing 0.05, periodic, accuracy 8
     parameter n_0(r)
     accuracy 4
     field phi, E, n
@@ -42,12 +42,15 @@ if the folder can't be written.
   is passed as an array. Decimals are exact, so 0.05 is 1/20.
 - A left side is a field, or its first or second derivative in `t`. A right side uses `+ - * / ^`
   and parentheses, and has to be linear in the fields.
+- An axis's line may end with its own accuracy, higher or lower than the file's. Every derivative
+  along that axis takes it, in equations and in conditions, and a mixed derivative takes each axis's
+  own. The file's `accuracy` line is always required, and serves each axis that gives none.
 - An m-th derivative at accuracy p uses the narrowest centered stencil of that accuracy. Where that
   would cross a fixed edge, it uses the m + p points nearest the edge.
 - Differentiating a defined field applies one stencil to the results of another. If both run along
   the same fixed axis, an m-th derivative loses m orders of accuracy near the edges, and may not
-  converge at all. The run warns you, and the appendix says which order is left. To avoid it, write
-  the derivative out, as `-d2phi/dr2` in place of `dE/dr`.
+  converge at all. The run warns you, and the appendix says which order is left, along each axis if
+  their accuracies differ. To avoid it, write the derivative out, as `-d2phi/dr2` in place of `dE/dr`.
 - A sum of numbers and parameters stays whole, as one factor, wherever it's multiplied, divided,
   divided by or raised to a power, as in `(R - R0)^10`, `u/(a + b)` or `spacing (b - a)/16`. So does
   a parameter's given value. The statements work the sum out before they use it, and the appendix and
@@ -101,6 +104,7 @@ nothing of rounding in the C.
 | What's proved | Where the proof stops |
 |-|-|
 | Along an axis, every point has exactly one stencil for a derivative. It's exact for every polynomial up to degree m + p - 1, near an edge too. | That the solver finishes, the choice of the narrowest stencil, and the order that's left when one stencil follows another are only tested. |
+| Each stencil in space, for an equation or a condition, is exact to the degree that its own axis's accuracy p promises, and has at most m + p + 1 points. | Reading each axis's accuracy, and that another axis's never changes a stencil, are only tested. |
 | No stencil reads beyond a fixed edge, or is wider than its periodic axis. | For combined formulas, that's checked on every run. |
 | A stencil's leading error comes from the first power that it gets wrong, with the right coefficient. | Typesetting it is only tested. |
 | On a grid with any number of axes, every point has exactly one formula for each equation. | Writing each formula's loops is only tested. |
@@ -121,16 +125,18 @@ stop before it wrote anything.
 
 **Only tested,** besides those: reading the equations and conditions, the time steps, and writing the four files.
 - Generated expressions are read, and compared with their values worked out directly.
-- On 100 random problems, each file is read back and carried out in fractions, against a separate
+- On 140 random problems, each file is read back and carried out in fractions, against a separate
   model. That covers the C declarations, and the appendix's equations, grid, stencils, errors,
-  formulas and time steps. 40 of them are drawn with conditions on most fixed edges. Each has to be
-  met exactly where it decides, with no other point changed and no old edge value or rate read.
+  formulas and time steps. 60 of them are drawn with conditions on most fixed edges. Each has to be
+  met exactly where it decides, with no other point changed and no old edge value or rate read. In
+  40, most axes have their own accuracy.
 - The C for the same problems is compiled and run, and has to match the model to within rounding.
   They have up to three axes, fixed and periodic, arrays and sums of parameters, and both kinds of
   time step. The C also has to cool a rod, heat a cylinder, carry a wave around a torus, and
   converge at the right order. On 300 random equations with differences of nearly equal parameters,
   it has to keep 13 digits. These tests are skipped where there's no C compiler.
-- On 100 random chains of definitions, each equation's measured order has to be the appendix's.
+- On 140 random chains of definitions, each equation's measured order has to be the appendix's. In
+  40, most axes have their own accuracy, and the order is measured along each axis too.
 - The folder has to be the old one or the new one after a kill, a power loss, a failing disk, or two
   runs at once.
 
