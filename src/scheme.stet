@@ -178,6 +178,12 @@ fn pieces_of(block: List<Zone>, zones: [Zone]) -> List<List<Zone>> {
   zones.map(zone => block + [zone])
 }
 
+proof fn is_in_one_zone(zones: [Zone], points: Count, position: Int) {
+  require every point in 0..points { zones.count(zone => zone.has(point)) == 1 }
+  require 0 <= position < points
+  claim zones.count(zone => zone.has(position)) == 1
+}
+
 // Cuts the grid into blocks, in each of which all of the equation's stencils stay the same.
 fn blocks_for(problem: Problem, equation: Equation) -> List<List<Zone>> {
   claim every block in result { block.size == problem.axes.size }
@@ -201,10 +207,12 @@ fn blocks_for(problem: Problem, equation: Equation) -> List<List<Zone>> {
     }
 
     zones = axis.zones(margin)
+
+    // What `zones` claims of each position on the axis holds for each point of the grid.
     prove every point: List<Int> {
-      if is_in_grid(problem.axes, point) {
-        0 <= point[index] < axis.points and zones.count(zone => zone.has(point[index])) == 1
-      }
+      if is_in_grid(problem.axes, point) { zones.count(zone => zone.has(point[index])) == 1 }
+    } by {
+      is_in_one_zone(zones, axis.points, point[index])
     }
 
     blocks = cut_along(blocks, index, zones)
