@@ -98,32 +98,33 @@ Conditions have these limits:
 
 ## What's proved, and what's tested
 
-**Proved,** for every input, of the calls that finish. The proofs are about exact fractions, and say
-nothing of rounding in the C.
+**Proved,** for every input, if the run finishes. The proofs are about exact fractions, and say
+nothing of rounding or overflow in the C. Reading the equations, and writing the results into the
+four files, are only tested. Below, m is a derivative's order, and p is the accuracy of its axis.
 
-| What's proved | Where the proof stops |
+| What's proved | What's only tested |
 |-|-|
-| Along an axis, every point has exactly one stencil for a derivative. It's exact for every polynomial up to degree m + p - 1, near an edge too. | That the solver finishes, the choice of the narrowest stencil, and the order that's left when one stencil follows another are only tested. |
-| Each stencil in space, for an equation or a condition, is exact to the degree that its own axis's accuracy p promises, and has at most m + p + 1 points. | Reading each axis's accuracy, and that another axis's never changes a stencil, are only tested. |
-| No stencil reads beyond a fixed edge, or is wider than its periodic axis. | For combined formulas, that's checked on every run. |
-| A stencil's leading error comes from the first power that it gets wrong, with the right coefficient. | Typesetting it is only tested. |
-| On a grid with any number of axes, every point has exactly one formula for each equation. | Writing each formula's loops is only tested. |
-| Each condition has a formula for just the points that it decides, so none for an inner point, a held one or another condition's. The formulas are in the order of their axes, and none reads the value that it replaces. | That the formula meets its condition, and that the files keep those points and that order, are only tested. |
-| A condition's stencil reads only its own point and points between the two edges. Any such point is an inner one, or is only on edges of earlier axes that have conditions. | That an edge formula reads just its stencils' points is only tested. |
-| If an equation has a time derivative, the grid has a point that's on no fixed edge. | That a step changes it, and that no other grid is refused for this, are only tested. |
-| Given an offset that the grid allows, an index in the statements is inside its axis and is the point at that offset, wrapped around if the axis is periodic. | Spelling the index in C, and declaring the arrays, are only tested. |
-| Adding, multiplying, negating and inverting fractions are exact. | That they end in lowest terms is only tested. |
-| Adding or negating sums of terms does just that to each coefficient. Multiplying two fields, or dividing by a field, is refused. | Multiplying out a sum that holds a field, and powers of parameters, are only tested. |
-| Making a sum with no field whole leaves at most one term to multiply by. | That the reader does so for every such sum, that the term has the sum's value, that sums with the same terms are one factor, and the digits that the C keeps are only tested. |
-| No number in a sum of terms has over 100,000 digits above or below the line. Adding sums is only refused if a total would. | The time that a refusal takes, and that a smaller literal, product or power is accepted, are only tested. |
-| Among the weights that share a factor, those for one value of a field add up exactly. The total is listed once, unless it's 0. | Picking each term's stencils, multiplying them for a mixed derivative, dividing by the spacings and grouping by factor are only tested. |
-| Files are changed in one place, at most once in a run. The new folder is only handed over to be swapped in after each entry of the old one was judged to be a run's. | The judging, by checksums and LaTeX's log, and the swap are only tested. A file that another program saves during the judging or before the swap is lost, and so are edits to LaTeX's files. |
+| Each stencil in space, for an equation or a condition, is exact for every polynomial up to degree m + p - 1, near an edge too. It has at most m + p + 1 points. | That it's the narrowest one, that another axis's accuracy never changes it, and the order that's left when one stencil follows another. |
+| For each derivative in an equation, every point of the axis has exactly one stencil. | That each term of a formula takes the right stencil. |
+| No stencil reads beyond a fixed edge, or is wider than its periodic axis. | For combined formulas, see what's checked on every run, below. |
+| A stencil's leading error comes from the first power that it gets wrong, with the right coefficient. | |
+| On a grid with any number of axes, every point has exactly one formula for each equation. | |
+| Each condition has a formula for just the points that it decides, so none for an inner point, a held one or another condition's. The formulas are in the order of their axes, and none reads the value that it replaces. | That the formula meets its condition. |
+| A condition's stencil never reads the opposite edge, if no equation takes a derivative of that order along that axis. Each point between the two edges is an inner one, or is set by a condition on an earlier axis. | The same for a stencil that an equation uses too, and that an edge formula reads just its stencils' points. |
+| If an equation has a time derivative, the grid has a point that's on no fixed edge. | That a step changes it, and that no other grid is refused for this. |
+| An array index in the C is inside its axis and is the neighbor that the formula asks for, wrapped around if the axis is periodic. | How the index is spelled, and the sizes that the arrays are declared with. |
+| Adding, multiplying, negating and inverting fractions are exact. | That they end in lowest terms. |
+| Adding or negating expressions does just that to each term's coefficient. Multiplying two fields, or dividing by a field, is refused. | The value of any product, quotient or power of expressions. |
+| A sum of parameters that's kept whole becomes at most one term, so there's nothing to multiply out. | That every such sum is kept whole, that the term has the sum's value, that sums with the same terms are one factor, and the digits that the C keeps. |
+| No coefficient in an expression has over 100,000 digits in its numerator or its denominator. Adding expressions is only refused if a total would. | The time that a refusal takes, and that a smaller number, product or power is accepted. |
+| In a formula, weights with the same factor, field and point add up exactly. The total is listed once, unless it's 0. | Multiplying stencils for a mixed derivative, dividing by the spacings, and grouping by factor. |
+| A run replaces one folder, at most once, and only after it has judged each file there to be an earlier run's or LaTeX's. | The judging and the replacing. The top of this page lists what can still be lost. |
 
 **Checked on every run:** that reducing a fraction keeps its value, which those proofs rely on, and
 that each offset written into the statements stays within the grid. If either failed, the run would
 stop before it wrote anything.
 
-**Only tested,** besides those: reading the equations and conditions, the time steps, and writing the four files.
+**The time steps are only tested** too. These are the main tests:
 - Generated expressions are read, and compared with their values worked out directly.
 - On 140 random problems, each file is read back and carried out in fractions, against a separate
   model. That covers the C declarations, and the appendix's equations, grid, stencils, errors,
