@@ -110,9 +110,9 @@ four files, are only tested. Below, m is a derivative's order, and p is the accu
 | A stencil's leading error comes from the first power that it gets wrong, with the right coefficient. | |
 | On a grid with any number of axes, every point has exactly one formula for each equation. | |
 | Each condition has a formula for just the points that it decides, so none for an inner point, a held one or another condition's. The formulas are in the order of their axes, and none reads the value that it replaces. | That the formula meets its condition. |
-| A condition's stencil never reads the opposite edge, if no equation takes a derivative of that order along that axis. Each point between the two edges is an inner one, or is set by a condition on an earlier axis. | The same for a stencil that an equation uses too, and that an edge formula reads just its stencils' points. |
+| A condition's stencil never reads the opposite edge, if no equation takes a derivative of that order along that axis. Each neighbor that it reads is then an inner point, or is set by a condition on an earlier axis. | The same for a stencil that an equation uses too, and that an edge formula reads just its stencils' points. |
 | If an equation has a time derivative, the grid has a point that's on no fixed edge. | That a step changes it, and that no other grid is refused for this. |
-| An array index in the C is inside its axis and is the neighbor that the formula asks for, wrapped around if the axis is periodic. | How the index is spelled, and the sizes that the arrays are declared with. |
+| If its offset passes the check below, an array index in the C is inside its axis and is the neighbor that the formula asks for, wrapped around if the axis is periodic. | How the index is spelled, and the sizes that the arrays are declared with. |
 | Adding, multiplying, negating and inverting fractions are exact. | That they end in lowest terms. |
 | Adding or negating expressions does just that to each term's coefficient. Multiplying two fields, or dividing by a field, is refused. | The value of any product, quotient or power of expressions. |
 | A sum of parameters that's kept whole becomes at most one term, so there's nothing to multiply out. | That every such sum is kept whole, that the term has the sum's value, that sums with the same terms are one factor, and the digits that the C keeps. |
