@@ -63,3 +63,66 @@ another group was refused, with just "access is denied".
 - **The folder.** Links, a folder inside it, files cut short, the run's own output as input, a pipe,
   30 pairs of runs at once and 300 kills. None lost a file or mixed two runs' files.
 - **Not tried:** running the appendix through LaTeX, which wasn't at hand.
+
+## 2027-01-07, of 7ad566c
+A second look at the same code, where the review above didn't look. Its bug is still there.
+
+### Bugs
+
+**1. When terms of a whole sum cancel, the rest change order, and the C loses their digits with no
+warning.**
+
+    axis x: 3 points, spacing 1, fixed
+    accuracy 2
+    parameter a, w, w0, c
+    field u, v
+    v = (a + w - w0 + c - a) * u
+
+Compile formulas.c, and call `evaluate` with a = 1, w = w0 = 1e9, c = 1e-9 and u = 1.
+
+- **Right:** v = 1e-9. NOTES.md says that a sum's like terms combine, and that it's "worked out in
+  the order that it was first written", which leaves `w - w0 + c`. Written that way, the program
+  gives 1e-9. Doubles give 1.00000008e-9 for the line just as it stands.
+- **The program:** exits with 0 and prints nothing. Its C has `(c + w - w0)`, and gives v = 0.
+
+The terms that cancel may be numbers, or be hidden in a given value, or stand on the two sides of a
+condition. With the same values:
+
+| Input | Right | The C has | And gives |
+|-|-|-|-|
+| `v = (1 + w - w0 + c - 1) * u` | 1e-9 | `(c + w - w0)` | 0 |
+| `parameter w_lab = w + a`, then `v = u / (w_lab - w0 + c - a)` | 1e9 | `(w + c - w0)` | inf |
+| `edge x low: T + a = a + w - w0 + c` | 1e-9 | `(c + w - w0)` | 0 |
+
+### For the owner to decide
+An owner could fairly accept these, so they aren't counted as bugs. I saw both, and neither gets a
+message. NOTES.md gives the rule behind the first, and no page names the second.
+
+1. **Two differences from the same value lose their parentheses.** With c = 1e-9, w = w2 = w0 = 1e9
+   and u = 1, `v = (c + (w - w0) + (w2 - w0)) * u` becomes `(c + w - 2.0 * w0 + w2)`, and gives 0
+   where the line as it's written gives 1e-9.
+2. **Dividing by r costs an order next to a cylinder's center.** Take
+   `dT/dt = d2T/dr2 + dT/dr / r - T / r^2` at accuracy 2, with r from 0 and the Bessel mode T = J1(r).
+   At point 1 the rate is off by 6.2e-3, 3.1e-3 and 1.6e-3 for spacings of 0.1, 0.05 and 0.025, which
+   is order 1. The appendix only says, rightly, that each stencil is of order 2.
+
+### What I tried
+- **Digits.** 6,000 random nested sums with repeated terms, with the C's expression worked out in
+  fractions and in doubles. In fractions, every one had the right value. In doubles, 356 lost digits
+  that they keep as written. I read the 45 shortest, and each came from the bug, or from inner
+  parentheses that were dropped, as in point 1.
+- **The ticket's two rules.** 1,500 random problems, of which over 1,000 were accepted in each
+  comparison. With no accuracy on an axis, the files and messages matched those of 2187a71, and with
+  no condition those of 0cdad18. Changing one axis's accuracy never changed another's stencils, and
+  giving every axis the same one matched giving it to the file.
+- **Text.** The 24 given cases, 18 endings of an axis's line, decimal commas, no-break spaces, a
+  typeset minus, Latin-1 comments and odd exponents. Each was read rightly or refused.
+- **The folder's name.** Trailing slashes, `link/`, `..`, the working folder, a dangling link, a
+  pipe, long and non-UTF-8 names, and a folder or link of mine named like a run's unfinished one.
+  None lost a file.
+- **Size.** A five-axis kinetic equation's C compiled with no warning, in 12 s. Six axes, four of
+  them fixed, at accuracy 8 took 13 s and 1.4 GB. A fixed axis at accuracy 256 took 11 s.
+- **Beyond what I think a user would write,** so not counted: a fixed axis at accuracy 512 hadn't
+  ended after 100 s, 90,000 array parameters took 78 s, and 200,000 given values, each nested in the
+  next, ended in a panic for too deep a recursion.
+- **Not tried:** LaTeX, which still wasn't at hand, and a folder that its user can't write.
