@@ -494,3 +494,28 @@ test "an axis's accuracy that can't be used is refused, and writes nothing" with
     expect read_file("out/formulas.c") is none
   })
 }
+
+test "a mistyped accuracy is refused at once, with its line and its axis" {
+  (text, message) = each(
+    (
+      "axis y: 20002 points, spacing 1, fixed, accuracy 10000\nv = du/dy",
+      "6:1: a derivative of order 1 at accuracy 10000 is too wide along y",
+    ),
+    (
+      "axis y: 600 points, spacing 1, fixed, accuracy 255\ndu/dt = -u\nedge y low: d2u/dy2 = 0",
+      "7:1: a derivative of order 2 at accuracy 255 is too wide along y",
+    ),
+  )
+  expect outcome_in_time(text) == "input:{message}: the two may add up to 256 on a fixed axis"
+}
+
+test "a periodic axis may be more accurate than a fixed one, and an unused one more still" {
+  text = """
+    axis theta: 512 points, spacing 1, periodic, accuracy 300
+    axis z: 3 points, spacing 1, fixed
+    accuracy 10000
+    field u, v
+    v = du/dtheta
+    """
+  expect generate("input", text).files.size == 4
+}
