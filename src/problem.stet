@@ -46,6 +46,20 @@ pub type Problem {
     equation.time_order == 0 or every axis in @axes { has_inner_point(axis.edges, axis.points) }
   }
 
+  // No derivative needs a stencil that's too wide to solve for.
+  claim every equation in @equations { is_narrow_enough(@axes, equation.right) }
+  claim every condition in @conditions { is_narrow_enough(@axes, condition.balance) }
+
+spec fn is_narrow_enough(axes: [Axis], sum: Sum) -> Bool {
+  every term, _ in sum.terms {
+    every i, axis in axes {
+      if term.derivative is some(it) and it.orders.get(i) is some(order) and order > 0 {
+        order + axis.accuracy <= if axis.edges == :fixed { 256 } else { 1024 }
+      }
+    }
+  }
+}
+
 // Point 1 is the first that may lie between an axis's two edges.
 spec fn has_inner_point(edges: Edges, points: Count) -> Bool {
   edges == :periodic or 1 < points - 1

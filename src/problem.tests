@@ -294,3 +294,37 @@ test "a condition never reads the far edge" {
   short = "axis x: 3 points, spacing 1, fixed\naccuracy 8\nfield n\ndn/dt = -n\n"
   expect refusal("{short}edge x {end}: n = 1") == "accepted"
 }
+
+// A problem whose widest derivative along x has this order, at this accuracy.
+fn with_derivative(edges: Str, order: Int, accuracy: Int, statement: Str) -> Text {
+  """
+    axis y: 9 points, spacing 1, periodic, accuracy 2
+    axis x: 5000 points, spacing 1, {edges}
+    accuracy {accuracy}
+    field u, v
+    du/dt = du/dy
+    {statement.replace("SLOPE", "d{order}u/dx{order}").replace("MIXED", "d{order + 1}u/dy dx{order}")}
+    """
+}
+
+test "a derivative's order and accuracy may add up to the limit, and no more" {
+  (edges, limit, statement) = each(
+    ("fixed", 256, each("v = u + SLOPE", "dv/dt = MIXED", "edge x high: u = SLOPE - 1")),
+    ("periodic", 1024, each("v = u + SLOPE", "dv/dt = MIXED")),
+  )
+  order = each(1, 2, 100, limit - 1)
+  expect refusal(with_derivative(edges, order, limit - order, statement)) == "accepted"
+  expect refusal(with_derivative(edges, order, limit - order + 1, statement))
+    == "6:1: a derivative of order {order} at accuracy {limit - order + 1} is too wide along x: "
+      + "the two may add up to {limit} on a {edges} axis"
+}
+
+test "a derivative that cancels is never too wide" {
+  statement = each("v = SLOPE - SLOPE", "edge x low: u + SLOPE = SLOPE")
+  expect refusal(with_derivative("fixed", 1, 300, statement)) == "accepted"
+}
+
+test "too few points are refused first, wherever they're needed" {
+  statement = each("v = SLOPE + d9u/dy9", "dv/dt = SLOPE\nedge x low: d4700u/dx4700 = 0")
+  expect refusal(with_derivative("fixed", 1, 300, statement)).contains(" points along ")
+}
