@@ -48,6 +48,8 @@ None.
   more, which only its leading error shows.
 - An axis of accuracy p needs m + p points if it's fixed, and as many as the centered stencil reads
   if it's periodic. A smaller grid is refused, and never given a lower accuracy.
+- A stencil that's too wide is only refused once the whole file has been read, so any other mistake
+  in reading it comes first. A derivative that cancels doesn't count.
 - A fixed axis of one or two points is all edge, so it's refused if any equation has a time
   derivative. With only definitions, it's allowed.
 - A periodic axis doesn't repeat its first point at the end, so its length is points times spacing.

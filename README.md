@@ -46,7 +46,9 @@ if the folder can't be written.
   along that axis takes it, in equations and in conditions, and a mixed derivative takes each axis's
   own. The file's `accuracy` line is always required, and serves each axis that gives none.
 - An m-th derivative at accuracy p uses the narrowest centered stencil of that accuracy. Where that
-  would cross a fixed edge, it uses the m + p points nearest the edge.
+  would cross a fixed edge, it uses the m + p points nearest the edge. If m + p is over 256 on a
+  fixed axis, or over 1024 on a periodic one, it's refused as too wide, in a condition too. Each axis
+  is judged alone, so a mixed derivative that's near the limit on two fixed axes may never finish.
 - Differentiating a defined field applies one stencil to the results of another. If both run along
   the same fixed axis, an m-th derivative loses m orders of accuracy near the edges, and may not
   converge at all. The run warns you, and the appendix says which order is left, along each axis if
@@ -107,6 +109,7 @@ four files, are only tested. Below, m is a derivative's order, and p is the accu
 | Each stencil in space, for an equation or a condition, is exact for every polynomial up to degree m + p - 1, near an edge too. It has at most m + p + 1 points. | That it's the narrowest one, that another axis's accuracy never changes it, and the order that's left when one stencil follows another. |
 | For each derivative in an equation, every point of the axis has exactly one stencil. | That each term of a formula takes the right stencil. |
 | No stencil reads beyond a fixed edge, or is wider than its periodic axis. | For combined formulas, see what's checked on every run, below. |
+| A file is only accepted if each derivative in its equations and conditions has m + p of at most 256 on a fixed axis, and 1024 on a periodic one. | That a derivative within those limits is accepted, and the time that a run takes. |
 | A stencil's leading error comes from the first power that it gets wrong, with the right coefficient. | |
 | On a grid with any number of axes, every point has exactly one formula for each equation. | |
 | Each condition has a formula for just the points that it decides, so none for an inner point, a held one or another condition's. The formulas are in the order of their axes, and none reads the value that it replaces. | That the formula meets its condition. |

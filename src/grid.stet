@@ -1,7 +1,12 @@
 // Chooses which points each stencil reads, along one axis of the grid.
 import ./stencil { Count, Stencil }
 
-pub type Edges = periodic | fixed
+// `widest` is the most that a derivative's order and its accuracy may add up to. A fixed axis takes
+// far longer, since each point near an edge has a stencil of its own.
+pub table Edges | widest: Int {
+  periodic      | 1024
+  fixed         | 256
+}
 
 // Its points are numbered from 0. Every derivative along it has this accuracy.
 pub data Axis { name: Text, points: Count, edges: Edges, accuracy: Count }

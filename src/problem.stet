@@ -77,6 +77,8 @@ type Draft {
   parameters: List<Parameter> = [],
   equations: List<Equation> = [],
   conditions: List<Condition> = [],
+  equation_starts: List<Size> = [],
+  condition_starts: List<Size> = [],
 }
   claim every equation in @equations {
     equation.time_order == 0 or every axis in @axes { has_inner_point(axis.edges, axis.points) }
@@ -344,6 +346,7 @@ fn Draft.read_equation(edit self, edit input: Scanner) {
   equation = Equation { field, time_order, right: read_sum(edit input, edit @scope).as_terms }
   if @objection_to(equation) is some(objection) { fail input.error_at(start, objection) }
   @equations.push(equation)
+  @equation_starts.push(start)
 }
 
 // `r low`
@@ -424,6 +427,7 @@ fn Draft.read_condition(edit self, edit input: Scanner) {
 
   if @objection_to_condition(condition) is some(objection) { fail input.error_at(start, objection) }
   @conditions.push(condition)
+  @condition_starts.push(start)
 }
 
 // `edge` isn't a keyword, so it may also be a field that an equation defines.
@@ -462,6 +466,25 @@ fn Draft.read_statement(edit self, edit input: Scanner) {
   }
 }
 
+// `start` is where the sum's statement begins.
+fn check_widths(input: Scanner, start: Size, axes: [Axis], sum: Sum) {
+  claim succeeds == is_narrow_enough(axes, sum)
+
+  for term, _ in sum.terms {
+    derivative = term.derivative else continue
+    for i, axis in axes {
+      order = derivative.orders[i]
+      if order > 0 and order + axis.accuracy > axis.edges.widest {
+        fail input.error_at(
+          start,
+          "a derivative of order {order} at accuracy {axis.accuracy} is too wide along {axis.name}: "
+            + "the two may add up to {axis.edges.widest} on a {axis.edges.name} axis",
+        )
+      }
+    }
+  }
+}
+
 // The scanner only ends a comment at LF, but an editor may start a line after any of these.
 const other_line_breaks: List<Text> = [
   "\r\n",
@@ -488,6 +511,15 @@ pub fn parse(text: Str) -> Problem {
   axes = draft.axes.map(it => {
     Axis { name: it.name, points: it.points, edges: it.edges, accuracy: draft.accuracy_along(it) }
   })
+
+  // This waits for the whole file, so that too few points on any line are refused first.
+  for i, it in draft.equations {
+    check_widths(input, draft.equation_starts[i], axes, it.right)
+  }
+
+  for i, it in draft.conditions {
+    check_widths(input, draft.condition_starts[i], axes, it.balance)
+  }
 
   Problem {
     axes,

@@ -65,3 +65,8 @@ END
 expect_count "$(grep -c '^x,' out/stencils.csv)" $((101 * 101)) 'weights along x'
 expect_count "$(grep -c '^y,' out/stencils.csv)" 3 'weights along y'
 expect_count "$(grep -c '^u,' out/formulas.csv)" 100 'edge weights'
+
+# The widest stencils that a fixed axis may have.
+printf 'axis x: 300 points, spacing 1, fixed\naccuracy 255\nfield u\ndu/dt = du/dx\nedge x low: du/dx = 0\n' > widest
+"$PROGRAM" widest -o out
+grep -qx 'x,1,0,0,255,255,1,255' out/stencils.csv
