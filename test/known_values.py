@@ -1,0 +1,29 @@
+#!/usr/bin/env python3
+"""Runs the statements on values that once lost their digits. Every field starts at 1."""
+import math
+
+from evaluated import evaluated, statements
+
+GRID = "axis x: 5 points, spacing 1, fixed\naccuracy 2\n"
+CLOSE = {"a": 1, "c": 1e-9, "w": 1e9, "w2": 1e9, "w0": 1e9}
+
+
+def check(text, values, function="evaluate", **expected):
+    """Each of `expected` has an array's first few values."""
+    [arrays] = evaluated([(statements(GRID + text), function, values)])
+    for name, numbers in expected.items():
+        for computed, number in zip(arrays[name], numbers):
+            assert math.isclose(computed, number, rel_tol=1e-13), f"{name} is {computed} and not {number}:\n{text}"
+
+
+CANCELLING = """
+parameter a, c, w, w0, w_lab = w + a
+field u, v, q, T
+v = (a + w - w0 + c - a) * u
+q = u / (w_lab - w0 + c - a)
+dT/dt = d2T/dx2
+edge x low: T + a = a + w - w0 + c
+"""
+for text in [CANCELLING, CANCELLING.replace("parameter a,", "parameter a = 1,")]:
+    check(text, CLOSE, v=[1e-9], q=[1e9])
+    check(text, CLOSE, "set_edges", T=[1e-9])
