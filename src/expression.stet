@@ -5,7 +5,7 @@ import system
 import ./fraction { Fraction }
 import ./linear { AlgebraError, Derivative, Sum, max_digits }
 import ./stencil { Count }
-import ./whole_sums { Operand, WholeSums }
+import ./whole_sums { Addends, Operand, WholeSums }
 
 const digits = ascii_set("0123456789")
 const spaces = ascii_set(" \t")
@@ -241,10 +241,10 @@ fn read_product(edit input: Scanner, edit scope: Scope) -> Operand {
 }
 
 // It goes on over line breaks, for as long as an operator follows.
-pub fn read_sum(edit input: Scanner, edit scope: Scope) -> Operand {
+pub fn read_sum(edit input: Scanner, edit scope: Scope) -> Addends {
   max_depth 1000
 
-  var sum = read_product(edit input, edit scope)
+  var sum = Addends(read_product(edit input, edit scope))
   loop {
     at = token_start(edit input)
     subtracts = input.eat("-")
@@ -259,6 +259,6 @@ pub fn read_sum(edit input: Scanner, edit scope: Scope) -> Operand {
 // Reads a sum that's used as one operand.
 pub fn read_whole(edit input: Scanner, edit scope: Scope) -> Operand {
   start = token_start(edit input)
-  inside = read_sum(edit input, edit scope)
+  inside = read_sum(edit input, edit scope).total()
   scope.sums.enclose(inside) catch e { fail input.error_at(start, e.message) }
 }

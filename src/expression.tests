@@ -14,7 +14,7 @@ fn parsed(text: Str) -> (Sum, WholeSums) {
   }
 
   var input = scan.new(text)
-  sum = read_sum(edit input, edit scope).as_terms
+  sum = read_sum(edit input, edit scope).total().as_terms
   input.expect_end()
   (sum, scope.sums)
 }

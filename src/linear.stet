@@ -133,12 +133,19 @@ pub fn Sum.terms_where(self, keeps: fn(Term) -> Bool) -> Sum {
   Sum { terms }
 }
 
+pub fn Sum.sorted_by(self, place: fn(Term) -> Size) -> Sum {
+  var sum = Sum {}
+  for term in @terms.keys().sorted_by(place) { sum.terms[term] = @terms[term] }
+  sum
+}
+
 // The factor and the coefficient, if the sum is one term with no field.
 pub fn Sum.as_product(self) -> (Factor, Fraction)? {
   [only] = @terms.entry_list() else return none
   if only.key.derivative is none { (only.key.factor, only.value) } else { none }
 }
 
+// A term that cancels leaves the others in any order. A `Tally` keeps it.
 pub fn Sum.add(edit self, other: Sum) {
   // Like terms add up, and no other coefficient changes.
   claim if succeeds {

@@ -343,7 +343,8 @@ fn Draft.read_equation(edit self, edit input: Scanner) {
   start = token_start(edit input)
   (field, time_order) = @read_left_side(edit input)
   input.expect_token("=")
-  equation = Equation { field, time_order, right: read_sum(edit input, edit @scope).as_terms }
+  right = read_sum(edit input, edit @scope).total()
+  equation = Equation { field, time_order, right: right.as_terms }
   if @objection_to(equation) is some(objection) { fail input.error_at(start, objection) }
   @equations.push(equation)
   @equation_starts.push(start)
@@ -418,8 +419,8 @@ fn Draft.read_condition(edit self, edit input: Scanner) {
   condition = Condition {
     field: first.field,
     edge,
-    left: left.as_terms,
-    right: right.as_terms,
+    left: left.total().as_terms,
+    right: right.total().as_terms,
     balance,
     line: place.line,
     column: place.column,

@@ -2,11 +2,15 @@
 // divided by or raised to a power. In doubles, multiplying out (w - w0)^2 can lose every digit.
 import ./fraction { Fraction }
 import ./linear { Factor, Power, Sum }
+import ./tally { Tally }
 
 // A part of an expression, in two forms that have the same value. A sum in parentheses gives all of
 // its terms to `as_terms`, which is for adding, and is one term of `grouped`, which is for
 // multiplying. With no such sum the two would be the same, and `grouped` is none.
 pub type Operand { pub readonly as_terms: Sum, grouped: Sum? = none }
+
+// Operands that are being added up, in the same two forms.
+pub type Addends { as_terms: Tally = Tally(), grouped: Tally? = none }
 
 // `terms` says which sum it is. `written` has their value, in the order that it's worked out, and
 // with the inner parentheses that it keeps.
@@ -22,12 +26,6 @@ pub fn Operand.new(take sum: Sum) -> Operand { Operand { as_terms: sum } }
 
 pub fn Operand.as_factor(self) -> read Sum {
   if @grouped is some(grouped) { grouped } else { @as_terms }
-}
-
-pub fn Operand.add(edit self, other: Operand) {
-  if @grouped is none and other.grouped is not none { @grouped = @as_terms }
-  if edit @grouped is some(grouped) { grouped.add(other.as_factor()) }
-  @as_terms.add(other.as_terms)
 }
 
 pub fn Operand.negated(self) -> Operand {
@@ -47,6 +45,43 @@ fn Operand.sources(self) -> Operand {
   Operand {
     as_terms: @as_terms.terms_where(term => term.derivative is none),
     grouped: @grouped?.terms_where(term => term.derivative is none),
+  }
+}
+
+pub fn Addends.new(first: Operand) -> Addends {
+  var addends = Addends {}
+  addends.add(first) catch _ { panic("it's added to nothing") }
+  addends
+}
+
+pub fn Addends.add(edit self, other: Operand) {
+  if @grouped is none and other.grouped is not none { @grouped = @as_terms }
+  if edit @grouped is some(grouped) { grouped.add(other.as_factor()) }
+  @as_terms.add(other.as_terms)
+}
+
+pub fn Addends.total(self) -> Operand {
+  Operand { as_terms: @as_terms.sum(), grouped: @grouped?.sum() }
+}
+
+fn Addends.as_factor(self) -> read Tally {
+  if @grouped is some(grouped) { grouped } else { @as_terms }
+}
+
+// Takes from both sides of a condition the terms that cancel between them.
+fn cancel_between(edit left: Addends, edit right: Addends) {
+  (on_left, on_right) = (left.as_terms.sum(), right.as_terms.sum())
+  same = on_left.terms_where(term => on_left.terms.get(term) == on_right.terms.get(term))
+  left.add(Operand(same.negated()))
+  right.add(Operand(same.negated()))
+
+  // Like terms may differ in all, and still hold a pair that cancels, as in `T + 1 = 1 + w + 2`.
+  for (term, coefficient) in left.as_factor().shared_with(right.as_factor()) {
+    is_parenthesis = not (on_left.terms.has(term) and on_right.terms.has(term))
+    if is_parenthesis or same.terms.has(term) { continue }
+    opposite = Operand(Sum.of(term, coefficient.negated()))
+    left.add(opposite)
+    right.add(opposite)
   }
 }
 
@@ -72,7 +107,7 @@ pub fn WholeSums.powers_within(self, factor: Factor) -> List<Power> {
 // Drops the parentheses of each sum in `grouped` that has a term in common with the rest, so that
 // like terms combine. `combined` is the outer sum with all such parentheses dropped.
 fn WholeSums.opened(self, grouped: Sum, combined: Sum) -> Sum {
-  var opened = Sum.zero()
+  var opened = Tally()
   for term, multiple in grouped.terms {
     if term.factor.powers is [Power { base: :sum(position), exponent: 1 }]
         and not combined.terms.has(term)
@@ -85,7 +120,7 @@ fn WholeSums.opened(self, grouped: Sum, combined: Sum) -> Sum {
     }
   }
 
-  opened
+  opened.sum()
 }
 
 // Sums with the same terms, in any order, get the same position, and are written as the first was.
@@ -113,13 +148,16 @@ pub fn WholeSums.enclose(edit self, take inside: Operand) -> Operand {
   Operand { as_terms: terms, grouped: Sum.base(:sum(@position_of(WholeSum { terms, written }))) }
 }
 
-// The right side minus the left, where all the terms with no field make one term. Each side's are
-// added up first, as they were written.
-pub fn WholeSums.balance(edit self, left: Operand, right: Operand) -> Sum {
-  var sources = @enclose(right.sources())
-  sources.add(@enclose(left.sources()).negated())
-  var balance = right.as_terms.terms_where(term => term.derivative is not none)
-  balance.add(left.as_terms.terms_where(term => term.derivative is not none).negated())
-  balance.add(@enclose(sources).as_factor())
-  balance
+// The right side minus the left, where all the terms with no field make one term. Each side's that
+// don't cancel are added up first, as they were written.
+pub fn WholeSums.balance(edit self, take left: Addends, take right: Addends) -> Sum {
+  cancel_between(edit left, edit right)
+  (on_left, on_right) = (left.total(), right.total())
+  var sources = Addends(@enclose(on_right.sources()))
+  sources.add(@enclose(on_left.sources()).negated())
+  var balance = Tally()
+  balance.add(on_right.as_terms.terms_where(term => term.derivative is not none))
+  balance.add(on_left.as_terms.terms_where(term => term.derivative is not none).negated())
+  balance.add(@enclose(sources.total()).as_factor())
+  balance.sum()
 }

@@ -17,9 +17,9 @@ fn code(lines: Str) -> Text { statements.write(Scheme(problem.parse("{declared}{
 
 // What's assigned to the element, on one line.
 fn assigned(element: Str, lines: Str) -> Text {
-  written = code(lines)
+  written = code(lines).words().map(word => Text(word)).join(" ")
   (_, some(rest)) = written.cut_text(" {element} = ") else panic("{element} isn't assigned")
-  rest.cut(';').0.words().map(word => Text(word)).join(" ")
+  rest.cut(';').0
 }
 
 fn signed(edit rng: Rng, term: Str) -> Text { "{if rng.chance(0.5) { "+" } else { "-" }} {term}" }
