@@ -27,3 +27,5 @@ edge x low: T + a = a + w - w0 + c
 for text in [CANCELLING, CANCELLING.replace("parameter a,", "parameter a = 1,")]:
     check(text, CLOSE, v=[1e-9], q=[1e9])
     check(text, CLOSE, "set_edges", T=[1e-9])
+
+check("parameter c, w, w2, w0\nfield u, v\nv = (c + (w - w0) + (w2 - w0)) * u", CLOSE, v=[1e-9])
