@@ -86,3 +86,89 @@ test "like terms that don't cancel are added up where the first of them stands" 
   expect assigned("v[i_x]", "v = (2*a + w - w0 - a) * u") == "(a + w - w0) * u[i_x]"
   expect assigned("v[i_x]", "v = (a + a - 2*a + w - w0 - a) * u") == "(w - w0 - a) * u[i_x]"
 }
+
+// A sum's terms as they're written, and as they should be worked out. Each begins with its sign.
+data Nested { written: List<Text> = [], expected: List<Text> = [] }
+
+fn Nested.push(edit self, term: Str) {
+  @written.push(term)
+  @expected.push(term)
+}
+
+fn enclosed(terms: [Text]) -> Text {
+  "({terms.join(" ")})".replace("(+ ", "(").replace("(- ", "(-")
+}
+
+// Every sum has a parameter of its own, which is added to `names`. `sign` is the one that it has in
+// the whole, where w, w0 and numbers always count as positive, so as never to cancel. `- a` outside
+// cancels the `a` that one sum at the bottom holds, if `holds_a`.
+fn drawn_nested(
+  edit rng: Rng,
+  edit names: List<Text>,
+  depth: Size,
+  sign: Str,
+  holds_a: Bool,
+) -> Nested {
+  var sum = Nested {}
+  names.push("p{names.size}")
+  sum.push(signed(edit rng, names[names.size - 1]))
+  if not holds_a {
+    for term in rng.sample<Text>(["w", "w0", "2.0"], rng.between(1, 3)) {
+      sum.push("{sign} {term}")
+    }
+  } else if depth == 0 {
+    sum.written.push("{sign} a")
+  }
+
+  count = if depth == 0 { 0 } else { rng.between(1, 3) }
+  opened = if holds_a and depth > 0 { rng.below(count) } else { count }
+  for i in 0..count {
+    own_sign: Text = if rng.chance(0.5) { "+" } else { "-" }
+    inner = drawn_nested(
+      edit rng,
+      edit names,
+      depth - 1,
+      if own_sign == sign { "+" } else { "-" },
+      i == opened,
+    )
+    sum.written.push("{own_sign} {enclosed(inner.written)}")
+    if i == opened {
+      sum.expected.extend(inner.expected.map(term => if own_sign == "+" {
+        term
+      } else {
+        opposite(term)
+      }))
+    } else {
+      sum.expected.push("{own_sign} {enclosed(inner.expected)}")
+    }
+  }
+
+  sum
+}
+
+test "inner parentheses stay, but for those that hold a term that cancels altogether" (seed: u64) {
+  var rng = random.new(seed), names = List<Text>()
+  cancels = each(false, true)
+  var sum = drawn_nested(edit rng, edit names, rng.between(1, 3), "+", cancels)
+  if cancels { insert_anywhere(edit rng, edit sum.written, "- a") }
+  expect assigned("v[i_x]", "parameter {names.join(", ")}\nv = {enclosed(sum.written)} * u")
+    == "{enclosed(sum.expected)} * u[i_x]"
+}
+
+test "a given value is in parentheses, and so is each side of a condition" {
+  given = "parameter s = w - w0, z = w2 - w0\n"
+  expect assigned("v[i_x]", "{given}v = (c + s + z) * u") == "(c + (w - w0) + (w2 - w0)) * u[i_x]"
+  expect assigned("T[0]", "edge x low: T + w0 - w = c + (w2 - w0)")
+    == "((c + (w2 - w0)) - (w0 - w))"
+}
+
+test "numbers are like terms, and a sum that comes to one term is a product" {
+  (sum, expected) = each(
+    ("c + (w - 1) + (w0 + 2)", "(c + (w - 1.0) + (w0 + 2.0))"),
+    ("c + (w - 1) + (w0 + 1)", "(c + w + w0)"),
+    ("(a + b) + (a - b)", "2.0 * a"),
+    ("(a + b) + (b + a)", "2.0 * (a + b)"),
+    ("2*(a + b) - ((a + b) + c) - (a + b) + 3*c", "2.0 * c"),
+  )
+  expect assigned("v[i_x]", "v = ({sum}) * u") == "{expected} * u[i_x]"
+}
