@@ -64,8 +64,9 @@ None.
   that's just its opposite, so `1 + w + 2 - 1` is `w + 2`. Other like terms are added up where the
   first of them stands.
 - Sums with the same terms, in any order, are the same factor, and `-(a + b)` is -1 times it. It's
-  worked out in the order that it was first written. Inner parentheses, as in `(c + (w - w0))`, are
-  kept unless they hold a term that combines with one outside them.
+  worked out in the order that it was first written.
+- Inner parentheses, as in `(c + (w - w0))`, are kept unless a term in them cancels altogether with
+  terms outside them. All numbers are like terms, and a given value counts as in parentheses.
 - A sum that holds a field is multiplied out, but a sum of parameters inside it stays whole, so
   `c * (u + (a + b))` is `c*u + c*(a + b)`.
 - A weight of 0 is listed in stencils.csv, and left out everywhere else. But an edge that's set to 0

@@ -84,7 +84,7 @@ test "like terms combine inside a sum" {
   expect read("2 * (a + 1 + a + 2)") == "2 (2*a + 3)"
   expect read("2 * (a + d + a - d)") == "4 a" and read("2 * ((a + d) - a)") == "2 d"
   expect read("2 * ((a + d) - a + 1)") == "2 (d + 1)"
-  expect read("2 * (1 + (2 + (a - d)))") == "2 (3 + (a - d))"
+  expect read("2 * (1 + (2 + (a - d)))") == "2 (1 + (2 + (a - d)))"
   expect read("u * ((a + d) - (d + a))") == ""
   expect read(
     "u / {each("((a + d) - a - d)", "((a + d)^2 - (d + a)^2)", "(1 * (a + d) - (a + d))")}"

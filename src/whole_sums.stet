@@ -1,7 +1,7 @@
 // Keeps a sum of numbers and parameters whole, as one factor, wherever it's multiplied, divided,
 // divided by or raised to a power. In doubles, multiplying out (w - w0)^2 can lose every digit.
 import ./fraction { Fraction }
-import ./linear { Factor, Power, Sum }
+import ./linear { Factor, Power, Sum, Term }
 import ./tally { Tally }
 
 // A part of an expression, in two forms that have the same value. A sum in parentheses gives all of
@@ -104,23 +104,49 @@ pub fn WholeSums.powers_within(self, factor: Factor) -> List<Power> {
   powers
 }
 
-// Drops the parentheses of each sum in `grouped` that has a term in common with the rest, so that
-// like terms combine. `combined` is the outer sum with all such parentheses dropped.
-fn WholeSums.opened(self, grouped: Sum, combined: Sum) -> Sum {
+// The sum's position, if the term is just a number times a sum.
+fn lone_sum(term: Term) -> Size? {
+  if term.factor.powers is [Power { base: :sum(position), exponent: 1 }] { position } else { none }
+}
+
+// The terms of `grouped` that are just parentheses, and not products. `combined` is the same sum
+// with all such parentheses dropped.
+fn parentheses_in(grouped: Sum, combined: Sum) -> Map<Term, Size> {
+  Map.of_pairs(grouped.terms.filter_map((term, _) => {
+    if combined.terms.has(term) { none } else { (term, try lone_sum(term)) }
+  }))
+}
+
+fn WholeSums.without_parentheses(self, grouped: Sum, dropped: Map<Term, Size>) -> Sum {
   var opened = Tally()
   for term, multiple in grouped.terms {
-    if term.factor.powers is [Power { base: :sum(position), exponent: 1 }]
-        and not combined.terms.has(term)
-        and @sums[position].terms.terms.any(
-          (inner, coefficient) => combined.terms.get(inner) != coefficient.times(multiple)
-        ) {
-      opened.add(@opened(@written(position).times(Sum.number(multiple)), combined))
-    } else {
-      opened.add(Sum.of(term, multiple))
-    }
+    opened.add(match dropped.get(term) {
+      some(position) => @written(position).times(Sum.number(multiple))
+      none => Sum.of(term, multiple)
+    })
   }
 
   opened.sum()
+}
+
+// Drops the parentheses around each term that cancels altogether, from the outside in.
+fn WholeSums.opened(self, take grouped: Sum, combined: Sum) -> Sum {
+  loop {
+    parentheses = parentheses_in(grouped, combined)
+    if parentheses.is_empty() { return grouped }
+
+    // A sum may also cancel as a whole with a multiple of it, as s does in `2*s - (s + c) - s`.
+    one_deep = @without_parentheses(grouped, parentheses)
+    dropped = parentheses.filter((_, position) => {
+      @sums[position].terms.terms.any((term, _) => not combined.terms.has(term))
+        or @written(position).terms.any((term, _) => {
+          lone_sum(term) is not none and combined.terms.has(term) and not one_deep.terms.has(term)
+        })
+    })
+
+    if dropped.is_empty() { return grouped }
+    grouped = @without_parentheses(grouped, dropped)
+  }
 }
 
 // Sums with the same terms, in any order, get the same position, and are written as the first was.
