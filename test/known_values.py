@@ -29,3 +29,4 @@ for text in [CANCELLING, CANCELLING.replace("parameter a,", "parameter a = 1,")]
     check(text, CLOSE, "set_edges", T=[1e-9])
 
 check("parameter c, w, w2, w0\nfield u, v\nv = (c + (w - w0) + (w2 - w0)) * u", CLOSE, v=[1e-9])
+check("parameter c, w, w0\nfield u, q, v\nq = (c + w - w0) * u\nv = (c + (w - w0)) * u", CLOSE, v=[1e-9])
