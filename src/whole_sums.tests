@@ -172,3 +172,76 @@ test "numbers are like terms, and a sum that comes to one term is a product" {
   )
   expect assigned("v[i_x]", "v = ({sum}) * u") == "{expected} * u[i_x]"
 }
+
+// The first four have the same terms, and so have the next two.
+const spellings: List<Text> = [
+  "(c + w - w0)",
+  "(c + (w - w0))",
+  "(-w0 + w + c)",
+  "near",
+  "(a + b)",
+  "(b + a)",
+  "(1 + a)",
+  "(1 + (w - w0 + c)^2 * (b + a))",
+  "(a + (w + c - w0))",
+  "nested",
+]
+
+const given_values = "parameter near = (w - w0) + c, nested = b + (a + 1) * (w + (c - w0))\n"
+
+// Puts a drawn sum in place of each #.
+fn with_sums(edit rng: Rng, pattern: Str) -> Text {
+  var text = ""
+  for c in pattern.chars {
+    text += if c == '#' { spellings[rng.below(spellings.size)] } else { "{c}" }
+  }
+
+  text
+}
+
+test "how a statement works out its sums never depends on the others" (seed: u64) {
+  var rng = random.new(seed)
+  patterns = [
+    ("q[i_x]", "q = # * # * # * u + # / #"),
+    ("v[i_x]", "v = (# + # * #) * (u + #) + #"),
+    ("T[0]", "edge x low: # * dT/dx + # = # * # * T + #"),
+    ("T[4]", "edge x high: w*T - w0*T + c*T + {each("w - w0 + c", "b + a")} = 0 * #"),
+  ]
+  var drawn = patterns.map(((element, pattern)) => (element, with_sums(edit rng, pattern)))
+  rng.shuffle(edit drawn)
+  together = given_values + drawn.map(((_, line)) => line).join("\n")
+  for (element, line) in drawn {
+    expect assigned(element, together) == assigned(element, given_values + line)
+  }
+}
+
+test "a sum is worked out as it's first written in its statement, or in a value that's used there" {
+  unused = "parameter early = -w0 + c + w, s = c + (w - w0), square = (w - w0 + c)^2\n"
+  (right, expected) = each(
+    ("(c + w - w0) * u", "(c + w - w0) * u[i_x]"),
+    ("s * u", "(c + (w - w0)) * u[i_x]"),
+    ("square * u", "power((w - w0 + c), 2) * u[i_x]"),
+    ("s * u + (c + w - w0) * u", "2.0 * (c + (w - w0)) * u[i_x]"),
+    ("(c + w - w0) * square * u", "power((c + w - w0), 3) * u[i_x]"),
+    ("square / s * u", "(w - w0 + c) * u[i_x]"),
+
+    // Parentheses that aren't kept make no whole sum.
+    ("(c + w - w0) + s * u", "c + w - w0 + (c + (w - w0)) * u[i_x]"),
+    ("((c + w - w0) - c) * u + 1*s", "(w - w0) * u[i_x] + (c + (w - w0))"),
+    ("((a + square) - a + s^3) * u", "(power((w - w0 + c), 2) + power((w - w0 + c), 3)) * u[i_x]"),
+  )
+  expect assigned("v[i_x]", "{unused}v = {right}") == expected
+}
+
+test "a spacing's sum comes after those of a statement that's divided by it" {
+  grid = "axis y: 3 points, spacing a + b, periodic\naxis z: 3 points, spacing b + a, periodic\n"
+  (right, has, lacks) = each(
+    ("du/dy", "(a + b)", "(b + a)"),
+    ("du/dz", "(b + a)", "(a + b)"),
+    ("du/dy + (b + a) * u", "(b + a)", "(a + b)"),
+  )
+  written = statements.write(
+    Scheme(problem.parse("parameter a, b\n{grid}accuracy 2\nfield u, v\nv = {right}"))
+  )
+  expect written.contains(has) and not written.contains(lacks)
+}
