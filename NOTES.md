@@ -24,9 +24,13 @@ None.
 11. Setting the edges changes no other point, and all outputs carry the same edge formulas.
 12. Neither a time step nor setting the edges uses the old value or rate of a point that a condition
     sets.
-13. A problem with no condition gets the same files as it did before there were conditions.
+13. A problem with no condition gets the same files as it did before there were conditions, but for
+    how its sums and powers are worked out.
 14. An axis's accuracy never changes the stencils along another axis.
-15. A problem in which no axis gives an accuracy gets the same files as it did before one could.
+15. A problem in which no axis gives an accuracy gets the same files as it did before one could, with
+    the same exception.
+16. How an equation or a condition works out its whole sums never depends on the other equations and
+    conditions.
 
 ## Other rules
 - Right sides are worked out on a fixed edge too, whether it's held or set by a condition.
@@ -63,8 +67,10 @@ None.
 - Terms that cancel leave the rest in the order that they were written. A term cancels the latest one
   that's just its opposite, so `1 + w + 2 - 1` is `w + 2`. Other like terms are added up where the
   first of them stands.
-- Sums with the same terms, in any order, are the same factor, and `-(a + b)` is -1 times it. It's
-  worked out in the order that it was first written.
+- Sums with the same terms, in any order, are the same factor, and `-(a + b)` is -1 times it. An
+  equation or a condition works it out as it's first written there. A given value counts where it's
+  used, and parentheses that are dropped don't count. A side's terms with no field count at its end.
+  Then come the spacings that it's divided by, and last a condition's weight.
 - Inner parentheses, as in `(c + (w - w0))`, are kept unless a term in them cancels altogether with
   terms outside them. All numbers are like terms, and a given value counts as in parentheses.
 - A sum that holds a field is multiplied out, but a sum of parameters inside it stays whole, so

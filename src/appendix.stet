@@ -11,6 +11,7 @@ import ./problem { Equation, Problem }
 import ./scheme { DiscreteEquation, EdgeFormula, Formula, Scheme }
 import ./stencil { Stencil }
 import ./time_step { Level, TimeStep }
+import ./whole_sums { WholeSums }
 
 const preamble: [u8] = embed "preamble.tex"
 
@@ -35,7 +36,7 @@ fn signed_product(weight: Fraction, rest: [Text], is_first: Bool) -> Text {
   "{sign(weight.is_negative(), is_first)}{latex.weighted(weight.abs(), rest)}"
 }
 
-fn sum_pieces(problem: Problem, sum: Sum) -> List<Text> {
+fn sum_pieces(problem: Problem, sums: WholeSums, sum: Sum) -> List<Text> {
   var pieces = List<Text>()
   for term, coefficient in sum.terms {
     var rest = List<Text>()
@@ -44,7 +45,7 @@ fn sum_pieces(problem: Problem, sum: Sum) -> List<Text> {
       rest.push(latex.derivative(it.field, orders))
     }
 
-    product = latex.product(problem.sums, coefficient.abs(), term.factor, rest)
+    product = latex.product(sums, coefficient.abs(), term.factor, rest)
     pieces.push("{sign(coefficient.is_negative(), pieces.is_empty())}{product}")
   }
 
@@ -58,7 +59,10 @@ fn left_side(equation: Equation) -> Text {
 fn add_problem(edit tex: Text, problem: Problem) {
   tex += "\n\\subsection\{Equations and grid}\n"
   for equation in problem.equations {
-    add_formula(edit tex, ["{left_side(equation)} ="] + sum_pieces(problem, equation.right))
+    add_formula(
+      edit tex,
+      ["{left_side(equation)} ="] + sum_pieces(problem, equation.sums, equation.right),
+    )
   }
 
   lowest = problem.axes.map(axis => axis.accuracy).min() else panic("an equation needs an axis")
@@ -67,7 +71,8 @@ fn add_problem(edit tex: Text, problem: Problem) {
   accuracies_differ = problem.axes.any(axis => axis.accuracy != lowest)
   for i, axis in problem.axes {
     whole = zone_text(axis.name, Zone { from: 0, to: axis.points - 1 })
-    spacing = sum_pieces(problem, problem.spacings[i]).join(" ")
+    written = problem.spacings[i]
+    spacing = sum_pieces(problem, WholeSums.of(written), written.sum).join(" ")
     edges = match axis.edges {
       :fixed => "Its edges are fixed."
       :periodic => "It wraps around, so ${index(axis.name, 0)}$ is taken modulo {axis.points}."
@@ -163,7 +168,7 @@ fn add_block(edit tex: Text, problem: Problem, opening: Text, formula: Formula) 
       []
     }
 
-    latex.product(problem.sums, weight, factor, rest)
+    latex.product(formula.sums, weight, factor, rest)
   })
 
   add_formula(edit tex, [opening] + groups.flat_map(pieces => pieces))
@@ -216,7 +221,9 @@ fn add_condition(edit tex: Text, problem: Problem, edge: EdgeFormula) {
   tex += "\n\\place\{The condition at {edge_text(problem, condition.edge)} is:}\n"
   add_formula(
     edit tex,
-    sum_pieces(problem, condition.left) + ["="] + sum_pieces(problem, condition.right),
+    sum_pieces(problem, condition.sums, condition.left)
+      + ["="]
+      + sum_pieces(problem, condition.sums, condition.right),
   )
   value = element(problem, condition.field, List.filled(problem.axes.size, 0))
   add_block(edit tex, problem, "{value} =", edge.formula)

@@ -5,7 +5,7 @@ import system
 import ./fraction { Fraction }
 import ./linear { AlgebraError, Derivative, Sum, max_digits }
 import ./stencil { Count }
-import ./whole_sums { Addends, Operand, WholeSums }
+import ./whole_sums { Addends, KnownSums, Operand }
 
 const digits = ascii_set("0123456789")
 const spaces = ascii_set(" \t")
@@ -15,12 +15,12 @@ pub const name_characters = ascii_set_where(c => c is 'a'..='z' | 'A'..='Z' | '0
 pub const time = "t"
 
 // The names that have been declared so far. `parameters` holds what each one stands for, and
-// `sums` what their factors and the equations' refer to.
+// `sums` what their factors, the spacings' and the current statement's refer to.
 pub data Scope {
   axes: List<Text> = [],
   fields: List<Text> = [],
   parameters: Map<Text, Operand> = Map(),
-  sums: WholeSums = WholeSums(),
+  sums: KnownSums = KnownSums(),
   is_in_condition: Bool = false,
 }
 

@@ -2,6 +2,7 @@ import scan
 import ./helpers { ratio }
 import ./linear { Base }
 import ./tables
+import ./whole_sums { WholeSums }
 
 fn parsed(text: Str) -> (Sum, WholeSums) {
   var scope = Scope {
@@ -14,9 +15,9 @@ fn parsed(text: Str) -> (Sum, WholeSums) {
   }
 
   var input = scan.new(text)
-  sum = read_sum(edit input, edit scope).total().as_terms
+  written = read_sum(edit input, edit scope).total().as_terms
   input.expect_end()
-  (sum, scope.sums)
+  (written.sum, WholeSums.of(written))
 }
 
 // The terms, or else the error's column and message.

@@ -9,20 +9,24 @@ import ./grid { Axis, Edges, End, points_needed }
 import ./linear { Sum }
 import ./stencil { Count }
 import ./whole_sums { Operand, WholeSums }
+import ./written { Written }
 
 // The left side is the field itself, or its first or second derivative in time.
 pub type TimeOrder = Int where 0 <= it <= 2
 
-pub data Equation { field: Text, time_order: TimeOrder, right: Sum }
+// `sums` has the whole sums of the right side, and of the spacings that it's divided by.
+pub data Equation { field: Text, time_order: TimeOrder, right: Sum, sums: WholeSums }
 
 // What has to hold for a field on an edge. `left` and `right` are its sides, and `balance` is their
-// difference, with at most one term that has no field. It was written at `line` and `column`.
+// difference, with at most one term that has no field. `sums` is as for an equation. It was written
+// at `line` and `column`.
 pub data Condition {
   field: Text,
   edge: Edge,
   left: Sum,
   right: Sum,
   balance: Sum,
+  sums: WholeSums,
   line: Int,
   column: Int,
 }
@@ -34,9 +38,8 @@ pub data Parameter { name: Text, axes: List<Size> }
 // field, for each axis. `parameters` leaves out those that the file gives a value.
 pub type Problem {
   pub readonly axes: List<Axis>,
-  pub readonly spacings: List<Sum>,
+  pub readonly spacings: List<Written>,
   pub readonly parameters: List<Parameter>,
-  pub readonly sums: WholeSums,
   pub readonly fields: List<Text>,
   pub readonly equations: List<Equation>,
   pub readonly conditions: List<Condition>,
@@ -72,7 +75,7 @@ data DeclaredAxis { name: Text, points: Count, edges: Edges, own_accuracy: Count
 type Draft {
   scope: Scope = Scope {},
   axes: List<DeclaredAxis> = [],
-  spacings: List<Sum> = [],
+  spacings: List<Written> = [],
   accuracy: Count? = none,
   parameters: List<Parameter> = [],
   equations: List<Equation> = [],
@@ -124,9 +127,6 @@ pub fn Problem.set_edges(self, field: Str) -> List<Edge> {
   @conditions.filter(condition => condition.field == field).map(condition => condition.edge)
 }
 
-// Makes one term of a sum that has no field, unless it's 0.
-pub fn Problem.as_whole(edit self, sum: Sum) -> Sum { @sums.enclose(Operand(sum)).as_factor() }
-
 // The parameters that have no value, and then the fields.
 pub fn Problem.names(self) -> List<Text> { @parameters.map(parameter => parameter.name) + @fields }
 
@@ -149,14 +149,14 @@ fn Draft.read_new_name(self, edit input: Scanner) -> Text {
   name
 }
 
-fn Draft.read_spacing(edit self, edit input: Scanner) -> Sum {
+fn Draft.read_spacing(edit self, edit input: Scanner) -> Written {
   start = token_start(edit input)
-  spacing: Sum = read_whole(edit input, edit @scope).as_factor()
+  spacing: Written = read_whole(edit input, edit @scope).as_factor()
 
   // A sum may have either sign, so one may make up for a negative number.
-  if spacing.as_product() is some((factor, number))
+  if spacing.sum.as_product() is some((factor, number))
       and (not number.is_negative() or factor.powers.any(it => it.base is :sum(_))) {
-    powers = @scope.sums.powers_within(factor)
+    powers = WholeSums.of(spacing).powers_within(factor)
     for parameter in @parameters {
       if not parameter.axes.is_empty() and powers.any(it => it.base == :parameter(parameter.name)) {
         fail input.error_at(start, "a spacing has to be uniform, but {parameter.name} varies")
@@ -260,7 +260,7 @@ fn Draft.read_parameter(edit self, edit input: Scanner) {
 
   start = token_start(edit input)
   value = read_whole(edit input, edit @scope)
-  if not value.as_terms.derivatives().is_empty() {
+  if not value.as_terms.sum.derivatives().is_empty() {
     fail input.error_at(start, "a parameter can't depend on a field")
   }
 
@@ -339,12 +339,22 @@ fn Draft.objection_to(self, equation: Equation) -> Text? {
 
 fn Equation.reads(self, field: Str) -> Bool { @right.derivatives().any(it => it.field == field) }
 
+// A statement's own sums, and then those of the spacings that it's divided by.
+fn Draft.sums_for(self, written: Written) -> WholeSums {
+  var sums = WholeSums.of(written)
+  for axis, spacing in @spacings {
+    if not orders_in(written.sum, axis).is_empty() { sums.add(spacing) }
+  }
+
+  sums
+}
+
 fn Draft.read_equation(edit self, edit input: Scanner) {
   start = token_start(edit input)
   (field, time_order) = @read_left_side(edit input)
   input.expect_token("=")
-  right = read_sum(edit input, edit @scope).total()
-  equation = Equation { field, time_order, right: right.as_terms }
+  right = read_sum(edit input, edit @scope).total().as_terms
+  equation = Equation { field, time_order, right: right.sum, sums: @sums_for(right) }
   if @objection_to(equation) is some(objection) { fail input.error_at(start, objection) }
   @equations.push(equation)
   @equation_starts.push(start)
@@ -413,15 +423,16 @@ fn Draft.read_condition(edit self, edit input: Scanner) {
   @scope.is_in_condition = false
 
   balance = @scope.sums.balance(left, right) catch e { fail input.error_at(start, e.message) }
-  first = balance.derivatives().first()
+  first = balance.sum.derivatives().first()
     else fail input.error_at(start, "a condition has to hold a field, with a weight that isn't 0")
   place = input.error_at(start, "")
   condition = Condition {
     field: first.field,
     edge,
-    left: left.total().as_terms,
-    right: right.total().as_terms,
-    balance,
+    left: left.total().as_terms.sum,
+    right: right.total().as_terms.sum,
+    balance: balance.sum,
+    sums: @sums_for(balance),
     line: place.line,
     column: place.column,
   }
@@ -462,8 +473,12 @@ fn Draft.read_statement(edit self, edit input: Scanner) {
     some(:accuracy) => @read_accuracy(edit input)
     some(:parameter) => read_list(edit input, rest => @read_parameter(edit rest))
     some(:field) => read_list(edit input, rest => @read_field(edit rest))
-    none if is_at_condition(input) => @read_condition(edit input)
-    none => @read_equation(edit input)
+    none => {
+      // Sums are multiplied in the order of their positions, which no other statement may affect.
+      declared = @scope.sums.count()
+      if is_at_condition(input) { @read_condition(edit input) } else { @read_equation(edit input) }
+      @scope.sums.keep_first(declared)
+    }
   }
 }
 
@@ -526,7 +541,6 @@ pub fn parse(text: Str) -> Problem {
     axes,
     spacings: draft.spacings,
     parameters: draft.parameters,
-    sums: draft.scope.sums,
     fields: draft.scope.fields,
     equations: draft.equations,
     conditions: draft.conditions,

@@ -24,7 +24,7 @@ test "a whole problem" {
     Axis { name: "x", points: 101, edges: :fixed, accuracy: 4 },
     Axis { name: "theta", points: 64, edges: :periodic, accuracy: 4 },
   ]
-  expect problem.spacings[1] == Sum.number(ratio(1, 4))
+  expect problem.spacings[1].sum == Sum.number(ratio(1, 4))
   expect problem.names() == ["kappa", "L", "T", "flux"]
   expect problem.equations.map(equation => equation.left()) == ["flux", "dT/dt"]
   expect problem.equations[1].orders_along(0) == [1] and problem.equations[1].orders_along(1) == [2]

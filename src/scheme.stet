@@ -6,6 +6,8 @@ import ./linear { Derivative, Factor, Sum, Term }
 import ./problem { Condition, Equation, Problem }
 import ./time_step { TimeStep }
 import ./stencil { Count, Stencil }
+import ./whole_sums { WholeSums }
+import ./written { Written }
 
 // The stencils for one derivative along one axis. If only conditions use it, they're just those at
 // their edges.
@@ -22,7 +24,8 @@ pub data Group { factor: Factor, entries: List<Entry> }
 
 // An equation's right side on a block of the grid, which has one zone for each axis. It's the sum
 // of the groups. No two groups have the same factor, and no two entries in one the same sample.
-pub data Formula { block: List<Zone>, groups: List<Group> }
+// `sums` is what their factors refer to.
+pub data Formula { block: List<Zone>, groups: List<Group>, sums: WholeSums }
 
 // It has a step if its left side is a derivative in time.
 pub data DiscreteEquation { equation: Equation, formulas: List<Formula>, step: TimeStep? }
@@ -257,13 +260,13 @@ fn entries_for(
 }
 
 // Divides each term by the spacings that its derivative calls for, as stencils have a spacing of 1.
-fn over_spacings(sum: Sum, spacings: [Sum]) -> Sum {
+fn over_spacings(sum: Sum, spacings: [Written]) -> Sum {
   var scaled = Sum.zero()
   for term, coefficient in sum.terms {
     var product = Sum.of(term, coefficient)
     if term.derivative is some(derivative) {
       for axis, order in derivative.orders {
-        product = product.times(spacings[axis].inverse().power(order))
+        product = product.times(spacings[axis].sum.inverse().power(order))
       }
     }
 
@@ -329,9 +332,7 @@ fn merged(entries: [Entry]) -> List<Entry> {
   in_reading_order(kept)
 }
 
-fn combine(solved: [AxisDerivative], scaled: Sum, block: [Zone]) -> Formula {
-  claim result.block == block
-
+fn combine(solved: [AxisDerivative], scaled: Sum, block: [Zone]) -> List<Group> {
   var by_factor = Map<Factor, List<Entry>>()
   for term, coefficient in scaled.terms {
     entries = entries_for(solved, coefficient, term.derivative, block)
@@ -339,7 +340,7 @@ fn combine(solved: [AxisDerivative], scaled: Sum, block: [Zone]) -> Formula {
   }
 
   groups = by_factor.map((factor, entries) => Group { factor, entries: merged(entries) })
-  Formula { block, groups: groups.filter(group => not group.entries.is_empty()) }
+  groups.filter(group => not group.entries.is_empty())
 }
 
 fn Entry.is_at_point(self) -> Bool {
@@ -359,7 +360,7 @@ fn weight_at_point(groups: [Group]) -> Sum {
 }
 
 // Solves `groups = 0` for the value at the point. Returns none if that has the weight 0.
-fn solved_for_point(edit problem: Problem, groups: [Group]) -> List<Group>? {
+fn solved_for_point(edit sums: WholeSums, groups: [Group]) -> List<Group>? {
   claim if succeeds and result is some(solved) { skips_point(solved) }
 
   weight = weight_at_point(groups)
@@ -367,9 +368,9 @@ fn solved_for_point(edit problem: Problem, groups: [Group]) -> List<Group>? {
 
   // The weight is written with a positive first term, whichever side it came from.
   divisor = if first.is_negative() {
-    problem.as_whole(weight.negated())
+    sums.as_whole(weight.negated())
   } else {
-    problem.as_whole(weight).negated()
+    sums.as_whole(weight).negated()
   }
 
   (factor, number) = divisor.inverse().as_product() else panic("an inverse is one term")
@@ -383,28 +384,27 @@ fn solved_for_point(edit problem: Problem, groups: [Group]) -> List<Group>? {
     .filter(group => not group.entries.is_empty())
 }
 
-fn edge_formula(edit problem: Problem, solved: [AxisDerivative], condition: Condition) -> Formula {
+fn edge_formula(problem: Problem, solved: [AxisDerivative], condition: Condition) -> Formula {
   claim if succeeds {
     is_for_decided_points(problem, condition, result) and skips_point(result.groups)
   }
 
   (line, column) = (condition.line, condition.column)
   block = decided_block(problem.axes, problem.set_edges(condition.field), condition.edge)
+  var sums = condition.sums
   groups = {
     balance = combine(solved, over_spacings(condition.balance, problem.spacings), block)
-    solved_for_point(edit problem, balance.groups)
+    solved_for_point(edit sums, balance)
   } catch e {
     fail Unsolvable { line, column, message: e.message }
   }
 
   message = "this gives the edge value the weight 0, so it can't be solved for it"
-  Formula { block, groups: groups else fail Unsolvable { line, column, message } }
+  Formula { block, groups: groups else fail Unsolvable { line, column, message }, sums }
 }
 
 // An edge's formula reads the edges of earlier axes, so those come first.
-fn edge_formulas(edit problem: Problem, solved: [AxisDerivative]) -> List<EdgeFormula> {
-  claim problem.axes == (old problem).axes
-    and identical(problem.conditions, (old problem).conditions)
+fn edge_formulas(problem: Problem, solved: [AxisDerivative]) -> List<EdgeFormula> {
   claim if succeeds {
     result.size == problem.conditions.size and every condition in problem.conditions {
       any edge in result { edge.condition == condition }
@@ -413,7 +413,7 @@ fn edge_formulas(edit problem: Problem, solved: [AxisDerivative]) -> List<EdgeFo
 
   var edges = List<EdgeFormula>()
   for condition in problem.conditions.sorted_by(it => it.edge.axis) {
-    edges.push(EdgeFormula { condition, formula: edge_formula(edit problem, solved, condition) })
+    edges.push(EdgeFormula { condition, formula: edge_formula(problem, solved, condition) })
   }
 
   edges
@@ -422,7 +422,7 @@ fn edge_formulas(edit problem: Problem, solved: [AxisDerivative]) -> List<EdgeFo
 // Fails if dividing by a spacing makes a power or a number too large, or a condition is unsolvable.
 pub fn Scheme.new(take problem: Problem) -> Scheme {
   derivatives = solve_derivatives(problem)
-  edges = edge_formulas(edit problem, derivatives)
+  edges = edge_formulas(problem, derivatives)
   var equations = List<DiscreteEquation>()
   for equation in problem.equations {
     invariant every discrete in equations {
@@ -434,7 +434,10 @@ pub fn Scheme.new(take problem: Problem) -> Scheme {
     }
 
     scaled = over_spacings(equation.right, problem.spacings)
-    formulas = blocks_for(problem, equation).map(block => combine(derivatives, scaled, block))
+    formulas = blocks_for(problem, equation).map(block => {
+      Formula { block, groups: combine(derivatives, scaled, block), sums: equation.sums }
+    })
+
     step = Count.of(equation.time_order).map(order => TimeStep(order))
     equations.push(DiscreteEquation { equation, formulas, step })
   }

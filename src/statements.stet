@@ -8,7 +8,7 @@ import ./grid { Axis, Zone }
 import ./layout { filled_lines, group_pieces, joined_terms, sign }
 import ./linear { Base, Factor, Power }
 import ./problem { Equation, Parameter, Problem }
-import ./scheme { Formula, Group, Sample, Scheme }
+import ./scheme { Formula, Sample, Scheme }
 import ./time_step { Level, TimeStep }
 
 // A weight's numerator or denominator is too large for a double.
@@ -72,22 +72,28 @@ fn Writer.parameter_here(self, parameter: Parameter, block: [Zone]) -> Text {
   text
 }
 
-fn Writer.base_here(self, base: Base, block: [Zone]) -> Text {
+fn Writer.base_here(self, base: Base, formula: Formula) -> Text {
   match base {
-    :parameter(name) => @parameter_here(@problem.parameter(name), block)
+    :parameter(name) => @parameter_here(@problem.parameter(name), formula.block)
     :sum(position) => {
-      sum = @problem.sums.written(position)
-      "({joined_terms(sum, (number, factor) => @product(block, number, factor, none))})"
+      sum = formula.sums.written(position)
+      "({joined_terms(sum, (number, factor) => @product(formula, number, factor, none))})"
     }
   }
 }
 
 // As in `2.0/3.0 * kappa / (dx * dx) * u[i_x + 1]`.
-fn Writer.product(self, block: [Zone], weight: Fraction, factor: Factor, sample: Sample?) -> Text {
+fn Writer.product(
+  self,
+  formula: Formula,
+  weight: Fraction,
+  factor: Factor,
+  sample: Sample?,
+) -> Text {
   var above = List<Text>(), below = List<Text>()
   if not weight.is_one() { above.push(fraction_literal(weight)) }
   for power in factor.powers {
-    (base, times) = (@base_here(power.base, block), power.exponent.abs())
+    (base, times) = (@base_here(power.base, formula), power.exponent.abs())
     parts: List<Text> = if needs_power_function(power) {
       ["power({base}, {times})"]
     } else {
@@ -103,7 +109,7 @@ fn Writer.product(self, block: [Zone], weight: Fraction, factor: Factor, sample:
   }
 
   if sample is some(it) {
-    above.push(@element(@names.of(:declared(it.field)), block, it.offsets))
+    above.push(@element(@names.of(:declared(it.field)), formula.block, it.offsets))
   }
 
   if above.is_empty() { "1.0" } else { above.join(" * ") }
@@ -135,7 +141,7 @@ fn Writer.add_formula(self, edit code: Text, array: Str, formula: Formula) {
     formula.groups,
     " * (",
     ")",
-    (weight, factor, sample) => @product(formula.block, weight, factor, sample),
+    (weight, factor, sample) => @product(formula, weight, factor, sample),
   )
   code += "{filled_lines(indent, "{@element_here(array, formula.block)} =", pieces)};\n"
 }
@@ -156,24 +162,24 @@ fn signature(name: Str, arguments: [Text]) -> Text {
   "void {name}(\n    {arguments.join(",\n    ")}) \{\n"
 }
 
-fn equation_groups(scheme: Scheme) -> List<Group> {
-  scheme.equations.flat_map(it => it.formulas).flat_map(formula => formula.groups)
+fn equation_formulas(scheme: Scheme) -> List<Formula> {
+  scheme.equations.flat_map(it => it.formulas)
 }
 
-fn edge_groups(scheme: Scheme) -> List<Group> { scheme.edges.flat_map(it => it.formula.groups) }
+fn edge_formulas(scheme: Scheme) -> List<Formula> { scheme.edges.map(it => it.formula) }
 
-fn Writer.powers_in(self, groups: [Group]) -> List<Power> {
-  groups.flat_map(group => @problem.sums.powers_within(group.factor))
+fn powers_in(formulas: [Formula]) -> List<Power> {
+  formulas.flat_map(it => it.groups.flat_map(group => it.sums.powers_within(group.factor)))
 }
 
-// Keeps C from warning about those of these parameters and fields that no group mentions.
-fn Writer.mark_unused(self, edit code: Text, names: [Text], groups: [Group]) {
+// Keeps C from warning about those of these parameters and fields that no formula mentions.
+fn Writer.mark_unused(self, edit code: Text, names: [Text], formulas: [Formula]) {
   var used = Set<Text>()
-  for power in @powers_in(groups) {
+  for power in powers_in(formulas) {
     if power.base is :parameter(name) { used.add(name) }
   }
 
-  for group in groups {
+  for group in formulas.flat_map(formula => formula.groups) {
     for entry in group.entries {
       if entry.sample is some(sample) { used.add(sample.field) }
     }
@@ -199,7 +205,7 @@ fn Writer.add_evaluate(self, edit code: Text, scheme: Scheme) {
   code += "\n// Works out each equation's right side at every point. No output may overlap another array.\n"
   code += signature("evaluate", @parameter_arguments() + fields + rates)
   inputs = @problem.names().filter(name => not @problem.defines(name))
-  @mark_unused(edit code, inputs, equation_groups(scheme))
+  @mark_unused(edit code, inputs, equation_formulas(scheme))
   for i, discrete in scheme.equations {
     if i > 0 { code += "\n" }
     code += "  // {discrete.equation.left()}\n"
@@ -221,7 +227,7 @@ fn Writer.add_set_edges(self, edit code: Text, scheme: Scheme) {
   fields = @set_fields().map(field => @output(@names.of(:declared(field))))
   code += "\n// Sets each edge that has a condition, in place, from the points inside it.\n"
   code += signature("set_edges", @parameter_arguments() + fields)
-  @mark_unused(edit code, @problem.parameters.map(it => it.name), edge_groups(scheme))
+  @mark_unused(edit code, @problem.parameters.map(it => it.name), edge_formulas(scheme))
   for i, edge in scheme.edges {
     (field, place) = (edge.condition.field, edge.condition.edge)
     if i > 0 { code += "\n" }
@@ -312,7 +318,7 @@ fn Writer.add_advance(self, edit code: Text, scheme: Scheme) {
 pub fn write(scheme: Scheme) -> Text {
   writer = Writer { problem: scheme.problem, names: Names(scheme.problem) }
   var code: Text = heading
-  powers = writer.powers_in(equation_groups(scheme) + edge_groups(scheme))
+  powers = powers_in(equation_formulas(scheme) + edge_formulas(scheme))
   if powers.any(power => needs_power_function(power)) { code += power_function }
   writer.add_evaluate(edit code, scheme)
   if not scheme.edges.is_empty() { writer.add_set_edges(edit code, scheme) }

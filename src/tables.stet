@@ -47,10 +47,10 @@ pub fn product(sums: WholeSums, number: Fraction, factor: Factor) -> Text {
 }
 
 // A source has no field and no offsets.
-fn add_formula(edit csv: Text, sums: WholeSums, name: Str, formula: Formula) {
+fn add_formula(edit csv: Text, name: Str, formula: Formula) {
   block = formula.block.map(zone => "{zone.from},{zone.to}").join(",")
   for group in formula.groups {
-    factor = product(sums, Fraction.whole(1), group.factor)
+    factor = product(formula.sums, Fraction.whole(1), group.factor)
     for entry in group.entries {
       sample = match entry.sample {
         some(it) => "{it.field},{it.offsets.map(offset => "{offset}").join(",")}"
@@ -67,23 +67,21 @@ fn add_formula(edit csv: Text, sums: WholeSums, name: Str, formula: Formula) {
 fn with_a_row(formula: Formula) -> Formula {
   if not formula.groups.is_empty() { return formula }
   zero = Entry { sample: none, weight: Fraction.whole(0) }
-  Formula { block: formula.block, groups: [Group { factor: Factor.one(), entries: [zero] }] }
+  Formula { ..formula, groups: [Group { factor: Factor.one(), entries: [zero] }] }
 }
 
 // Has a row for each weight of each combined formula, and then of each edge formula.
 pub fn formula_table(scheme: Scheme) -> Text {
-  (axes, sums) = (scheme.problem.axes, scheme.problem.sums)
+  axes = scheme.problem.axes
   zone_columns = axes.map(axis => "{axis.name}_from,{axis.name}_to").join(",")
   offset_columns = axes.map(axis => "{axis.name}_offset").join(",")
   var csv = "result,{zone_columns},factor,field,{offset_columns},numerator,denominator\n"
   for discrete in scheme.equations {
-    for formula in discrete.formulas {
-      add_formula(edit csv, sums, discrete.equation.left(), formula)
-    }
+    for formula in discrete.formulas { add_formula(edit csv, discrete.equation.left(), formula) }
   }
 
   for edge in scheme.edges {
-    add_formula(edit csv, sums, edge.condition.field, with_a_row(edge.formula))
+    add_formula(edit csv, edge.condition.field, with_a_row(edge.formula))
   }
 
   csv

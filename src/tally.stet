@@ -2,10 +2,11 @@
 // order decides which digits a sum keeps.
 import ./fraction { Fraction }
 import ./linear { Sum, Term }
+import ./written { Written }
 
 // For each term of the total, `places` says where each coefficient came that hasn't been cancelled.
 pub type Tally {
-  total: Sum = Sum.zero(),
+  total: Written = Written { sum: Sum.zero() },
   places: Map<Term, Map<Fraction, List<Size>>> = Map(),
   count: Size = 0,
 }
@@ -13,11 +14,12 @@ pub type Tally {
 pub fn Tally.new() -> Tally { Tally {} }
 
 // A coefficient cancels the latest one that's just its opposite, so `1 + w + 2 - 1` leaves `w + 2`.
-pub fn Tally.add(edit self, sum: Sum) {
-  @total.add(sum)
-  for term, coefficient in sum.terms {
+pub fn Tally.add(edit self, addend: Written) {
+  @total.sum.add(addend.sum)
+  @total.note(addend)
+  for term, coefficient in addend.sum.terms {
     edit places = @places.get_or_insert(term, Map())
-    if not @total.terms.has(term) {
+    if not @total.sum.terms.has(term) {
       places.clear()
     } else if places.get(coefficient.negated())?.pop() is none {
       places.get_or_insert(coefficient, []).push(@count)
@@ -28,10 +30,10 @@ pub fn Tally.add(edit self, sum: Sum) {
 }
 
 // Like terms stand where the first of them came.
-pub fn Tally.sum(self) -> Sum {
-  @total.sorted_by(term => {
+pub fn Tally.written(self) -> Written {
+  @total.with_sum(@total.sum.sorted_by(term => {
     @places[term].filter_map((_, places) => places.first()).min() else panic("it isn't 0")
-  })
+  }))
 }
 
 // Each term that was added to both, with the same coefficient, and that neither has cancelled.

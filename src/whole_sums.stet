@@ -3,28 +3,26 @@
 import ./fraction { Fraction }
 import ./linear { Factor, Power, Sum, Term }
 import ./tally { Tally }
+import ./written { WholeSum, Written }
 
 // A part of an expression, in two forms that have the same value. A sum in parentheses gives all of
 // its terms to `as_terms`, which is for adding, and is one term of `grouped`, which is for
 // multiplying. With no such sum the two would be the same, and `grouped` is none.
-pub type Operand { pub readonly as_terms: Sum, grouped: Sum? = none }
+pub type Operand { pub readonly as_terms: Written, grouped: Written? = none }
 
 // Operands that are being added up, in the same two forms.
 pub type Addends { as_terms: Tally = Tally(), grouped: Tally? = none }
 
-// `terms` says which sum it is. `written` has their value, in the order that it's worked out, and
-// with the inner parentheses that it keeps.
-data WholeSum { terms: Sum, written: Sum }
+// The terms of each whole sum that has been read. A factor refers to one by its position here.
+pub type KnownSums { by_terms: Set<List<(Factor, Fraction)>> = Set() }
 
-// A problem's whole sums, each listed once. A factor refers to one by its position.
-pub type WholeSums {
-  sums: List<WholeSum> = [],
-  by_terms: Map<List<(Factor, Fraction)>, Size> = Map(),
-}
+// The whole sums of one equation, condition or spacing, each as it works them out.
+pub type WholeSums { by_position: Map<Size, Frozen<WholeSum>> = Map() }
 
-pub fn Operand.new(take sum: Sum) -> Operand { Operand { as_terms: sum } }
+// For a number, a parameter or a derivative, which holds no whole sum.
+pub fn Operand.new(take sum: Sum) -> Operand { Operand { as_terms: Written { sum } } }
 
-pub fn Operand.as_factor(self) -> read Sum {
+pub fn Operand.as_factor(self) -> read Written {
   if @grouped is some(grouped) { grouped } else { @as_terms }
 }
 
@@ -33,12 +31,16 @@ pub fn Operand.negated(self) -> Operand {
 }
 
 pub fn Operand.times(self, other: Operand) -> Operand {
-  Operand(@as_factor().times(other.as_factor()))
+  Operand { as_terms: @as_factor().times(other.as_factor()) }
 }
 
-pub fn Operand.inverse(self) -> Operand { Operand(@as_factor().inverse()) }
+pub fn Operand.inverse(self) -> Operand {
+  Operand { as_terms: @as_factor().with_sum(@as_factor().sum.inverse()) }
+}
 
-pub fn Operand.power(self, exponent: Size) -> Operand { Operand(@as_factor().power(exponent)) }
+pub fn Operand.power(self, exponent: Size) -> Operand {
+  Operand { as_terms: @as_factor().with_sum(@as_factor().sum.power(exponent)) }
+}
 
 // The terms with no field.
 fn Operand.sources(self) -> Operand {
@@ -61,7 +63,7 @@ pub fn Addends.add(edit self, other: Operand) {
 }
 
 pub fn Addends.total(self) -> Operand {
-  Operand { as_terms: @as_terms.sum(), grouped: @grouped?.sum() }
+  Operand { as_terms: @as_terms.written(), grouped: @grouped?.written() }
 }
 
 fn Addends.as_factor(self) -> read Tally {
@@ -70,25 +72,42 @@ fn Addends.as_factor(self) -> read Tally {
 
 // Takes from both sides of a condition the terms that cancel between them.
 fn cancel_between(edit left: Addends, edit right: Addends) {
-  (on_left, on_right) = (left.as_terms.sum(), right.as_terms.sum())
-  same = on_left.terms_where(term => on_left.terms.get(term) == on_right.terms.get(term))
-  left.add(Operand(same.negated()))
-  right.add(Operand(same.negated()))
+  (on_left, on_right) = (left.as_terms.written(), right.as_terms.written())
+  same =
+    on_left.sum.terms_where(term => on_left.sum.terms.get(term) == on_right.sum.terms.get(term))
 
   // Like terms may differ in all, and still hold a pair that cancels, as in `T + 1 = 1 + w + 2`.
+  var common: List<Sum> = [same]
   for (term, coefficient) in left.as_factor().shared_with(right.as_factor()) {
-    is_parenthesis = not (on_left.terms.has(term) and on_right.terms.has(term))
-    if is_parenthesis or same.terms.has(term) { continue }
-    opposite = Operand(Sum.of(term, coefficient.negated()))
-    left.add(opposite)
-    right.add(opposite)
+    is_plain_term = on_left.sum.terms.has(term) and on_right.sum.terms.has(term)
+    if is_plain_term and not same.terms.has(term) { common.push(Sum.of(term, coefficient)) }
+  }
+
+  for sum in common {
+    left.add(Operand { as_terms: on_left.with_sum(sum.negated()) })
+    right.add(Operand { as_terms: on_right.with_sum(sum.negated()) })
   }
 }
 
 pub fn WholeSums.new() -> WholeSums { WholeSums {} }
 
+// A sum that's already here stays as it was first written. Inner sums come before the outer one.
+pub fn WholeSums.add(edit self, written: Written) {
+  for position, whole_sum in written.whole_sums {
+    if @by_position.has(position) { continue }
+    @add(whole_sum.written)
+    _ = @by_position.get_or_insert(position, whole_sum)
+  }
+}
+
+pub fn WholeSums.of(written: Written) -> WholeSums {
+  var sums = WholeSums {}
+  sums.add(written)
+  sums
+}
+
 // The terms that the writers put between the parentheses.
-pub fn WholeSums.written(self, position: Size) -> read Sum { @sums[position].written }
+pub fn WholeSums.written(self, position: Size) -> read Sum { @by_position[position].written.sum }
 
 // The factor's powers, and those inside its sums, however deep.
 pub fn WholeSums.powers_within(self, factor: Factor) -> List<Power> {
@@ -104,6 +123,20 @@ pub fn WholeSums.powers_within(self, factor: Factor) -> List<Power> {
   powers
 }
 
+// Makes one term of a sum that has no field, unless it's 0. Its factors' sums are already here.
+pub fn WholeSums.as_whole(edit self, sum: Sum) -> Sum {
+  claim result.terms.size <= 1
+
+  if sum.terms.size <= 1 { return sum }
+  for position, whole_sum in @by_position {
+    if whole_sum.terms == sum { return Sum.base(:sum(position)) }
+  }
+
+  position = (@by_position.keys().max() else 0) + 1
+  @by_position[position] = Frozen.of(WholeSum { terms: sum, written: Written { sum } })
+  Sum.base(:sum(position))
+}
+
 // The sum's position, if the term is just a number times a sum.
 fn lone_sum(term: Term) -> Size? {
   if term.factor.powers is [Power { base: :sum(position), exponent: 1 }] { position } else { none }
@@ -111,79 +144,96 @@ fn lone_sum(term: Term) -> Size? {
 
 // The terms of `grouped` that are just parentheses, and not products. `combined` is the same sum
 // with all such parentheses dropped.
-fn parentheses_in(grouped: Sum, combined: Sum) -> Map<Term, Size> {
-  Map.of_pairs(grouped.terms.filter_map((term, _) => {
-    if combined.terms.has(term) { none } else { (term, try lone_sum(term)) }
+fn parentheses_in(grouped: Written, combined: Sum) -> Map<Term, Frozen<WholeSum>> {
+  Map.of_pairs(grouped.sum.terms.filter_map((term, _) => {
+    if combined.terms.has(term) { none } else { (term, grouped.whole_sums[try lone_sum(term)]) }
   }))
 }
 
-fn WholeSums.without_parentheses(self, grouped: Sum, dropped: Map<Term, Size>) -> Sum {
+fn without_parentheses(grouped: Written, dropped: Map<Term, Frozen<WholeSum>>) -> Written {
   var opened = Tally()
-  for term, multiple in grouped.terms {
+  for term, multiple in grouped.sum.terms {
     opened.add(match dropped.get(term) {
-      some(position) => @written(position).times(Sum.number(multiple))
-      none => Sum.of(term, multiple)
+      some(inside) => inside.written.times(Written { sum: Sum.number(multiple) })
+      none => grouped.only(term, multiple)
     })
   }
 
-  opened.sum()
+  opened.written()
 }
 
 // Drops the parentheses around each term that cancels altogether, from the outside in.
-fn WholeSums.opened(self, take grouped: Sum, combined: Sum) -> Sum {
+fn opened(take grouped: Written, combined: Sum) -> Written {
   loop {
     parentheses = parentheses_in(grouped, combined)
     if parentheses.is_empty() { return grouped }
 
     // A sum may also cancel as a whole with a multiple of it, as s does in `2*s - (s + c) - s`.
-    one_deep = @without_parentheses(grouped, parentheses)
-    dropped = parentheses.filter((_, position) => {
-      @sums[position].terms.terms.any((term, _) => not combined.terms.has(term))
-        or @written(position).terms.any((term, _) => {
+    one_deep = without_parentheses(grouped, parentheses).sum
+    dropped = parentheses.filter((_, inside) => {
+      inside.terms.terms.any((term, _) => not combined.terms.has(term))
+        or inside.written.sum.terms.any((term, _) => {
           lone_sum(term) is not none and combined.terms.has(term) and not one_deep.terms.has(term)
         })
     })
 
     if dropped.is_empty() { return grouped }
-    grouped = @without_parentheses(grouped, dropped)
+    grouped = without_parentheses(grouped, dropped)
   }
 }
 
-// Sums with the same terms, in any order, get the same position, and are written as the first was.
-fn WholeSums.position_of(edit self, take sum: WholeSum) -> Size {
-  key = sum.terms.terms
+pub fn KnownSums.new() -> KnownSums { KnownSums {} }
+
+pub fn KnownSums.count(self) -> Size { @by_terms.size }
+
+pub fn KnownSums.keep_first(edit self, count: Size) {
+  while @by_terms.size > count { @by_terms.swap_remove(@by_terms.key_at(@by_terms.size - 1)) }
+}
+
+// Sums with the same terms, in any order, get the same position.
+fn KnownSums.position_of(edit self, terms: Sum) -> Size {
+  key = terms.terms
     .map((term, coefficient) => (term.factor, coefficient))
     .sorted_by(((factor, _)) => factor.powers.map(power => (power.base.rank(), power.exponent)))
-  position = @by_terms.get_or_insert(key, @sums.size)
-  if position == @sums.size { @sums.push(sum) }
-  position
+  @by_terms.add(key)
+  @by_terms.position(key) else panic("it was just added")
 }
 
 // Makes one operand of what stands between parentheses, or is a parameter's value or a spacing.
-pub fn WholeSums.enclose(edit self, take inside: Operand) -> Operand {
+pub fn KnownSums.enclose(edit self, take inside: Operand) -> Operand {
   // A sum is only left to be multiplied out if it holds a field.
   claim if succeeds {
-    result.as_factor().has_field() or result.as_factor().terms.size <= 1
+    result.as_factor().sum.has_field() or result.as_factor().sum.terms.size <= 1
   }
 
-  if not inside.as_factor().derivatives().is_empty() { return inside }
-  terms = inside.as_terms
-  if terms.terms.size <= 1 { return Operand(terms) }
-  written = @opened(inside.as_factor(), terms)
-  if written.terms.size <= 1 { return Operand { as_terms: terms, grouped: written } }
-  Operand { as_terms: terms, grouped: Sum.base(:sum(@position_of(WholeSum { terms, written }))) }
+  if not inside.as_factor().sum.derivatives().is_empty() { return inside }
+  (as_terms, terms) = (inside.as_terms, inside.as_terms.sum)
+  if terms.terms.size <= 1 { return Operand { as_terms } }
+  written = opened(inside.as_factor(), terms)
+  if written.sum.terms.size <= 1 { return Operand { as_terms, grouped: written } }
+  position = @position_of(terms)
+  whole_sums = Map.of_pairs([(position, Frozen.of(WholeSum { terms, written }))])
+  Operand { as_terms, grouped: Written { sum: Sum.base(:sum(position)), whole_sums } }
 }
 
 // The right side minus the left, where all the terms with no field make one term. Each side's that
 // don't cancel are added up first, as they were written.
-pub fn WholeSums.balance(edit self, take left: Addends, take right: Addends) -> Sum {
+pub fn KnownSums.balance(edit self, take left: Addends, take right: Addends) -> Written {
   cancel_between(edit left, edit right)
   (on_left, on_right) = (left.total(), right.total())
-  var sources = Addends(@enclose(on_right.sources()))
-  sources.add(@enclose(on_left.sources()).negated())
+  (right_sources, left_sources) = (@enclose(on_right.sources()), @enclose(on_left.sources()))
+  var sources = Addends(right_sources)
+  sources.add(left_sources.negated())
   var balance = Tally()
   balance.add(on_right.as_terms.terms_where(term => term.derivative is not none))
   balance.add(on_left.as_terms.terms_where(term => term.derivative is not none).negated())
   balance.add(@enclose(sources.total()).as_factor())
-  balance.sum()
+
+  // The left side was written first.
+  var written = left_sources.as_factor().with_sum(balance.written().sum)
+  for later in [on_left.as_terms, right_sources.as_factor(), balance.written()] {
+    written.note(later)
+  }
+
+  written
 }

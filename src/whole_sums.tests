@@ -245,3 +245,13 @@ test "a spacing's sum comes after those of a statement that's divided by it" {
   )
   expect written.contains(has) and not written.contains(lacks)
 }
+
+test "a power of a sum may cancel between a condition's sides from inside parentheses" {
+  expect assigned("T[0]", "edge x low: T + (a + b)^2 = c + (w + (b + a)^2 - w0)") == "(c + w - w0)"
+}
+
+test "a condition's left side was written before its right" {
+  expect assigned("T[0]", "edge x low: T + a + b = (b + a)^2") == "(power((a + b), 2) - (a + b))"
+  expect assigned("T[0]", "edge x low: (a + b)^2 * T = b + a") == "1.0 / (a + b)"
+  expect assigned("T[0]", "edge x low: a*T + b*T = (b + a)^2") == "(b + a)"
+}
