@@ -519,3 +519,7 @@ test "a periodic axis may be more accurate than a fixed one, and an unused one m
     """
   expect generate("input", text).files.size == 4
 }
+
+test "a power of a ratio cancels with the ratio of the powers" {
+  expect outcome_in_time("v = u / ((a/b)^16 - a^16/b^16)") == "input:5:7: this divides by zero"
+}

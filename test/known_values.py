@@ -30,3 +30,16 @@ for text in [CANCELLING, CANCELLING.replace("parameter a,", "parameter a = 1,")]
 
 check("parameter c, w, w2, w0\nfield u, v\nv = (c + (w - w0) + (w2 - w0)) * u", CLOSE, v=[1e-9])
 check("parameter c, w, w0\nfield u, q, v\nq = (c + w - w0) * u\nv = (c + (w - w0)) * u", CLOSE, v=[1e-9])
+
+POWERS = """
+parameter n(x), n_G, r, a, T, T0, f = T/T0
+field u, v, q, p
+v = (n/n_G)^16 * u
+q = (1 - (r/a)^200) * u
+p = u / f^20
+"""
+check(
+    POWERS,
+    {"n": [1e19, 1.8e19, 2e19, 0, -2e19], "n_G": 2e19, "r": 59, "a": 60, "T": 0.8e-16, "T0": 1e-16},
+    v=[0.5**16, 0.9**16, 1, 0, 1], q=[1 - (59 / 60) ** 200], p=[1.25**20],
+)
