@@ -31,6 +31,8 @@ None.
     the same exception.
 16. How an equation or a condition works out its whole sums never depends on the other equations and
     conditions.
+17. A power of a product or a ratio that's of ordinary size is right in the statements, to within
+    rounding, or is refused.
 
 ## Other rules
 - Right sides are worked out on a fixed edge too, whether it's held or set by a condition.
@@ -87,7 +89,11 @@ None.
 - A number that works out to over 100,000 digits, in its numerator or its denominator, is refused at
   once, even if a later step would have cancelled it.
 - In the statements, a name that C reserves or that's already in use gets an underscore added. So
-  does `set_edges`, if the problem has a condition.
+  does `set_edges`, if the problem has a condition. The helper `scaled_product` gets one instead, if
+  the user has that name.
+- The statements treat a term as a power of a product or a ratio if its equation or condition raises
+  its parts together anywhere, or if it has several exponents beyond 3, as `n^16/n_G^16` has. The
+  tables and the appendix give each part its own exponent.
 - The output folder's parent has to exist, and the folder can't be a link or `.`.
 - A folder with no `.stencilgen` is refused unless it's empty, even if an older version wrote it.
 - appendix.aux, .log and .pdf count as LaTeX's only beside a run's record, its unedited

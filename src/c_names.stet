@@ -3,7 +3,13 @@ import ./problem { Problem }
 import ./time_step { Level }
 
 // A Text is the user's name for a field, a parameter or an axis.
-pub type Role = declared(Text) | index(Text) | rate(Text) | level(Text, Level) | time_step
+pub type Role =
+  | declared(Text)
+  | index(Text)
+  | rate(Text)
+  | level(Text, Level)
+  | time_step
+  | scaled_product
 
 pub type Names { by_role: Map<Role, Text> = Map(), taken: Set<Text> = Set() }
 
@@ -44,6 +50,7 @@ pub fn Names.new(problem: Problem) -> Names {
     names.by_role[:level(field, :current)] = names.of(:declared(field))
   }
 
+  names.assign(:scaled_product, "scaled_product")
   names
 }
 

@@ -3,12 +3,13 @@ import big { Integer }
 import ./boundary { Edge, held_edges }
 import ./c_index { Index }
 import ./c_names { Names }
+import ./c_powers { longest_product, method_for, needs_weight, power_function, scaled_function }
 import ./fraction { Fraction }
 import ./grid { Axis, Zone }
 import ./layout { filled_lines, group_pieces, joined_terms, sign }
 import ./linear { Base, Factor, Power }
 import ./problem { Equation, Parameter, Problem }
-import ./scheme { Formula, Sample, Scheme }
+import ./scheme { Formula, Group, Sample, Scheme }
 import ./time_step { Level, TimeStep }
 
 // A weight's numerator or denominator is too large for a double.
@@ -22,19 +23,6 @@ const heading = """
 
   """
 
-const power_function = """
-
-  static double power(double base, long exponent) \{
-    double product = 1.0;
-    for (; exponent > 1; exponent /= 2) \{
-      if (exponent % 2 == 1) product *= base;
-      base *= base;
-    }
-    return product * base;
-  }
-
-  """
-
 fn literal(number: Integer) -> Text {
   if number.to_float() is none { fail BeyondDouble {} }
   "{number}.0"
@@ -43,12 +31,6 @@ fn literal(number: Integer) -> Text {
 fn fraction_literal(value: Fraction) -> Text {
   if value.is_whole() { return literal(value.numerator) }
   "{literal(value.numerator)}/{literal(value.denominator)}"
-}
-
-// A low power of a parameter is written as a product. A sum is only written, and worked out, once.
-fn needs_power_function(power: Power) -> Bool {
-  longest_product = if power.base is :sum(_) { 1 } else { 3 }
-  power.exponent.abs() > longest_product
 }
 
 fn Writer.subscript(self, axis: Axis, zone: Zone, offset: Int) -> Text {
@@ -82,6 +64,50 @@ fn Writer.base_here(self, base: Base, formula: Formula) -> Text {
   }
 }
 
+// A low power of a parameter is written as a product. A sum is only written, and worked out, once.
+fn Writer.multipliers(self, formula: Formula, power: Power) -> List<Text> {
+  (base, times) = (@base_here(power.base, formula), power.exponent.abs())
+  is_long = times > if power.base is :sum(_) { 1 } else { longest_product }
+  if is_long { ["power({base}, {times})"] } else { List.filled(times, base) }
+}
+
+// The weight times the factor, as what has to be multiplied together. That's nothing for 1.
+fn Writer.weighted(self, formula: Formula, weight: Fraction, factor: Factor) -> List<Text> {
+  var above = List<Text>(), below = List<Text>(), apart = copy factor.powers
+  if not weight.is_one() { above.push(fraction_literal(weight)) }
+  match method_for(formula.sums, weight, factor) {
+    :apart => {}
+    :paired(first, second) => {
+      (upper, lower) = if first.exponent >= second.exponent {
+        (first, second)
+      } else {
+        (second, first)
+      }
+
+      operator = if first.exponent == second.exponent { "*" } else { "/" }
+      pair = "{@base_here(upper.base, formula)} {operator} {@base_here(lower.base, formula)}"
+      edit side = if upper.exponent > 0 { above } else { below }
+      side.push("power({pair}, {upper.exponent.abs()})")
+      apart.retain(power => power != first and power != second)
+    }
+    :scaled => {
+      bases = above + factor.powers.map(power => @base_here(power.base, formula))
+      exponents = above.map(_ => Text("1")) + factor.powers.map(power => "{power.exponent}")
+      lists = "(double[])\{{bases.join(", ")}}, (long[])\{{exponents.join(", ")}}"
+      return ["{@names.of(:scaled_product)}({bases.size}, {lists})"]
+    }
+  }
+
+  for power in apart {
+    edit side = if power.exponent > 0 { above } else { below }
+    side.append(@multipliers(formula, power))
+  }
+
+  if below.is_empty() { return above }
+  divisor = if below.size == 1 { below[0] } else { "({below.join(" * ")})" }
+  ["{if above.is_empty() { "1.0" } else { above.join(" * ") }} / {divisor}"]
+}
+
 // As in `2.0/3.0 * kappa / (dx * dx) * u[i_x + 1]`.
 fn Writer.product(
   self,
@@ -90,29 +116,12 @@ fn Writer.product(
   factor: Factor,
   sample: Sample?,
 ) -> Text {
-  var above = List<Text>(), below = List<Text>()
-  if not weight.is_one() { above.push(fraction_literal(weight)) }
-  for power in factor.powers {
-    (base, times) = (@base_here(power.base, formula), power.exponent.abs())
-    parts: List<Text> = if needs_power_function(power) {
-      ["power({base}, {times})"]
-    } else {
-      List.filled(times, base)
-    }
-
-    if power.exponent > 0 { above.append(parts) } else { below.append(parts) }
-  }
-
-  if not below.is_empty() {
-    divisor = if below.size == 1 { below[0] } else { "({below.join(" * ")})" }
-    above = ["{if above.is_empty() { "1.0" } else { above.join(" * ") }} / {divisor}"]
-  }
-
+  var parts = @weighted(formula, weight, factor)
   if sample is some(it) {
-    above.push(@element(@names.of(:declared(it.field)), formula.block, it.offsets))
+    parts.push(@element(@names.of(:declared(it.field)), formula.block, it.offsets))
   }
 
-  if above.is_empty() { "1.0" } else { above.join(" * ") }
+  if parts.is_empty() { "1.0" } else { parts.join(" * ") }
 }
 
 // Adds a loop for each zone with several points, and returns the indentation for their body.
@@ -135,10 +144,21 @@ fn Writer.result(self, equation: Equation) -> Text {
   )
 }
 
+// A factor is written beside each of its weights, and not before their brackets, if it needs them.
+fn groups_to_write(formula: Formula) -> List<Group> {
+  formula.groups.flat_map(group => {
+    if group.entries.any(entry => needs_weight(formula.sums, entry.weight, group.factor)) {
+      group.entries.map(entry => Group { factor: group.factor, entries: [entry] })
+    } else {
+      [group]
+    }
+  })
+}
+
 fn Writer.add_formula(self, edit code: Text, array: Str, formula: Formula) {
   indent = @add_loops(edit code, formula.block)
   pieces = group_pieces(
-    formula.groups,
+    groups_to_write(formula),
     " * (",
     ")",
     (weight, factor, sample) => @product(formula, weight, factor, sample),
@@ -162,26 +182,18 @@ fn signature(name: Str, arguments: [Text]) -> Text {
   "void {name}(\n    {arguments.join(",\n    ")}) \{\n"
 }
 
-fn equation_formulas(scheme: Scheme) -> List<Formula> {
-  scheme.equations.flat_map(it => it.formulas)
-}
-
-fn edge_formulas(scheme: Scheme) -> List<Formula> { scheme.edges.map(it => it.formula) }
-
-fn powers_in(formulas: [Formula]) -> List<Power> {
-  formulas.flat_map(it => it.groups.flat_map(group => it.sums.powers_within(group.factor)))
-}
-
 // Keeps C from warning about those of these parameters and fields that no formula mentions.
 fn Writer.mark_unused(self, edit code: Text, names: [Text], formulas: [Formula]) {
   var used = Set<Text>()
-  for power in powers_in(formulas) {
-    if power.base is :parameter(name) { used.add(name) }
-  }
+  for formula in formulas {
+    for group in formula.groups {
+      for power in formula.sums.powers_within(group.factor) {
+        if power.base is :parameter(name) { used.add(name) }
+      }
 
-  for group in formulas.flat_map(formula => formula.groups) {
-    for entry in group.entries {
-      if entry.sample is some(sample) { used.add(sample.field) }
+      for entry in group.entries {
+        if entry.sample is some(sample) { used.add(sample.field) }
+      }
     }
   }
 
@@ -205,7 +217,7 @@ fn Writer.add_evaluate(self, edit code: Text, scheme: Scheme) {
   code += "\n// Works out each equation's right side at every point. No output may overlap another array.\n"
   code += signature("evaluate", @parameter_arguments() + fields + rates)
   inputs = @problem.names().filter(name => not @problem.defines(name))
-  @mark_unused(edit code, inputs, equation_formulas(scheme))
+  @mark_unused(edit code, inputs, scheme.equations.flat_map(it => it.formulas))
   for i, discrete in scheme.equations {
     if i > 0 { code += "\n" }
     code += "  // {discrete.equation.left()}\n"
@@ -227,7 +239,11 @@ fn Writer.add_set_edges(self, edit code: Text, scheme: Scheme) {
   fields = @set_fields().map(field => @output(@names.of(:declared(field))))
   code += "\n// Sets each edge that has a condition, in place, from the points inside it.\n"
   code += signature("set_edges", @parameter_arguments() + fields)
-  @mark_unused(edit code, @problem.parameters.map(it => it.name), edge_formulas(scheme))
+  @mark_unused(
+    edit code,
+    @problem.parameters.map(it => it.name),
+    scheme.edges.map(it => it.formula),
+  )
   for i, edge in scheme.edges {
     (field, place) = (edge.condition.field, edge.condition.edge)
     if i > 0 { code += "\n" }
@@ -317,11 +333,15 @@ fn Writer.add_advance(self, edit code: Text, scheme: Scheme) {
 
 pub fn write(scheme: Scheme) -> Text {
   writer = Writer { problem: scheme.problem, names: Names(scheme.problem) }
-  var code: Text = heading
-  powers = powers_in(equation_formulas(scheme) + edge_formulas(scheme))
-  if powers.any(power => needs_power_function(power)) { code += power_function }
+  var code = ""
   writer.add_evaluate(edit code, scheme)
   if not scheme.edges.is_empty() { writer.add_set_edges(edit code, scheme) }
   if not scheme.problem.evolving().is_empty() { writer.add_advance(edit code, scheme) }
-  code
+
+  // C warns of a helper that isn't called. No name of the user's has a parenthesis after it.
+  var helpers = ""
+  if code.contains("power(") { helpers += power_function }
+  scaled_product = writer.names.of(:scaled_product)
+  if code.contains("{scaled_product}(") { helpers += scaled_function(scaled_product) }
+  "{heading}{helpers}{code}"
 }

@@ -154,3 +154,29 @@ test "set_edges is only kept from the user's names if there's a condition" {
   expect code(rod).contains("du_dt[i_x] = set_edges;")
   expect code("{rod}edge x low: u = 0").contains("set_edges(set_edges_, u_next);")
 }
+
+test "a power of a product or a ratio is never raised part by part" {
+  (right, expected) = each(
+    ("(b/a)^2 * c / d^2", "power(b / a, 2) * c / (d * d)"),
+    ("c / (a*b)^16", "c / power(a * b, 16)"),
+    ("a^16 / b^16", "power(a / b, 16)"),
+    ("(2*a)^2 / b^2", "4.0 * a * a / (b * b)"),
+    ("3 * (a^2/b)^8", "scaled_product(3, (double[])\{3.0, a, b}, (long[])\{1, 16, -8})"),
+  )
+  text = code("{ring}parameter a, b, c, d\nfield u, v\nv = {right} * u")
+  expect text.contains("v[i_x] = {expected} * u[i_x];")
+}
+
+test "how a power is worked out doesn't depend on another equation" {
+  expect code("{ring}parameter a, b\nfield u, v, w\nw = (a/b)^2 * u\nv = a^2 / b^2 * u")
+    .contains("v[i_x] = a * a / (b * b) * u[i_x];")
+}
+
+test "the helper for powers gives way to a name of the user's" {
+  expect code("{ring}parameter a, scaled_product\nfield v\nv = (a^2/scaled_product)^2")
+    .contains("v[i_x] = scaled_product_(2, (double[])\{a, scaled_product}, (long[])\{4, -2});")
+}
+
+test "a power whose weight a double can't hold is still refused" {
+  expect code("{ring}parameter n, n_G = 2e19\nfield u, v\nv = (n/n_G)^16 * u") fails BeyondDouble {}
+}

@@ -1,7 +1,7 @@
 // Keeps a sum of numbers and parameters whole, as one factor, wherever it's multiplied, divided,
 // divided by or raised to a power. In doubles, multiplying out (w - w0)^2 can lose every digit.
 import ./fraction { Fraction }
-import ./linear { Factor, Power, Sum, Term }
+import ./linear { Base, Factor, Power, Sum, Term }
 import ./tally { Tally }
 import ./written { WholeSum, Written }
 
@@ -16,8 +16,9 @@ pub type Addends { as_terms: Tally = Tally(), grouped: Tally? = none }
 // The terms of each whole sum that has been read. A factor refers to one by its position here.
 pub type KnownSums { by_terms: Set<List<(Factor, Fraction)>> = Set() }
 
-// The whole sums of one equation, condition or spacing, each as it works them out.
-pub type WholeSums { by_position: Map<Size, Frozen<WholeSum>> = Map() }
+// The whole sums of one equation, condition or spacing, each as it works them out. `raised` is
+// as in `Written`, for the statement and all its sums.
+pub type WholeSums { by_position: Map<Size, Frozen<WholeSum>> = Map(), raised: Set<Base> = Set() }
 
 // For a number, a parameter or a derivative, which holds no whole sum.
 pub fn Operand.new(take sum: Sum) -> Operand { Operand { as_terms: Written { sum } } }
@@ -39,7 +40,7 @@ pub fn Operand.inverse(self) -> Operand {
 }
 
 pub fn Operand.power(self, exponent: Size) -> Operand {
-  Operand { as_terms: @as_factor().with_sum(@as_factor().sum.power(exponent)) }
+  Operand { as_terms: @as_factor().power(exponent) }
 }
 
 // The terms with no field.
@@ -93,6 +94,7 @@ pub fn WholeSums.new() -> WholeSums { WholeSums {} }
 
 // A sum that's already here stays as it was first written. Inner sums come before the outer one.
 pub fn WholeSums.add(edit self, written: Written) {
+  @raised.add_all(written.raised)
   for position, whole_sum in written.whole_sums {
     if @by_position.has(position) { continue }
     @add(whole_sum.written)
@@ -108,6 +110,9 @@ pub fn WholeSums.of(written: Written) -> WholeSums {
 
 // The terms that the writers put between the parentheses.
 pub fn WholeSums.written(self, position: Size) -> read Sum { @by_position[position].written.sum }
+
+// Whether the base is part of a product or a ratio that's raised to a power.
+pub fn WholeSums.raises(self, base: Base) -> Bool { @raised.has(base) }
 
 // The factor's powers, and those inside its sums, however deep.
 pub fn WholeSums.powers_within(self, factor: Factor) -> List<Power> {

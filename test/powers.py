@@ -49,7 +49,7 @@ class Problem:
         return f"({self.parameter(value)} + {self.parameter(value)})" if shape == "sum" else self.parameter(value)
 
     def power(self):
-        exponent = self.draw.choice([2, 2, 3, 4, 7, 15, 16, 200, 1001])
+        exponent = self.draw.choice([1, 2, 2, 3, 4, 7, 15, 16, 200, 1001])
         largest = self.draw.choice([2, 19, 19, 60, 290])
         while True:
             signs = [self.draw.choice([1, -1, 1, -1, 2, -3]) for _ in range(self.draw.choice([1, 1, 2, 3]))]

@@ -83,6 +83,11 @@ def set_tabled_edges(problem, field, values):
             values[field][point] = sum(row_value(problem, row, values, point) for row in same_block)
 
 
+def scaled_product(count, bases, exponents):
+    assert count == len(bases) == len(exponents)
+    return math.prod(map(pow, bases, exponents))
+
+
 def run_statements(problem, function, arrays):
     """Turns one of the C functions into Python, and runs it."""
     with open("out/formulas.c") as file:
@@ -94,7 +99,9 @@ def run_statements(problem, function, arrays):
     body = re.sub(r"(?<![:;\n])\n +", " ", body)
     body = re.sub(r"\(([^()]*)\) % (\d+)", r"remainder(\1, \2)", body)
     body = re.sub(r"(\d+)\.0", r"Fraction(\1)", body).replace("][", ", ")
+    body = re.sub(r"\((double|long)\[\]\)\{", "[", body).replace("}", "]")
     helpers = {"Fraction": Fraction, "power": pow, "remainder": lambda a, b: int(math.fmod(a, b))}
+    helpers["scaled_product"] = scaled_product
     helpers["set_edges"] = lambda *passed: run_statements(
         problem, "set_edges", dict(zip(arguments(problem)["set_edges"], passed, strict=True))
     )
