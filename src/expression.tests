@@ -1,3 +1,4 @@
+import random
 import scan
 import ./helpers { ratio }
 import ./linear { Base }
@@ -332,5 +333,28 @@ test "an expression keeps its value or is refused, and a plain one is accepted" 
     }
 
     check_reading(current)
+  }
+}
+
+test "sums that are made of each other keep their value, however much of them cancels" (seed: u64) {
+  var rng = random.new(seed)
+  var parts = [Leaf.three, Leaf.a, Leaf.dx].map(leaf => leaf.expression())
+  for _ in 0..6 {
+    var sum = parts[rng.below(parts.size)]
+    if rng.chance(0.3) { sum = sum.raised(2) }
+    for _ in 0..rng.between(1, 3) {
+      sum = joined(
+        sum,
+        if rng.chance(0.5) { :add } else { :subtract },
+        parts[rng.below(parts.size)],
+      )
+    }
+
+    parts.push(Expression { ..sum, text: "({sum.text})", binding: :operand })
+
+    // Beside its own square, with a term that may open its parentheses.
+    check_reading(
+      joined(joined(sum.raised(2), :add, sum), :subtract, parts[rng.below(3)]).raised(1)
+    )
   }
 }

@@ -169,10 +169,8 @@ fn without_parentheses(grouped: Written, dropped: Map<Term, Frozen<WholeSum>>) -
 
 // Drops the parentheses around each term that cancels altogether, from the outside in.
 fn opened(take grouped: Written, combined: Sum) -> Written {
-  loop {
-    parentheses = parentheses_in(grouped, combined)
-    if parentheses.is_empty() { return grouped }
-
+  var parentheses = parentheses_in(grouped, combined)
+  while not parentheses.is_empty() {
     // A sum may also cancel as a whole with a multiple of it, as s does in `2*s - (s + c) - s`.
     one_deep = without_parentheses(grouped, parentheses).sum
     dropped = parentheses.filter((_, inside) => {
@@ -182,9 +180,22 @@ fn opened(take grouped: Written, combined: Sum) -> Written {
         })
     })
 
-    if dropped.is_empty() { return grouped }
+    if dropped.is_empty() { break }
     grouped = without_parentheses(grouped, dropped)
+
+    // These come from inside the dropped ones. Another writing of their terms may hold those again,
+    // so looking them up in `grouped` could go on forever.
+    parentheses.retain((term, _) => not dropped.has(term))
+    for _, inside in dropped {
+      for term, inner in parentheses_in(inside.written, combined) {
+        _ = parentheses.get_or_insert(term, inner)
+      }
+    }
+
+    parentheses.retain((term, _) => grouped.sum.terms.has(term))
   }
+
+  grouped
 }
 
 pub fn KnownSums.new() -> KnownSums { KnownSums {} }

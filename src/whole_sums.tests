@@ -255,3 +255,8 @@ test "a condition's left side was written before its right" {
   expect assigned("T[0]", "edge x low: (a + b)^2 * T = b + a") == "1.0 / (a + b)"
   expect assigned("T[0]", "edge x low: a*T + b*T = (b + a)^2") == "(b + a)"
 }
+
+test "parentheses are dropped even if another writing of their terms holds them" {
+  given = "parameter z = ((a + b) + a) - a\n"
+  expect assigned("v[i_x]", "{given}v = (z^2 + z - b) * u") == "(power((a + b), 2) + a) * u[i_x]"
+}
