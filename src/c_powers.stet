@@ -35,7 +35,7 @@ pub fn scaled_function(name: Str) -> Text {
       return x;
     }
 
-    // The product of each base to its exponent. No step overflows or underflows unless the result does.
+    // Multiplies the powers. No step overflows or underflows unless the result does.
     static double {name}(int count, const double bases[], const long exponents[]) \{
       double product = 1.0, scale = 0.0;
       long bit = 1;

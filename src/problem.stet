@@ -493,8 +493,8 @@ fn check_widths(input: Scanner, start: Size, axes: [Axis], sum: Sum) {
       if order > 0 and order + axis.accuracy > axis.edges.widest {
         fail input.error_at(
           start,
-          "a derivative of order {order} at accuracy {axis.accuracy} is too wide along {axis.name}: "
-            + "the two may add up to {axis.edges.widest} on a {axis.edges.name} axis",
+          "a derivative of order {order} at accuracy {axis.accuracy} is too wide along "
+            + "{axis.name}: the two may add up to {axis.edges.widest} on a {axis.edges.name} axis",
         )
       }
     }

@@ -297,13 +297,14 @@ test "a condition never reads the far edge" {
 
 // A problem whose widest derivative along x has this order, at this accuracy.
 fn with_derivative(edges: Str, order: Int, accuracy: Int, statement: Str) -> Text {
+  (slope, mixed) = ("d{order}u/dx{order}", "d{order + 1}u/dy dx{order}")
   """
     axis y: 9 points, spacing 1, periodic, accuracy 2
     axis x: 5000 points, spacing 1, {edges}
     accuracy {accuracy}
     field u, v
     du/dt = du/dy
-    {statement.replace("SLOPE", "d{order}u/dx{order}").replace("MIXED", "d{order + 1}u/dy dx{order}")}
+    {statement.replace("SLOPE", slope).replace("MIXED", mixed)}
     """
 }
 

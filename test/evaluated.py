@@ -29,7 +29,7 @@ def evaluated(cases):
     Each array has one axis. One number fills it, and one that isn't given is filled with 1. For each case,
     this returns what the arrays hold after the call.
     """
-    lines, sizes = ["#include <stdio.h>"], []
+    lines, sizes = ["#include <math.h>", "#include <stdio.h>"], []
     for i, (code, function, values) in enumerate(cases):
         own = "|".join(re.findall(r"^(?:void|static double) (\w+)\(", code, re.M))
         lines += [re.sub(rf"\b({own})\(", rf"\1_{i}(", code), f"static void case_{i}(void) {{"]
@@ -38,7 +38,7 @@ def evaluated(cases):
         for name, size in arguments:
             value = values.get(name, 1) if size else values[name]
             numbers = value if isinstance(value, list) else [value] * int(size or 1)
-            written = ", ".join(float(number).hex().replace("inf", "1.0/0").replace("nan", "0.0/0") for number in numbers)
+            written = ", ".join(float(number).hex().replace("inf", "INFINITY") for number in numbers)
             lines.append(f"double {name}{'[]' if size else ''} = {{{written}}};")
         lines.append(f"{function}_{i}({', '.join(name for name, _ in arguments)});")
         lines += [f'printf("%a\\n", {name}[{at}]);' for name, size in sizes[-1].items() for at in range(size)] + ["}"]

@@ -43,3 +43,10 @@ check(
     {"n": [1e19, 1.8e19, 2e19, 0, -2e19], "n_G": 2e19, "r": 59, "a": 60, "T": 0.8e-16, "T0": 1e-16},
     v=[0.5**16, 0.9**16, 1, 0, 1], q=[1 - (59 / 60) ** 200], p=[1.25**20],
 )
+
+# The helper for other powers, at a double's limits and with the highest exponents.
+for power in ["(n^2/a)^3", "((((n^2/a)^32767)^32767)^32767)^32767"]:
+    text = f"parameter n(x), a\nfield v\nv = {power}"
+    check(text, {"n": [2.0**511, -(2.0**511), 0, math.inf, 5e-324], "a": 2.0**1022}, v=[1, 1, 0, math.inf, 0])
+    check(text, {"n": 2.0**-537, "a": -5e-324}, v=[-1])
+    check(text, {"n": 1e308, "a": 1e-308}, v=[math.inf])

@@ -70,3 +70,13 @@ expect_count "$(grep -c '^u,' out/formulas.csv)" 100 'edge weights'
 printf 'axis x: 300 points, spacing 1, fixed\naccuracy 255\nfield u\ndu/dt = du/dx\nedge x low: du/dx = 0\n' > widest
 "$PROGRAM" widest -o out
 grep -qx 'x,1,0,0,255,255,1,255' out/stencils.csv
+
+# All but the last two of 50,000 terms cancel, in a sum and between a condition's sides.
+terms() { awk "BEGIN { for (i = 0; i < $1; i++) printf \"$2 a%d \", i }"; }
+{
+  printf 'axis x: 3 points, spacing 1, fixed\naccuracy 2\nfield u, v\ndu/dt = 0\nparameter c %s\n' "$(terms 50000 ,)"
+  printf 'v = (%s %s) * u\n' "$(terms 50000 +)" "$(terms 49998 -)"
+  printf 'edge x low: u %s = %s\n' "$(terms 49998 +)" "$(terms 50000 +)"
+} > cancelling
+"$PROGRAM" cancelling -o out
+expect_count "$(grep -c ',(a49998 + a49999),' out/formulas.csv)" 2 'sums that are left'
