@@ -134,6 +134,8 @@ pub fn Sum.terms_where(self, keeps: fn(Term) -> Bool) -> Sum {
 }
 
 pub fn Sum.sorted_by(self, place: fn(Term) -> Size) -> Sum {
+  claim every term: Term { result.terms.get(term) == @terms.get(term) }
+
   var sum = Sum {}
   for term in @terms.keys().sorted_by(place) { sum.terms[term] = @terms[term] }
   sum

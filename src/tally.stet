@@ -15,6 +15,13 @@ pub fn Tally.new() -> Tally { Tally {} }
 
 // A coefficient cancels the latest one that's just its opposite, so `1 + w + 2 - 1` leaves `w + 2`.
 pub fn Tally.add(edit self, addend: Written) {
+  claim if succeeds {
+    every term: Term {
+      @total.sum.coefficient(term)
+        .equals((old @total).sum.coefficient(term).plus(addend.sum.coefficient(term)))
+    }
+  }
+
   @total.sum.add(addend.sum)
   @total.note(addend)
   for term, coefficient in addend.sum.terms {
@@ -31,6 +38,9 @@ pub fn Tally.add(edit self, addend: Written) {
 
 // Like terms stand where the first of them came.
 pub fn Tally.written(self) -> Written {
+  // Putting the terms in order changes none of them.
+  claim every term: Term { result.sum.terms.get(term) == @total.sum.terms.get(term) }
+
   @total.with_sum(@total.sum.sorted_by(term => {
     @places[term].filter_map((_, places) => places.first()).min() else panic("it isn't 0")
   }))
