@@ -27,8 +27,8 @@ None.
 13. A problem with no condition gets the same files as it did before there were conditions, but for
     how its sums and powers are worked out.
 14. An axis's accuracy never changes the stencils along another axis.
-15. A problem in which no axis gives an accuracy gets the same files as it did before one could, with
-    the same exception.
+15. A problem in which no axis gives an accuracy gets the same files as it did before one could,
+    with the same exception.
 16. How an equation or a condition works out its whole sums never depends on the other equations and
     conditions.
 17. A power of a product or a ratio that's of ordinary size is right in the statements, to within
@@ -38,8 +38,8 @@ None.
 - Right sides are worked out on a fixed edge too, whether it's held or set by a condition.
 - A condition is judged once its like terms have combined, so a field or a derivative that cancels
   doesn't count. A condition with no derivative needs no more points than the equation does.
-- In a condition, terms that cancel between the sides are left out. Then each side's other terms with
-  no field are added up, and the left's are taken from the right's.
+- In a condition, terms that cancel between the sides are left out. Then each side's other terms
+  with no field are added up, and the left's are taken from the right's.
 - A statement that begins with `edge` is a condition, unless `=` comes next.
 - An axis wraps at both edges or at neither.
 - An axis's accuracy, with its comma and its number, is on the same line as `fixed` or `periodic`. An
@@ -66,9 +66,9 @@ None.
   spacing that's a number is multiplied into the combined weights.
 - Inside a whole sum, like terms combine first. One term left is a plain product, and none is 0,
   which can't be a divisor.
-- Terms that cancel leave the rest in the order that they were written. A term cancels the latest one
-  that's just its opposite, so `1 + w + 2 - 1` is `w + 2`. Other like terms are added up where the
-  first of them stands.
+- Terms that cancel leave the rest in the order that they were written. A term cancels the latest
+  one that's just its opposite, so `1 + w + 2 - 1` is `w + 2`. Other like terms are added up where
+  the first of them stands.
 - Sums with the same terms, in any order, are the same factor, and `-(a + b)` is -1 times it. An
   equation or a condition works it out as it's first written there. A given value counts where it's
   used, and parentheses that are dropped don't count. A side's terms with no field count at its end.

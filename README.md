@@ -47,8 +47,9 @@ if the folder can't be written.
   own. The file's `accuracy` line is always required, and serves each axis that gives none.
 - An m-th derivative at accuracy p uses the narrowest centered stencil of that accuracy. Where that
   would cross a fixed edge, it uses the m + p points nearest the edge. If m + p is over 256 on a
-  fixed axis, or over 1024 on a periodic one, it's refused as too wide, in a condition too. Each axis
-  is judged alone, so a mixed derivative that's near the limit on two fixed axes may never finish.
+  fixed axis, or over 1024 on a periodic one, it's refused as too wide, in a condition too. Each
+  axis is judged alone, so a mixed derivative that's near the limit on two fixed axes may never
+  finish.
 - Differentiating a defined field applies one stencil to the results of another. If both run along
   the same fixed axis, an m-th derivative loses m orders of accuracy near the edges, and may not
   converge at all. The run warns you, and the appendix says which order is left, along each axis if
@@ -57,13 +58,32 @@ if the folder can't be written.
   divided by or raised to a power, as in `(R - R0)^10`, `u/(a + b)` or `spacing (b - a)/16`. So does
   a parameter's given value. The statements work the sum out before they use it, and the appendix and
   the `factor` column show it in parentheses. A sum that holds a field is multiplied out, and one
-  that's only added to an equation gives it its terms one by one. That has three limits:
+  that's only added to an equation gives it its terms one by one.
+- Each equation or condition works out a whole sum as it's written there, or in a given value that
+  it uses. If it has several with the same terms, they're all worked out as the first is. Terms that
+  cancel leave the rest in order, and inner parentheses stay unless a term in them cancels
+  altogether. Whole sums have these limits:
+  - Like terms in the same parentheses are added up where the first stands, so `(c + w - w0 + c)` is
+    `(2*c + w - w0)`. All numbers are like terms.
+  - `(c + (w - w0) - (w2 - w0))` is `(c + w - w2)`, since w0 cancels, and that loses c's digits if w
+    is large. `(c + (w - w2))` keeps them.
   - `v = u + (w - w0)` is worked out as `u + w - w0`, which loses u's digits if w is large.
     `v = u + 1*(w - w0)` keeps them.
   - A divisor is only refused if it's 0 once like terms combine. `u / (2*(a + b) - 2*a - 2*b)` is
     written, and its C divides by 0 or by a rounding error.
   - The files spell out a given value at each use. So a recurrence that uses each parameter twice,
-    as Chebyshev's does, grows exponentially, and 30 steps of it take 70 MB.
+    as Chebyshev's does, grows exponentially, and 30 steps of it take 70 MB. So does one that only
+    adds them, as Fibonacci's does.
+- A power of a product or a ratio, such as `(n/n_G)^16`, is right to within rounding if it's of
+  ordinary size, say from 1e-250 to 1e250, however large or small its parts are. The statements have
+  `power(n / n_G, 16)` if it has two parts with the same exponent, and for most others call a
+  slower helper, `scaled_product`. That has these limits:
+  - Rounding errors grow with the exponent, so a 1000th power may lose three or four digits.
+  - Numbers and given numbers go into the weight, which is refused if it's too long for a double. So
+    `(n/2e19)^16` is refused: leave n_G without a value, and pass it in.
+  - Each sum has to fit a double by itself. And a product that you don't raise as a whole, such as
+    `a*c/(b*d)`, `a^2/b^2` or the spacing that a derivative is divided by, can still overflow
+    midway.
 - `advance` takes a forward Euler step, or a leapfrog step for a second derivative, and leaves
   values on a fixed edge as they are, unless it has a condition. Whether the step is stable is for
   you to judge: Euler's isn't for undamped waves, so there call `evaluate` from a scheme such as
@@ -118,7 +138,7 @@ four files, are only tested. Below, m is a derivative's order, and p is the accu
 | If its offset passes the check below, an array index in the C is inside its axis and is the neighbor that the formula asks for, wrapped around if the axis is periodic. | How the index is spelled, and the sizes that the arrays are declared with. |
 | Adding, multiplying, negating and inverting fractions are exact. | That they end in lowest terms. |
 | Adding or negating expressions does just that to each term's coefficient. Multiplying two fields, or dividing by a field, is refused. | The value of any product, quotient or power of expressions. |
-| A sum of parameters that's kept whole becomes at most one term, so there's nothing to multiply out. | That every such sum is kept whole, that the term has the sum's value, that sums with the same terms are one factor, and the digits that the C keeps. |
+| A sum of parameters that's kept whole becomes at most one term, so there's nothing to multiply out. | That every such sum is kept whole, that the term has the sum's value, that sums with the same terms are one factor, their order and inner parentheses, and the digits that the C keeps. |
 | No coefficient in an expression has over 100,000 digits in its numerator or its denominator. Adding expressions is only refused if a total would. | The time that a refusal takes, and that a smaller number, product or power is accepted. |
 | In a formula, weights with the same factor, field and point add up exactly. The total is listed once, unless it's 0. | Multiplying stencils for a mixed derivative, dividing by the spacings, and grouping by factor. |
 | A run replaces one folder, at most once, and only after it has judged each file there to be an earlier run's or LaTeX's. | The judging and the replacing. The top of this page lists what can still be lost. |
@@ -138,7 +158,11 @@ stop before it wrote anything.
   They have up to three axes, fixed and periodic, arrays and sums of parameters, and both kinds of
   time step. The C also has to cool a rod, heat a cylinder, carry a wave around a torus, and
   converge at the right order. On 300 random equations with differences of nearly equal parameters,
-  it has to keep 13 digits. These tests are skipped where there's no C compiler.
+  it has to keep 13 digits. On 400 with powers of products and ratios, whose parts go up to 1e290
+  and down to 1e-290, it has to be right to within rounding, unless a weight is too long. These
+  tests are skipped where there's no C compiler.
+- Generated sums have to come out in the statements as they were written, without the terms that
+  cancel, and the same whatever other equations and conditions there are.
 - On 140 random chains of definitions, each equation's measured order has to be the appendix's. In
   40, most axes have their own accuracy, and the order is measured along each axis too.
 - The folder has to be the old one or the new one after a kill, a power loss, a failing disk, or two
