@@ -11,27 +11,22 @@ None.
 3. Every grid point gets exactly one formula for each equation.
 4. The leading error that the appendix gives for a stencil is its true one, and it promises no
    equation a higher order than its formulas have.
-5. Combining terms never changes what an equation says. What isn't linear is refused.
-6. The statements, the tables and the appendix all carry the same weights, even after a run that
-   failed or was killed.
+5. Neither combining terms nor keeping a sum whole changes what an equation says. What isn't linear
+   is refused.
+6. The statements, the tables and the appendix all carry the same weights, whole sums and edge
+   formulas, even after a run that failed or was killed.
 7. A run never removes a file of mine. A file's name doesn't make it a run's, and one that I've
    edited is mine. That leaves out edits to LaTeX's files, and a file saved during the run.
 8. The statements never lose digits by multiplying out a sum of parameters that I wrote as one
    factor.
-9. Keeping a sum whole never changes what an equation says, and all four files agree on it.
-10. Once the edges are set, each condition is met exactly, in fractions, at every point that it
-    decides.
-11. Setting the edges changes no other point, and all outputs carry the same edge formulas.
-12. Neither a time step nor setting the edges uses the old value or rate of a point that a condition
+9. Once the edges are set, each condition is met exactly, in fractions, at every point that it
+   decides, and no other point has changed.
+10. Neither a time step nor setting the edges uses the old value or rate of a point that a condition
     sets.
-13. A problem with no condition gets the same files as it did before there were conditions, but for
-    how its sums and powers are worked out.
-14. An axis's accuracy never changes the stencils along another axis.
-15. A problem in which no axis gives an accuracy gets the same files as it did before one could,
-    with the same exception.
-16. How an equation or a condition works out its whole sums never depends on the other equations and
+11. An axis's accuracy never changes the stencils along another axis.
+12. How an equation or a condition works out its whole sums never depends on the other equations and
     conditions.
-17. A power of a product or a ratio that's of ordinary size is right in the statements, to within
+13. A power of a product or a ratio that's of ordinary size is right in the statements, to within
     rounding, or is refused.
 
 ## Other rules
