@@ -71,8 +71,8 @@ fn add_problem(edit tex: Text, problem: Problem) {
   accuracies_differ = problem.axes.any(axis => axis.accuracy != lowest)
   for i, axis in problem.axes {
     whole = zone_text(axis.name, Zone { from: 0, to: axis.points - 1 })
-    written = problem.spacings[i]
-    spacing = sum_pieces(problem, WholeSums.of(written), written.sum).join(" ")
+    spelled = problem.spacings[i]
+    spacing = sum_pieces(problem, WholeSums(spelled.spelling), spelled.sum).join(" ")
     edges = match axis.edges {
       :fixed => "Its edges are fixed."
       :periodic => "It wraps around, so ${index(axis.name, 0)}$ is taken modulo {axis.points}."

@@ -15,7 +15,7 @@ pub spec fn Index.at(self, point: Int) -> Int {
   }
 }
 
-pub fn Index.written(self, variable: Str) -> Text {
+pub fn Index.in_c(self, variable: Str) -> Text {
   match self {
     :constant(number) => "{number}"
     :shifted(0) => variable

@@ -1,11 +1,11 @@
 import ./grid { Edges }
 
-fn written(edges: Edges, from: Size, to: Size, offset: Int) -> Text {
+fn in_c(edges: Edges, from: Size, to: Size, offset: Int) -> Text {
   axis = Axis { name: "x", points: 8, edges, accuracy: 2 }
-  Index(axis, Zone { from, to }, offset).written("i")
+  Index(axis, Zone { from, to }, offset).in_c("i")
 }
 
-test written {
+test in_c {
   :fixed, 2, 5, -2    => "i - 2"
   :fixed, 2, 5, 0     => "i"
   :fixed, 2, 5, 2     => "i + 2"

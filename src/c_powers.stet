@@ -70,7 +70,7 @@ pub fn method_for(sums: WholeSums, weight: Fraction, factor: Factor) -> Method {
   // Several high powers make one of a product or a ratio too, however they were written.
   has_several = factor.powers.count(power => power.exponent.abs() > longest_product) > 1
   raised = factor.powers.filter(power => {
-    sums.raises(power.base) or has_several and power.exponent.abs() > longest_product
+    sums.spelling.raised.has(power.base) or has_several and power.exponent.abs() > longest_product
   })
 
   if raised.is_empty() { return :apart }

@@ -24,7 +24,7 @@ pub data Scope {
   is_in_condition: Bool = false,
 }
 
-pub data WrittenDerivative { in_space: Derivative, time_order: Size }
+pub data ParsedDerivative { in_space: Derivative, time_order: Size }
 
 pub fn Scope.undifferentiated(self, field: Str) -> Derivative {
   Derivative { field, orders: List.filled(@axes.size, Size(0)) }
@@ -159,7 +159,7 @@ fn read_axis(edit input: Scanner, names: [Text], orders_left: Int) -> Size {
 }
 
 // Reads a derivative such as `du/dt`, `d2u/dx2` or `d^3u/dx^2 dy`, if one comes next.
-pub fn read_derivative(edit input: Scanner, scope: Scope) -> WrittenDerivative? {
+pub fn read_derivative(edit input: Scanner, scope: Scope) -> ParsedDerivative? {
   start = token_start(edit input)
   (field, order) = try read_numerator(edit input, scope)
   names = scope.axes + [time]
@@ -178,7 +178,7 @@ pub fn read_derivative(edit input: Scanner, scope: Scope) -> WrittenDerivative? 
   }
 
   time_order = orders.pop() else panic("time is always there")
-  WrittenDerivative { in_space: Derivative { field, orders }, time_order }
+  ParsedDerivative { in_space: Derivative { field, orders }, time_order }
 }
 
 fn read_operand(edit input: Scanner, edit scope: Scope) -> Operand {
@@ -193,14 +193,14 @@ fn read_operand(edit input: Scanner, edit scope: Scope) -> Operand {
     return inner
   }
 
-  if read_derivative(edit input, scope) is some(written) {
-    if written.time_order > 0 and scope.is_in_condition {
+  if read_derivative(edit input, scope) is some(parsed) {
+    if parsed.time_order > 0 and scope.is_in_condition {
       fail input.error_at(start, "a condition can't hold a derivative in time")
-    } else if written.time_order > 0 {
+    } else if parsed.time_order > 0 {
       fail input.error_at(start, "a time derivative can only stand alone, left of the =")
     }
 
-    return Operand(Sum.derivative(written.in_space))
+    return Operand(Sum.derivative(parsed.in_space))
   }
 
   name = read_name(edit input, "a number, a name or a derivative")

@@ -16,9 +16,9 @@ fn parsed(text: Str) -> (Sum, WholeSums) {
   }
 
   var input = scan.new(text)
-  written = read_sum(edit input, edit scope).total().as_terms
+  spelled = read_sum(edit input, edit scope).total().as_terms
   input.expect_end()
-  (written.sum, WholeSums.of(written))
+  (spelled.sum, WholeSums(spelled.spelling))
 }
 
 // The terms, or else the error's column and message.
@@ -281,7 +281,7 @@ fn leaf_value(written: Str) -> Fraction {
 fn base_value(base: Base, sums: WholeSums) -> Fraction {
   match base {
     :parameter(name) => leaf_value(name)
-    :sum(position) => value_of(sums.written(position), sums)
+    :sum(position) => value_of(sums.inside(position), sums)
   }
 }
 

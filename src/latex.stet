@@ -41,7 +41,7 @@ fn base_text(sums: WholeSums, base: Base) -> Text {
     :parameter(name) => symbol(name)
     :sum(position) => {
       inside =
-        joined_terms(sums.written(position), (number, factor) => product(sums, number, factor, []))
+        joined_terms(sums.inside(position), (number, factor) => product(sums, number, factor, []))
 
       // A fraction needs tall parentheses, but TeX can only break a line between plain ones.
       if inside.contains("\\frac") { "\\left({inside}\\right)" } else { "({inside})" }

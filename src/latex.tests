@@ -1,5 +1,6 @@
 import ./helpers { ratio }
 import ./linear { Sum }
+import ./spelling { Spelling }
 
 test "names" {
   expect symbol("u") == "u" and symbol("kappa") == `\kappa` and symbol("flux") == `\mathit{flux}`
@@ -15,9 +16,10 @@ test "an underscore that isn't a subscript is escaped" {
 test "products" {
   sum = Sum.base(:parameter("nu")).times(Sum.base(:parameter("h")).power(2).inverse())
   (factor, _) = sum.as_product() else panic("it's a product")
-  expect product(WholeSums(), ratio(2, 3), factor, ["u"]) == `\frac{2}{3}\,\frac{\nu}{h^{2}}\,u`
-  expect product(WholeSums(), ratio(1, 1), Factor.one(), ["u"]) == "u"
-  expect product(WholeSums(), ratio(1, 1), Factor.one(), []) == "1"
+  expect product(WholeSums(Spelling {}), ratio(2, 3), factor, ["u"])
+    == `\frac{2}{3}\,\frac{\nu}{h^{2}}\,u`
+  expect product(WholeSums(Spelling {}), ratio(1, 1), Factor.one(), ["u"]) == "u"
+  expect product(WholeSums(Spelling {}), ratio(1, 1), Factor.one(), []) == "1"
 }
 
 test "derivatives" {

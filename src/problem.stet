@@ -9,7 +9,7 @@ import ./grid { Axis, Edges, End, points_needed }
 import ./linear { Sum }
 import ./stencil { Count }
 import ./whole_sums { Operand, WholeSums }
-import ./written { Written }
+import ./spelling { SpelledSum, Spelling }
 
 // The left side is the field itself, or its first or second derivative in time.
 pub type TimeOrder = Int where 0 <= it <= 2
@@ -38,7 +38,7 @@ pub data Parameter { name: Text, axes: List<Size> }
 // field, for each axis. `parameters` leaves out those that the file gives a value.
 pub type Problem {
   pub readonly axes: List<Axis>,
-  pub readonly spacings: List<Written>,
+  pub readonly spacings: List<SpelledSum>,
   pub readonly parameters: List<Parameter>,
   pub readonly fields: List<Text>,
   pub readonly equations: List<Equation>,
@@ -75,7 +75,7 @@ data DeclaredAxis { name: Text, points: Count, edges: Edges, own_accuracy: Count
 type Draft {
   scope: Scope = Scope {},
   axes: List<DeclaredAxis> = [],
-  spacings: List<Written> = [],
+  spacings: List<SpelledSum> = [],
   accuracy: Count? = none,
   parameters: List<Parameter> = [],
   equations: List<Equation> = [],
@@ -149,16 +149,16 @@ fn Draft.read_new_name(self, edit input: Scanner) -> Text {
   name
 }
 
-fn Draft.read_spacing(edit self, edit input: Scanner) -> Written {
+fn Draft.read_spacing(edit self, edit input: Scanner) -> SpelledSum {
   start = token_start(edit input)
-  spacing: Written = read_whole(edit input, edit @scope).as_factor()
+  spacing: SpelledSum = read_whole(edit input, edit @scope).as_factor()
 
   // A sum may have either sign, so one may make up for a negative number.
   if spacing.sum.as_product() is some((factor, number))
       and (not number.is_negative() or factor.powers.any(it => it.base is :sum(_))) {
-    powers = WholeSums.of(spacing).powers_within(factor)
+    used = WholeSums(spacing.spelling).parameters_in(factor)
     for parameter in @parameters {
-      if not parameter.axes.is_empty() and powers.any(it => it.base == :parameter(parameter.name)) {
+      if not parameter.axes.is_empty() and used.has(parameter.name) {
         fail input.error_at(start, "a spacing has to be uniform, but {parameter.name} varies")
       }
     }
@@ -274,14 +274,14 @@ fn Draft.read_field(edit self, edit input: Scanner) {
 
 fn Draft.read_left_side(self, edit input: Scanner) -> (Text, TimeOrder) {
   start = token_start(edit input)
-  if read_derivative(edit input, @scope) is some(written) {
-    if written.in_space.orders.any(order => order > 0) {
+  if read_derivative(edit input, @scope) is some(parsed) {
+    if parsed.in_space.orders.any(order => order > 0) {
       fail input.error_at(start, "the left side has to be a field, or its derivative in time")
     }
 
-    time_order = TimeOrder.of(written.time_order)
+    time_order = TimeOrder.of(parsed.time_order)
       else fail input.error_at(start, "write a time derivative above the second as a system")
-    return (written.in_space.field, time_order)
+    return (parsed.in_space.field, time_order)
   }
 
   name = input.eat_while(name_characters)
@@ -340,13 +340,13 @@ fn Draft.objection_to(self, equation: Equation) -> Text? {
 fn Equation.reads(self, field: Str) -> Bool { @right.derivatives().any(it => it.field == field) }
 
 // A statement's own sums, and then those of the spacings that it's divided by.
-fn Draft.sums_for(self, written: Written) -> WholeSums {
-  var sums = WholeSums.of(written)
+fn Draft.sums_for(self, statement: SpelledSum) -> WholeSums {
+  var divisors = List<Spelling>()
   for axis, spacing in @spacings {
-    if not orders_in(written.sum, axis).is_empty() { sums.add(spacing) }
+    if not orders_in(statement.sum, axis).is_empty() { divisors.push(spacing.spelling) }
   }
 
-  sums
+  WholeSums(statement.spelling, divisors)
 }
 
 fn Draft.read_equation(edit self, edit input: Scanner) {

@@ -7,7 +7,7 @@ import ./problem { Condition, Equation, Problem }
 import ./time_step { TimeStep }
 import ./stencil { Count, Stencil }
 import ./whole_sums { WholeSums }
-import ./written { Written }
+import ./spelling { SpelledSum }
 
 // The stencils for one derivative along one axis. If only conditions use it, they're just those at
 // their edges.
@@ -260,7 +260,7 @@ fn entries_for(
 }
 
 // Divides each term by the spacings that its derivative calls for, as stencils have a spacing of 1.
-fn over_spacings(sum: Sum, spacings: [Written]) -> Sum {
+fn over_spacings(sum: Sum, spacings: [SpelledSum]) -> Sum {
   var scaled = Sum.zero()
   for term, coefficient in sum.terms {
     var product = Sum.of(term, coefficient)

@@ -11,7 +11,7 @@ data DrawnAxis { edges: Edges, spare: Few }
 
 data DrawnTerm { coefficient: i8, x: Order, y: Order }
 
-fn DrawnTerm.written(self) -> Text {
+fn DrawnTerm.text(self) -> Text {
   if @x + @y == 0 { return "{@coefficient} * u" }
   "{@coefficient} * d{@x + @y}u/{"dx".repeat(@x)}{"dy".repeat(@y)}"
 }
@@ -55,7 +55,7 @@ test "each point has one formula, which stays in the grid and is exact as calcul
     axis y: {y_points} points, spacing 3, {y.edges.name}
     accuracy {accuracy}
     field u, v
-    v = {terms.map(term => term.written()).join(" + ")}
+    v = {terms.map(term => term.text()).join(" + ")}
     """))
   degrees =
     (promised(terms.map(term => term.x), accuracy), promised(terms.map(term => term.y), accuracy))

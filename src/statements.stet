@@ -34,7 +34,7 @@ fn fraction_literal(value: Fraction) -> Text {
 }
 
 fn Writer.subscript(self, axis: Axis, zone: Zone, offset: Int) -> Text {
-  "[{Index(axis, zone, offset).written(@names.of(:index(axis.name)))}]"
+  "[{Index(axis, zone, offset).in_c(@names.of(:index(axis.name)))}]"
 }
 
 fn Writer.element(self, array: Str, block: [Zone], offsets: [Int]) -> Text {
@@ -58,7 +58,7 @@ fn Writer.base_here(self, base: Base, formula: Formula) -> Text {
   match base {
     :parameter(name) => @parameter_here(@problem.parameter(name), formula.block)
     :sum(position) => {
-      sum = formula.sums.written(position)
+      sum = formula.sums.inside(position)
       "({joined_terms(sum, (number, factor) => @product(formula, number, factor, none))})"
     }
   }
@@ -187,10 +187,7 @@ fn Writer.mark_unused(self, edit code: Text, names: [Text], formulas: [Formula])
   var used = Set<Text>()
   for formula in formulas {
     for group in formula.groups {
-      for power in formula.sums.powers_within(group.factor) {
-        if power.base is :parameter(name) { used.add(name) }
-      }
-
+      used.extend(formula.sums.parameters_in(group.factor))
       for entry in group.entries {
         if entry.sample is some(sample) { used.add(sample.field) }
       }

@@ -37,7 +37,7 @@ pub fn product(sums: WholeSums, number: Fraction, factor: Factor) -> Text {
     base = match power.base {
       :parameter(name) => name
       :sum(position) =>
-        "({joined_terms(sums.written(position), (n, inner) => product(sums, n, inner))})"
+        "({joined_terms(sums.inside(position), (n, inner) => product(sums, n, inner))})"
     }
 
     parts.push(if power.exponent == 1 { base } else { "{base}^{power.exponent}" })

@@ -2,11 +2,11 @@
 // order decides which digits a sum keeps.
 import ./fraction { Fraction }
 import ./linear { Sum, Term }
-import ./written { Written }
+import ./spelling { SpelledSum }
 
-// For each term of the total, `places` says where each coefficient came that hasn't been cancelled.
+// For each term of `so_far`, `places` says where each coefficient came that hasn't been cancelled.
 pub type Tally {
-  total: Written = Written { sum: Sum.zero() },
+  so_far: SpelledSum = SpelledSum { sum: Sum.zero() },
   places: Map<Term, Map<Fraction, List<Size>>> = Map(),
   count: Size = 0,
 }
@@ -14,19 +14,19 @@ pub type Tally {
 pub fn Tally.new() -> Tally { Tally {} }
 
 // A coefficient cancels the latest one that's just its opposite, so `1 + w + 2 - 1` leaves `w + 2`.
-pub fn Tally.add(edit self, addend: Written) {
+pub fn Tally.add(edit self, addend: SpelledSum) {
   claim if succeeds {
     every term: Term {
-      @total.sum.coefficient(term)
-        .equals((old @total).sum.coefficient(term).plus(addend.sum.coefficient(term)))
+      @so_far.sum.coefficient(term)
+        .equals((old @so_far).sum.coefficient(term).plus(addend.sum.coefficient(term)))
     }
   }
 
-  @total.sum.add(addend.sum)
-  @total.note(addend)
+  @so_far.sum.add(addend.sum)
+  @so_far.spelling.add(addend.spelling)
   for term, coefficient in addend.sum.terms {
     edit places = @places.get_or_insert(term, Map())
-    if not @total.sum.terms.has(term) {
+    if not @so_far.sum.terms.has(term) {
       places.clear()
     } else if places.get(coefficient.negated())?.pop() is none {
       places.get_or_insert(coefficient, []).push(@count)
@@ -37,11 +37,11 @@ pub fn Tally.add(edit self, addend: Written) {
 }
 
 // Like terms stand where the first of them came.
-pub fn Tally.written(self) -> Written {
+pub fn Tally.total(self) -> SpelledSum {
   // Putting the terms in order changes none of them.
-  claim every term: Term { result.sum.terms.get(term) == @total.sum.terms.get(term) }
+  claim every term: Term { result.sum.terms.get(term) == @so_far.sum.terms.get(term) }
 
-  @total.with_sum(@total.sum.sorted_by(term => {
+  @so_far.with_sum(@so_far.sum.sorted_by(term => {
     @places[term].filter_map((_, places) => places.first()).min() else panic("it isn't 0")
   }))
 }

@@ -1,14 +1,14 @@
 // Keeps a sum of numbers and parameters whole, as one factor, wherever it's multiplied, divided,
 // divided by or raised to a power. In doubles, multiplying out (w - w0)^2 can lose every digit.
 import ./fraction { Fraction }
-import ./linear { Base, Factor, Power, Sum, Term }
+import ./linear { Factor, Power, Sum, Term }
 import ./tally { Tally }
-import ./written { WholeSum, Written }
+import ./spelling { SpelledSum, Spelling, WholeSum }
 
 // A part of an expression, in two forms that have the same value. A sum in parentheses gives all of
 // its terms to `as_terms`, which is for adding, and is one term of `grouped`, which is for
 // multiplying. With no such sum the two would be the same, and `grouped` is none.
-pub type Operand { pub readonly as_terms: Written, grouped: Written? = none }
+pub type Operand { pub readonly as_terms: SpelledSum, grouped: SpelledSum? = none }
 
 // Operands that are being added up, in the same two forms.
 pub type Addends { as_terms: Tally = Tally(), grouped: Tally? = none }
@@ -16,14 +16,14 @@ pub type Addends { as_terms: Tally = Tally(), grouped: Tally? = none }
 // The terms of each whole sum that has been read. A factor refers to one by its position here.
 pub type KnownSums { by_terms: Set<List<(Factor, Fraction)>> = Set() }
 
-// The whole sums of one equation, condition or spacing, each as it works them out. `raised` is
-// as in `Written`, for the statement and all its sums.
-pub type WholeSums { by_position: Map<Size, Frozen<WholeSum>> = Map(), raised: Set<Base> = Set() }
+// The spelling of one equation, condition or spacing, with every whole sum that it holds, however
+// deep.
+pub type WholeSums { pub readonly spelling: Spelling }
 
 // For a number, a parameter or a derivative, which holds no whole sum.
-pub fn Operand.new(take sum: Sum) -> Operand { Operand { as_terms: Written { sum } } }
+pub fn Operand.new(take sum: Sum) -> Operand { Operand { as_terms: SpelledSum { sum } } }
 
-pub fn Operand.as_factor(self) -> read Written {
+pub fn Operand.as_factor(self) -> read SpelledSum {
   if @grouped is some(grouped) { grouped } else { @as_terms }
 }
 
@@ -35,9 +35,7 @@ pub fn Operand.times(self, other: Operand) -> Operand {
   Operand { as_terms: @as_factor().times(other.as_factor()) }
 }
 
-pub fn Operand.inverse(self) -> Operand {
-  Operand { as_terms: @as_factor().with_sum(@as_factor().sum.inverse()) }
-}
+pub fn Operand.inverse(self) -> Operand { Operand { as_terms: @as_factor().inverse() } }
 
 pub fn Operand.power(self, exponent: Size) -> Operand {
   Operand { as_terms: @as_factor().power(exponent) }
@@ -64,7 +62,7 @@ pub fn Addends.add(edit self, other: Operand) {
 }
 
 pub fn Addends.total(self) -> Operand {
-  Operand { as_terms: @as_terms.written(), grouped: @grouped?.written() }
+  Operand { as_terms: @as_terms.total(), grouped: @grouped?.total() }
 }
 
 fn Addends.as_factor(self) -> read Tally {
@@ -73,7 +71,7 @@ fn Addends.as_factor(self) -> read Tally {
 
 // Takes from both sides of a condition the terms that cancel between them.
 fn cancel_between(edit left: Addends, edit right: Addends) {
-  (on_left, on_right) = (left.as_terms.written(), right.as_terms.written())
+  (on_left, on_right) = (left.as_terms.total(), right.as_terms.total())
   same =
     on_left.sum.terms_where(term => on_left.sum.terms.get(term) == on_right.sum.terms.get(term))
 
@@ -90,42 +88,32 @@ fn cancel_between(edit left: Addends, edit right: Addends) {
   }
 }
 
-pub fn WholeSums.new() -> WholeSums { WholeSums {} }
-
-// A sum that's already here stays as it was first written. Inner sums come before the outer one.
-pub fn WholeSums.add(edit self, written: Written) {
-  @raised.add_all(written.raised)
-  for position, whole_sum in written.whole_sums {
-    if @by_position.has(position) { continue }
-    @add(whole_sum.written)
-    _ = @by_position.get_or_insert(position, whole_sum)
-  }
-}
-
-pub fn WholeSums.of(written: Written) -> WholeSums {
-  var sums = WholeSums {}
-  sums.add(written)
-  sums
+// `spacings` has those that the statement is divided by.
+pub fn WholeSums.new(statement: Spelling, spacings: [Spelling] = []) -> WholeSums {
+  var spelling = Spelling {}
+  spelling.add_nested(statement)
+  for spacing in spacings { spelling.add_nested(spacing) }
+  WholeSums { spelling }
 }
 
 // The terms that the writers put between the parentheses.
-pub fn WholeSums.written(self, position: Size) -> read Sum { @by_position[position].written.sum }
+pub fn WholeSums.inside(self, position: Size) -> read Sum {
+  @spelling.whole_sums[position].inside.sum
+}
 
-// Whether the base is part of a product or a ratio that's raised to a power.
-pub fn WholeSums.raises(self, base: Base) -> Bool { @raised.has(base) }
-
-// The factor's powers, and those inside its sums, however deep.
-pub fn WholeSums.powers_within(self, factor: Factor) -> List<Power> {
-  var powers = copy factor.powers, next = 0
-  while next < powers.size {
-    if powers[next].base is :sum(position) {
-      for term, _ in @written(position).terms { powers.extend(term.factor.powers) }
+// The parameters in the factor and inside its sums, however deep.
+pub fn WholeSums.parameters_in(self, factor: Factor) -> List<Text> {
+  var parameters = List<Text>(), pending = factor.powers.map(power => power.base)
+  while pending.pop() is some(base) {
+    match take base {
+      :parameter(name) => parameters.push(name)
+      :sum(position) => for term, _ in @inside(position).terms {
+        for power in term.factor.powers { pending.push(power.base) }
+      }
     }
-
-    next += 1
   }
 
-  powers
+  parameters
 }
 
 // Makes one term of a sum that has no field, unless it's 0. Its factors' sums are already here.
@@ -133,12 +121,12 @@ pub fn WholeSums.as_whole(edit self, sum: Sum) -> Sum {
   claim result.terms.size <= 1
 
   if sum.terms.size <= 1 { return sum }
-  for position, whole_sum in @by_position {
+  for position, whole_sum in @spelling.whole_sums {
     if whole_sum.terms == sum { return Sum.base(:sum(position)) }
   }
 
-  position = (@by_position.keys().max() else 0) + 1
-  @by_position[position] = Frozen.of(WholeSum { terms: sum, written: Written { sum } })
+  position = (@spelling.whole_sums.keys().max() else 0) + 1
+  @spelling.whole_sums[position] = Frozen.of(WholeSum { terms: sum, inside: SpelledSum { sum } })
   Sum.base(:sum(position))
 }
 
@@ -149,33 +137,37 @@ fn lone_sum(term: Term) -> Size? {
 
 // The terms of `grouped` that are just parentheses, and not products. `combined` is the same sum
 // with all such parentheses dropped.
-fn parentheses_in(grouped: Written, combined: Sum) -> Map<Term, Frozen<WholeSum>> {
+fn parentheses_in(grouped: SpelledSum, combined: Sum) -> Map<Term, Frozen<WholeSum>> {
   Map.of_pairs(grouped.sum.terms.filter_map((term, _) => {
-    if combined.terms.has(term) { none } else { (term, grouped.whole_sums[try lone_sum(term)]) }
+    if combined.terms.has(term) {
+      none
+    } else {
+      (term, grouped.spelling.whole_sums[try lone_sum(term)])
+    }
   }))
 }
 
-fn without_parentheses(grouped: Written, dropped: Map<Term, Frozen<WholeSum>>) -> Written {
+fn without_parentheses(grouped: SpelledSum, dropped: Map<Term, Frozen<WholeSum>>) -> SpelledSum {
   var opened = Tally()
   for term, multiple in grouped.sum.terms {
     opened.add(match dropped.get(term) {
-      some(inside) => inside.written.times(Written { sum: Sum.number(multiple) })
+      some(whole) => whole.inside.times(SpelledSum { sum: Sum.number(multiple) })
       none => grouped.only(term, multiple)
     })
   }
 
-  opened.written()
+  opened.total()
 }
 
 // Drops the parentheses around each term that cancels altogether, from the outside in.
-fn opened(take grouped: Written, combined: Sum) -> Written {
+fn opened(take grouped: SpelledSum, combined: Sum) -> SpelledSum {
   var parentheses = parentheses_in(grouped, combined)
   while not parentheses.is_empty() {
     // A sum may also cancel as a whole with a multiple of it, as s does in `2*s - (s + c) - s`.
     one_deep = without_parentheses(grouped, parentheses).sum
-    dropped = parentheses.filter((_, inside) => {
-      inside.terms.terms.any((term, _) => not combined.terms.has(term))
-        or inside.written.sum.terms.any((term, _) => {
+    dropped = parentheses.filter((_, whole) => {
+      whole.terms.terms.any((term, _) => not combined.terms.has(term))
+        or whole.inside.sum.terms.any((term, _) => {
           lone_sum(term) is not none and combined.terms.has(term) and not one_deep.terms.has(term)
         })
     })
@@ -183,11 +175,11 @@ fn opened(take grouped: Written, combined: Sum) -> Written {
     if dropped.is_empty() { break }
     grouped = without_parentheses(grouped, dropped)
 
-    // These come from inside the dropped ones. Another writing of their terms may hold those again,
-    // so looking them up in `grouped` could go on forever.
+    // These come from inside the dropped ones. Another spelling of their terms may hold those
+    // again, so looking them up in `grouped` could go on forever.
     parentheses.retain((term, _) => not dropped.has(term))
-    for _, inside in dropped {
-      for term, inner in parentheses_in(inside.written, combined) {
+    for _, whole in dropped {
+      for term, inner in parentheses_in(whole.inside, combined) {
         _ = parentheses.get_or_insert(term, inner)
       }
     }
@@ -225,16 +217,17 @@ pub fn KnownSums.enclose(edit self, take inside: Operand) -> Operand {
   if not inside.as_factor().sum.derivatives().is_empty() { return inside }
   (as_terms, terms) = (inside.as_terms, inside.as_terms.sum)
   if terms.terms.size <= 1 { return Operand { as_terms } }
-  written = opened(inside.as_factor(), terms)
-  if written.sum.terms.size <= 1 { return Operand { as_terms, grouped: written } }
+  kept = opened(inside.as_factor(), terms)
+  if kept.sum.terms.size <= 1 { return Operand { as_terms, grouped: kept } }
   position = @position_of(terms)
-  whole_sums = Map.of_pairs([(position, Frozen.of(WholeSum { terms, written }))])
-  Operand { as_terms, grouped: Written { sum: Sum.base(:sum(position)), whole_sums } }
+  whole_sums = Map.of_pairs([(position, Frozen.of(WholeSum { terms, inside: kept }))])
+  whole = SpelledSum { sum: Sum.base(:sum(position)), spelling: Spelling { whole_sums } }
+  Operand { as_terms, grouped: whole }
 }
 
 // The right side minus the left, where all the terms with no field make one term. Each side's that
 // don't cancel are added up first, as they were written.
-pub fn KnownSums.balance(edit self, take left: Addends, take right: Addends) -> Written {
+pub fn KnownSums.balance(edit self, take left: Addends, take right: Addends) -> SpelledSum {
   cancel_between(edit left, edit right)
   (on_left, on_right) = (left.total(), right.total())
   (right_sources, left_sources) = (@enclose(on_right.sources()), @enclose(on_left.sources()))
@@ -246,10 +239,10 @@ pub fn KnownSums.balance(edit self, take left: Addends, take right: Addends) -> 
   balance.add(@enclose(sources.total()).as_factor())
 
   // The left side was written first.
-  var written = left_sources.as_factor().with_sum(balance.written().sum)
-  for later in [on_left.as_terms, right_sources.as_factor(), balance.written()] {
-    written.note(later)
+  var spelled = left_sources.as_factor().with_sum(balance.total().sum)
+  for later in [on_left.as_terms, right_sources.as_factor(), balance.total()] {
+    spelled.spelling.add(later.spelling)
   }
 
-  written
+  spelled
 }
