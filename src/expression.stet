@@ -4,8 +4,9 @@ import scan { Scanner }
 import system
 import ./fraction { Fraction }
 import ./linear { AlgebraError, Derivative, Sum, max_digits }
+import ./operands { Addends, Operand }
 import ./stencil { Count }
-import ./whole_sums { Addends, KnownSums, Operand }
+import ./whole_sums { KnownSums }
 
 const digits = ascii_set("0123456789")
 const spaces = ascii_set(" \t")
@@ -184,7 +185,7 @@ pub fn read_derivative(edit input: Scanner, scope: Scope) -> ParsedDerivative? {
 fn read_operand(edit input: Scanner, edit scope: Scope) -> Operand {
   start = token_start(edit input)
   if input.peek_byte() is some(first) and first.is_digit() {
-    return Operand(read_number(edit input))
+    return operands.plain(read_number(edit input))
   }
 
   if input.eat("(") {
@@ -200,11 +201,14 @@ fn read_operand(edit input: Scanner, edit scope: Scope) -> Operand {
       fail input.error_at(start, "a time derivative can only stand alone, left of the =")
     }
 
-    return Operand(Sum.derivative(parsed.in_space))
+    return operands.plain(Sum.derivative(parsed.in_space))
   }
 
   name = read_name(edit input, "a number, a name or a derivative")
-  if scope.fields.has(name) { return Operand(Sum.derivative(scope.undifferentiated(name))) }
+  if scope.fields.has(name) {
+    return operands.plain(Sum.derivative(scope.undifferentiated(name)))
+  }
+
   if scope.parameters.get(name) is some(value) { return value }
   hint = if name.starts_with("d") { ", or a derivative of a declared field" } else { "" }
   fail input.error_at(start, "{name} isn't a declared field or parameter{hint}")
@@ -216,13 +220,11 @@ fn read_power(edit input: Scanner, edit scope: Scope) -> Operand {
   if not input.eat("^") { return base }
   input.skip_while(spaces)
   exponent = Int(read_exponent(edit input))
-  (if exponent < 0 { base.inverse().power(-exponent) } else { base.power(exponent) }) catch e {
-    fail input.error_at(at, e.message)
-  }
+  operands.power(base, exponent) catch e { fail input.error_at(at, e.message) }
 }
 
 fn read_signed(edit input: Scanner, edit scope: Scope) -> Operand {
-  if input.eat_token("-") { return read_power(edit input, edit scope).negated() }
+  if input.eat_token("-") { return operands.negated(read_power(edit input, edit scope)) }
   _ = input.eat_token("+")
   read_power(edit input, edit scope)
 }
@@ -234,7 +236,10 @@ fn read_product(edit input: Scanner, edit scope: Scope) -> Operand {
     divides = input.eat("/")
     if not divides and not input.eat("*") { return product }
     operand = read_signed(edit input, edit scope)
-    product = product.times(if divides { operand.inverse() } else { operand }) catch e {
+    product = operands.times(
+      product,
+      if divides { operands.inverse(operand) } else { operand },
+    ) catch e {
       fail input.error_at(at, e.message)
     }
   }
@@ -244,13 +249,13 @@ fn read_product(edit input: Scanner, edit scope: Scope) -> Operand {
 pub fn read_sum(edit input: Scanner, edit scope: Scope) -> Addends {
   max_depth 1000
 
-  var sum = Addends(read_product(edit input, edit scope))
+  var sum = operands.start_sum(read_product(edit input, edit scope))
   loop {
     at = token_start(edit input)
     subtracts = input.eat("-")
     if not subtracts and not input.eat("+") { return sum }
     operand = read_product(edit input, edit scope)
-    sum.add(if subtracts { operand.negated() } else { operand }) catch e {
+    operands.add(edit sum, if subtracts { operands.negated(operand) } else { operand }) catch e {
       fail input.error_at(at, e.message)
     }
   }
@@ -259,6 +264,6 @@ pub fn read_sum(edit input: Scanner, edit scope: Scope) -> Addends {
 // Reads a sum that's used as one operand.
 pub fn read_whole(edit input: Scanner, edit scope: Scope) -> Operand {
   start = token_start(edit input)
-  inside = read_sum(edit input, edit scope).total()
+  inside = operands.total(read_sum(edit input, edit scope))
   scope.sums.enclose(inside) catch e { fail input.error_at(start, e.message) }
 }

@@ -11,12 +11,12 @@ fn parsed(text: Str) -> (Sum, WholeSums) {
     fields: ["u", "T_e", "w"],
     parameters: Map.of(
       ["a", "d", "dx", "dw"],
-      name => (Text(name), Operand(Sum.base(:parameter(name)))),
+      name => (Text(name), operands.plain(Sum.base(:parameter(name)))),
     ),
   }
 
   var input = scan.new(text)
-  spelled = read_sum(edit input, edit scope).total().as_terms
+  spelled = operands.total(read_sum(edit input, edit scope)).as_terms
   input.expect_end()
   (spelled.sum, WholeSums(spelled.spelling))
 }

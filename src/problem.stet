@@ -7,9 +7,10 @@ import ./expression {
 }
 import ./grid { Axis, Edges, End, points_needed }
 import ./linear { Sum }
-import ./stencil { Count }
-import ./whole_sums { Operand, WholeSums }
+import ./operands
 import ./spelling { SpelledSum, Spelling }
+import ./stencil { Count }
+import ./whole_sums { WholeSums }
 
 // The left side is the field itself, or its first or second derivative in time.
 pub type TimeOrder = Int where 0 <= it <= 2
@@ -254,7 +255,7 @@ fn Draft.read_parameter(edit self, edit input: Scanner) {
   name = @read_new_name(edit input)
   if not input.eat_token("=") {
     @parameters.push(Parameter { name, axes: @read_varying_axes(edit input) })
-    @scope.parameters[name] = Operand(Sum.base(:parameter(name)))
+    @scope.parameters[name] = operands.plain(Sum.base(:parameter(name)))
     return
   }
 
@@ -353,7 +354,7 @@ fn Draft.read_equation(edit self, edit input: Scanner) {
   start = token_start(edit input)
   (field, time_order) = @read_left_side(edit input)
   input.expect_token("=")
-  right = read_sum(edit input, edit @scope).total().as_terms
+  right = operands.total(read_sum(edit input, edit @scope)).as_terms
   equation = Equation { field, time_order, right: right.sum, sums: @sums_for(right) }
   if @objection_to(equation) is some(objection) { fail input.error_at(start, objection) }
   @equations.push(equation)
@@ -429,8 +430,8 @@ fn Draft.read_condition(edit self, edit input: Scanner) {
   condition = Condition {
     field: first.field,
     edge,
-    left: left.total().as_terms.sum,
-    right: right.total().as_terms.sum,
+    left: operands.total(left).as_terms.sum,
+    right: operands.total(right).as_terms.sum,
     balance: balance.sum,
     sums: @sums_for(balance),
     line: place.line,

@@ -4,10 +4,10 @@ import ./fraction { Fraction, Ratio }
 import ./grid { Axis, End, Placement, Zone, covers, is_in_grid, reach }
 import ./linear { Derivative, Factor, Sum, Term }
 import ./problem { Condition, Equation, Problem }
-import ./time_step { TimeStep }
-import ./stencil { Count, Stencil }
-import ./whole_sums { WholeSums }
 import ./spelling { SpelledSum }
+import ./stencil { Count, Stencil }
+import ./time_step { TimeStep }
+import ./whole_sums { WholeSums }
 
 // The stencils for one derivative along one axis. If only conditions use it, they're just those at
 // their edges.

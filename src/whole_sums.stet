@@ -3,15 +3,8 @@
 import ./fraction { Fraction }
 import ./linear { Factor, Power, Sum, Term }
 import ./tally { Tally }
+import ./operands { Addends, Operand }
 import ./spelling { SpelledSum, Spelling, WholeSum }
-
-// A part of an expression, in two forms that have the same value. A sum in parentheses gives all of
-// its terms to `as_terms`, which is for adding, and is one term of `grouped`, which is for
-// multiplying. With no such sum the two would be the same, and `grouped` is none.
-pub type Operand { pub readonly as_terms: SpelledSum, grouped: SpelledSum? = none }
-
-// Operands that are being added up, in the same two forms.
-pub type Addends { as_terms: Tally = Tally(), grouped: Tally? = none }
 
 // The terms of each whole sum that has been read. A factor refers to one by its position here.
 pub type KnownSums { by_terms: Set<List<(Factor, Fraction)>> = Set() }
@@ -20,53 +13,9 @@ pub type KnownSums { by_terms: Set<List<(Factor, Fraction)>> = Set() }
 // deep.
 pub type WholeSums { pub readonly spelling: Spelling }
 
-// For a number, a parameter or a derivative, which holds no whole sum.
-pub fn Operand.new(take sum: Sum) -> Operand { Operand { as_terms: SpelledSum { sum } } }
-
-pub fn Operand.as_factor(self) -> read SpelledSum {
-  if @grouped is some(grouped) { grouped } else { @as_terms }
-}
-
-pub fn Operand.negated(self) -> Operand {
-  Operand { as_terms: @as_terms.negated(), grouped: @grouped?.negated() }
-}
-
-pub fn Operand.times(self, other: Operand) -> Operand {
-  Operand { as_terms: @as_factor().times(other.as_factor()) }
-}
-
-pub fn Operand.inverse(self) -> Operand { Operand { as_terms: @as_factor().inverse() } }
-
-pub fn Operand.power(self, exponent: Size) -> Operand {
-  Operand { as_terms: @as_factor().power(exponent) }
-}
-
 // The terms with no field.
-fn Operand.sources(self) -> Operand {
-  Operand {
-    as_terms: @as_terms.terms_where(term => term.derivative is none),
-    grouped: @grouped?.terms_where(term => term.derivative is none),
-  }
-}
-
-pub fn Addends.new(first: Operand) -> Addends {
-  var addends = Addends {}
-  addends.add(first) catch _ { panic("it's added to nothing") }
-  addends
-}
-
-pub fn Addends.add(edit self, other: Operand) {
-  if @grouped is none and other.grouped is not none { @grouped = @as_terms }
-  if edit @grouped is some(grouped) { grouped.add(other.as_factor()) }
-  @as_terms.add(other.as_terms)
-}
-
-pub fn Addends.total(self) -> Operand {
-  Operand { as_terms: @as_terms.total(), grouped: @grouped?.total() }
-}
-
-fn Addends.as_factor(self) -> read Tally {
-  if @grouped is some(grouped) { grouped } else { @as_terms }
+fn sources(side: Operand) -> Operand {
+  side.map(form => form.terms_where(term => term.derivative is none))
 }
 
 // Takes from both sides of a condition the terms that cancel between them.
@@ -83,8 +32,8 @@ fn cancel_between(edit left: Addends, edit right: Addends) {
   }
 
   for sum in common {
-    left.add(Operand { as_terms: on_left.with_sum(sum.negated()) })
-    right.add(Operand { as_terms: on_right.with_sum(sum.negated()) })
+    operands.add(edit left, Operand { as_terms: on_left.with_sum(sum.negated()) })
+    operands.add(edit right, Operand { as_terms: on_right.with_sum(sum.negated()) })
   }
 }
 
@@ -229,14 +178,14 @@ pub fn KnownSums.enclose(edit self, take inside: Operand) -> Operand {
 // don't cancel are added up first, as they were written.
 pub fn KnownSums.balance(edit self, take left: Addends, take right: Addends) -> SpelledSum {
   cancel_between(edit left, edit right)
-  (on_left, on_right) = (left.total(), right.total())
-  (right_sources, left_sources) = (@enclose(on_right.sources()), @enclose(on_left.sources()))
-  var sources = Addends(right_sources)
-  sources.add(left_sources.negated())
+  (on_left, on_right) = (operands.total(left), operands.total(right))
+  (right_sources, left_sources) = (@enclose(sources(on_right)), @enclose(sources(on_left)))
+  var difference = operands.start_sum(right_sources)
+  operands.add(edit difference, operands.negated(left_sources))
   var balance = Tally()
   balance.add(on_right.as_terms.terms_where(term => term.derivative is not none))
   balance.add(on_left.as_terms.terms_where(term => term.derivative is not none).negated())
-  balance.add(@enclose(sources.total()).as_factor())
+  balance.add(@enclose(operands.total(difference)).as_factor())
 
   // The left side was written first.
   var spelled = left_sources.as_factor().with_sum(balance.total().sum)
