@@ -1,5 +1,6 @@
 // Reads the file in which a user describes the grid and the equations.
 import scan { Scanner }
+import ./balance { balance_of }
 import ./boundary { Edge }
 import ./expression {
   Scope, name_characters, read_count, read_derivative, read_name, read_sum, read_whole, time,
@@ -423,7 +424,10 @@ fn Draft.read_condition(edit self, edit input: Scanner) {
   right = read_sum(edit input, edit @scope)
   @scope.is_in_condition = false
 
-  balance = @scope.sums.balance(left, right) catch e { fail input.error_at(start, e.message) }
+  balance = balance_of(edit @scope.sums, left, right) catch e {
+    fail input.error_at(start, e.message)
+  }
+
   first = balance.sum.derivatives().first()
     else fail input.error_at(start, "a condition has to hold a field, with a weight that isn't 0")
   place = input.error_at(start, "")

@@ -3,7 +3,7 @@
 import ./fraction { Fraction }
 import ./linear { Factor, Power, Sum, Term }
 import ./tally { Tally }
-import ./operands { Addends, Operand }
+import ./operands { Operand }
 import ./spelling { SpelledSum, Spelling, WholeSum }
 
 // The terms of each whole sum that has been read. A factor refers to one by its position here.
@@ -12,30 +12,6 @@ pub type KnownSums { by_terms: Set<List<(Factor, Fraction)>> = Set() }
 // The spelling of one equation, condition or spacing, with every whole sum that it holds, however
 // deep.
 pub type WholeSums { pub readonly spelling: Spelling }
-
-// The terms with no field.
-fn sources(side: Operand) -> Operand {
-  side.map(form => form.terms_where(term => term.derivative is none))
-}
-
-// Takes from both sides of a condition the terms that cancel between them.
-fn cancel_between(edit left: Addends, edit right: Addends) {
-  (on_left, on_right) = (left.as_terms.total(), right.as_terms.total())
-  same =
-    on_left.sum.terms_where(term => on_left.sum.terms.get(term) == on_right.sum.terms.get(term))
-
-  // Like terms may differ in all, and still hold a pair that cancels, as in `T + 1 = 1 + w + 2`.
-  var common: List<Sum> = [same]
-  for (term, coefficient) in left.as_factor().shared_with(right.as_factor()) {
-    is_plain_term = on_left.sum.terms.has(term) and on_right.sum.terms.has(term)
-    if is_plain_term and not same.terms.has(term) { common.push(Sum.of(term, coefficient)) }
-  }
-
-  for sum in common {
-    operands.add(edit left, Operand { as_terms: on_left.with_sum(sum.negated()) })
-    operands.add(edit right, Operand { as_terms: on_right.with_sum(sum.negated()) })
-  }
-}
 
 // `spacings` has those that the statement is divided by.
 pub fn WholeSums.new(statement: Spelling, spacings: [Spelling] = []) -> WholeSums {
@@ -172,26 +148,4 @@ pub fn KnownSums.enclose(edit self, take inside: Operand) -> Operand {
   whole_sums = Map.of_pairs([(position, Frozen.of(WholeSum { terms, inside: kept }))])
   whole = SpelledSum { sum: Sum.base(:sum(position)), spelling: Spelling { whole_sums } }
   Operand { as_terms, grouped: whole }
-}
-
-// The right side minus the left, where all the terms with no field make one term. Each side's that
-// don't cancel are added up first, as they were written.
-pub fn KnownSums.balance(edit self, take left: Addends, take right: Addends) -> SpelledSum {
-  cancel_between(edit left, edit right)
-  (on_left, on_right) = (operands.total(left), operands.total(right))
-  (right_sources, left_sources) = (@enclose(sources(on_right)), @enclose(sources(on_left)))
-  var difference = operands.start_sum(right_sources)
-  operands.add(edit difference, operands.negated(left_sources))
-  var balance = Tally()
-  balance.add(on_right.as_terms.terms_where(term => term.derivative is not none))
-  balance.add(on_left.as_terms.terms_where(term => term.derivative is not none).negated())
-  balance.add(@enclose(operands.total(difference)).as_factor())
-
-  // The left side was written first.
-  var spelled = left_sources.as_factor().with_sum(balance.total().sum)
-  for later in [on_left.as_terms, right_sources.as_factor(), balance.total()] {
-    spelled.spelling.add(later.spelling)
-  }
-
-  spelled
 }
