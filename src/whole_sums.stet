@@ -1,9 +1,9 @@
 // Keeps a sum of numbers and parameters whole, as one factor, wherever it's multiplied, divided,
 // divided by or raised to a power. In doubles, multiplying out (w - w0)^2 can lose every digit.
 import ./fraction { Fraction }
-import ./linear { Factor, Power, Sum, Term }
-import ./tally { Tally }
+import ./linear { Factor, Sum }
 import ./operands { Operand }
+import ./parentheses { open_where_cancelled }
 import ./spelling { SpelledSum, Spelling, WholeSum }
 
 // The terms of each whole sum that has been read. A factor refers to one by its position here.
@@ -55,66 +55,6 @@ pub fn WholeSums.as_whole(edit self, sum: Sum) -> Sum {
   Sum.base(:sum(position))
 }
 
-// The sum's position, if the term is just a number times a sum.
-fn lone_sum(term: Term) -> Size? {
-  if term.factor.powers is [Power { base: :sum(position), exponent: 1 }] { position } else { none }
-}
-
-// The terms of `grouped` that are just parentheses, and not products. `combined` is the same sum
-// with all such parentheses dropped.
-fn parentheses_in(grouped: SpelledSum, combined: Sum) -> Map<Term, Frozen<WholeSum>> {
-  Map.of_pairs(grouped.sum.terms.filter_map((term, _) => {
-    if combined.terms.has(term) {
-      none
-    } else {
-      (term, grouped.spelling.whole_sums[try lone_sum(term)])
-    }
-  }))
-}
-
-fn without_parentheses(grouped: SpelledSum, dropped: Map<Term, Frozen<WholeSum>>) -> SpelledSum {
-  var opened = Tally()
-  for term, multiple in grouped.sum.terms {
-    opened.add(match dropped.get(term) {
-      some(whole) => whole.inside.times(SpelledSum { sum: Sum.number(multiple) })
-      none => grouped.only(term, multiple)
-    })
-  }
-
-  opened.total()
-}
-
-// Drops the parentheses around each term that cancels altogether, from the outside in.
-fn opened(take grouped: SpelledSum, combined: Sum) -> SpelledSum {
-  var parentheses = parentheses_in(grouped, combined)
-  while not parentheses.is_empty() {
-    // A sum may also cancel as a whole with a multiple of it, as s does in `2*s - (s + c) - s`.
-    one_deep = without_parentheses(grouped, parentheses).sum
-    dropped = parentheses.filter((_, whole) => {
-      whole.terms.terms.any((term, _) => not combined.terms.has(term))
-        or whole.inside.sum.terms.any((term, _) => {
-          lone_sum(term) is not none and combined.terms.has(term) and not one_deep.terms.has(term)
-        })
-    })
-
-    if dropped.is_empty() { break }
-    grouped = without_parentheses(grouped, dropped)
-
-    // These come from inside the dropped ones. Another spelling of their terms may hold those
-    // again, so looking them up in `grouped` could go on forever.
-    parentheses.retain((term, _) => not dropped.has(term))
-    for _, whole in dropped {
-      for term, inner in parentheses_in(whole.inside, combined) {
-        _ = parentheses.get_or_insert(term, inner)
-      }
-    }
-
-    parentheses.retain((term, _) => grouped.sum.terms.has(term))
-  }
-
-  grouped
-}
-
 pub fn KnownSums.new() -> KnownSums { KnownSums {} }
 
 pub fn KnownSums.count(self) -> Size { @by_terms.size }
@@ -142,7 +82,7 @@ pub fn KnownSums.enclose(edit self, take inside: Operand) -> Operand {
   if not inside.as_factor().sum.derivatives().is_empty() { return inside }
   (as_terms, terms) = (inside.as_terms, inside.as_terms.sum)
   if terms.terms.size <= 1 { return Operand { as_terms } }
-  kept = opened(inside.as_factor(), terms)
+  kept = open_where_cancelled(inside.as_factor(), terms)
   if kept.sum.terms.size <= 1 { return Operand { as_terms, grouped: kept } }
   position = @position_of(terms)
   whole_sums = Map.of_pairs([(position, Frozen.of(WholeSum { terms, inside: kept }))])
