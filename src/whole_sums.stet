@@ -1,59 +1,19 @@
 // Keeps a sum of numbers and parameters whole, as one factor, wherever it's multiplied, divided,
 // divided by or raised to a power. In doubles, multiplying out (w - w0)^2 can lose every digit.
+//
+// A factor refers to a whole sum by a position, and two things give those out. `KnownSums` does
+// while a statement is read. Then the statement gets its own `WholeSums`, and a condition's weight,
+// which needs the stencils, takes a position that's free there. Another statement may use the same
+// one, but they can't clash: a `WholeSums` takes in no more spellings once it's made, and the
+// factors of two statements never meet.
 import ./fraction { Fraction }
 import ./linear { Factor, Sum }
 import ./operands { Operand }
 import ./parentheses { open_where_cancelled }
 import ./spelling { SpelledSum, Spelling, WholeSum }
 
-// The terms of each whole sum that has been read. A factor refers to one by its position here.
+// The terms of each whole sum in the declarations, and in the statement that's being read.
 pub type KnownSums { by_terms: Set<List<(Factor, Fraction)>> = Set() }
-
-// The spelling of one equation, condition or spacing, with every whole sum that it holds, however
-// deep.
-pub type WholeSums { pub readonly spelling: Spelling }
-
-// `spacings` has those that the statement is divided by.
-pub fn WholeSums.new(statement: Spelling, spacings: [Spelling] = []) -> WholeSums {
-  var spelling = Spelling {}
-  spelling.add_nested(statement)
-  for spacing in spacings { spelling.add_nested(spacing) }
-  WholeSums { spelling }
-}
-
-// The terms that the writers put between the parentheses.
-pub fn WholeSums.inside(self, position: Size) -> read Sum {
-  @spelling.whole_sums[position].inside.sum
-}
-
-// The parameters in the factor and inside its sums, however deep.
-pub fn WholeSums.parameters_in(self, factor: Factor) -> List<Text> {
-  var parameters = List<Text>(), pending = factor.powers.map(power => power.base)
-  while pending.pop() is some(base) {
-    match take base {
-      :parameter(name) => parameters.push(name)
-      :sum(position) => for term, _ in @inside(position).terms {
-        for power in term.factor.powers { pending.push(power.base) }
-      }
-    }
-  }
-
-  parameters
-}
-
-// Makes one term of a sum that has no field, unless it's 0. Its factors' sums are already here.
-pub fn WholeSums.as_whole(edit self, sum: Sum) -> Sum {
-  claim result.terms.size <= 1
-
-  if sum.terms.size <= 1 { return sum }
-  for position, whole_sum in @spelling.whole_sums {
-    if whole_sum.terms == sum { return Sum.base(:sum(position)) }
-  }
-
-  position = (@spelling.whole_sums.keys().max() else 0) + 1
-  @spelling.whole_sums[position] = Frozen.of(WholeSum { terms: sum, inside: SpelledSum { sum } })
-  Sum.base(:sum(position))
-}
 
 pub fn KnownSums.new() -> KnownSums { KnownSums {} }
 
@@ -88,4 +48,57 @@ pub fn KnownSums.enclose(edit self, take inside: Operand) -> Operand {
   whole_sums = Map.of_pairs([(position, Frozen.of(WholeSum { terms, inside: kept }))])
   whole = SpelledSum { sum: Sum.base(:sum(position)), spelling: Spelling { whole_sums } }
   Operand { as_terms, grouped: whole }
+}
+
+// The spelling of one equation, condition or spacing, with every whole sum that it holds, however
+// deep.
+pub type WholeSums { pub readonly spelling: Spelling }
+
+// `spacings` has those that the statement is divided by.
+pub fn WholeSums.new(statement: Spelling, spacings: [Spelling] = []) -> WholeSums {
+  var spelling = Spelling {}
+  spelling.add_nested(statement)
+  for spacing in spacings { spelling.add_nested(spacing) }
+  WholeSums { spelling }
+}
+
+// The terms that the writers put between the parentheses.
+pub fn WholeSums.inside(self, position: Size) -> read Sum {
+  @spelling.whole_sums[position].inside.sum
+}
+
+// The parameters in the factor and inside its sums, however deep.
+pub fn WholeSums.parameters_in(self, factor: Factor) -> List<Text> {
+  var parameters = List<Text>(), pending = factor.powers.map(power => power.base)
+  while pending.pop() is some(base) {
+    match take base {
+      :parameter(name) => parameters.push(name)
+      :sum(position) => for term, _ in @inside(position).terms {
+        for power in term.factor.powers { pending.push(power.base) }
+      }
+    }
+  }
+
+  parameters
+}
+
+// It comes after all the others, so that a weight is the last sum in each product.
+fn WholeSums.free_position(self) -> Size {
+  claim every position, _ in @spelling.whole_sums { position < result }
+
+  (@spelling.whole_sums.keys().max() else 0) + 1
+}
+
+// Makes one term of a sum that has no field, unless it's 0. Its factors' sums are already here.
+pub fn WholeSums.as_whole(edit self, sum: Sum) -> Sum {
+  claim result.terms.size <= 1
+
+  if sum.terms.size <= 1 { return sum }
+  for position, whole_sum in @spelling.whole_sums {
+    if whole_sum.terms == sum { return Sum.base(:sum(position)) }
+  }
+
+  position = @free_position()
+  @spelling.whole_sums[position] = Frozen.of(WholeSum { terms: sum, inside: SpelledSum { sum } })
+  Sum.base(:sum(position))
 }

@@ -260,3 +260,16 @@ test "parentheses are dropped even if another writing of their terms holds them"
   given = "parameter z = ((a + b) + a) - a\n"
   expect assigned("v[i_x]", "{given}v = (z^2 + z - b) * u") == "(power((a + b), 2) + a) * u[i_x]"
 }
+
+// The first weight takes the position that z has in v's equation, and the second comes after z.
+test "a condition's weight is never taken for another whole sum" {
+  lines = """
+    parameter s = a + b, z = w - w0
+    v = z * u
+    edge x low: s*T + c*T = 1
+    edge x high: s*T + c*T = z
+    """
+  expect assigned("v[i_x]", lines) == "(w - w0) * u[i_x]"
+  expect assigned("T[0]", lines) == "1.0 / ((a + b) + c)"
+  expect assigned("T[4]", lines) == "(w - w0) / ((a + b) + c)"
+}
