@@ -42,7 +42,7 @@ pub fn shortfalls(problem: Problem) -> List<Shortfall> {
       orders = loss else continue
       by_equation[position].push(Loss {
         axis,
-        orders: if axis.edges == :fixed { orders } else { 0 },
+        orders: if axis.kind == :fixed { orders } else { 0 },
       })
     }
   }

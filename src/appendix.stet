@@ -73,7 +73,7 @@ fn add_problem(edit tex: Text, problem: Problem) {
     whole = zone_text(axis.name, Zone { from: 0, to: axis.points - 1 })
     spelled = problem.spacings[i]
     spacing = sum_pieces(problem, WholeSums(spelled.spelling), spelled.sum).join(" ")
-    edges = match axis.edges {
+    edges = match axis.kind {
       :fixed => "Its edges are fixed."
       :periodic => "It wraps around, so ${index(axis.name, 0)}$ is taken modulo {axis.points}."
     }
@@ -198,8 +198,8 @@ fn add_update(edit tex: Text, problem: Problem, equation: Equation, step: TimeSt
   }
 
   pieces.push("+ {raised(step_along(time), step.stencil.derivative)}\\,{left_side(equation)}")
-  has_fixed_edges = problem.axes.any(axis => axis.edges == :fixed)
-  exception = if not problem.set_edges(equation.field).is_empty() {
+  has_fixed_edges = problem.axes.any(axis => axis.kind == :fixed)
+  exception = if not problem.edges_with_condition(equation.field).is_empty() {
     " sets or holds the fixed edges as given below, and elsewhere"
   } else if has_fixed_edges {
     " leaves the fixed edges as they are, and elsewhere"
@@ -216,8 +216,8 @@ fn edge_text(problem: Problem, edge: Edge) -> Text {
   "${index(axis.name, 0)} = {axis.point_at(edge.end)}$"
 }
 
-fn add_condition(edit tex: Text, problem: Problem, edge: EdgeFormula) {
-  condition = edge.condition
+fn add_condition(edit tex: Text, problem: Problem, solved: EdgeFormula) {
+  condition = solved.condition
   tex += "\n\\place\{The condition at {edge_text(problem, condition.edge)} is:}\n"
   add_formula(
     edit tex,
@@ -226,7 +226,7 @@ fn add_condition(edit tex: Text, problem: Problem, edge: EdgeFormula) {
       + sum_pieces(problem, condition.sums, condition.right),
   )
   value = element(problem, condition.field, List.filled(problem.axes.size, 0))
-  add_block(edit tex, problem, "{value} =", edge.formula)
+  add_block(edit tex, problem, "{value} =", solved.formula)
 }
 
 const about_edges = """
@@ -243,10 +243,11 @@ fn add_edges(edit tex: Text, scheme: Scheme) {
   for equation in problem.evolving() {
     field = equation.field
     tex += "\n\\subsubsection*\{The edges of ${symbol(field)}$}\n"
-    held = held_edges(problem.axes, problem.set_edges(field)).map(it => edge_text(problem, it))
+    held = held_edges(problem.axes, problem.edges_with_condition(field))
+      .map(it => edge_text(problem, it))
     tex += if held.is_empty() { "No edge is held.\n" } else { "Still held: {held.join(", ")}.\n" }
-    for edge in scheme.edges {
-      if edge.condition.field == field { add_condition(edit tex, problem, edge) }
+    for solved in scheme.edge_formulas {
+      if solved.condition.field == field { add_condition(edit tex, problem, solved) }
     }
   }
 }
@@ -264,6 +265,6 @@ pub fn write(scheme: Scheme) -> Text {
     }
   }
 
-  if not scheme.edges.is_empty() { add_edges(edit tex, scheme) }
+  if not scheme.edge_formulas.is_empty() { add_edges(edit tex, scheme) }
   tex + "\n\\end\{document}\n"
 }

@@ -6,7 +6,7 @@ import ./grid { Axis, End, Zone, covers, is_in_grid }
 pub data Edge { axis: Size, end: End }
 
 spec fn exists(axes: [Axis], edge: Edge) -> Bool {
-  edge.axis < axes.size and axes[edge.axis].edges == :fixed
+  edge.axis < axes.size and axes[edge.axis].kind == :fixed
 }
 
 spec fn is_on(axes: [Axis], edge: Edge, point: [Int]) -> Bool {
@@ -24,7 +24,7 @@ pub spec fn decides(axes: [Axis], set: [Edge], edge: Edge, point: [Int]) -> Bool
 
 // No point is set twice, so one condition never undoes another.
 pub proof fn one_edge_decides(axes: [Axis], set: [Edge], a: Edge, b: Edge, point: [Int]) {
-  require every axis in axes { axis.edges == :periodic or axis.points >= 3 }
+  require every axis in axes { axis.kind == :periodic or axis.points >= 3 }
   require decides(axes, set, a, point), decides(axes, set, b, point)
   claim a == b
 }
@@ -49,7 +49,7 @@ pub fn held_edges(axes: [Axis], set: [Edge]) -> List<Edge> {
   for index, axis in axes {
     for end in End.all {
       edge = Edge { axis: index, end }
-      if axis.edges == :fixed and not set.has(edge) { held.push(edge) }
+      if axis.kind == :fixed and not set.has(edge) { held.push(edge) }
     }
   }
 
@@ -59,14 +59,14 @@ pub fn held_edges(axes: [Axis], set: [Edge]) -> List<Edge> {
 // How far the points that an edge decides go along one axis. Where two edges meet, the corner is
 // left out if the other one is held, or if its axis comes later.
 fn decided_zone(axis: Axis, index: Size, set: [Edge], edge: Edge) -> Zone {
-  require axis.edges == :periodic or axis.points >= 3
+  require axis.kind == :periodic or axis.points >= 3
 
   if index == edge.axis {
     return Zone { from: axis.point_at(edge.end), to: axis.point_at(edge.end) }
   }
 
   last = axis.points - 1
-  if axis.edges == :periodic { return Zone { from: 0, to: last } }
+  if axis.kind == :periodic { return Zone { from: 0, to: last } }
   is_earlier = index < edge.axis
   Zone {
     from: if is_earlier and set.has(Edge { axis: index, end: :low }) { 0 } else { 1 },
@@ -76,7 +76,7 @@ fn decided_zone(axis: Axis, index: Size, set: [Edge], edge: Edge) -> Zone {
 
 // The points that one of the set edges decides.
 pub fn decided_block(axes: [Axis], set: [Edge], edge: Edge) -> List<Zone> {
-  require edge.axis < axes.size, axes[edge.axis].edges == :fixed, set.has(edge)
+  require edge.axis < axes.size, axes[edge.axis].kind == :fixed, set.has(edge)
   claim result.size == axes.size
   claim every point: List<Int> {
     if is_in_grid(axes, point) { covers(result, point) == decides(axes, set, edge, point) }

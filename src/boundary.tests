@@ -1,7 +1,7 @@
 const axes: List<Axis> = [
-  Axis { name: "x", points: 4, edges: :fixed, accuracy: 2 },
-  Axis { name: "theta", points: 2, edges: :periodic, accuracy: 2 },
-  Axis { name: "y", points: 5, edges: :fixed, accuracy: 2 },
+  Axis { name: "x", points: 4, kind: :fixed, accuracy: 2 },
+  Axis { name: "theta", points: 2, kind: :periodic, accuracy: 2 },
+  Axis { name: "y", points: 5, kind: :fixed, accuracy: 2 },
 ]
 
 const x_low = Edge { axis: 0, end: :low }

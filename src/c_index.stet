@@ -34,7 +34,7 @@ pub fn Index.new(axis: Axis, zone: Zone, offset: Int) -> Index {
   // It's the point at that offset. Past one edge of a periodic axis, it comes back in at the other.
   claim every point in zone.from..=zone.to {
     result.at(point) == point + offset
-      or axis.edges == :periodic
+      or axis.kind == :periodic
         and (result.at(point) == point + offset - axis.points
           or result.at(point) == point + offset + axis.points)
   }
@@ -46,7 +46,7 @@ pub fn Index.new(axis: Axis, zone: Zone, offset: Int) -> Index {
     return :constant((zone.from + offset).floor_mod(axis.points))
   }
 
-  if offset == 0 or axis.edges == :fixed { return :shifted(offset) }
+  if offset == 0 or axis.kind == :fixed { return :shifted(offset) }
 
   // This goes forward around the axis, so that % never meets a negative number.
   :wrapped(offset.floor_mod(axis.points), axis.points)

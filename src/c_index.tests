@@ -1,7 +1,7 @@
-import ./grid { Edges }
+import ./grid { AxisKind }
 
-fn in_c(edges: Edges, from: Size, to: Size, offset: Int) -> Text {
-  axis = Axis { name: "x", points: 8, edges, accuracy: 2 }
+fn in_c(kind: AxisKind, from: Size, to: Size, offset: Int) -> Text {
+  axis = Axis { name: "x", points: 8, kind, accuracy: 2 }
   Index(axis, Zone { from, to }, offset).in_c("i")
 }
 

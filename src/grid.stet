@@ -3,13 +3,13 @@ import ./stencil { Count, Stencil }
 
 // `widest` is the most that a derivative's order and its accuracy may add up to. A fixed axis takes
 // far longer, since each point near an edge has a stencil of its own.
-pub table Edges | widest: Int {
-  periodic      | 1024
-  fixed         | 256
+pub table AxisKind | widest: Int {
+  periodic         | 1024
+  fixed            | 256
 }
 
 // Its points are numbered from 0. Every derivative along it has this accuracy.
-pub data Axis { name: Text, points: Count, edges: Edges, accuracy: Count }
+pub data Axis { name: Text, points: Count, kind: AxisKind, accuracy: Count }
 
 pub type End = low | high
 
@@ -39,11 +39,11 @@ pub spec fn covers(block: [Zone], point: [Int]) -> Bool {
 // Whether every point of the zone finds a point of the grid at this offset. A periodic axis wraps
 // around, but less than once.
 pub fn Axis.can_read(self, zone: Zone, offset: Int) -> Bool {
-  claim if result and @edges == :fixed {
+  claim if result and @kind == :fixed {
     every point in zone.from..=zone.to { 0 <= point + offset < @points }
   }
 
-  match @edges {
+  match @kind {
     :fixed => -zone.from <= offset < @points - zone.to
     :periodic => -@points < offset < @points
   }
@@ -55,10 +55,10 @@ pub fn reach(derivative: Count, accuracy: Count) -> Size {
   (derivative + accuracy - free_degrees) / 2
 }
 
-pub fn points_needed(edges: Edges, derivative: Count, accuracy: Count) -> Size {
+pub fn points_needed(kind: AxisKind, derivative: Count, accuracy: Count) -> Size {
   claim result <= derivative + accuracy + 1
 
-  match edges {
+  match kind {
     :fixed => derivative + accuracy
     :periodic => 2 * reach(derivative, accuracy) + 1
   }
@@ -70,9 +70,7 @@ pub fn Axis.zones(self, margin: Size) -> List<Zone> {
   claim every point in 0..@points { result.count(zone => zone.has(point)) == 1 }
   claim every zone in result { zone.to < @points }
   claim every zone in result {
-    @edges == :periodic
-      or zone.from == zone.to
-      or margin <= zone.from and zone.to < @points - margin
+    @kind == :periodic or zone.from == zone.to or margin <= zone.from and zone.to < @points - margin
   }
 
   var zones = List<Zone>(), from: Size = 0
@@ -82,7 +80,7 @@ pub fn Axis.zones(self, margin: Size) -> List<Zone> {
       zones.count(zone => zone.has(point)) == if point < from { 1 } else { 0 }
     }
 
-    to = match @edges {
+    to = match @kind {
       :periodic => @points - 1
       :fixed => if margin <= from < @points - margin { @points - margin - 1 } else { from }
     }
@@ -96,10 +94,10 @@ pub fn Axis.zones(self, margin: Size) -> List<Zone> {
 
 // The stencil is centered where it fits. Elsewhere it shifts inward, to begin at the nearer edge.
 fn Axis.stencil_at(self, point: Size, derivative: Count) -> Stencil {
-  require point < @points, points_needed(@edges, derivative, @accuracy) <= @points
+  require point < @points, points_needed(@kind, derivative, @accuracy) <= @points
 
   margin = reach(derivative, @accuracy)
-  if @edges == :periodic or margin <= point < @points - margin {
+  if @kind == :periodic or margin <= point < @points - margin {
     return Stencil(derivative, -margin, 2 * margin + 1)
   }
 
@@ -110,7 +108,7 @@ fn Axis.stencil_at(self, point: Size, derivative: Count) -> Stencil {
 
 // The stencils that give a derivative all along the axis.
 pub fn Axis.placements(self, derivative: Count) -> List<Placement> {
-  require points_needed(@edges, derivative, @accuracy) <= @points
+  require points_needed(@kind, derivative, @accuracy) <= @points
 
   // Every point has one stencil.
   claim every point in 0..@points { result.count(placed => placed.zone.has(point)) == 1 }
@@ -136,7 +134,7 @@ pub fn Axis.placements(self, derivative: Count) -> List<Placement> {
 
 // The stencil that `placements` gives the point at one end of a fixed axis.
 pub fn Axis.placement_at(self, end: End, derivative: Count) -> Placement {
-  require @edges == :fixed, derivative + @accuracy < @points
+  require @kind == :fixed, derivative + @accuracy < @points
   claim result.zone.from == result.zone.to == if end == :low { 0 } else { @points - 1 }
   claim result.stencil.derivative == derivative
     and result.stencil.degree >= derivative + @accuracy - 1

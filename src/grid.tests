@@ -1,5 +1,5 @@
-fn layout(points: Count, edges: Edges, derivative: Count, accuracy: Count) -> List<Text> {
-  Axis { name: "x", points, edges, accuracy }.placements(derivative).map(placed => {
+fn layout(points: Count, kind: AxisKind, derivative: Count, accuracy: Count) -> List<Text> {
+  Axis { name: "x", points, kind, accuracy }.placements(derivative).map(placed => {
     last = placed.stencil.first + placed.stencil.size() - 1
     "{placed.zone.from}..{placed.zone.to} reads {placed.stencil.first}..{last}"
   })
@@ -31,7 +31,7 @@ test "a long axis costs no more than a short one" {
 
 test "an end has its usual stencil" {
   (derivative, accuracy) = (each(1..=4), each(1..=4))
-  axis = Axis { name: "x", points: derivative + accuracy + each(1, 5), edges: :fixed, accuracy }
+  axis = Axis { name: "x", points: derivative + accuracy + each(1, 5), kind: :fixed, accuracy }
   usual = axis.placements(derivative)
   expect axis.placement_at(:low, derivative) == usual[0]
   expect axis.placement_at(:high, derivative) == usual[usual.size - 1]

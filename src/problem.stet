@@ -6,7 +6,7 @@ import ./expression {
   Scope, name_characters, read_count, read_derivative, read_name, read_sum, read_whole, time,
   token_start,
 }
-import ./grid { Axis, Edges, End, points_needed }
+import ./grid { Axis, AxisKind, End, points_needed }
 import ./linear { Sum }
 import ./operands
 import ./spelling { SpelledSum, Spelling }
@@ -48,7 +48,7 @@ pub type Problem {
 }
   // If a field evolves, the grid has a point that's on no fixed edge, for a time step to change.
   claim every equation in @equations {
-    equation.time_order == 0 or every axis in @axes { has_inner_point(axis.edges, axis.points) }
+    equation.time_order == 0 or every axis in @axes { has_inner_point(axis.kind, axis.points) }
   }
 
   // No derivative needs a stencil that's too wide to solve for.
@@ -59,19 +59,19 @@ spec fn is_narrow_enough(axes: [Axis], sum: Sum) -> Bool {
   every term, _ in sum.terms {
     every i, axis in axes {
       if term.derivative is some(it) and it.orders.get(i) is some(order) and order > 0 {
-        order + axis.accuracy <= if axis.edges == :fixed { 256 } else { 1024 }
+        order + axis.accuracy <= if axis.kind == :fixed { 256 } else { 1024 }
       }
     }
   }
 }
 
 // Point 1 is the first that may lie between an axis's two edges.
-spec fn has_inner_point(edges: Edges, points: Count) -> Bool {
-  edges == :periodic or 1 < points - 1
+spec fn has_inner_point(kind: AxisKind, points: Count) -> Bool {
+  kind == :periodic or 1 < points - 1
 }
 
 // An axis as its line gives it. The file's accuracy may only come later.
-data DeclaredAxis { name: Text, points: Count, edges: Edges, own_accuracy: Count? }
+data DeclaredAxis { name: Text, points: Count, kind: AxisKind, own_accuracy: Count? }
 
 // What has been read so far.
 type Draft {
@@ -86,7 +86,7 @@ type Draft {
   condition_starts: List<Size> = [],
 }
   claim every equation in @equations {
-    equation.time_order == 0 or every axis in @axes { has_inner_point(axis.edges, axis.points) }
+    equation.time_order == 0 or every axis in @axes { has_inner_point(axis.kind, axis.points) }
   }
 
 type Keyword = axis | accuracy | parameter | field
@@ -120,8 +120,7 @@ pub fn Problem.evolving(self) -> List<Equation> {
   @equations.filter(equation => equation.time_order > 0)
 }
 
-// The edges that have a condition for the field.
-pub fn Problem.set_edges(self, field: Str) -> List<Edge> {
+pub fn Problem.edges_with_condition(self, field: Str) -> List<Edge> {
   claim every edge: Edge {
     result.has(edge) == any it in @conditions { it.field == field and it.edge == edge }
   }
@@ -213,15 +212,15 @@ fn Draft.read_axis(edit self, edit input: Scanner) {
   expect_word(edit input, "spacing")
   spacing = @read_spacing(edit input)
   input.expect_token(",")
-  edges_start = token_start(edit input)
+  kind_start = token_start(edit input)
   word = input.eat_while(name_characters)
   if word == "accuracy" {
-    fail input.error_at(edges_start, "an axis's accuracy comes after periodic or fixed")
+    fail input.error_at(kind_start, "an axis's accuracy comes after periodic or fixed")
   }
 
-  edges = Edges.from_name(word) else fail input.error_at(edges_start, "expected periodic or fixed")
+  kind = AxisKind.from_name(word) else fail input.error_at(kind_start, "expected periodic or fixed")
   @scope.axes.push(name)
-  @axes.push(DeclaredAxis { name, points, edges, own_accuracy: read_own_accuracy(edit input) })
+  @axes.push(DeclaredAxis { name, points, kind, own_accuracy: read_own_accuracy(edit input) })
   @spacings.push(spacing)
 }
 
@@ -297,7 +296,7 @@ fn Draft.read_left_side(self, edit input: Scanner) -> (Text, TimeOrder) {
 // Says why the equation can't be added to those before it, if it can't.
 fn Draft.objection_to(self, equation: Equation) -> Text? {
   claim if result is none {
-    equation.time_order == 0 or every axis in @axes { has_inner_point(axis.edges, axis.points) }
+    equation.time_order == 0 or every axis in @axes { has_inner_point(axis.kind, axis.points) }
   }
 
   if @accuracy is none {
@@ -322,7 +321,7 @@ fn Draft.objection_to(self, equation: Equation) -> Text? {
   for index, axis in @axes {
     accuracy = @accuracy_along(axis)
     for order in equation.orders_along(index) {
-      needed = points_needed(axis.edges, order, accuracy)
+      needed = points_needed(axis.kind, order, accuracy)
       if needed > axis.points {
         return "a derivative of order {order} at accuracy {accuracy} needs {needed} points along "
           + "{axis.name}, which has {axis.points}"
@@ -330,7 +329,7 @@ fn Draft.objection_to(self, equation: Equation) -> Text? {
     }
   }
 
-  all_edge = @axes.first_where(axis => axis.edges == :fixed and axis.points <= 2)
+  all_edge = @axes.first_where(axis => axis.kind == :fixed and axis.points <= 2)
   if equation.time_order > 0 and all_edge is some(axis) {
     return "{field} could never change: a time step holds the edges of {axis.name}, which has no "
       + "other points"
@@ -368,7 +367,7 @@ fn Draft.read_edge(self, edit input: Scanner) -> Edge {
   name = read_name(edit input, "an axis")
   axis = @axes.find_where(it => it.name == name)
     else fail input.error_at(start, "{name} isn't a declared axis")
-  if @axes[axis].edges == :periodic {
+  if @axes[axis].kind == :periodic {
     fail input.error_at(start, "{name} is periodic, so it has no edge for a condition")
   }
 
@@ -495,11 +494,11 @@ fn check_widths(input: Scanner, start: Size, axes: [Axis], sum: Sum) {
     derivative = term.derivative else continue
     for i, axis in axes {
       order = derivative.orders[i]
-      if order > 0 and order + axis.accuracy > axis.edges.widest {
+      if order > 0 and order + axis.accuracy > axis.kind.widest {
         fail input.error_at(
           start,
           "a derivative of order {order} at accuracy {axis.accuracy} is too wide along "
-            + "{axis.name}: the two may add up to {axis.edges.widest} on a {axis.edges.name} axis",
+            + "{axis.name}: the two may add up to {axis.kind.widest} on a {axis.kind.name} axis",
         )
       }
     }
@@ -530,7 +529,7 @@ pub fn parse(text: Str) -> Problem {
 
   if draft.equations.is_empty() { fail input.error("expected at least one equation") }
   axes = draft.axes.map(it => {
-    Axis { name: it.name, points: it.points, edges: it.edges, accuracy: draft.accuracy_along(it) }
+    Axis { name: it.name, points: it.points, kind: it.kind, accuracy: draft.accuracy_along(it) }
   })
 
   // This waits for the whole file, so that too few points on any line are refused first.

@@ -21,8 +21,8 @@ test "a whole problem" {
       - dflux/dx
     """)
   expect problem.axes == [
-    Axis { name: "x", points: 101, edges: :fixed, accuracy: 4 },
-    Axis { name: "theta", points: 64, edges: :periodic, accuracy: 4 },
+    Axis { name: "x", points: 101, kind: :fixed, accuracy: 4 },
+    Axis { name: "theta", points: 64, kind: :periodic, accuracy: 4 },
   ]
   expect problem.spacings[1].sum == Sum.number(ratio(1, 4))
   expect problem.names() == ["kappa", "L", "T", "flux"]
@@ -296,11 +296,11 @@ test "a condition never reads the far edge" {
 }
 
 // A problem whose widest derivative along x has this order, at this accuracy.
-fn with_derivative(edges: Str, order: Int, accuracy: Int, statement: Str) -> Text {
+fn with_derivative(kind: Str, order: Int, accuracy: Int, statement: Str) -> Text {
   (slope, mixed) = ("d{order}u/dx{order}", "d{order + 1}u/dy dx{order}")
   """
     axis y: 9 points, spacing 1, periodic, accuracy 2
-    axis x: 5000 points, spacing 1, {edges}
+    axis x: 5000 points, spacing 1, {kind}
     accuracy {accuracy}
     field u, v
     du/dt = du/dy
@@ -309,15 +309,15 @@ fn with_derivative(edges: Str, order: Int, accuracy: Int, statement: Str) -> Tex
 }
 
 test "a derivative's order and accuracy may add up to the limit, and no more" {
-  (edges, limit, statement) = each(
+  (kind, limit, statement) = each(
     ("fixed", 256, each("v = u + SLOPE", "dv/dt = MIXED", "edge x high: u = SLOPE - 1")),
     ("periodic", 1024, each("v = u + SLOPE", "dv/dt = MIXED")),
   )
   order = each(1, 2, 100, limit - 1)
-  expect refusal(with_derivative(edges, order, limit - order, statement)) == "accepted"
-  expect refusal(with_derivative(edges, order, limit - order + 1, statement))
+  expect refusal(with_derivative(kind, order, limit - order, statement)) == "accepted"
+  expect refusal(with_derivative(kind, order, limit - order + 1, statement))
     == "6:1: a derivative of order {order} at accuracy {limit - order + 1} is too wide along x: "
-      + "the two may add up to {limit} on a {edges} axis"
+      + "the two may add up to {limit} on a {kind} axis"
 }
 
 test "a derivative that cancels is never too wide" {

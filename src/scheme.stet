@@ -36,12 +36,12 @@ pub data EdgeFormula { condition: Condition, formula: Formula }
 // A condition can't be solved for its edge value.
 pub data Unsolvable { line: Int, column: Int, message: Text }
 
-// `edges` is in the order that they have to be set.
+// `edge_formulas` is in the order that they have to be set.
 pub type Scheme {
   pub readonly problem: Problem,
   pub readonly derivatives: List<AxisDerivative>,
   pub readonly equations: List<DiscreteEquation>,
-  pub readonly edges: List<EdgeFormula>,
+  pub readonly edge_formulas: List<EdgeFormula>,
 }
   // Each stencil has its own axis's accuracy, whether an equation uses it or a condition does.
   claim every derivative in @derivatives { has_its_axis_accuracy(@problem.axes, derivative) }
@@ -61,21 +61,19 @@ pub type Scheme {
   }
 
   // Each condition has a formula, for just the points that it decides.
-  claim @edges.size == @problem.conditions.size
+  claim @edge_formulas.size == @problem.conditions.size
   claim every condition in @problem.conditions {
-    any edge in @edges { edge.condition == condition }
+    any it in @edge_formulas { it.condition == condition }
   }
 
-  claim every edge in @edges {
-    is_for_decided_points(@problem, edge.condition, edge.formula)
-  }
+  claim every it in @edge_formulas { is_for_decided_points(@problem, it.condition, it.formula) }
 
   // The earlier axes are set first, and no formula reads the value that it replaces.
-  claim every i in 1..@edges.size {
-    @edges[i - 1].condition.edge.axis <= @edges[i].condition.edge.axis
+  claim every i in 1..@edge_formulas.size {
+    @edge_formulas[i - 1].condition.edge.axis <= @edge_formulas[i].condition.edge.axis
   }
 
-  claim every edge in @edges { skips_point(edge.formula.groups) }
+  claim every it in @edge_formulas { skips_point(it.formula.groups) }
 
 spec fn has_its_axis_accuracy(axes: [Axis], derivative: AxisDerivative) -> Bool {
   derivative.axis < axes.size and every placed in derivative.placements {
@@ -93,8 +91,12 @@ spec fn has_accuracy(stencil: Stencil, order: Count, accuracy: Count) -> Bool {
 spec fn is_for_decided_points(problem: Problem, condition: Condition, formula: Formula) -> Bool {
   formula.block.size == problem.axes.size and every point: List<Int> {
     if is_in_grid(problem.axes, point) {
-      covers(formula.block, point)
-        == decides(problem.axes, problem.set_edges(condition.field), condition.edge, point)
+      covers(formula.block, point) == decides(
+        problem.axes,
+        problem.edges_with_condition(condition.field),
+        condition.edge,
+        point,
+      )
     }
   }
 }
@@ -390,7 +392,7 @@ fn edge_formula(problem: Problem, solved: [AxisDerivative], condition: Condition
   }
 
   (line, column) = (condition.line, condition.column)
-  block = decided_block(problem.axes, problem.set_edges(condition.field), condition.edge)
+  block = decided_block(problem.axes, problem.edges_with_condition(condition.field), condition.edge)
   var sums = condition.sums
   groups = {
     balance = combine(solved, over_spacings(condition.balance, problem.spacings), block)
@@ -404,25 +406,25 @@ fn edge_formula(problem: Problem, solved: [AxisDerivative], condition: Condition
 }
 
 // An edge's formula reads the edges of earlier axes, so those come first.
-fn edge_formulas(problem: Problem, solved: [AxisDerivative]) -> List<EdgeFormula> {
+fn solve_conditions(problem: Problem, solved: [AxisDerivative]) -> List<EdgeFormula> {
   claim if succeeds {
     result.size == problem.conditions.size and every condition in problem.conditions {
-      any edge in result { edge.condition == condition }
+      any it in result { it.condition == condition }
     }
   }
 
-  var edges = List<EdgeFormula>()
+  var formulas = List<EdgeFormula>()
   for condition in problem.conditions.sorted_by(it => it.edge.axis) {
-    edges.push(EdgeFormula { condition, formula: edge_formula(problem, solved, condition) })
+    formulas.push(EdgeFormula { condition, formula: edge_formula(problem, solved, condition) })
   }
 
-  edges
+  formulas
 }
 
 // Fails if dividing by a spacing makes a power or a number too large, or a condition is unsolvable.
 pub fn Scheme.new(take problem: Problem) -> Scheme {
   derivatives = solve_derivatives(problem)
-  edges = edge_formulas(problem, derivatives)
+  edge_formulas = solve_conditions(problem, derivatives)
   var equations = List<DiscreteEquation>()
   for equation in problem.equations {
     invariant every discrete in equations {
@@ -442,7 +444,7 @@ pub fn Scheme.new(take problem: Problem) -> Scheme {
     equations.push(DiscreteEquation { equation, formulas, step })
   }
 
-  Scheme { problem, derivatives, equations, edges }
+  Scheme { problem, derivatives, equations, edge_formulas }
 }
 
 // The stencils in time that the equations use, each once.

@@ -1,4 +1,4 @@
-import ./grid { Edges }
+import ./grid { AxisKind }
 import ./helpers { ratio }
 import ./problem
 
@@ -7,7 +7,7 @@ type Accuracy = Int where 1 <= it <= 4
 type Few = Int where 0 <= it <= 2
 
 // `spare` is how many points it has beyond those that any of these derivatives could need.
-data DrawnAxis { edges: Edges, spare: Few }
+data DrawnAxis { kind: AxisKind, spare: Few }
 
 data DrawnTerm { coefficient: i8, x: Order, y: Order }
 
@@ -45,14 +45,14 @@ test "each point has one formula, which stays in the grid and is exact as calcul
   x_points = (terms.map(term => term.x).max() else 0)
     + accuracy
     + x.spare
-    + if x.edges == :periodic { 1 } else { 0 }
+    + if x.kind == :periodic { 1 } else { 0 }
   y_points = (terms.map(term => term.y).max() else 0)
     + accuracy
     + y.spare
-    + if y.edges == :periodic { 1 } else { 0 }
+    + if y.kind == :periodic { 1 } else { 0 }
   scheme = Scheme(problem.parse("""
-    axis x: {x_points} points, spacing 1/2, {x.edges.name}
-    axis y: {y_points} points, spacing 3, {y.edges.name}
+    axis x: {x_points} points, spacing 1/2, {x.kind.name}
+    axis y: {y_points} points, spacing 3, {y.kind.name}
     accuracy {accuracy}
     field u, v
     v = {terms.map(term => term.text()).join(" + ")}
@@ -67,8 +67,8 @@ test "each point has one formula, which stays in the grid and is exact as calcul
       for entry in here[0].groups.flat_map(group => group.entries) {
         offsets = (entry.sample else panic("there's no source")).offsets
         point = (i + offsets[0], j + offsets[1])
-        expect x.edges == :periodic or 0 <= point.0 < x_points
-        expect y.edges == :periodic or 0 <= point.1 < y_points
+        expect x.kind == :periodic or 0 <= point.0 < x_points
+        expect y.kind == :periodic or 0 <= point.1 < y_points
         got = got.plus(entry.weight.times(polynomial(degrees, point, (0, 0))))
       }
 
@@ -96,7 +96,7 @@ fn stencils_along_x(x: Str, y: Str) -> List<AxisDerivative> {
 }
 
 test "an axis's accuracy never changes the stencils along another" {
-  x = each(Edges.all).name + each("", ", accuracy 1", ", accuracy 6")
-  y = each(Edges.all).name
+  x = each(AxisKind.all).name + each("", ", accuracy 1", ", accuracy 6")
+  y = each(AxisKind.all).name
   expect stencils_along_x(x, "{y}, accuracy {each(1, 6)}") == stencils_along_x(x, y)
 }

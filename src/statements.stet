@@ -226,26 +226,26 @@ fn Writer.add_evaluate(self, edit code: Text, scheme: Scheme) {
   code += "}\n"
 }
 
-// The fields that have a condition, as they were declared.
-fn Writer.set_fields(self) -> List<Text> {
-  @problem.fields.filter(field => not @problem.set_edges(field).is_empty())
+// In the order that they were declared.
+fn Writer.fields_with_condition(self) -> List<Text> {
+  @problem.fields.filter(field => not @problem.edges_with_condition(field).is_empty())
 }
 
 // The arguments are the parameters, as for `evaluate`, and then the fields that have a condition.
 fn Writer.add_set_edges(self, edit code: Text, scheme: Scheme) {
-  fields = @set_fields().map(field => @output(@names.of(:declared(field))))
+  fields = @fields_with_condition().map(field => @output(@names.of(:declared(field))))
   code += "\n// Sets each edge that has a condition, in place, from the points inside it.\n"
   code += signature("set_edges", @parameter_arguments() + fields)
   @mark_unused(
     edit code,
     @problem.parameters.map(it => it.name),
-    scheme.edges.map(it => it.formula),
+    scheme.edge_formulas.map(it => it.formula),
   )
-  for i, edge in scheme.edges {
-    (field, place) = (edge.condition.field, edge.condition.edge)
+  for i, solved in scheme.edge_formulas {
+    (field, edge) = (solved.condition.field, solved.condition.edge)
     if i > 0 { code += "\n" }
-    code += "  // {field} at the {place.end.name} end of {@problem.axes[place.axis].name}\n"
-    @add_formula(edit code, @names.of(:declared(field)), edge.formula)
+    code += "  // {field} at the {edge.end.name} end of {@problem.axes[edge.axis].name}\n"
+    @add_formula(edit code, @names.of(:declared(field)), solved.formula)
   }
 
   code += "}\n"
@@ -266,7 +266,7 @@ fn Writer.add_update(self, edit code: Text, equation: Equation, step: TimeStep) 
   pieces.push("+ {time_steps} * {@element_here(@result(equation), whole_grid)}")
   target = "{@element_here(@names.of(:level(field, :next)), whole_grid)} ="
   indent = @add_loops(edit code, whole_grid)
-  set = @problem.set_edges(field)
+  set = @problem.edges_with_condition(field)
   held = held_edges(@problem.axes, set)
   var otherwise = List<Text>()
   if not held.is_empty() {
@@ -313,14 +313,14 @@ fn Writer.add_advance(self, edit code: Text, scheme: Scheme) {
   }
 
   code += "\n// Takes one time step with the rates from `evaluate`. "
-  if scheme.edges.is_empty() {
+  if scheme.edge_formulas.is_empty() {
     code += "Values on a fixed edge stay as they are.\n"
   } else {
     code += "It moves the inner points, and then sets\n"
     code += "// the edges from their new values. A fixed edge with no condition stays as it is.\n"
     arguments = @parameter_arguments() + arguments
     passed = @problem.parameters.map(parameter => @names.of(:declared(parameter.name)))
-      + @set_fields().map(field => @names.of(:level(field, :next)))
+      + @fields_with_condition().map(field => @names.of(:level(field, :next)))
     body += "  set_edges({passed.join(", ")});\n"
   }
 
@@ -332,7 +332,7 @@ pub fn write(scheme: Scheme) -> Text {
   writer = Writer { problem: scheme.problem, names: Names(scheme.problem) }
   var code = ""
   writer.add_evaluate(edit code, scheme)
-  if not scheme.edges.is_empty() { writer.add_set_edges(edit code, scheme) }
+  if not scheme.edge_formulas.is_empty() { writer.add_set_edges(edit code, scheme) }
   if not scheme.problem.evolving().is_empty() { writer.add_advance(edit code, scheme) }
 
   // C warns of a helper that isn't called. No name of the user's has a parenthesis after it.

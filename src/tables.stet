@@ -80,8 +80,8 @@ pub fn formula_table(scheme: Scheme) -> Text {
     for formula in discrete.formulas { add_formula(edit csv, discrete.equation.left(), formula) }
   }
 
-  for edge in scheme.edges {
-    add_formula(edit csv, edge.condition.field, with_a_row(edge.formula))
+  for solved in scheme.edge_formulas {
+    add_formula(edit csv, solved.condition.field, with_a_row(solved.formula))
   }
 
   csv
