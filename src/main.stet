@@ -6,8 +6,8 @@ import ./accuracy { shortfalls }
 import ./linear { AlgebraError }
 import ./output { ForeignFile }
 import ./ownership { OutputFile }
-import ./problem
-import ./scheme { Scheme, Unsolvable }
+import ./problem { Mistake }
+import ./scheme { Scheme }
 import ./statements { BeyondDouble }
 
 // `output.save` has the only way to change a file, and checks what it replaces.
@@ -28,10 +28,12 @@ type Failure = refused(Text) | read_failed(Text) | write_failed(Text)
 
 data Generated { files: List<OutputFile>, warnings: List<Text> }
 
+fn located(file_name: Str, mistake: Mistake) -> Text {
+  "{file_name}:{mistake.place.line}:{mistake.place.column}: {mistake.message}"
+}
+
 fn generate(file_name: Str, text: Str) -> Generated {
-  parsed = problem.parse(text) catch e {
-    fail Failure.refused("{file_name}:{e.line}:{e.column}: {e.message}")
-  }
+  parsed = problem.parse(text) catch e { fail Failure.refused(located(file_name, e)) }
 
   warnings = shortfalls(parsed).map(it => {
     "near a fixed edge, {it.equation.left()} {it.verdict(axis => Text(axis))}"
@@ -39,7 +41,7 @@ fn generate(file_name: Str, text: Str) -> Generated {
 
   files = output.render(Scheme(parsed)) catch e {
     fail Failure.refused(match e {
-      Unsolvable(it) => "{file_name}:{it.line}:{it.column}: {it.message}"
+      Mistake(mistake) => located(file_name, mistake)
       AlgebraError(error) => "{file_name}: {error.message}"
       BeyondDouble(_) => "{file_name}: a weight has too many digits for the statements' doubles"
     })

@@ -1,5 +1,5 @@
 // Reads the file in which a user describes the grid and the equations.
-import scan { Scanner }
+import scan { LineIndex, ParseError, Position, Scanner }
 import ./balance { balance_of }
 import ./boundary { Edge }
 import ./expression {
@@ -16,12 +16,18 @@ import ./whole_sums { WholeSums }
 // The left side is the field itself, or its first or second derivative in time.
 pub type TimeOrder = Int where 0 <= it <= 2
 
-// `sums` has the whole sums of the right side, and of the spacings that it's divided by.
-pub data Equation { field: Text, time_order: TimeOrder, right: Sum, sums: WholeSums }
+// `sums` has the whole sums of the right side, and of the spacings that it's divided by. `place`
+// is where it begins in the file.
+pub data Equation {
+  field: Text,
+  time_order: TimeOrder,
+  right: Sum,
+  sums: WholeSums,
+  place: Position,
+}
 
 // What has to hold for a field on an edge. `left` and `right` are its sides, and `balance` is their
-// difference, with at most one term that has no field. `sums` is as for an equation. It was written
-// at `line` and `column`.
+// difference, with at most one term that has no field. `sums` and `place` are as for an equation.
 pub data Condition {
   field: Text,
   edge: Edge,
@@ -29,9 +35,11 @@ pub data Condition {
   right: Sum,
   balance: Sum,
   sums: WholeSums,
-  line: Int,
-  column: Int,
+  place: Position,
 }
+
+// Why a file is refused.
+pub data Mistake { place: Position, message: Text }
 
 // It varies along these axes, as a density profile does. With none, it's a constant.
 pub data Parameter { name: Text, axes: List<Size> }
@@ -82,8 +90,6 @@ type Draft {
   parameters: List<Parameter> = [],
   equations: List<Equation> = [],
   conditions: List<Condition> = [],
-  equation_starts: List<Size> = [],
-  condition_starts: List<Size> = [],
 }
   claim every equation in @equations {
     equation.time_order == 0 or every axis in @axes { has_inner_point(axis.kind, axis.points) }
@@ -350,15 +356,13 @@ fn Draft.sums_for(self, statement: SpelledSum) -> WholeSums {
   WholeSums(statement.spelling, divisors)
 }
 
-fn Draft.read_equation(edit self, edit input: Scanner) {
-  start = token_start(edit input)
+fn Draft.read_equation(edit self, edit input: Scanner, place: Position) {
   (field, time_order) = @read_left_side(edit input)
   input.expect_token("=")
   right = operands.total(read_sum(edit input, edit @scope)).as_terms
-  equation = Equation { field, time_order, right: right.sum, sums: @sums_for(right) }
-  if @objection_to(equation) is some(objection) { fail input.error_at(start, objection) }
+  equation = Equation { field, time_order, right: right.sum, sums: @sums_for(right), place }
+  if @objection_to(equation) is some(message) { fail Mistake { place, message } }
   @equations.push(equation)
-  @equation_starts.push(start)
 }
 
 // `r low`
@@ -412,8 +416,7 @@ fn Draft.objection_to_condition(self, condition: Condition) -> Text? {
 }
 
 // edge r high: -chi*dT/dr = h*(T - T_wall)
-fn Draft.read_condition(edit self, edit input: Scanner) {
-  start = token_start(edit input)
+fn Draft.read_condition(edit self, edit input: Scanner, place: Position) {
   expect_word(edit input, "edge")
   edge = @read_edge(edit input)
   input.expect_token(":")
@@ -424,12 +427,14 @@ fn Draft.read_condition(edit self, edit input: Scanner) {
   @scope.is_in_condition = false
 
   balance = balance_of(edit @scope.sums, left, right) catch e {
-    fail input.error_at(start, e.message)
+    fail Mistake { place, message: e.message }
   }
 
-  first = balance.sum.derivatives().first()
-    else fail input.error_at(start, "a condition has to hold a field, with a weight that isn't 0")
-  place = input.error_at(start, "")
+  first = balance.sum.derivatives().first() else fail Mistake {
+    place,
+    message: "a condition has to hold a field, with a weight that isn't 0",
+  }
+
   condition = Condition {
     field: first.field,
     edge,
@@ -437,13 +442,11 @@ fn Draft.read_condition(edit self, edit input: Scanner) {
     right: operands.total(right).as_terms.sum,
     balance: balance.sum,
     sums: @sums_for(balance),
-    line: place.line,
-    column: place.column,
+    place,
   }
 
-  if @objection_to_condition(condition) is some(objection) { fail input.error_at(start, objection) }
+  if @objection_to_condition(condition) is some(message) { fail Mistake { place, message } }
   @conditions.push(condition)
-  @condition_starts.push(start)
 }
 
 // `edge` isn't a keyword, so it may also be a field that an equation defines.
@@ -465,7 +468,7 @@ fn read_list<E>(edit input: Scanner, read_item: fn(edit Scanner) fails E) {
   while input.eat_token(",") { read_item(edit input) }
 }
 
-fn Draft.read_statement(edit self, edit input: Scanner) {
+fn Draft.read_statement(edit self, edit input: Scanner, lines: LineIndex) {
   // Otherwise `2 u` would be read as the end of one equation and the start of another.
   (above, line) = input.text_since(0).cut_last('\n')
   if not (line else above).is_blank() {
@@ -478,16 +481,23 @@ fn Draft.read_statement(edit self, edit input: Scanner) {
     some(:parameter) => read_list(edit input, rest => @read_parameter(edit rest))
     some(:field) => read_list(edit input, rest => @read_field(edit rest))
     none => {
+      place = lines.position(input.offset())
+
       // Sums are multiplied in the order of their positions, which no other statement may affect.
       declared = @scope.sums.count()
-      if is_at_condition(input) { @read_condition(edit input) } else { @read_equation(edit input) }
+      if is_at_condition(input) {
+        @read_condition(edit input, place)
+      } else {
+        @read_equation(edit input, place)
+      }
+
       @scope.sums.keep_first(declared)
     }
   }
 }
 
-// `start` is where the sum's statement begins.
-fn check_widths(input: Scanner, start: Size, axes: [Axis], sum: Sum) {
+// `place` is that of the sum's statement.
+fn check_widths(place: Position, axes: [Axis], sum: Sum) {
   claim succeeds == is_narrow_enough(axes, sum)
 
   for term, _ in sum.terms {
@@ -495,11 +505,9 @@ fn check_widths(input: Scanner, start: Size, axes: [Axis], sum: Sum) {
     for i, axis in axes {
       order = derivative.orders[i]
       if order > 0 and order + axis.accuracy > axis.kind.widest {
-        fail input.error_at(
-          start,
-          "a derivative of order {order} at accuracy {axis.accuracy} is too wide along "
-            + "{axis.name}: the two may add up to {axis.kind.widest} on a {axis.kind.name} axis",
-        )
+        message = "a derivative of order {order} at accuracy {axis.accuracy} is too wide along "
+          + "{axis.name}: the two may add up to {axis.kind.widest} on a {axis.kind.name} axis"
+        fail Mistake { place, message }
       }
     }
   }
@@ -516,30 +524,33 @@ const other_line_breaks: List<Text> = [
   "\u{2029}",
 ]
 
-pub fn parse(text: Str) -> Problem {
-  var lines: Text = text.trim_prefix("\u{feff}")
-  for line_break in other_line_breaks { lines = lines.replace(line_break, "\n") }
-  var input = scan.new(lines, scan.Comments { line: "#" })
-  var draft = Draft {}
+fn read_file(text: Str) -> Draft {
+  var plain: Text = text.trim_prefix("\u{feff}")
+  for line_break in other_line_breaks { plain = plain.replace(line_break, "\n") }
+  lines = LineIndex(plain)
+  var input = scan.new(plain, scan.Comments { line: "#" }), draft = Draft {}
   while input.skip_to_token() is not none {
-    draft.read_statement(edit input) catch TooDeep(_) {
+    draft.read_statement(edit input, lines) catch TooDeep(_) {
       fail input.error("the parentheses are nested too deeply")
     }
   }
 
   if draft.equations.is_empty() { fail input.error("expected at least one equation") }
+  draft
+}
+
+pub fn parse(text: Str) -> Problem {
+  draft = read_file(text) catch ParseError(e) {
+    fail Mistake { place: Position { line: e.line, column: e.column }, message: e.message }
+  }
+
   axes = draft.axes.map(it => {
     Axis { name: it.name, points: it.points, kind: it.kind, accuracy: draft.accuracy_along(it) }
   })
 
   // This waits for the whole file, so that too few points on any line are refused first.
-  for i, it in draft.equations {
-    check_widths(input, draft.equation_starts[i], axes, it.right)
-  }
-
-  for i, it in draft.conditions {
-    check_widths(input, draft.condition_starts[i], axes, it.balance)
-  }
+  for it in draft.equations { check_widths(it.place, axes, it.right) }
+  for it in draft.conditions { check_widths(it.place, axes, it.balance) }
 
   Problem {
     axes,

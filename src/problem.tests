@@ -3,7 +3,7 @@ import ./helpers { ratio }
 const preamble = "accuracy 2\naxis x: 4 points, spacing 1, fixed\nfield u, v\n"
 
 fn refusal(text: Str) -> Text {
-  _ = parse(text) catch e { return "{e.line}:{e.column}: {e.message}" }
+  _ = parse(text) catch e { return "{e.place.line}:{e.place.column}: {e.message}" }
   "accepted"
 }
 
@@ -223,10 +223,13 @@ const plate = """
 
 test "a condition's field may be on either side, as itself or its derivatives" {
   problem = parse("{plate}edge x high: a = d2T/dx2\n  + T - dT/dx\n  edge x low : T = 0")
-  expect problem.conditions.map(it => (it.field, it.edge, it.orders(), it.line, it.column)) == [
-    ("T", Edge { axis: 0, end: :high }, [1, 2], 8, 1),
-    ("T", Edge { axis: 0, end: :low }, [], 10, 3),
-  ]
+  expect problem.conditions.map(
+    it => (it.field, it.edge, it.orders(), it.place.line, it.place.column)
+  )
+    == [
+      ("T", Edge { axis: 0, end: :high }, [1, 2], 8, 1),
+      ("T", Edge { axis: 0, end: :low }, [], 10, 3),
+    ]
 }
 
 test "edge, low and high are still names" {

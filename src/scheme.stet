@@ -3,7 +3,7 @@ import ./boundary { decided_block, decides }
 import ./fraction { Fraction, Ratio }
 import ./grid { Axis, End, Placement, Zone, covers, is_in_grid, reach }
 import ./linear { Derivative, Factor, Sum, Term }
-import ./problem { Condition, Equation, Problem }
+import ./problem { Condition, Equation, Mistake, Problem }
 import ./spelling { SpelledSum }
 import ./stencil { Count, Stencil }
 import ./time_step { TimeStep }
@@ -32,9 +32,6 @@ pub data DiscreteEquation { equation: Equation, formulas: List<Formula>, step: T
 
 // The field's value on the block that a condition decides.
 pub data EdgeFormula { condition: Condition, formula: Formula }
-
-// A condition can't be solved for its edge value.
-pub data Unsolvable { line: Int, column: Int, message: Text }
 
 // `edge_formulas` is in the order that they have to be set.
 pub type Scheme {
@@ -391,18 +388,18 @@ fn edge_formula(problem: Problem, solved: [AxisDerivative], condition: Condition
     is_for_decided_points(problem, condition, result) and skips_point(result.groups)
   }
 
-  (line, column) = (condition.line, condition.column)
+  place = condition.place
   block = decided_block(problem.axes, problem.edges_with_condition(condition.field), condition.edge)
   var sums = condition.sums
   groups = {
     balance = combine(solved, over_spacings(condition.balance, problem.spacings), block)
     solved_for_point(edit sums, balance)
   } catch e {
-    fail Unsolvable { line, column, message: e.message }
+    fail Mistake { place, message: e.message }
   }
 
   message = "this gives the edge value the weight 0, so it can't be solved for it"
-  Formula { block, groups: groups else fail Unsolvable { line, column, message }, sums }
+  Formula { block, groups: groups else fail Mistake { place, message }, sums }
 }
 
 // An edge's formula reads the edges of earlier axes, so those come first.
