@@ -22,10 +22,13 @@ pub data Scope {
   fields: List<Text> = [],
   parameters: Map<Text, Operand> = Map(),
   sums: KnownSums = KnownSums(),
-  is_in_condition: Bool = false,
 }
 
 pub data ParsedDerivative { in_space: Derivative, time_order: Size }
+
+// No sum may hold a derivative in time. What to tell the user depends on the statement, so that's
+// left to the caller. `start` is the derivative's offset.
+pub data TimeInSum { start: Size }
 
 pub fn Scope.undifferentiated(self, field: Str) -> Derivative {
   Derivative { field, orders: List.filled(@axes.size, Size(0)) }
@@ -195,12 +198,7 @@ fn read_operand(edit input: Scanner, edit scope: Scope) -> Operand {
   }
 
   if read_derivative(edit input, scope) is some(parsed) {
-    if parsed.time_order > 0 and scope.is_in_condition {
-      fail input.error_at(start, "a condition can't hold a derivative in time")
-    } else if parsed.time_order > 0 {
-      fail input.error_at(start, "a time derivative can only stand alone, left of the =")
-    }
-
+    if parsed.time_order > 0 { fail TimeInSum { start } }
     return operands.plain(Sum.derivative(parsed.in_space))
   }
 

@@ -26,6 +26,7 @@ fn read(text: Str) -> Text {
   (sum, sums) = parsed(text) catch e {
     return match e {
       scan.ParseError(error) => "{error.column}: {error.message}"
+      TimeInSum(it) => "{it.start + 1}: a derivative in time"
       TooDeep(_) => "too deep"
     }
   }
@@ -111,7 +112,7 @@ test "a mistake is reported where it is" {
   expect read("u + d2u/dx") == "5: this derivative has order 2 above the / and 1 below it"
   expect read("du/dy2") == "1: this derivative has order 1 above the / and 2 below it"
   expect read("du/dz") == "5: expected the name of an axis, or t"
-  expect read("du/dt") == "1: a time derivative can only stand alone, left of the ="
+  expect read("du/dt") == "1: a derivative in time"
   expect read("b") == "1: b isn't a declared field or parameter"
   expect read("dv/dx")
     == "1: dv isn't a declared field or parameter, or a derivative of a declared field"

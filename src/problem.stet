@@ -3,12 +3,12 @@ import scan { LineIndex, ParseError, Position, Scanner }
 import ./balance { balance_of }
 import ./boundary { Edge }
 import ./expression {
-  Scope, name_characters, read_count, read_derivative, read_name, read_sum, read_whole, time,
-  token_start,
+  Scope, TimeInSum, name_characters, read_count, read_derivative, read_name, read_sum, read_whole,
+  time, token_start,
 }
 import ./grid { Axis, AxisKind, End, points_needed }
 import ./linear { Sum }
-import ./operands
+import ./operands { Addends }
 import ./spelling { SpelledSum, Spelling }
 import ./stencil { Count }
 import ./whole_sums { WholeSums }
@@ -415,17 +415,20 @@ fn Draft.objection_to_condition(self, condition: Condition) -> Text? {
   none
 }
 
+fn Draft.read_side(edit self, edit input: Scanner) -> Addends {
+  read_sum(edit input, edit @scope) catch TimeInSum(it) {
+    fail input.error_at(it.start, "a condition can't hold a derivative in time")
+  }
+}
+
 // edge r high: -chi*dT/dr = h*(T - T_wall)
 fn Draft.read_condition(edit self, edit input: Scanner, place: Position) {
   expect_word(edit input, "edge")
   edge = @read_edge(edit input)
   input.expect_token(":")
-  @scope.is_in_condition = true
-  left = read_sum(edit input, edit @scope)
+  left = @read_side(edit input)
   input.expect_token("=")
-  right = read_sum(edit input, edit @scope)
-  @scope.is_in_condition = false
-
+  right = @read_side(edit input)
   balance = balance_of(edit @scope.sums, left, right) catch e {
     fail Mistake { place, message: e.message }
   }
@@ -530,8 +533,13 @@ fn read_file(text: Str) -> Draft {
   lines = LineIndex(plain)
   var input = scan.new(plain, scan.Comments { line: "#" }), draft = Draft {}
   while input.skip_to_token() is not none {
-    draft.read_statement(edit input, lines) catch TooDeep(_) {
-      fail input.error("the parentheses are nested too deeply")
+    draft.read_statement(edit input, lines) catch e {
+      match e {
+        TooDeep(_) => fail input.error("the parentheses are nested too deeply")
+        TimeInSum(it) =>
+          fail input.error_at(it.start, "a time derivative can only stand alone, left of the =")
+        else => fail e
+      }
     }
   }
 

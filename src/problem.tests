@@ -118,6 +118,12 @@ test "equations that no assignment could carry out are refused" {
     == "4:1: write a time derivative above the second as a system"
 }
 
+test "a time derivative can only be a left side" {
+  before = each("v = ", "du/dt = 2 * (1 + ", "parameter a = ", "axis y: 4 points, spacing ")
+  expect refusal("{preamble}{before}du/dt")
+    == "4:{before.size + 1}: a time derivative can only stand alone, left of the ="
+}
+
 test "a missing operator doesn't start another equation" {
   expect refusal(preamble + "du/dt = 2 v = 3")
     == "4:11: expected the end of the line, or an operator such as *"
@@ -269,6 +275,8 @@ test "a condition holds one field, and only its derivatives along the axis" {
     == "8:1: a condition is for one field, but this holds T and n"
   expect refusal("{plate}edge x low: {each("dT/dt = 0", "d2T/dxdt = T")}")
     == "8:13: a condition can't hold a derivative in time"
+  expect refusal("{plate}edge x low: T = (1 + dT/dt)")
+    == "8:22: a condition can't hold a derivative in time"
   expect refusal("{plate}edge x low: {each("dT/dx = dT/dtheta", "d2T/dxdtheta = 0")}")
     == "8:1: a condition on an edge of x can't hold a derivative along theta"
   expect refusal("{plate}edge x low: T * T = 1")
