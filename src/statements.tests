@@ -167,6 +167,19 @@ test "a power of a product or a ratio is never raised part by part" {
   expect text.contains("v[i_x] = {expected} * u[i_x];")
 }
 
+test "a weight beyond 2^100 or 2^-100 is multiplied in while its power is worked out" {
+  (right, is_scaled) = each(
+    ("(n/1e19)^16 * u", true),
+    ("(n*1e19)^16 * u", true),
+    ("(2*n)^101 * u", true),
+    ("(n/2)^101 * u", true),
+    ("(2*n)^100 * u", false),
+    ("(n/2)^100 * u", false),
+  )
+  text = code("{ring}parameter n\nfield u, v\nv = {right}")
+  expect text.contains("scaled_product(2, ") == is_scaled
+}
+
 test "how a power is worked out doesn't depend on another equation" {
   expect code("{ring}parameter a, b\nfield u, v, w\nw = (a/b)^2 * u\nv = a^2 / b^2 * u")
     .contains("v[i_x] = a * a / (b * b) * u[i_x];")

@@ -44,6 +44,11 @@ check(
     v=[0.5**16, 0.9**16, 1, 0, 1], q=[1 - (59 / 60) ** 200], p=[1.25**20],
 )
 
+# Only the weight brings these powers back to size, and n^16 alone would overflow or underflow.
+for power, n, size in [("(n/1e19)^16", 2e19, 65536), ("(n*1e19)^16", 2e-21, 0.02**16)]:
+    check(f"parameter n\nfield u, v\nv = {power} * u", {"n": n}, v=[size] * 5)
+    check(f"parameter n\nfield u, v\nv = {power} * du/dx", {"n": n, "u": [0, 1, 2, 3, 4]}, v=[size] * 5)
+
 # The helper for other powers, at a double's limits and with the highest exponents.
 for power in ["(n^2/a)^3", "((((n^2/a)^32767)^32767)^32767)^32767"]:
     text = f"parameter n(x), a\nfield v\nv = {power}"
