@@ -2,6 +2,8 @@
 import ./problem { Problem }
 import ./time_step { Level }
 
+pub type Helper = power | scaled_product
+
 // A Text is the user's name for a field, a parameter or an axis.
 pub type Role =
   | declared(Text)
@@ -9,18 +11,17 @@ pub type Role =
   | rate(Text)
   | level(Text, Level)
   | time_step
-  | scaled_product
+  | helper(Helper)
 
 pub type Names { by_role: Map<Role, Text> = Map(), taken: Set<Text> = Set() }
 
-// C's keywords, the macros that compilers commonly define, and the statements' own helper.
+// C's keywords, and the macros that compilers commonly define.
 const reserved = """
   alignas alignof asm auto bool break case char const constexpr continue default do double else
   enum extern false float for goto if inline int long nullptr register restrict return short signed
   sizeof static static_assert struct switch thread_local true typedef typeof typeof_unqual union
   unsigned void volatile while
   i386 linux unix
-  power
   """
 
 // Adds underscores to a name until it's free.
@@ -34,7 +35,9 @@ fn Names.assign(edit self, role: Role, wanted: Str) {
 pub fn Names.new(problem: Problem) -> Names {
   var names = Names { taken: Set.of(reserved.words().map(word => Text(word))) }
 
-  // `advance` calls this function, so no argument may hide it.
+  // No argument may hide a function that the statements call. These two keep their names, and an
+  // argument gives way.
+  names.assign(:helper(:power), "power")
   if not problem.conditions.is_empty() { names.taken.add("set_edges") }
 
   // The names that C allows go first, so that they stay as the user wrote them.
@@ -50,7 +53,8 @@ pub fn Names.new(problem: Problem) -> Names {
     names.by_role[:level(field, :current)] = names.of(:declared(field))
   }
 
-  names.assign(:scaled_product, "scaled_product")
+  // This one gives way itself. It came later, and the user's names had to stay as they were.
+  names.assign(:helper(:scaled_product), "scaled_product")
   names
 }
 

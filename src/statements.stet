@@ -1,9 +1,10 @@
 // Writes the formulas as assignment statements in C.
 import big { Integer }
 import ./boundary { Edge, held_edges }
+import ./c_helpers { Helpers }
 import ./c_index { Index }
 import ./c_names { Names }
-import ./c_powers { longest_product, method_for, needs_weight, power_function, scaled_function }
+import ./c_powers { longest_product, method_for, needs_weight }
 import ./fraction { Fraction }
 import ./grid { Axis, Zone }
 import ./layout { filled_lines, group_pieces, joined_terms, sign }
@@ -54,25 +55,31 @@ fn Writer.parameter_here(self, parameter: Parameter, block: [Zone]) -> Text {
   text
 }
 
-fn Writer.base_here(self, base: Base, formula: Formula) -> Text {
+fn Writer.base_here(self, edit helpers: Helpers, base: Base, formula: Formula) -> Text {
   match base {
     :parameter(name) => @parameter_here(@problem.parameter(name), formula.block)
     :sum(position) => {
       sum = formula.sums.inside(position)
-      "({joined_terms(sum, (number, factor) => @product(formula, number, factor, none))})"
+      "({joined_terms(sum, (number, factor) => @product(edit helpers, formula, number, factor, none))})"
     }
   }
 }
 
 // A low power of a parameter is written as a product. A sum is only written, and worked out, once.
-fn Writer.multipliers(self, formula: Formula, power: Power) -> List<Text> {
-  (base, times) = (@base_here(power.base, formula), power.exponent.abs())
+fn Writer.multipliers(self, edit helpers: Helpers, formula: Formula, power: Power) -> List<Text> {
+  (base, times) = (@base_here(edit helpers, power.base, formula), power.exponent.abs())
   is_long = times > if power.base is :sum(_) { 1 } else { longest_product }
-  if is_long { ["power({base}, {times})"] } else { List.filled(times, base) }
+  if is_long { [helpers.call(:power, "{base}, {times}")] } else { List.filled(times, base) }
 }
 
 // The weight times the factor, as what has to be multiplied together. That's nothing for 1.
-fn Writer.weighted(self, formula: Formula, weight: Fraction, factor: Factor) -> List<Text> {
+fn Writer.weighted(
+  self,
+  edit helpers: Helpers,
+  formula: Formula,
+  weight: Fraction,
+  factor: Factor,
+) -> List<Text> {
   var above = List<Text>(), below = List<Text>(), apart = copy factor.powers
   if not weight.is_one() { above.push(fraction_literal(weight)) }
   match method_for(formula.sums, weight, factor) {
@@ -85,22 +92,22 @@ fn Writer.weighted(self, formula: Formula, weight: Fraction, factor: Factor) -> 
       }
 
       operator = if first.exponent == second.exponent { "*" } else { "/" }
-      pair = "{@base_here(upper.base, formula)} {operator} {@base_here(lower.base, formula)}"
+      pair = "{@base_here(edit helpers, upper.base, formula)} {operator} {@base_here(edit helpers, lower.base, formula)}"
       edit side = if upper.exponent > 0 { above } else { below }
-      side.push("power({pair}, {upper.exponent.abs()})")
+      side.push(helpers.call(:power, "{pair}, {upper.exponent.abs()}"))
       apart.retain(power => power != first and power != second)
     }
     :scaled => {
-      bases = above + factor.powers.map(power => @base_here(power.base, formula))
+      bases = above + factor.powers.map(power => @base_here(edit helpers, power.base, formula))
       exponents = above.map(_ => Text("1")) + factor.powers.map(power => "{power.exponent}")
       lists = "(double[])\{{bases.join(", ")}}, (long[])\{{exponents.join(", ")}}"
-      return ["{@names.of(:scaled_product)}({bases.size}, {lists})"]
+      return [helpers.call(:scaled_product, "{bases.size}, {lists}")]
     }
   }
 
   for power in apart {
     edit side = if power.exponent > 0 { above } else { below }
-    side.append(@multipliers(formula, power))
+    side.append(@multipliers(edit helpers, formula, power))
   }
 
   if below.is_empty() { return above }
@@ -111,12 +118,13 @@ fn Writer.weighted(self, formula: Formula, weight: Fraction, factor: Factor) -> 
 // As in `2.0/3.0 * kappa / (dx * dx) * u[i_x + 1]`.
 fn Writer.product(
   self,
+  edit helpers: Helpers,
   formula: Formula,
   weight: Fraction,
   factor: Factor,
   sample: Sample?,
 ) -> Text {
-  var parts = @weighted(formula, weight, factor)
+  var parts = @weighted(edit helpers, formula, weight, factor)
   if sample is some(it) {
     parts.push(@element(@names.of(:declared(it.field)), formula.block, it.offsets))
   }
@@ -155,13 +163,13 @@ fn groups_to_write(formula: Formula) -> List<Group> {
   })
 }
 
-fn Writer.add_formula(self, edit code: Text, array: Str, formula: Formula) {
+fn Writer.add_formula(self, edit code: Text, edit helpers: Helpers, array: Str, formula: Formula) {
   indent = @add_loops(edit code, formula.block)
   pieces = group_pieces(
     groups_to_write(formula),
     " * (",
     ")",
-    (weight, factor, sample) => @product(formula, weight, factor, sample),
+    (weight, factor, sample) => @product(edit helpers, formula, weight, factor, sample),
   )
   code += "{filled_lines(indent, "{@element_here(array, formula.block)} =", pieces)};\n"
 }
@@ -204,7 +212,7 @@ fn Writer.parameter_arguments(self) -> List<Text> {
 }
 
 // The arguments are the parameters and the fields as they were declared, and then the rates.
-fn Writer.add_evaluate(self, edit code: Text, scheme: Scheme) {
+fn Writer.add_evaluate(self, edit code: Text, edit helpers: Helpers, scheme: Scheme) {
   fields = @problem.fields.map(field => {
     name = @names.of(:declared(field))
     if @problem.defines(field) { @output(name) } else { @input(name) }
@@ -219,7 +227,7 @@ fn Writer.add_evaluate(self, edit code: Text, scheme: Scheme) {
     if i > 0 { code += "\n" }
     code += "  // {discrete.equation.left()}\n"
     for formula in discrete.formulas {
-      @add_formula(edit code, @result(discrete.equation), formula)
+      @add_formula(edit code, edit helpers, @result(discrete.equation), formula)
     }
   }
 
@@ -232,7 +240,7 @@ fn Writer.fields_with_condition(self) -> List<Text> {
 }
 
 // The arguments are the parameters, as for `evaluate`, and then the fields that have a condition.
-fn Writer.add_set_edges(self, edit code: Text, scheme: Scheme) {
+fn Writer.add_set_edges(self, edit code: Text, edit helpers: Helpers, scheme: Scheme) {
   fields = @fields_with_condition().map(field => @output(@names.of(:declared(field))))
   code += "\n// Sets each edge that has a condition, in place, from the points inside it.\n"
   code += signature("set_edges", @parameter_arguments() + fields)
@@ -245,7 +253,7 @@ fn Writer.add_set_edges(self, edit code: Text, scheme: Scheme) {
     (field, edge) = (solved.condition.field, solved.condition.edge)
     if i > 0 { code += "\n" }
     code += "  // {field} at the {edge.end.name} end of {@problem.axes[edge.axis].name}\n"
-    @add_formula(edit code, @names.of(:declared(field)), solved.formula)
+    @add_formula(edit code, edit helpers, @names.of(:declared(field)), solved.formula)
   }
 
   code += "}\n"
@@ -330,15 +338,9 @@ fn Writer.add_advance(self, edit code: Text, scheme: Scheme) {
 
 pub fn write(scheme: Scheme) -> Text {
   writer = Writer { problem: scheme.problem, names: Names(scheme.problem) }
-  var code = ""
-  writer.add_evaluate(edit code, scheme)
-  if not scheme.edge_formulas.is_empty() { writer.add_set_edges(edit code, scheme) }
+  var code = "", helpers = Helpers(writer.names)
+  writer.add_evaluate(edit code, edit helpers, scheme)
+  if not scheme.edge_formulas.is_empty() { writer.add_set_edges(edit code, edit helpers, scheme) }
   if not scheme.problem.evolving().is_empty() { writer.add_advance(edit code, scheme) }
-
-  // C warns of a helper that isn't called. No name of the user's has a parenthesis after it.
-  var helpers = ""
-  if code.contains("power(") { helpers += power_function }
-  scaled_product = writer.names.of(:scaled_product)
-  if code.contains("{scaled_product}(") { helpers += scaled_function(scaled_product) }
-  "{heading}{helpers}{code}"
+  "{heading}{helpers.definitions()}{code}"
 }

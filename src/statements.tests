@@ -190,6 +190,25 @@ test "the helper for powers gives way to a name of the user's" {
     .contains("v[i_x] = scaled_product_(2, (double[])\{a, scaled_product}, (long[])\{4, -2});")
 }
 
+test "a name of the user's gives way to power, but not to rescaled" {
+  expect code("{ring}parameter power, rescaled\nfield v\nv = power^4 * rescaled")
+    .contains("v[i_x] = power(power_, 4) * rescaled;")
+}
+
+test "a helper is only defined if it's called" {
+  (right, has_power, has_scaled_product) = each(
+    ("a^3", false, false),
+    ("1 / (1 + a^4)", true, false),
+    ("(a^2/b)^2", false, true),
+    ("(a^2/(1 + b^4))^2", true, true),
+  )
+  statement = each("du/dt = ", "du/dt = 0\nedge x low: u = ")
+  text = code("axis x: 4 points, spacing 1, fixed\nparameter a, b\nfield u\n{statement}{right}")
+  expect text.contains("static double power(") == has_power
+  expect text.contains("static double scaled_product(") == has_scaled_product
+  expect text.contains("static double rescaled(") == has_scaled_product
+}
+
 test "a power whose weight a double can't hold is still refused" {
   expect code("{ring}parameter n, n_G = 2e19\nfield u, v\nv = (n/n_G)^16 * u") fails BeyondDouble {}
 }

@@ -49,6 +49,13 @@ for power, n, size in [("(n/1e19)^16", 2e19, 65536), ("(n*1e19)^16", 2e-21, 0.02
     check(f"parameter n\nfield u, v\nv = {power} * u", {"n": n}, v=[size] * 5)
     check(f"parameter n\nfield u, v\nv = {power} * du/dx", {"n": n, "u": [0, 1, 2, 3, 4]}, v=[size] * 5)
 
+# The user may have the helpers' names.
+check(
+    "parameter power, scaled_product, rescaled\nfield v\nv = (rescaled^2/scaled_product)^2 + power^4",
+    {"power_": 2, "scaled_product": 3, "rescaled": 6},
+    v=[160],
+)
+
 # The helper for other powers, at a double's limits and with the highest exponents.
 for power in ["(n^2/a)^3", "((((n^2/a)^32767)^32767)^32767)^32767"]:
     text = f"parameter n(x), a\nfield v\nv = {power}"
