@@ -3,12 +3,12 @@ import cli
 import io
 import system
 import ./accuracy { shortfalls }
+import ./c_numbers { BeyondDouble }
 import ./linear { AlgebraError }
 import ./output { ForeignFile }
 import ./ownership { OutputFile }
 import ./problem { Mistake }
 import ./scheme { Scheme }
-import ./statements { BeyondDouble }
 
 // `output.save` has the only way to change a file, and checks what it replaces.
 claim never uses files except [files.read, output.save]

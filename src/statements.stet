@@ -1,20 +1,15 @@
 // Writes the formulas as assignment statements in C.
-import big { Integer }
 import ./boundary { Edge, held_edges }
 import ./c_helpers { Helpers }
 import ./c_index { Index }
 import ./c_names { Names }
-import ./c_powers { longest_product, method_for, needs_weight }
-import ./fraction { Fraction }
+import ./c_numbers { fraction_literal }
+import ./c_powers { groups_to_write, weighted }
 import ./grid { Axis, Zone }
-import ./layout { filled_lines, group_pieces, joined_terms, sign }
-import ./linear { Base, Factor, Power }
+import ./layout { filled_lines, group_pieces, sign }
 import ./problem { Equation, Parameter, Problem }
-import ./scheme { Formula, Group, Sample, Scheme }
+import ./scheme { Formula, Sample, Scheme }
 import ./time_step { Level, TimeStep }
-
-// A weight's numerator or denominator is too large for a double.
-pub data BeyondDouble {}
 
 type Writer { problem: read Problem, names: Names }
 
@@ -23,16 +18,6 @@ const heading = """
   // Points are numbered from 0, and an array has one index for each axis.
 
   """
-
-fn literal(number: Integer) -> Text {
-  if number.to_float() is none { fail BeyondDouble {} }
-  "{number}.0"
-}
-
-fn fraction_literal(value: Fraction) -> Text {
-  if value.is_whole() { return literal(value.numerator) }
-  "{literal(value.numerator)}/{literal(value.denominator)}"
-}
 
 fn Writer.subscript(self, axis: Axis, zone: Zone, offset: Int) -> Text {
   "[{Index(axis, zone, offset).in_c(@names.of(:index(axis.name)))}]"
@@ -55,81 +40,8 @@ fn Writer.parameter_here(self, parameter: Parameter, block: [Zone]) -> Text {
   text
 }
 
-fn Writer.base_here(self, edit helpers: Helpers, base: Base, formula: Formula) -> Text {
-  match base {
-    :parameter(name) => @parameter_here(@problem.parameter(name), formula.block)
-    :sum(position) => {
-      sum = formula.sums.inside(position)
-      "({joined_terms(sum, (number, factor) => @product(edit helpers, formula, number, factor, none))})"
-    }
-  }
-}
-
-// A low power of a parameter is written as a product. A sum is only written, and worked out, once.
-fn Writer.multipliers(self, edit helpers: Helpers, formula: Formula, power: Power) -> List<Text> {
-  (base, times) = (@base_here(edit helpers, power.base, formula), power.exponent.abs())
-  is_long = times > if power.base is :sum(_) { 1 } else { longest_product }
-  if is_long { [helpers.call(:power, "{base}, {times}")] } else { List.filled(times, base) }
-}
-
-// The weight times the factor, as what has to be multiplied together. That's nothing for 1.
-fn Writer.weighted(
-  self,
-  edit helpers: Helpers,
-  formula: Formula,
-  weight: Fraction,
-  factor: Factor,
-) -> List<Text> {
-  var above = List<Text>(), below = List<Text>(), apart = copy factor.powers
-  if not weight.is_one() { above.push(fraction_literal(weight)) }
-  match method_for(formula.sums, weight, factor) {
-    :apart => {}
-    :paired(first, second) => {
-      (upper, lower) = if first.exponent >= second.exponent {
-        (first, second)
-      } else {
-        (second, first)
-      }
-
-      operator = if first.exponent == second.exponent { "*" } else { "/" }
-      pair = "{@base_here(edit helpers, upper.base, formula)} {operator} {@base_here(edit helpers, lower.base, formula)}"
-      edit side = if upper.exponent > 0 { above } else { below }
-      side.push(helpers.call(:power, "{pair}, {upper.exponent.abs()}"))
-      apart.retain(power => power != first and power != second)
-    }
-    :scaled => {
-      bases = above + factor.powers.map(power => @base_here(edit helpers, power.base, formula))
-      exponents = above.map(_ => Text("1")) + factor.powers.map(power => "{power.exponent}")
-      lists = "(double[])\{{bases.join(", ")}}, (long[])\{{exponents.join(", ")}}"
-      return [helpers.call(:scaled_product, "{bases.size}, {lists}")]
-    }
-  }
-
-  for power in apart {
-    edit side = if power.exponent > 0 { above } else { below }
-    side.append(@multipliers(edit helpers, formula, power))
-  }
-
-  if below.is_empty() { return above }
-  divisor = if below.size == 1 { below[0] } else { "({below.join(" * ")})" }
-  ["{if above.is_empty() { "1.0" } else { above.join(" * ") }} / {divisor}"]
-}
-
-// As in `2.0/3.0 * kappa / (dx * dx) * u[i_x + 1]`.
-fn Writer.product(
-  self,
-  edit helpers: Helpers,
-  formula: Formula,
-  weight: Fraction,
-  factor: Factor,
-  sample: Sample?,
-) -> Text {
-  var parts = @weighted(edit helpers, formula, weight, factor)
-  if sample is some(it) {
-    parts.push(@element(@names.of(:declared(it.field)), formula.block, it.offsets))
-  }
-
-  if parts.is_empty() { "1.0" } else { parts.join(" * ") }
+fn Writer.sample_here(self, sample: Sample, block: [Zone]) -> Text {
+  @element(@names.of(:declared(sample.field)), block, sample.offsets)
 }
 
 // Adds a loop for each zone with several points, and returns the indentation for their body.
@@ -152,25 +64,15 @@ fn Writer.result(self, equation: Equation) -> Text {
   )
 }
 
-// A factor is written beside each of its weights, and not before their brackets, if it needs them.
-fn groups_to_write(formula: Formula) -> List<Group> {
-  formula.groups.flat_map(group => {
-    if group.entries.any(entry => needs_weight(formula.sums, entry.weight, group.factor)) {
-      group.entries.map(entry => Group { factor: group.factor, entries: [entry] })
-    } else {
-      [group]
-    }
-  })
-}
-
 fn Writer.add_formula(self, edit code: Text, edit helpers: Helpers, array: Str, formula: Formula) {
   indent = @add_loops(edit code, formula.block)
-  pieces = group_pieces(
-    groups_to_write(formula),
-    " * (",
-    ")",
-    (weight, factor, sample) => @product(edit helpers, formula, weight, factor, sample),
-  )
+  pieces = group_pieces(groups_to_write(formula), " * (", ")", (weight, factor, sample) => {
+    value = sample.map(it => @sample_here(it, formula.block))
+    weighted(edit helpers, formula.sums, weight, factor, value, name => {
+      @parameter_here(@problem.parameter(name), formula.block)
+    })
+  })
+
   code += "{filled_lines(indent, "{@element_here(array, formula.block)} =", pieces)};\n"
 }
 

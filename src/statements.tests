@@ -1,3 +1,4 @@
+import ./c_numbers { BeyondDouble }
 import ./problem
 
 fn code(text: Str) -> Text { write(Scheme(problem.parse("accuracy 2\n{text}"))) }
