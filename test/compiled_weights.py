@@ -5,18 +5,15 @@ The calling program declares the functions and the arrays from the model, so the
 statements that declare them differently. An index outside its array stops the program.
 """
 import math
-import os
-import shutil
-import subprocess
-import sys
 from fractions import Fraction
 
+from compiler import printed_numbers, skip_without_compiler
 from model import (
     RESULTS, STEPPED_FROM, WRITES, addends, arguments, decider, declarations, draw_values,
     for_each_problem, imbalance, next_value, points_within, result_name, shapes,
 )
 
-COMPILE = "cc -std=c99 -Wall -Wextra -Werror -fsanitize=undefined -fsanitize-undefined-trap-on-error".split()
+SANITIZE = ["-fsanitize=undefined", "-fsanitize-undefined-trap-on-error"]
 
 # The share of the addends' total size that rounding may cost. It's some 500 units in the last place.
 ROUNDING = Fraction(1, 10**13)
@@ -66,15 +63,11 @@ def calling_program(problem, given):
         lines += [f"print({name});" for name in WRITES["evaluate"]]
         lines += ["spoil();", call(problem, "advance", in_place)]
         lines += [f"print({in_place.get(name, name)});" for name in WRITES["advance"]]
-    return "\n".join(lines + ["}", ""])
+    return lines + ["}"]
 
 
 def run(problem, given):
-    with open("main.c", "w") as file:
-        file.write(calling_program(problem, given))
-    subprocess.run(COMPILE + ["main.c", "-o", "main"], check=True)
-    printed = subprocess.run(["./main"], check=True, capture_output=True, text=True).stdout
-    numbers = [float.fromhex(word) for word in printed.split()]
+    numbers = printed_numbers(calling_program(problem, given), SANITIZE)
     assert all(map(math.isfinite, numbers)), "a point wasn't assigned"
     rest = map(Fraction, numbers)
     grid = list(points_within(shapes(problem)["u"]))
@@ -101,9 +94,5 @@ def check(problem, draw):
                 assert abs(error) <= ROUNDING * (6 + 4 * abs(computed)), ("step", equation.field, point)
 
 
-if not shutil.which("cc"):
-    with open(os.environ["SKIP_FILE"], "w") as file:
-        file.write("there's no C compiler\n")
-    sys.exit()
-
+skip_without_compiler()
 for_each_problem(check)

@@ -1,26 +1,19 @@
 """Compiles the statements for problems, and says what they give for some values."""
-import os
 import re
-import shutil
-import subprocess
-import sys
 
-if not shutil.which("cc"):
-    with open(os.environ["SKIP_FILE"], "w") as file:
-        file.write("there's no C compiler\n")
-    sys.exit()
+import program
+from compiler import printed_numbers
 
 
 def statements(text):
-    """Returns None if the problem is refused for a weight that's too long for a double."""
-    with open("problem", "w") as file:
-        file.write(text)
-    run = subprocess.run([os.environ["PROGRAM"], "problem", "-o", "out"], capture_output=True, text=True, timeout=60)
-    if run.returncode == 1 and "a weight has too many digits" in run.stderr:
-        return None
-    assert run.returncode == 0, f"{run.stderr}{text}"
-    with open("out/formulas.c") as file:
-        return file.read()
+    program.write_files(text)
+    return program.read("formulas.c")
+
+
+def arguments_of(code, function):
+    """The name of each argument, and its size if it's an array."""
+    declared = re.search(rf"void {function}\((.*?)\)", code, re.S)[1]
+    return [(name, int(size) if size else None) for name, size in re.findall(r"double (\w+)(?:\[(\d+)\])?", declared)]
 
 
 def evaluated(cases):
@@ -33,18 +26,15 @@ def evaluated(cases):
     for i, (code, function, values) in enumerate(cases):
         own = "|".join(re.findall(r"^(?:void|static double) (\w+)\(", code, re.M))
         lines += [re.sub(rf"\b({own})\(", rf"\1_{i}(", code), f"static void case_{i}(void) {{"]
-        arguments = re.findall(r"double (\w+)(?:\[(\d+)\])?", re.search(rf"void {function}\((.*?)\)", code, re.S)[1])
-        sizes.append({name: int(size) for name, size in arguments if size})
+        arguments = arguments_of(code, function)
+        sizes.append({name: size for name, size in arguments if size})
         for name, size in arguments:
             value = values.get(name, 1) if size else values[name]
-            numbers = value if isinstance(value, list) else [value] * int(size or 1)
+            numbers = value if isinstance(value, list) else [value] * (size or 1)
             written = ", ".join(float(number).hex().replace("inf", "INFINITY") for number in numbers)
             lines.append(f"double {name}{'[]' if size else ''} = {{{written}}};")
         lines.append(f"{function}_{i}({', '.join(name for name, _ in arguments)});")
         lines += [f'printf("%a\\n", {name}[{at}]);' for name, size in sizes[-1].items() for at in range(size)] + ["}"]
-    with open("main.c", "w") as file:
-        file.write("\n".join(lines + ["int main(void) {"] + [f"case_{i}();" for i in range(len(cases))] + ["}\n"]))
-    subprocess.run("cc -std=c99 -pedantic -Wall -Wextra -Werror main.c -o main".split(), check=True)
-    printed = subprocess.run(["./main"], check=True, capture_output=True, text=True, timeout=60).stdout
-    numbers = map(float.fromhex, printed.split())
+    lines += ["int main(void) {"] + [f"case_{i}();" for i in range(len(cases))] + ["}"]
+    numbers = iter(printed_numbers(lines, ["-pedantic"]))
     return [{name: [next(numbers) for _ in range(size)] for name, size in arrays.items()} for arrays in sizes]

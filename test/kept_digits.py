@@ -4,16 +4,15 @@
 The random equations only subtract two nearly equal parameters, which doubles do exactly. All else in
 them is positive, so nothing cancels, and each result has to be right to its last few digits.
 """
-import os
 import random
-import shutil
-import subprocess
-import sys
 from fractions import Fraction
 
+from compiler import skip_without_compiler
+from evaluated import arguments_of, evaluated, statements
 from model import calculate
 
 EQUATIONS = 300
+GRID = "axis x: 1 points, spacing 1, periodic\naccuracy 2\nfield u, v\n"
 ROUNDING = Fraction(1, 10**13)
 U = Fraction(3, 4)
 
@@ -26,7 +25,7 @@ class Problem:
     def parameter(self, value):
         name, varies = f"p{len(self.values)}", self.draw.random() < 0.2
         self.declarations.append(f"parameter {name}{'(x)' if varies else ''}")
-        self.arguments.append(f"(double[]){{{value.hex()}}}" if varies else value.hex())
+        self.arguments.append((name, 1 if varies else None))
         self.values[name] = Fraction(value)
         return name
 
@@ -61,31 +60,17 @@ class Problem:
         return shape.format(*(self.product(2) for _ in range(shape.count("{}"))))
 
 
-if not shutil.which("cc"):
-    with open(os.environ["SKIP_FILE"], "w") as file:
-        file.write("there's no C compiler\n")
-    sys.exit()
+skip_without_compiler()
+cases, expected = [], []
+for seed in range(EQUATIONS):
+    problem = Problem(random.Random(seed))
+    right = problem.right_side()
+    text = GRID + "\n".join(problem.declarations + [f"v = {right}\n"])
+    code = statements(text)
+    assert arguments_of(code, "evaluate") == problem.arguments + [("u", 1), ("v", 1)], text
+    cases.append((code, "evaluate", problem.values))
+    expected.append((text, calculate(right, problem.values)))
 
-problems, calls = [], []
-with open("main.c", "w") as main:
-    main.write("#include <stdio.h>\n")
-    for seed in range(EQUATIONS):
-        problem = Problem(random.Random(seed))
-        right = problem.right_side()
-        lines = ["axis x: 1 points, spacing 1, periodic", "accuracy 2", "field u, v"]
-        text = "\n".join(lines + problem.declarations + [f"v = {right}\n"])
-        with open("problem", "w") as file:
-            file.write(text)
-        run = subprocess.run([os.environ["PROGRAM"], "problem", "-o", "out"], timeout=60)
-        assert run.returncode == 0, f"this was refused:\n{text}"
-        with open("out/formulas.c") as file:
-            main.write(file.read().replace("evaluate(", f"evaluate{seed}(").replace("power(", f"power{seed}("))
-        calls.append(f'evaluate{seed}({", ".join(problem.arguments + ["&u", "&v"])}); printf("%a\\n", v);')
-        problems.append((text, calculate(right, problem.values)))
-    main.write("\n".join(["int main(void) {", f"double u = {float(U)}, v;"] + calls + ["}\n"]))
-
-subprocess.run("cc -std=c99 -Wall -Wextra -Werror main.c -o main".split(), check=True)
-printed = subprocess.run(["./main"], check=True, capture_output=True, text=True).stdout.split()
-for (text, exact), word in zip(problems, printed, strict=True):
-    computed = float.fromhex(word)
+for arrays, (text, exact) in zip(evaluated(cases), expected, strict=True):
+    [computed] = arrays["v"]
     assert abs(Fraction(computed) - exact) <= ROUNDING * exact, f"{computed} isn't {float(exact)}:\n{text}"

@@ -2,6 +2,7 @@
 """Runs the statements on values that once lost their digits. Every field starts at 1."""
 import math
 
+from compiler import skip_without_compiler
 from evaluated import evaluated, statements
 
 GRID = "axis x: 5 points, spacing 1, fixed\naccuracy 2\n"
@@ -15,6 +16,8 @@ def check(text, values, function="evaluate", **expected):
         for computed, number in zip(arrays[name], numbers):
             assert math.isclose(computed, number, rel_tol=1e-13), f"{name} is {computed} and not {number}:\n{text}"
 
+
+skip_without_compiler()
 
 CANCELLING = """
 parameter a, c, w, w0, w_lab = w + a

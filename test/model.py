@@ -5,12 +5,12 @@ It solves for its own weights, by elimination, and works in exact fractions.
 import functools
 import itertools
 import math
-import os
 import random
 import re
-import subprocess
 from collections import namedtuple
 from fractions import Fraction
+
+import program
 
 # `own_accuracy` is None if the axis gives none
 Axis = namedtuple("Axis", "name points spacing edges own_accuracy", defaults=[None])
@@ -368,12 +368,6 @@ def is_all_edge(axis):
     return axis.edges == "fixed" and axis.points <= 2
 
 
-def run_program(problem):
-    with open("problem", "w") as file:
-        file.write(written(problem))
-    return subprocess.run([os.environ["PROGRAM"], "problem", "-o", "out"], stderr=subprocess.PIPE, text=True)
-
-
 def for_each_problem(check):
     """Runs the program on each problem, and calls check(problem, draw) with its files in out/.
 
@@ -386,15 +380,14 @@ def for_each_problem(check):
         try:
             # Nothing could evolve on an axis that's all edge. Once that's refused, it gets a third point.
             if frozen := next(filter(is_all_edge, problem.axes), None):
-                run = run_program(problem)
+                run = program.run(written(problem))
                 assert run.returncode == 1 and f"edges of {frozen.name}," in run.stderr, run
                 problem = problem._replace(axes=[a._replace(points=3) if is_all_edge(a) else a for a in problem.axes])
                 missing -= {"an axis that's all edge"}
             if 60 <= seed < 120:
                 problem = with_conditions(problem, draw)
             missing -= set(features(problem))
-            run = run_program(problem)
-            assert run.returncode == 0, run
+            program.write_files(written(problem))
             check(problem, draw)
         except Exception:
             print(f"This problem failed, from seed {seed}:\n{written(problem)}")

@@ -7,7 +7,9 @@ import math
 import random
 from fractions import Fraction
 
-from evaluated import evaluated, statements
+import program
+from compiler import skip_without_compiler
+from evaluated import evaluated
 from model import calculate
 
 PROBLEMS = 400
@@ -73,21 +75,24 @@ class Problem:
         return self.draw.choice(["({})^{}", "({})^{}", "({})^-{}", "(({})^{})^2"]).format(base, exponent), exponent
 
 
+skip_without_compiler()
 cases, expected = [], []
 for seed in range(PROBLEMS):
     problem = Problem(random.Random(seed))
     statement, result = USES[seed % len(USES)]
     (p, p_exponent), (q, q_exponent) = problem.power(), problem.power()
     text = GRID + "\n".join(problem.declarations + [statement.replace("P", p).replace("Q", q)]) + "\n"
-    if code := statements(text):
-        is_condition = "edge" in statement
-        cases.append((code, "set_edges" if is_condition else "evaluate", problem.values | {"u": U}))
-        exact = calculate(result, {"P": calculate(p, problem.values), "Q": calculate(q, problem.values)})
-
-        # Raising a base multiplies its rounding errors by the exponent.
-        expected.append((text, "u" if is_condition else "v", exact, 4e-15 * (p_exponent + q_exponent)))
-    else:
+    run = program.run(text)
+    if run.returncode == 1 and "a weight has too many digits" in run.stderr:
         assert "10^" in text, f"this was refused, though it has no large number:\n{text}"
+        continue
+    assert run.returncode == 0, f"{run.stderr}{text}"
+    function, array = ("set_edges", "u") if "edge" in statement else ("evaluate", "v")
+    cases.append((program.read("formulas.c"), function, problem.values | {"u": U}))
+    exact = calculate(result, {"P": calculate(p, problem.values), "Q": calculate(q, problem.values)})
+
+    # Raising a base multiplies its rounding errors by the exponent.
+    expected.append((text, array, exact, 4e-15 * (p_exponent + q_exponent)))
 
 assert len(cases) > 0.8 * PROBLEMS, f"only {len(cases)} problems were accepted"
 wrong = [

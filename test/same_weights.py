@@ -4,12 +4,12 @@
 Each of the program's files is read back and carried out in exact fractions, on random values at every
 point of a small grid, and compared with model.py.
 """
-import csv
 import itertools
 import math
 import re
 from fractions import Fraction
 
+import program
 from model import (
     RESULTS, STEPPED_FROM, accuracy_along, arguments, calculate, coefficient, compiled, conditions_by_edge, decider,
     declarations, draw_values, edge_point, fixed_edges, for_each_problem, imbalance, is_on_fixed_edge, leading_error,
@@ -32,11 +32,6 @@ class Array(dict):
         super().__setitem__(point, value)
 
 
-def table(name):
-    with open(f"out/{name}", newline="") as file:
-        return list(csv.DictReader(file))
-
-
 def weight_in(row):
     return Fraction(int(row["numerator"]), int(row["denominator"]))
 
@@ -44,7 +39,7 @@ def weight_in(row):
 def tabled_stencils():
     """Maps (axis, derivative, point) to (degree, weights). A stencil in time has the point 0."""
     stencils = {}
-    for row in table("stencils.csv"):
+    for row in program.table("stencils.csv"):
         for (point,) in points_in([(row["from"] or 0, row["to"] or 0)]):
             key = row["axis"], int(row["derivative"]), point
             _, weights = stencils.setdefault(key, (int(row["exact_to_degree"]), {}))
@@ -67,7 +62,7 @@ def row_value(problem, row, values, point):
 
 def tabled_results(problem, equation, values):
     results = dict.fromkeys(values["u"], 0)
-    for row in table("formulas.csv"):
+    for row in program.table("formulas.csv"):
         if row["result"] != left_side(equation):
             continue
         for point in points_in(block_of(problem, row)):
@@ -76,7 +71,7 @@ def tabled_results(problem, equation, values):
 
 
 def set_tabled_edges(problem, field, values):
-    rows = [row for row in table("formulas.csv") if row["result"] == field]
+    rows = [row for row in program.table("formulas.csv") if row["result"] == field]
     for block, same_block in itertools.groupby(rows, lambda row: block_of(problem, row)):
         same_block = list(same_block)
         for point in points_in(block):
@@ -90,8 +85,7 @@ def scaled_product(count, bases, exponents):
 
 def run_statements(problem, function, arrays):
     """Turns one of the C functions into Python, and runs it."""
-    with open("out/formulas.c") as file:
-        body = re.search(rf"void {function}\(.*?\{{\n(.*?)^\}}", file.read(), re.S | re.M)[1]
+    body = re.search(rf"void {function}\(.*?\{{\n(.*?)^\}}", program.read("formulas.c"), re.S | re.M)[1]
     body = re.sub(r" *(//.*|\(void\)\w+;)\n", "", body)
     body = re.sub(r"for \(long (\w+) = (\d+); \1 <= (\d+); \1\+\+\)", r"for \1 in range(\2, \3 + 1):", body)
     body = re.sub(r"(if \(.*\)|else)\n", r"\1:\n", body).replace("||", "or")
@@ -118,8 +112,7 @@ def as_python(tex):
 
 
 def subsection(title):
-    with open("out/appendix.tex") as file:
-        return file.read().split(rf"\subsection{{{title}")[1].split(r"\subsection")[0]
+    return program.read("appendix.tex").split(rf"\subsection{{{title}")[1].split(r"\subsection")[0]
 
 
 def raised(base, exponent):
@@ -383,8 +376,7 @@ def check_formulas(problem, number):
 
 
 def check_declarations(problem):
-    with open("out/formulas.c") as file:
-        functions = dict(re.findall(r"^void (\w+)\(\s*(.*?)\) \{", file.read(), re.S | re.M))
+    functions = dict(re.findall(r"^void (\w+)\(\s*(.*?)\) \{", program.read("formulas.c"), re.S | re.M))
     assert list(functions) == list(arguments(problem))
     for function, declared in functions.items():
         assert re.split(r",\s*", declared) == declarations(problem, function), function

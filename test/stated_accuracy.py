@@ -6,15 +6,13 @@ a tiny spacing h, and compared with calculus. An error of about h^q is of order 
 one axis, the other's spacing is made far smaller still.
 """
 import collections
-import csv
 import functools
 import math
-import os
 import random
 import re
-import subprocess
 from fractions import Fraction
 
+import program
 from model import Axis, Equation, Problem, Term, accuracy_along, calculate, points_in, points_within, written
 
 # The spacing is so small that an error's constant doesn't hide its order.
@@ -52,12 +50,11 @@ def measured_orders(problem, h=H, a=H):
     spacings = {"h": h, "a": a}
     definitions = {equation.field: equation for equation in problem.equations if not equation.time_order}
     entries = collections.defaultdict(list)
-    with open("out/formulas.csv", newline="") as file:
-        for row in csv.DictReader(file):
-            weight = Fraction(int(row["numerator"]), int(row["denominator"])) * calculate(row["factor"], spacings)
-            offsets = [int(row[f"{a.name}_offset"]) for a in problem.axes]
-            for point in points_in((row[f"{a.name}_from"], row[f"{a.name}_to"]) for a in problem.axes):
-                entries[row["result"], point].append((weight, row["field"], offsets))
+    for row in program.table("formulas.csv"):
+        weight = Fraction(int(row["numerator"]), int(row["denominator"])) * calculate(row["factor"], spacings)
+        offsets = [int(row[f"{a.name}_offset"]) for a in problem.axes]
+        for point in points_in((row[f"{a.name}_from"], row[f"{a.name}_to"]) for a in problem.axes):
+            entries[row["result"], point].append((weight, row["field"], offsets))
 
     # u is scaled up to whole numbers, since reducing fractions of this length is slow.
     steps_per_unit = [int(1 / spacings[axis.spacing]) for axis in problem.axes]
@@ -103,8 +100,7 @@ def measured_orders(problem, h=H, a=H):
 
 
 def appendix():
-    with open("out/appendix.tex") as file:
-        return " ".join(file.read().split())
+    return " ".join(program.read("appendix.tex").split())
 
 
 def stated_orders(problem):
@@ -149,16 +145,10 @@ def check_own_accuracies(problem):
             yield f"the worst axis loses {'nothing' if kept[worst] == accuracy_along(problem, worst) else 'orders'}"
 
 
-def write_files(problem):
-    with open("problem", "w") as file:
-        file.write(written(problem))
-    subprocess.run([os.environ["PROGRAM"], "problem", "-o", "out"], check=True, stderr=subprocess.DEVNULL)
-
-
 losses = set()
 for seed in range(100):
     problem = draw_chain(random.Random(seed))
-    write_files(problem)
+    program.write_files(written(problem))
     stated = stated_orders(problem)
     for field, measured in measured_orders(problem).items():
         # The appendix promises all that the formulas keep, up to the accuracy that was asked for.
@@ -172,7 +162,7 @@ kinds = set()
 for seed in range(100, 140):
     draw = random.Random(seed)
     problem = with_own_accuracies(draw_chain(draw), draw)
-    write_files(problem)
+    program.write_files(written(problem))
     kinds.update(check_own_accuracies(problem))
 
 assert len(kinds) == 5, f"the problems with their own accuracies only had {kinds}"
