@@ -8,10 +8,12 @@ import math
 from fractions import Fraction
 
 from compiler import printed_numbers, skip_without_compiler
+from drawing import draw_values
 from model import (
-    RESULTS, STEPPED_FROM, WRITES, addends, arguments, decider, declarations, draw_values,
-    for_each_problem, imbalance, next_value, points_within, result_name, shapes,
+    RESULTS, STEPPED_FROM, WRITES, addends, arguments, decider, declarations, imbalance, next_value, points_within,
+    result_name, shapes,
 )
+from runner import for_each_problem
 
 SANITIZE = ["-fsanitize=undefined", "-fsanitize-undefined-trap-on-error"]
 

@@ -1,20 +1,17 @@
-"""Random problems, and what they should come to. The scripts beside this check the program against it.
+"""What a problem should come to. The scripts beside this check the program against it.
 
 It solves for its own weights, by elimination, and works in exact fractions.
 """
 import functools
 import itertools
 import math
-import random
 import re
 from collections import namedtuple
 from fractions import Fraction
 
-import program
-
 # `own_accuracy` is None if the axis gives none
 Axis = namedtuple("Axis", "name points spacing edges own_accuracy", defaults=[None])
-# number * (product of powers of parameters and SUMS) * derivative of the field, or a source if that's None
+# number * (product of powers of parameters and sums) * derivative of the field, or a source if that's None
 Term = namedtuple("Term", "number powers field orders")
 Equation = namedtuple("Equation", "field time_order terms")
 # `varying` has the positions of the axes along which p and q vary, in the order of their indexes
@@ -22,11 +19,7 @@ Problem = namedtuple("Problem", "axes accuracy equations varying conditions", de
 # `axis` is a position, `end` is low or high, and each side is a list of terms
 Condition = namedtuple("Condition", "field axis end left right")
 
-FIELDS = ["u", "v", "w"]
-SPACINGS = ["h", "3*h/2", "1/7", "2", "(3*a - h)/16", "s", "h/(1 + a)"]
 GIVEN_SUM = "a + h/3"  # the value of the parameter s
-# None of these is near 0 for values from 1 to 2.
-SUMS = ["s", "(a + p)", "(p + a)", "(-3*q + h)", "(1/2 + (a - q)^2)", "(p + s)", "(q - (h - 5)/s^3)"]
 
 ARGUMENTS = {
     "evaluate": ["a", "h", "p", "q", "u", "v", "w", "du_dt", "d2v_dt2"],
@@ -37,9 +30,6 @@ GIVEN_FIELDS = ["u", "v", "v_previous"]
 # The arrays that a step starts from, each with its field.
 STEPPED_FROM = {"u": "u", "du_dt": "u", "v": "v", "v_previous": "v", "d2v_dt2": "v"}
 RESULTS = WRITES["evaluate"] + WRITES["advance"]
-
-
-# The model
 
 
 @functools.cache
@@ -219,73 +209,6 @@ def declarations(problem, function):
     return declared
 
 
-# Drawing a problem, and writing it down
-
-
-def draw_multiple(draw):
-    """A term's number and powers."""
-    bases = [name for name in "ahpq" if draw.random() < 0.3] + draw.sample(SUMS, draw.choice([0, 0, 1, 2]))
-    powers = {base: draw.choice([-5, -2, -1, 1, 2, 4]) for base in bases}
-    return Fraction(draw.choice([-3, -1, 1, 1, 2]), draw.choice([1, 1, 4])), powers
-
-
-def draw_problem(draw, with_own_accuracies):
-    names = "xyz"[: draw.choice([1, 1, 2, 2, 3])]
-    accuracy = draw.randint(1, [9, 4, 2][len(names) - 1])
-    highest = [5, 3, 2][len(names) - 1]
-
-    def term(fields):
-        orders = [draw.choice([0, draw.randint(1, highest)]) for _ in names]
-        return Term(*draw_multiple(draw), draw.choice(fields * 4 + [None]), orders)
-
-    equations = [
-        Equation("w", 0, [term(["u", "v"]) for _ in range(draw.randint(1, 3))]),
-        Equation("u", 1, [term(FIELDS) for _ in range(draw.randint(1, 4))]),
-        Equation("v", 2, [term(FIELDS) for _ in range(draw.randint(1, 2))]),
-    ]
-    axes = []
-    for index, name in enumerate(names):
-        edges = draw.choice(["fixed", "fixed", "periodic"])
-        own = draw.randint(1, [9, 6, 3][len(names) - 1]) if with_own_accuracies and draw.random() < 0.7 else None
-        orders, along = orders_along(equations, index), own or accuracy
-        fewest = max(
-            [order + along if edges == "fixed" else len(centered(order, along)) for order in orders],
-            default=1,
-        )
-        axes.append(Axis(name, fewest + draw.choice([0, 1, 3]), draw.choice(SPACINGS), edges, own))
-    varying = {"p": [0], "q": draw.sample(range(len(axes)), draw.choice([min(2, len(axes)), len(axes)]))}
-    return Problem(axes, accuracy, equations, varying)
-
-
-def with_conditions(problem, draw):
-    """Gives most fixed edges a condition, in any order, and each axis the points that those need."""
-    axes, conditions = list(problem.axes), []
-    for field, (index, end) in itertools.product("uv", fixed_edges(problem)):
-        if draw.random() < 0.3:
-            continue
-        orders = draw.sample(range([5, 4, 3][len(axes) - 1]), draw.randint(1, 3))
-        along = lambda order: [order * (i == index) for i in range(len(axes))]
-        terms = [Term(*draw_multiple(draw), field, along(order)) for order in orders]
-        terms += [Term(*draw_multiple(draw), None, along(0)) for _ in range(draw.randint(0, 3))]
-        draw.shuffle(terms)
-        cut = draw.randint(0, len(terms))
-        conditions.append(Condition(field, index, end, terms[:cut], terms[cut:]))
-        if max(orders):
-            needed = max(orders) + accuracy_along(problem, axes[index]) + 1
-            axes[index] = axes[index]._replace(points=max(axes[index].points, needed))
-    draw.shuffle(conditions)
-    return problem._replace(axes=axes, conditions=conditions)
-
-
-def draw_values(problem, number):
-    """Calls `number` for all that the C functions are given. An array maps its points to values."""
-    return {
-        name: {point: number() for point in points_within(shape)} if shape else number()
-        for name, shape in shapes(problem).items()
-        if name not in RESULTS
-    }
-
-
 def orders_along(equations, index):
     return {t.orders[index] for e in equations for t in e.terms if t.field} - {0}
 
@@ -296,100 +219,3 @@ def left_side(equation):
 
 def result_name(equation):
     return left_side(equation).replace("/", "_")
-
-
-def written(problem):
-    def term(t):
-        parts = [f"({t.number})"] + [f"{name}^{n}" for name, n in t.powers.items()]
-        if t.field and any(t.orders):
-            below = " ".join(f"d{a.name}^{n}" for a, n in zip(problem.axes, t.orders) if n)
-            parts.append(f"d^{sum(t.orders)}{t.field}/{below}")
-        elif t.field:
-            parts.append(t.field)
-        return " * ".join(parts)
-
-    lines = [f"parameter a, h, s = {GIVEN_SUM}", f"accuracy {problem.accuracy}", "field u, v, w"]
-    for a in problem.axes:
-        ending = f", accuracy {a.own_accuracy}" if a.own_accuracy else ""
-        lines += [f"axis {a.name}: {a.points} points, spacing {a.spacing}, {a.edges}{ending}"]
-    for name, axes in problem.varying.items():
-        lines += [f"parameter {name}({', '.join(problem.axes[i].name for i in axes)})"]
-    lines += [f"{left_side(e)} = {' + '.join(map(term, e.terms))}" for e in problem.equations]
-    for c in problem.conditions:
-        left, right = (" + ".join(map(term, side)) or "0" for side in [c.left, c.right])
-        lines += [f"edge {problem.axes[c.axis].name} {c.end}: {left} = {right}"]
-    return "\n".join(lines) + "\n"
-
-
-def features(problem):
-    """Yields the hard cases that the problem has."""
-    read = [a for i, a in enumerate(problem.axes) if orders_along(problem.equations, i)]
-    yield "+".join(sorted(axis.edges for axis in read))
-    for axis in read:
-        if axis.own_accuracy not in (None, problem.accuracy):
-            yield f"a {axis.edges} axis {'above' if axis.own_accuracy > problem.accuracy else 'below'} the file's accuracy"
-    for term in (term for e in problem.equations for term in e.terms if term.field):
-        if len({accuracy_along(problem, a) for a, n in zip(problem.axes, term.orders) if n}) > 1:
-            yield "a mixed derivative of two accuracies"
-    q_axes = problem.varying["q"]
-    is_q_used = any("q" in term.powers for e in problem.equations for term in e.terms)
-    if is_q_used and len(set(shapes(problem)["q"])) > 1:
-        yield f"q with unequal sizes, {'in' if q_axes == sorted(q_axes) else 'out of'} the grid's order"
-        if len(q_axes) < len(problem.axes):
-            yield "q along two of three axes"
-    for c in problem.conditions:
-        others = {edge in conditions_by_edge(problem, c.field) for edge in fixed_edges(problem) if edge[0] != c.axis}
-        yield from ("a corner that's set" if is_set else "a corner that's held" for is_set in others)
-        yield f"a condition among {len(fixed_edges(problem)) // 2} fixed axes"
-        if any(axis.edges == "periodic" for axis in problem.axes):
-            yield "a condition beside a periodic axis"
-        if all(term.field and not any(term.orders) for term in c.left + c.right):
-            yield "an edge that's set to 0"
-        if accuracy_along(problem, problem.axes[c.axis]) != problem.accuracy:
-            if {term.orders[c.axis] for term in c.left + c.right} - {0} - orders_along(problem.equations, c.axis):
-                yield "a derivative that only a condition has, at its axis's own accuracy"
-    if len({c.field for c in problem.conditions}) == 1:
-        yield "a field with no condition, beside one that has some"
-
-
-NEEDED_FEATURES = {
-    "fixed", "periodic", "fixed+fixed", "fixed+periodic", "periodic+periodic", "fixed+fixed+periodic",
-    "q with unequal sizes, in the grid's order", "q with unequal sizes, out of the grid's order",
-    "q along two of three axes", "an axis that's all edge",
-    "a corner that's set", "a corner that's held", "a condition among 3 fixed axes", "an edge that's set to 0",
-    "a condition beside a periodic axis", "a field with no condition, beside one that has some",
-    "a fixed axis above the file's accuracy", "a fixed axis below the file's accuracy",
-    "a periodic axis above the file's accuracy", "a periodic axis below the file's accuracy",
-    "a mixed derivative of two accuracies", "a derivative that only a condition has, at its axis's own accuracy",
-}
-
-
-def is_all_edge(axis):
-    return axis.edges == "fixed" and axis.points <= 2
-
-
-def for_each_problem(check):
-    """Runs the program on each problem, and calls check(problem, draw) with its files in out/.
-
-    Problems 60 to 119 have conditions. From 100 on, most axes have their own accuracy.
-    """
-    missing = set(NEEDED_FEATURES)
-    for seed in range(140):
-        draw = random.Random(seed)
-        problem = draw_problem(draw, with_own_accuracies=seed >= 100)
-        try:
-            # Nothing could evolve on an axis that's all edge. Once that's refused, it gets a third point.
-            if frozen := next(filter(is_all_edge, problem.axes), None):
-                run = program.run(written(problem))
-                assert run.returncode == 1 and f"edges of {frozen.name}," in run.stderr, run
-                problem = problem._replace(axes=[a._replace(points=3) if is_all_edge(a) else a for a in problem.axes])
-                missing -= {"an axis that's all edge"}
-            if 60 <= seed < 120:
-                problem = with_conditions(problem, draw)
-            missing -= set(features(problem))
-            program.write_files(written(problem))
-            check(problem, draw)
-        except Exception:
-            print(f"This problem failed, from seed {seed}:\n{written(problem)}")
-            raise
-    assert not missing, f"no problem had {missing}"

@@ -10,12 +10,13 @@ import re
 from fractions import Fraction
 
 import program
+from drawing import draw_values
 from model import (
     RESULTS, STEPPED_FROM, accuracy_along, arguments, calculate, coefficient, compiled, conditions_by_edge, decider,
-    declarations, draw_values, edge_point, fixed_edges, for_each_problem, imbalance, is_on_fixed_edge, leading_error,
-    left_side, moved, next_value, orders_along, parameters_at, points_in, result_name, right_side, stencil,
-    undecided, with_given_sum,
+    declarations, edge_point, fixed_edges, imbalance, is_on_fixed_edge, leading_error, left_side, moved, next_value,
+    orders_along, parameters_at, points_in, result_name, right_side, stencil, undecided, with_given_sum,
 )
+from runner import for_each_problem
 
 # Reading the program's files back
 

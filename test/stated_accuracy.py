@@ -13,7 +13,11 @@ import re
 from fractions import Fraction
 
 import program
-from model import Axis, Equation, Problem, Term, accuracy_along, calculate, points_in, points_within, written
+from drawing import written
+from model import Axis, Equation, Problem, Term, accuracy_along, calculate, points_in, points_within
+
+CHAINS = 100
+CHAINS_WITH_OWN_ACCURACIES = 40
 
 # The spacing is so small that an error's constant doesn't hide its order.
 SPACING_BITS = 256
@@ -146,7 +150,7 @@ def check_own_accuracies(problem):
 
 
 losses = set()
-for seed in range(100):
+for seed in range(CHAINS):
     problem = draw_chain(random.Random(seed))
     program.write_files(written(problem))
     stated = stated_orders(problem)
@@ -159,7 +163,7 @@ for seed in range(100):
 assert losses == {0, 1, 2, 3, 4}, f"the problems only lost {losses} orders"
 
 kinds = set()
-for seed in range(100, 140):
+for seed in range(CHAINS, CHAINS + CHAINS_WITH_OWN_ACCURACIES):
     draw = random.Random(seed)
     problem = with_own_accuracies(draw_chain(draw), draw)
     program.write_files(written(problem))
