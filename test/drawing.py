@@ -36,14 +36,14 @@ def draw_problem(draw, with_own_accuracies):
     ]
     axes = []
     for index, name in enumerate(names):
-        edges = draw.choice(["fixed", "fixed", "periodic"])
+        kind = draw.choice(["fixed", "fixed", "periodic"])
         own = draw.randint(1, [9, 6, 3][len(names) - 1]) if with_own_accuracies and draw.random() < 0.7 else None
         orders, along = orders_along(equations, index), own or accuracy
         fewest = max(
-            [order + along if edges == "fixed" else len(centered(order, along)) for order in orders],
+            [order + along if kind == "fixed" else len(centered(order, along)) for order in orders],
             default=1,
         )
-        axes.append(Axis(name, fewest + draw.choice([0, 1, 3]), draw.choice(SPACINGS), edges, own))
+        axes.append(Axis(name, fewest + draw.choice([0, 1, 3]), draw.choice(SPACINGS), kind, own))
     varying = {"p": [0], "q": draw.sample(range(len(axes)), draw.choice([min(2, len(axes)), len(axes)]))}
     return Problem(axes, accuracy, equations, varying)
 
@@ -90,7 +90,7 @@ def written(problem):
     lines = [f"parameter a, h, s = {GIVEN_SUM}", f"accuracy {problem.accuracy}", "field u, v, w"]
     for a in problem.axes:
         ending = f", accuracy {a.own_accuracy}" if a.own_accuracy else ""
-        lines += [f"axis {a.name}: {a.points} points, spacing {a.spacing}, {a.edges}{ending}"]
+        lines += [f"axis {a.name}: {a.points} points, spacing {a.spacing}, {a.kind}{ending}"]
     for name, axes in problem.varying.items():
         lines += [f"parameter {name}({', '.join(problem.axes[i].name for i in axes)})"]
     lines += [f"{left_side(e)} = {' + '.join(map(term, e.terms))}" for e in problem.equations]

@@ -17,7 +17,9 @@ ROUNDING = Fraction(1, 10**13)
 U = Fraction(3, 4)
 
 
-class Problem:
+class RightSideDrawer:
+    """Draws a right side, and keeps the parameters that it needs."""
+
     def __init__(self, draw):
         self.draw = draw
         self.declarations, self.arguments, self.values = [], [], {"u": U}
@@ -63,13 +65,13 @@ class Problem:
 skip_without_compiler()
 cases, expected = [], []
 for seed in range(EQUATIONS):
-    problem = Problem(random.Random(seed))
-    right = problem.right_side()
-    text = GRID + "\n".join(problem.declarations + [f"v = {right}\n"])
+    drawer = RightSideDrawer(random.Random(seed))
+    right = drawer.right_side()
+    text = GRID + "\n".join(drawer.declarations + [f"v = {right}\n"])
     code = statements(text)
-    assert arguments_of(code, "evaluate") == problem.arguments + [("u", 1), ("v", 1)], text
-    cases.append((code, "evaluate", problem.values))
-    expected.append((text, calculate(right, problem.values)))
+    assert arguments_of(code, "evaluate") == drawer.arguments + [("u", 1), ("v", 1)], text
+    cases.append((code, "evaluate", drawer.values))
+    expected.append((text, calculate(right, drawer.values)))
 
 for arrays, (text, exact) in zip(evaluated(cases), expected, strict=True):
     [computed] = arrays["v"]

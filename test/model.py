@@ -10,7 +10,7 @@ from collections import namedtuple
 from fractions import Fraction
 
 # `own_accuracy` is None if the axis gives none
-Axis = namedtuple("Axis", "name points spacing edges own_accuracy", defaults=[None])
+Axis = namedtuple("Axis", "name points spacing kind own_accuracy", defaults=[None])
 # number * (product of powers of parameters and sums) * derivative of the field, or a source if that's None
 Term = namedtuple("Term", "number powers field orders")
 Equation = namedtuple("Equation", "field time_order terms")
@@ -90,7 +90,7 @@ def stencil(problem, axis, point, order):
         return {0: Fraction(1)}
     accuracy = accuracy_along(problem, axis)
     weights = centered(order, accuracy)
-    if axis.edges == "periodic" or all(0 <= point + x < axis.points for x in weights):
+    if axis.kind == "periodic" or all(0 <= point + x < axis.points for x in weights):
         return weights
     start = 0 if point + min(weights) < 0 else axis.points - order - accuracy
     return solve(order, range(start - point, start - point + order + accuracy))
@@ -98,7 +98,7 @@ def stencil(problem, axis, point, order):
 
 def moved(problem, point, offsets):
     return tuple(
-        (i + x) % axis.points if axis.edges == "periodic" else i + x
+        (i + x) % axis.points if axis.kind == "periodic" else i + x
         for axis, i, x in zip(problem.axes, point, offsets)
     )
 
@@ -138,7 +138,7 @@ def right_side(problem, equation, values, point):
 
 
 def is_on_fixed_edge(problem, point):
-    return any(a.edges == "fixed" and i in (0, a.points - 1) for a, i in zip(problem.axes, point))
+    return any(a.kind == "fixed" and i in (0, a.points - 1) for a, i in zip(problem.axes, point))
 
 
 def edge_point(axis, end):
@@ -146,7 +146,7 @@ def edge_point(axis, end):
 
 
 def fixed_edges(problem):
-    return [(i, end) for i, a in enumerate(problem.axes) if a.edges == "fixed" for end in ["low", "high"]]
+    return [(i, end) for i, a in enumerate(problem.axes) if a.kind == "fixed" for end in ["low", "high"]]
 
 
 def conditions_by_edge(problem, field):

@@ -32,7 +32,9 @@ USES = [
 U = [3, 3.75, 5, 6.75, 9]
 
 
-class Problem:
+class PowerDrawer:
+    """Draws powers, and keeps the parameters that they need."""
+
     def __init__(self, draw):
         self.draw, self.declarations, self.values = draw, [], {}
 
@@ -78,18 +80,18 @@ class Problem:
 skip_without_compiler()
 cases, expected = [], []
 for seed in range(PROBLEMS):
-    problem = Problem(random.Random(seed))
+    drawer = PowerDrawer(random.Random(seed))
     statement, result = USES[seed % len(USES)]
-    (p, p_exponent), (q, q_exponent) = problem.power(), problem.power()
-    text = GRID + "\n".join(problem.declarations + [statement.replace("P", p).replace("Q", q)]) + "\n"
+    (p, p_exponent), (q, q_exponent) = drawer.power(), drawer.power()
+    text = GRID + "\n".join(drawer.declarations + [statement.replace("P", p).replace("Q", q)]) + "\n"
     run = program.run(text)
     if run.returncode == 1 and "a weight has too many digits" in run.stderr:
         assert "10^" in text, f"this was refused, though it has no large number:\n{text}"
         continue
     assert run.returncode == 0, f"{run.stderr}{text}"
     function, array = ("set_edges", "u") if "edge" in statement else ("evaluate", "v")
-    cases.append((program.read("formulas.c"), function, problem.values | {"u": U}))
-    exact = calculate(result, {"P": calculate(p, problem.values), "Q": calculate(q, problem.values)})
+    cases.append((program.read("formulas.c"), function, drawer.values | {"u": U}))
+    exact = calculate(result, {"P": calculate(p, drawer.values), "Q": calculate(q, drawer.values)})
 
     # Raising a base multiplies its rounding errors by the exponent.
     expected.append((text, array, exact, 4e-15 * (p_exponent + q_exponent)))

@@ -18,10 +18,10 @@ BATCHES = [
 def features(problem):
     """Yields the hard cases that the problem has."""
     read = [a for i, a in enumerate(problem.axes) if orders_along(problem.equations, i)]
-    yield "+".join(sorted(axis.edges for axis in read))
+    yield "+".join(sorted(axis.kind for axis in read))
     for axis in read:
         if axis.own_accuracy not in (None, problem.accuracy):
-            yield f"a {axis.edges} axis {'above' if axis.own_accuracy > problem.accuracy else 'below'} the file's accuracy"
+            yield f"a {axis.kind} axis {'above' if axis.own_accuracy > problem.accuracy else 'below'} the file's accuracy"
     for term in (term for e in problem.equations for term in e.terms if term.field):
         if len({accuracy_along(problem, a) for a, n in zip(problem.axes, term.orders) if n}) > 1:
             yield "a mixed derivative of two accuracies"
@@ -35,7 +35,7 @@ def features(problem):
         others = {edge in conditions_by_edge(problem, c.field) for edge in fixed_edges(problem) if edge[0] != c.axis}
         yield from ("a corner that's set" if is_set else "a corner that's held" for is_set in others)
         yield f"a condition among {len(fixed_edges(problem)) // 2} fixed axes"
-        if any(axis.edges == "periodic" for axis in problem.axes):
+        if any(axis.kind == "periodic" for axis in problem.axes):
             yield "a condition beside a periodic axis"
         if all(term.field and not any(term.orders) for term in c.left + c.right):
             yield "an edge that's set to 0"
@@ -59,7 +59,7 @@ NEEDED_FEATURES = {
 
 
 def is_all_edge(axis):
-    return axis.edges == "fixed" and axis.points <= 2
+    return axis.kind == "fixed" and axis.points <= 2
 
 
 def for_each_problem(check):

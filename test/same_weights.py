@@ -221,7 +221,7 @@ def typeset_next_values(problem, equation, values):
         for heading, place, formula in typeset("Combined")
         if f"${field}$" in heading and r"\approx" not in formula
     ]
-    holds_edges = any(axis.edges == "fixed" for axis in problem.axes)
+    holds_edges = any(axis.kind == "fixed" for axis in problem.axes)
     exception = " leaves the fixed edges as they are, and elsewhere" if holds_edges else ""
     if conditions_by_edge(problem, field):
         exception = " sets or holds the fixed edges as given below, and elsewhere"
@@ -296,7 +296,7 @@ def check_restated_grid(problem, number):
         assert step == rf"\Delta {name}"
         assert value_of(size, {}, parameters) == calculate(axis.spacing, with_given_sum(parameters))
         wraps = f"It wraps around, so $i_{{{name}}}$ is taken modulo {axis.points}"
-        assert edges == {"fixed": "Its edges are fixed", "periodic": wraps}[axis.edges]
+        assert edges == {"fixed": "Its edges are fixed", "periodic": wraps}[axis.kind]
     assert re.findall(r"\$(\w)\$ varies along (.*?),", text) == [
         (name, " and ".join(f"${problem.axes[i].name}$" for i in axes)) for name, axes in problem.varying.items()
     ]
