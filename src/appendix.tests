@@ -75,8 +75,13 @@ test "a sum is shown in parentheses, which are tall if it holds a fraction" {
 // For u = exp(x), v is off by 2 at the first point and by 1 at the second, however fine the grid.
 test "it says when a derivative of a derivative may not converge" {
   beam = "axis x: 9 points, spacing 1, fixed\naccuracy 2\nfield u, w, v\nw = d2u/dx2\nv = d2w/dx2"
-  expect appendix(beam).contains("Near a fixed edge, $v$ may not converge")
-  expect not appendix(beam).contains("The accuracy in space is of order 2")
+  tex = appendix(beam)
+  expect tex.contains("Near a fixed edge, $v$ may not converge")
+
+  // Where it describes the equations, it only promises an order for the stencils.
+  about_equations = tex.cut_text(`\subsection{Stencils`).0
+  expect about_equations.contains("Each stencil in space is of order 2 or higher")
+  expect about_equations.count("of order") == 1
 }
 
 test "it gives the order that's left along each axis, if their accuracies differ" {

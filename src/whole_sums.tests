@@ -57,7 +57,7 @@ test "terms that cancel leave the rest as they were written" (seed: u64) {
     == code("v = {right.replace("SUM", rest.join(" "))}")
 }
 
-test "so do terms that cancel with one in a given value" (seed: u64) {
+test "a term that cancels with one in a given value leaves the rest in order" (seed: u64) {
   var rng = random.new(seed)
   rest = drawn_terms(edit rng, kept, 3)
   (from, to) = (rng.below(2), 2 + rng.below(rest.size - 1))
@@ -68,7 +68,7 @@ test "so do terms that cancel with one in a given value" (seed: u64) {
     == code("v = ({rest.join(" ")}) * u")
 }
 
-test "so do terms that are on both sides of a condition" (seed: u64) {
+test "terms that are on both sides of a condition leave the rest in order" (seed: u64) {
   var rng = random.new(seed)
   times = each("", " * T")
   var left = drawn_terms(edit rng, ["w2", "c * c", "w * w"], 0).map(term => term + times)
