@@ -1,15 +1,20 @@
 // What a run does with the folder that it's given.
 import sim
 import server/scenarios {
-  CommandResult, check_all_or_nothing, check_concurrent, read_file, remove_file, run_command,
-  write_file,
+  CommandResult, check_all_or_nothing, check_concurrent, read_file, read_file_bytes, remove_file,
+  run_command, write_file,
 }
 import ../helpers { latex_log }
 import ../main { with_tool }
 
-test "a run writes the folder, and a second one replaces it" with scenarios {
+test "a run writes the folder, and each later one replaces it" with scenarios {
   with_tool(() => {
+    expect run_command("heat -o out") == CommandResult {}
+    expect read_file("out/stencils.csv") is some(first) and first.contains("\nx,2,0,4,3,0,-2,1\n")
     expect run_command("finer -o out") == CommandResult {}
+    expect read_file("out/stencils.csv") is some(second)
+      and second.contains("\nx,2,0,4,5,0,-5,2\n")
+      and not second.contains("\nx,2,0,4,3,")
     expect run_command("heat -o out") == CommandResult {}
     expect read_file("out/stencils.csv")?.utf8() == """
       axis,derivative,from,to,exact_to_degree,offset,numerator,denominator
@@ -21,14 +26,20 @@ test "a run writes the folder, and a second one replaces it" with scenarios {
   })
 }
 
+fn files_in(folder: Str) -> List<List<u8>?> {
+  ["stencils.csv", "formulas.csv", "formulas.c", "appendix.tex", ".stencilgen"].map(
+    name => read_file_bytes("{folder}/{name}")
+  )
+}
+
 test "a folder with someone's file in it is left alone" with scenarios {
   with_tool(() => {
     expect run_command("heat -o out") == CommandResult {}
-    before = read_file("out/stencils.csv")
+    before = files_in("out")
     write_file("out/notes.txt", "mine")
     message = "stencilgen: won't replace out, since it holds notes.txt\n"
     expect run_command("finer -o out") == CommandResult { exit_code: 3, stderr: message }
-    expect read_file("out/notes.txt")?.utf8() == "mine" and read_file("out/stencils.csv") == before
+    expect read_file("out/notes.txt")?.utf8() == "mine" and files_in("out") == before
   })
 }
 
@@ -45,6 +56,15 @@ test "files that only have a run's names are left alone" with scenarios {
     expect read_file("paper/stencils.csv") == "my table"
     expect read_file("paper/appendix.tex") == "my text"
     expect read_file("paper/formulas.c") is none
+  })
+}
+
+test "an appendix of the user's is left alone, with nothing written beside it" with scenarios {
+  with_tool(() => {
+    write_file("paper/appendix.tex", "my text\n")
+    before = files_in("paper")
+    expect run_command("heat -o paper") == namesake_refusal("paper", "appendix.tex")
+    expect files_in("paper") == before
   })
 }
 

@@ -29,6 +29,19 @@ test "a huge power is written or refused at once" {
     == "input: this number is too large: it works out to over 100,000 digits"
 }
 
+test "a power of a ratio is refused if its weight is too long for a double" {
+  expect outcome_in_time("v = (a/1e19)^16 * u") == "written"
+  expect outcome_in_time("v = (a/2e19)^16 * u")
+    == "input: a weight has too many digits for the statements' doubles"
+}
+
+test "a field times its own derivative is refused" with scenarios {
+  expect_refusal(
+    heat.replace("v = d2u/dx2", "du/dt = -u * du/dx"),
+    "4:12: this isn't linear: it multiplies a field by a field",
+  )
+}
+
 test "a power of a ratio cancels with the ratio of the powers" {
   expect outcome_in_time("v = u / ((a/b)^16 - a^16/b^16)") == "input:5:7: this divides by zero"
 }
