@@ -1,18 +1,68 @@
 # stencilgen
 
-Turns linear equations into exact finite-difference formulas, with special ones near the edges.
+stencilgen turns linear differential equations into finite-difference formulas, so that you needn't
+derive them by hand. On a grid, a derivative is approximated by a weighted sum of nearby points,
+which is called a stencil. You describe the equations, the grid and the accuracy that you want. The
+program solves for the weights in exact fractions, with special stencils near the edges, and writes
+them as C statements, as tables and as a LaTeX appendix.
+
+## An example
+
+Build the program once, from the project's top folder:
 
     stet release && cp out/main stencilgen
+
+The file examples/heat.txt describes the heat equation on a rod:
+
+    # Heat flows along a rod whose ends keep their temperatures.
+    parameter kappa, dx
+    axis x: 101 points, spacing dx, fixed
+    accuracy 4
+    field T
+
+    dT/dt = kappa * d2T/dx2
+
+This command writes its formulas into the folder heat:
+
     ./stencilgen examples/heat.txt -o heat
 
-| The folder gets | Which holds |
-|-|-|
-| formulas.c | Assignment statements. `evaluate` works out the right sides, `advance` takes a time step, and `set_edges` applies any edge conditions. |
-| stencils.csv | Each stencil's weights for a spacing of 1, and the points that use it. |
-| formulas.csv | Each equation's combined weights, and then each edge formula's, for each block of the grid. |
-| appendix.tex | A LaTeX document with the same stencils and formulas, and each stencil's leading error. |
+The statements are now in heat/formulas.c, and examples/heat.c calls them:
 
-Running it again replaces the whole folder, including a PDF made there from the old appendix. It
+    // Cools a rod of length 1, which starts as a sine between two cold ends.
+    #include <math.h>
+    #include <stdio.h>
+    #include "formulas.c"
+
+    int main(void) {
+      const double pi = acos(-1), kappa = 1, dx = 0.01, dt = 1e-6;
+      double T[101] = {0}, dT_dt[101];
+      for (int i = 1; i < 100; i++) T[i] = sin(pi * i * dx);
+      for (int step = 0; step < 100000; step++) {
+        evaluate(kappa, dx, T, dT_dt);
+        advance(dt, T, dT_dt, T);
+      }
+      printf("At t = 0.1 the middle is %.4f, and should be %.4f.\n", T[50], exp(-pi * pi / 10));
+    }
+
+Compile that and run it:
+
+    cc -I heat examples/heat.c -o cool -lm
+    ./cool
+
+It prints this:
+
+    At t = 0.1 the middle is 0.3727, and should be 0.3727.
+
+## What a run writes
+
+- **formulas.c** has the assignment statements, as C functions.
+- **stencils.csv** has each stencil's weights for a spacing of 1, and the points that use it.
+- **formulas.csv** has each equation's combined weights, and then each edge formula's, for each block
+  of the grid.
+- **appendix.tex** is a LaTeX document with the same stencils and formulas, and each stencil's leading
+  error. It sets a name such as `omega_pe` as a Greek letter with a subscript.
+
+Running the program again replaces the whole folder, including a PDF made there from the old appendix. It
 knows its own files by their checksums, which it keeps there in `.stencilgen`. It refuses a folder
 that holds anything else, or a file that you've edited: move that out, or name another folder.
 
@@ -88,7 +138,6 @@ if the folder can't be written.
   values on a fixed edge as they are, unless it has a condition. Whether the step is stable is for
   you to judge: Euler's isn't for undamped waves, so there call `evaluate` from a scheme such as
   Runge-Kutta.
-- In the appendix, `omega_pe` is set as a Greek letter with a subscript.
 
 ## Edge conditions
 
