@@ -66,14 +66,12 @@ Running the program again replaces the whole folder, including a PDF made there 
 knows its own files by their checksums, which it keeps there in `.stencilgen`. It refuses a folder
 that holds anything else, or a file that you've edited: move that out, or name another folder.
 
-That check has limits. A file that another program saves into the folder during a run can be lost.
-So are edits to LaTeX's appendix.aux and appendix.log, and the PDF of an edited appendix.tex that
-you've since put back as it was.
-
 The exit code is 1 for a mistake in the equations, 2 for bad arguments or an unreadable file, and 3
 if the folder can't be written.
 
 ## Describing a problem
+
+A problem is a text file such as this one:
 
     # Names are declared before they're used. Axes and the accuracy come before the equations.
     parameter D, dr, c = 3/2
@@ -88,22 +86,41 @@ if the folder can't be written.
       + c * n_0 * E
     d2phi/dt2 = d^2phi/dr dtheta - phi
 
-- A parameter is an argument of `evaluate`, unless you give its value. `n_0(r)` varies along r, and
-  is passed as an array. Decimals are exact, so 0.05 is 1/20.
+- A parameter is an argument of the statements, unless you give its value. `n_0(r)` varies along r,
+  and is passed as an array. Decimals are exact, so 0.05 is 1/20.
+- An axis is either `periodic`, so that it wraps around, or `fixed` at both of its edges.
 - A left side is a field, or its first or second derivative in `t`. A right side uses `+ - * / ^`
   and parentheses, and has to be linear in the fields.
 - An axis's line may end with its own accuracy, higher or lower than the file's. Every derivative
   along that axis takes it, in equations and in conditions, and a mixed derivative takes each axis's
   own. The file's `accuracy` line is always required, and serves each axis that gives none.
 - An m-th derivative at accuracy p uses the narrowest centered stencil of that accuracy. Where that
-  would cross a fixed edge, it uses the m + p points nearest the edge. If m + p is over 256 on a
-  fixed axis, or over 1024 on a periodic one, it's refused as too wide, in a condition too. Each
-  axis is judged alone, so a mixed derivative that's near the limit on two fixed axes may never
-  finish.
-- Differentiating a defined field applies one stencil to the results of another. If both run along
-  the same fixed axis, an m-th derivative loses m orders of accuracy near the edges, and may not
-  converge at all. The run warns you, and the appendix says which order is left, along each axis if
-  their accuracies differ. To avoid it, write the derivative out, as `-d2phi/dr2` in place of `dE/dr`.
+  would cross a fixed edge, it uses the m + p points nearest the edge.
+
+### Edge conditions
+
+After a field's time equation, each end of a fixed axis may get one condition for that field. An edge
+with no condition is held, which means that it keeps its values.
+
+    edge r low: dT/dr = 0
+    edge r high: -chi*dT/dr = h*(T - T_wall)
+
+- `low` is point 0, and `high` is the last. Each side is written as a right side is. Together they
+  hold one field, as itself or its derivatives along that axis, which keep their usual sign at both
+  ends.
+- Each derivative takes the edge point's usual stencil, and the condition is solved for the edge
+  value. That value's weight stays one whole sum, and so do the terms with no field. A weight of one
+  term is divided out, so `r*dT/dr = 0` works where r is 0, as in examples/cylinder.txt.
+- Where edges meet, a point is held if any of them has no condition for the field. Otherwise the
+  last declared of their axes decides it.
+- In formulas.csv, an edge formula's result is the field's name. The blocks are in the order that
+  they're set, and an edge point that's in none is held.
+
+### Sums and powers
+
+Doubles can lose every digit if `(w - w0)^2` is multiplied out, and `n^16` can overflow where
+`(n/n_G)^16` doesn't. So the statements follow the way that you wrote sums and powers.
+
 - A sum of numbers and parameters stays whole, as one factor, wherever it's multiplied, divided,
   divided by or raised to a power, as in `(R - R0)^10`, `u/(a + b)` or `spacing (b - a)/16`. So does
   a parameter's given value. The statements work the sum out before they use it, and the appendix and
@@ -112,60 +129,85 @@ if the folder can't be written.
 - Each equation or condition works out a whole sum as it's written there, or in a given value that
   it uses. If it has several with the same terms, they're all worked out as the first is. Terms that
   cancel leave the rest in order, and inner parentheses stay unless a term in them cancels
-  altogether. Whole sums have these limits:
-  - Like terms in the same parentheses are added up where the first stands, so `(c + w - w0 + c)` is
-    `(2*c + w - w0)`. All numbers are like terms.
-  - `(c + (w - w0) - (w2 - w0))` is `(c + w - w2)`, since w0 cancels, and that loses c's digits if w
-    is large. `(c + (w - w2))` keeps them.
-  - `v = u + (w - w0)` is worked out as `u + w - w0`, which loses u's digits if w is large.
-    `v = u + 1*(w - w0)` keeps them.
-  - A divisor is only refused if it's 0 once like terms combine. `u / (2*(a + b) - 2*a - 2*b)` is
-    written, and its C divides by 0 or by a rounding error.
-  - The files spell out a given value at each use. So a recurrence that uses each parameter twice,
-    as Chebyshev's does, grows exponentially, and 30 steps of it take 70 MB. So does one that only
-    adds them, as Fibonacci's does.
-- A power of a product or a ratio, such as `(n/n_G)^16`, is right to within rounding if it's of
-  ordinary size, say from 1e-250 to 1e250, however large or small its parts are. The statements have
-  `power(n / n_G, 16)` if it has two parts with the same exponent, and for most others call a
-  slower helper, `scaled_product`. That has these limits:
-  - Rounding errors grow with the exponent, so a 1000th power may lose three or four digits.
-  - Numbers and given numbers go into the weight, which is refused if it's too long for a double. So
-    `(n/2e19)^16` is refused: leave n_G without a value, and pass it in.
-  - Each sum has to fit a double by itself. And a product that you don't raise as a whole, such as
-    `a*c/(b*d)`, `a^2/b^2` or the spacing that a derivative is divided by, can still overflow
-    midway.
-- `advance` takes a forward Euler step, or a leapfrog step for a second derivative, and leaves
-  values on a fixed edge as they are, unless it has a condition. Whether the step is stable is for
-  you to judge: Euler's isn't for undamped waves, so there call `evaluate` from a scheme such as
-  Runge-Kutta.
+  altogether.
+- A power of a product or a ratio is right to within rounding if it's of ordinary size, say from
+  1e-250 to 1e250, however large or small its parts are. The statements have `power(n / n_G, 16)` if
+  it has two parts with the same exponent, and for most others they call a helper, `scaled_product`.
 
-## Edge conditions
+## Calling the statements
 
-After a field's time equation, each end of a fixed axis may get one condition for that field:
+Each array has one index for each axis, and points are numbered from 0.
 
-    edge r low: dT/dr = 0
-    edge r high: -chi*dT/dr = h*(T - T_wall)
-
-- `low` is point 0, and `high` the last. Each side is written as a right side is. Together they hold
-  one field, as itself or its derivatives along that axis, which keep their usual sign at both ends.
-- Each derivative takes the edge point's usual stencil, and the condition is solved for the edge
-  value. That value's weight stays one whole sum, and so do the terms with no field. A weight of one
-  term is divided out, so `r*dT/dr = 0` works where r is 0, as in examples/cylinder.txt.
-- Where edges meet, a point is held if any of them has no condition for the field. Otherwise the
-  last declared of their axes decides it.
-- `set_edges` sets the edges in place, for starting values and Runge-Kutta stages. It takes the
-  parameters, as `evaluate` does, and then the fields that have a condition, as they were declared.
+- `evaluate` works out every equation's right side. It takes the parameters and the fields, as they
+  were declared, and then an array for the rate of each field that has a time equation.
+- `advance` takes a forward Euler step, or a leapfrog step for a second derivative. It takes `dt`,
+  and then for each of those fields its previous values if it's a leapfrog step, its current values,
+  its rate and an array for its next values. It leaves a held edge as it is.
+- `set_edges` is written if there's any condition. It sets the edges in place, for starting values
+  and Runge-Kutta stages. It takes the parameters, as `evaluate` does, and then the fields that have a
+  condition, as they were declared.
 - If there's any condition, `advance` takes those parameters too, before `dt`. It moves the inner
   points, and then calls `set_edges`. Neither uses the old value or the rate of a point that it sets.
-- In formulas.csv, an edge formula's result is the field's name. The blocks are in the order that
-  they're set, and an edge point that's in none is held.
 
-Conditions have these limits:
-- An m-th derivative at accuracy p needs m + p + 1 points, so as not to read the far edge.
-- A weight is only refused if it's 0 once like terms combine. Any other 0 divides by 0 in the C. So
-  does `r*dT/dr = r*a - r*b` where r is 0, since that sum stays whole: write `r*(a - b)`.
+## Limits
+
+### Accuracy and stability
+
+- Whether a time step is stable is for you to judge. Euler's isn't for undamped waves, so there call
+  `evaluate` from a scheme such as Runge-Kutta.
+- Differentiating a defined field applies one stencil to the results of another. If both run along
+  the same fixed axis, an m-th derivative loses m orders of accuracy near the edges, and may not
+  converge at all. The run warns you, and the appendix says which order is left, along each axis if
+  their accuracies differ. To avoid it, write the derivative out, as `-d2phi/dr2` in place of `dE/dr`.
+- Dividing by r can cost an order at the point next to a cylinder's center, since r is only one
+  spacing there. At accuracy 2, `dT/dr / r` may be of order 1 at that point, and nothing warns of it.
 - An equation's order assumes exact edge values. The appendix gives the leading errors of a
   condition's stencils, but nothing warns of what they cost.
+
+### Digits
+
+- Like terms in the same parentheses are added up where the first stands, so `(c + w - w0 + c)` is
+  `(2*c + w - w0)`. All numbers are like terms.
+- `(c + (w - w0) - (w2 - w0))` is `(c + w - w2)`, since w0 cancels, and that loses c's digits if w is
+  large. `(c + (w - w2))` keeps them.
+- `v = u + (w - w0)` is worked out as `u + w - w0`, which loses u's digits if w is large.
+  `v = u + 1*(w - w0)` keeps them.
+- Rounding errors grow with an exponent, so a 1000th power may lose three or four digits.
+- Numbers and given numbers go into the weight, which is refused if it's too long for a double. So
+  `(n/2e19)^16` is refused. Write `(n/n_G)^16`, leave n_G without a value, and pass it in.
+- Each sum has to fit a double by itself. A product that you don't raise as a whole, such as
+  `a*c/(b*d)`, `a^2/b^2` or the spacing that a derivative is divided by, can still overflow midway.
+
+### Dividing by 0
+
+- A divisor is only refused if it's 0 once like terms combine. `u / (2*(a + b) - 2*a - 2*b)` is
+  written, and its C divides by 0 or by a rounding error.
+- The same goes for an edge value's weight in a condition. Any other 0 divides by 0 in the C. So does
+  `r*dT/dr = r*a - r*b` where r is 0, since that sum stays whole. Write `r*(a - b)` there.
+
+### Size and speed
+
+- An m-th derivative at accuracy p is refused as too wide if m + p is over 256 on a fixed axis, or
+  over 1024 on a periodic one, in a condition too. Each axis is judged alone, so a mixed derivative
+  that's near the limit on two fixed axes may never finish.
+- In a condition, that derivative needs m + p + 1 points, so as not to read the far edge.
+- The files spell out a given value at each use. So a recurrence that uses each parameter twice, as
+  Chebyshev's does, grows exponentially, and 30 steps of it take 70 MB. So does one that only adds
+  them, as Fibonacci's does. A chain of over 100,000 given values, each nested in the next, can
+  crash the run.
+- `scaled_product` can be far slower than plain arithmetic, since it's called at every point. A
+  cylinder's diffusion times `(k*v_th/omega)^2` took over 20 times as long to evaluate as with
+  `k^2*v_th^2/omega^2`. Raising the parts one by one avoids it, if they can't overflow and at most one
+  exponent is beyond 3. Otherwise, declare the whole power as one parameter with no value, and work
+  it out before you call the statements.
+
+### The output folder
+
+- A file that another program saves into the folder during a run can be lost. So are edits to LaTeX's
+  appendix.aux and appendix.log, and the PDF of an edited appendix.tex that you've since put back as
+  it was.
+- Replacing the folder can change who may use it. With umask 022, mode 2775 becomes 755, and a folder
+  of another group may be refused.
 
 ## What's proved, and what's tested
 
@@ -190,7 +232,7 @@ four files, are only tested. Below, m is a derivative's order, and p is the accu
 | A sum of parameters that's kept whole becomes at most one term, so there's nothing to multiply out. | That every such sum is kept whole, that the term has the sum's value, that sums with the same terms are one factor, their order and inner parentheses, and the digits that the C keeps. |
 | No coefficient in an expression has over 100,000 digits in its numerator or its denominator. Adding expressions is only refused if a total would. | The time that a refusal takes, and that a smaller number, product or power is accepted. |
 | In a formula, weights with the same factor, field and point add up exactly. The total is listed once, unless it's 0. | Multiplying stencils for a mixed derivative, dividing by the spacings, and grouping by factor. |
-| A run replaces one folder, at most once, and only after it has judged each file there to be an earlier run's or LaTeX's. | The judging and the replacing. The top of this page lists what can still be lost. |
+| A run replaces one folder, at most once, and only after it has judged each file there to be an earlier run's or LaTeX's. | The judging and the replacing. The limits above list what can still be lost. |
 
 **Checked on every run:** that reducing a fraction keeps its value, which those proofs rely on, and
 that each offset written into the statements stays within the grid. If either failed, the run would
