@@ -211,34 +211,61 @@ Each array has one index for each axis, and points are numbered from 0.
 
 ## What's proved, and what's tested
 
-**Proved,** for every input, if the run finishes. The proofs are about exact fractions, and say
-nothing of rounding or overflow in the C. Reading the equations, and writing the results into the
+What's proved holds for every input, if the run finishes. The proofs are about exact fractions, and
+say nothing of rounding or overflow in the C. Reading the equations, and writing the results into the
 four files, are only tested. Below, m is a derivative's order, and p is the accuracy of its axis.
 
-| What's proved | What's only tested |
-|-|-|
-| Each stencil in space, for an equation or a condition, is exact for every polynomial up to degree m + p - 1, near an edge too. It has at most m + p + 1 points. | That it's the narrowest one, that another axis's accuracy never changes it, and the order that's left when one stencil follows another. |
-| For each derivative in an equation, every point of the axis has exactly one stencil. | That each term of a formula takes the right stencil. |
-| No stencil reads beyond a fixed edge, or is wider than its periodic axis. | For combined formulas, see what's checked on every run, below. |
-| A file is only accepted if each derivative in its equations and conditions has m + p of at most 256 on a fixed axis, and 1024 on a periodic one. | That a derivative within those limits is accepted, and the time that a run takes. |
-| A stencil's leading error comes from the first power that it gets wrong, with the right coefficient. | |
-| On a grid with any number of axes, every point has exactly one formula for each equation. | |
-| Each condition has a formula for just the points that it decides, so none for an inner point, a held one or another condition's. The formulas are in the order of their axes, and none reads the value that it replaces. | That the formula meets its condition. |
-| A condition's stencil never reads the opposite edge, if no equation takes a derivative of that order along that axis. Each neighbor that it reads is then an inner point, or is set by a condition on an earlier axis. | The same for a stencil that an equation uses too, and that an edge formula reads just its stencils' points. |
-| If an equation has a time derivative, the grid has a point that's on no fixed edge. | That a step changes it, and that no other grid is refused for this. |
-| If its offset passes the check below, an array index in the C is inside its axis and is the neighbor that the formula asks for, wrapped around if the axis is periodic. | How the index is spelled, and the sizes that the arrays are declared with. |
-| Adding, multiplying, negating and inverting fractions are exact. | That they end in lowest terms. |
-| Adding or negating expressions does just that to each term's coefficient. Multiplying two fields, or dividing by a field, is refused. | The value of any product, quotient or power of expressions. |
-| A sum of parameters that's kept whole becomes at most one term, so there's nothing to multiply out. | That every such sum is kept whole, that the term has the sum's value, that sums with the same terms are one factor, their order and inner parentheses, and the digits that the C keeps. |
-| No coefficient in an expression has over 100,000 digits in its numerator or its denominator. Adding expressions is only refused if a total would. | The time that a refusal takes, and that a smaller number, product or power is accepted. |
-| In a formula, weights with the same factor, field and point add up exactly. The total is listed once, unless it's 0. | Multiplying stencils for a mixed derivative, dividing by the spacings, and grouping by factor. |
-| A run replaces one folder, at most once, and only after it has judged each file there to be an earlier run's or LaTeX's. | The judging and the replacing. The limits above list what can still be lost. |
+Each point begins with what's **proved,** and then says what's only tested beside it.
 
-**Checked on every run:** that reducing a fraction keeps its value, which those proofs rely on, and
-that each offset written into the statements stays within the grid. If either failed, the run would
-stop before it wrote anything.
+- Each stencil in space, for an equation or a condition, is exact for every polynomial up to degree
+  m + p - 1, near an edge too. It has at most m + p + 1 points. It's only tested that it's the
+  narrowest one, that another axis's accuracy never changes it, and which order is left when one
+  stencil follows another.
+- For each derivative in an equation, every point of the axis has exactly one stencil. It's only
+  tested that each term of a formula takes the right stencil.
+- No stencil reads beyond a fixed edge, or is wider than its periodic axis. For the combined formulas,
+  that's checked on every run, as described below.
+- A file is only accepted if each derivative in its equations and conditions has m + p of at most 256
+  on a fixed axis, and 1024 on a periodic one. It's only tested that a derivative within those limits
+  is accepted, and how long a run takes.
+- A stencil's leading error comes from the first power that it gets wrong, with the right coefficient.
+- On a grid with any number of axes, every point has exactly one formula for each equation.
+- Each condition has a formula for just the points that it decides, so none for an inner point, a held
+  one or another condition's. The formulas are in the order of their axes, and none reads the value
+  that it replaces. It's only tested that the formula meets its condition.
+- A condition's stencil never reads the opposite edge, if no equation takes a derivative of that order
+  along that axis. Each neighbor that it reads is then an inner point, or is set by a condition on an
+  earlier axis. It's only tested that the same holds for a stencil that an equation uses too, and that
+  an edge formula reads just its stencils' points.
+- If an equation has a time derivative, the grid has a point that's on no fixed edge. It's only tested
+  that a step changes it, and that no other grid is refused for this.
+- If its offset passes the check below, an array index in the C is inside its axis and is the neighbor
+  that the formula asks for, wrapped around if the axis is periodic. How the index is spelled, and the
+  sizes that the arrays are declared with, are only tested.
+- Adding, multiplying, negating and inverting fractions are exact. It's only tested that they end in
+  lowest terms.
+- Adding or negating expressions does just that to each term's coefficient. Multiplying two fields, or
+  dividing by a field, is refused. The value of any product, quotient or power of expressions is only
+  tested.
+- A sum of parameters that's kept whole becomes at most one term, so there's nothing to multiply out.
+  It's only tested that every such sum is kept whole, that the term has the sum's value, and that sums
+  with the same terms are one factor. So are their order, their inner parentheses, and the digits that
+  the C keeps.
+- No coefficient in an expression has over 100,000 digits in its numerator or its denominator. Adding
+  expressions is only refused if a total would. It's only tested that a smaller number, product or
+  power is accepted, and how long a refusal takes.
+- In a formula, weights with the same factor, field and point add up exactly. The total is listed
+  once, unless it's 0. Multiplying stencils for a mixed derivative, dividing by the spacings, and
+  grouping by factor are only tested.
+- A run replaces one folder, at most once, and only after it has judged each file there to be an
+  earlier run's or LaTeX's. The judging and the replacing are only tested, and the limits above list
+  what can still be lost.
 
-**The time steps are only tested** too. These are the main tests:
+Two things are **checked on every run.** Reducing a fraction has to keep its value, which those proofs
+rely on, and each offset written into the statements has to stay within the grid. If either failed,
+the run would stop before it wrote anything.
+
+The time steps are **only tested** too. These are the main tests:
 - Generated expressions are read, and compared with their values worked out directly.
 - On 140 random problems, each file is read back and carried out in fractions, against a separate
   model. That covers the C declarations, and the appendix's equations, grid, stencils, errors,
@@ -259,5 +286,6 @@ stop before it wrote anything.
 - The folder has to be the old one or the new one after a kill, a power loss, a failing disk, or two
   runs at once.
 
-**Not tested:** the appendix hasn't been run through LaTeX, and the tests' LaTeX log was written by
-hand.
+The appendix is **not tested** with LaTeX itself, and the tests' LaTeX log was written by hand.
+
+`stet prove --thorough` checks the proofs, and `stet test --thorough --scripts` runs all the tests.
