@@ -36,14 +36,13 @@ None.
 - In a condition, terms that cancel between the sides are left out. Then each side's other terms
   with no field are added up, and the left's are taken from the right's.
 - A statement that begins with `edge` is a condition, unless `=` comes next.
-- An axis wraps at both edges or at neither.
 - An axis's accuracy, with its comma and its number, is on the same line as `fixed` or `periodic`. An
   `accuracy` that begins a line is always the file's.
 - The appendix gives the lowest of the axes' accuracies for the whole grid, and each axis's own if
   they differ.
 - An equation that loses orders along an axis gets a warning, even if another axis is less accurate
-  still. If the axes that it differentiates along differ in accuracy, the warning and the appendix
-  give its order along each of them, lowest first.
+  still. If the warning and the appendix give an order along each axis, they list those that the
+  equation differentiates along, lowest order first.
 - Centered stencils have even orders, so an odd accuracy is rounded up away from the edges.
 - The degree given for a stencil is its promised one. A shifted stencil may happen to be exact for
   more, which only its leading error shows.
@@ -61,16 +60,13 @@ None.
   spacing that's a number is multiplied into the combined weights.
 - Inside a whole sum, like terms combine first. One term left is a plain product, and none is 0,
   which can't be a divisor.
-- Terms that cancel leave the rest in the order that they were written. A term cancels the latest
-  one that's just its opposite, so `1 + w + 2 - 1` is `w + 2`. Other like terms are added up where
-  the first of them stands.
-- Sums with the same terms, in any order, are the same factor, and `-(a + b)` is -1 times it. An
-  equation or a condition works it out as it's first written there. A given value counts where it's
-  used, and parentheses that are dropped don't count. A side's terms with no field count at its end.
-  Then come the spacings that it's divided by, and last a condition's weight.
-- Inner parentheses, as in `(c + (w - w0))`, are kept unless a term in them cancels altogether with
-  terms outside them. All numbers are like terms, and a given value counts as in parentheses.
-- A sum that holds a field is multiplied out, but a sum of parameters inside it stays whole, so
+- A term cancels the latest one that's just its opposite, so `1 + w + 2 - 1` is `w + 2`.
+- Sums with the same terms, in any order, are the same factor, and `-(a + b)` is -1 times it. To find
+  which of them a statement wrote first, a given value counts where it's used, and parentheses that
+  are dropped don't count. A side's terms with no field count at its end. Then come the spacings that
+  it's divided by, and last a condition's weight.
+- Inside a whole sum, a given value counts as in parentheses.
+- When a sum that holds a field is multiplied out, a sum of parameters inside it stays whole, so
   `c * (u + (a + b))` is `c*u + c*(a + b)`.
 - A weight of 0 is listed in stencils.csv, and left out everywhere else. But an edge that's set to 0
   gets one row of 0 in formulas.csv, since an edge with no row is held.
@@ -78,14 +74,14 @@ None.
 - Nothing in a spacing may vary along an axis. A negative one is refused, unless it holds a sum,
   whose sign is the user's concern.
 - An exponent is a whole number from -32768 to 32767, a count is at most 2^48, and parentheses nest
-  less than 1000 deep. A weight whose numerator or denominator is too large for a double is refused,
-  as is such a number inside a sum, and a power of a parameter or a sum whose exponent comes to 2^63
-  or more, of either sign.
-- A number that works out to over 100,000 digits, in its numerator or its denominator, is refused at
-  once, even if a later step would have cancelled it.
-- In the statements, a name that C reserves or that's already in use gets an underscore added. So
-  does `set_edges`, if the problem has a condition. The helper `scaled_product` gets one instead, if
-  the user has that name.
+  less than 1000 deep. A power of a parameter or a sum is refused if its exponent comes to 2^63 or
+  more, of either sign.
+- A weight is too long for a double if its numerator or its denominator is. Such a number inside a sum
+  is refused too.
+- A number of over 100,000 digits is refused at once, even if a later step would have cancelled it.
+- In the statements, a name that C reserves or that's already in use gets an underscore added. So does
+  `power`, and so does `set_edges` if the problem has a condition. The helper `scaled_product` gets
+  one instead, if the user has that name.
 - The statements treat a term as a power of a product or a ratio if its equation or condition raises
   its parts together anywhere, or if it has several exponents beyond 3, as `n^16/n_G^16` has. The
   tables and the appendix give each part its own exponent.
