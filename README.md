@@ -62,9 +62,9 @@ It prints this:
 - **appendix.tex** is a LaTeX document with the same stencils and formulas, and each stencil's leading
   error. It sets a name such as `omega_pe` as a Greek letter with a subscript.
 
-Running the program again replaces the whole folder, including a PDF made there from the old appendix. It
-knows its own files by their checksums, which it keeps there in `.stencilgen`. It refuses a folder
-that holds anything else, or a file that you've edited: move that out, or name another folder.
+Running the program again replaces the whole folder, including a PDF made there from the old
+appendix. It knows its own files by their checksums, which it keeps there in `.stencilgen`. It refuses
+a folder that holds anything else, or a file that you've edited. Move that out, or name another folder.
 
 The exit code is 1 for a mistake in the equations, 2 for bad arguments or an unreadable file, and 3
 if the folder can't be written.
@@ -197,9 +197,9 @@ Each array has one index for each axis, and points are numbered from 0.
   crash the run.
 - `scaled_product` can be far slower than plain arithmetic, since it's called at every point. A
   cylinder's diffusion times `(k*v_th/omega)^2` took over 20 times as long to evaluate as with
-  `k^2*v_th^2/omega^2`. Raising the parts one by one avoids it, if they can't overflow and at most one
-  exponent is beyond 3. Otherwise, declare the whole power as one parameter with no value, and work
-  it out before you call the statements.
+  `k^2*v_th^2/omega^2`. Raising the parts one by one avoids it, if they can't overflow and no term
+  has two exponents beyond 3, counting its spacings'. Otherwise, declare the whole power as one
+  parameter with no value, and work it out before you call the statements.
 
 ### The output folder
 
